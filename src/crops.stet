@@ -1,0 +1,103 @@
+// The family's crops, and their rules about pairs of them.
+import unicode
+import ./units { Margin, NeededAcres, Week, weeks_in_year }
+
+pub type CropId = distinct Int
+
+// The key that plants a crop. Small letters are kept for commands.
+pub type CropKey = Char where unicode.is_upper(it) or it.is_digit()
+
+// Families are compared exactly, so they're stored in a form that has no capitals or stray spaces.
+pub type Family = Text where it == unicode.name_key(it), "must be in small letters"
+
+pub type WaitYears = Int where 0 <= it <= 99
+
+// Both weeks are included. If `last` is the lower, the harvest runs over the new year.
+pub data Harvest { first: Week, last: Week }
+
+pub data Crop {
+  name: Text,
+  key: CropKey,
+  family: Family,
+  // How many seasons the land has to be clear of the whole family before this crop is grown.
+  wait: WaitYears = 0,
+  // How much the farm needs each year, or none if any amount will do.
+  need: NeededAcres? = none,
+  margin: Margin = 0,
+  harvest: Harvest? = none,
+}
+
+pub type Rulebook {
+  pub readonly crops: Map<CropId, Crop> = Map(),
+  // Each pair is (earlier, later).
+  pub readonly never_follow: Set<(CropId, CropId)> = Set(),
+  // A pair counts in either order.
+  pub readonly never_beside: Set<(CropId, CropId)> = Set(),
+}
+
+pub fn Harvest.weeks(self) -> List<Week> {
+  var weeks: List<Week> = [@first], week = @first
+  while week != @last {
+    week = week % weeks_in_year + 1
+    weeks.push(week)
+  }
+
+  weeks
+}
+
+pub fn Rulebook.new() -> Rulebook { Rulebook {} }
+
+pub fn Rulebook.with_key(self, key: Char) -> CropId? {
+  for id, crop in @crops {
+    if crop.key == key { return id }
+  }
+
+  none
+}
+
+pub fn Rulebook.unused_id(self) -> CropId {
+  claim not @crops.has(result)
+
+  var number = 1
+  while @crops.has(CropId(number)) { number += 1 }
+  CropId(number)
+}
+
+// Adds a crop, or replaces the one that has this id.
+pub fn Rulebook.put(edit self, id: CropId, take crop: Crop) { @crops[id] = crop }
+
+// Its rules go too, since a later crop may be given its id.
+pub fn Rulebook.remove(edit self, id: CropId) {
+  @crops.retain((other, _) => other != id)
+  @never_follow.retain(pair => pair.0 != id and pair.1 != id)
+  @never_beside.retain(pair => pair.0 != id and pair.1 != id)
+}
+
+pub fn Rulebook.may_follow(self, earlier: CropId, later: CropId) -> Bool {
+  not @never_follow.has((earlier, later))
+}
+
+pub fn Rulebook.may_be_neighbors(self, a: CropId, b: CropId) -> Bool {
+  not @never_beside.has((a, b)) and not @never_beside.has((b, a))
+}
+
+pub fn Rulebook.set_may_follow(edit self, earlier: CropId, later: CropId, is_allowed: Bool) {
+  claim @may_follow(earlier, later) == is_allowed
+
+  if is_allowed {
+    @never_follow.swap_remove((earlier, later))
+  } else {
+    @never_follow.add((earlier, later))
+  }
+}
+
+pub fn Rulebook.set_may_be_neighbors(edit self, a: CropId, b: CropId, is_allowed: Bool) {
+  claim @may_be_neighbors(a, b) == is_allowed and @may_be_neighbors(b, a) == is_allowed
+
+  if is_allowed {
+    @never_beside.swap_remove((a, b))
+    @never_beside.swap_remove((b, a))
+  } else {
+    @never_beside.add((a, b))
+  }
+}
