@@ -1,0 +1,144 @@
+// The farm: its fields, and what each one grows in each season. This is all that's saved.
+import ./crops { Crop, CropId, Rulebook }
+import ./units { FieldAcres, Year }
+
+pub const plan_years = 6
+
+// A year that leaves room for a whole plan after it.
+pub type PlanStart = Int where 1 <= it <= 9994
+
+pub type FieldId = distinct Int
+
+// One field in one season.
+pub data Cell { field: FieldId, year: Year }
+
+pub data Planting { crop: CropId, is_sown: Bool = false }
+
+pub data Field { name: Text, acres: FieldAcres, seasons: Map<Year, Planting> = Map() }
+
+pub type Farm {
+  // The years before this one are history.
+  pub readonly plan_start: PlanStart,
+  pub readonly rules: Rulebook = Rulebook.new(),
+  pub readonly fields: Map<FieldId, Field> = Map(),
+  // The fields that touch. A pair counts in either order.
+  pub readonly borders: Set<(FieldId, FieldId)> = Set(),
+}
+  // Whatever is planted is one of the farm's crops.
+  claim every _, field in @fields {
+    every _, planting in field.seasons { @rules.crops.has(planting.crop) }
+  }
+
+// Why a change wasn't made.
+pub table Refusal | message: Str {
+  already_sown    | "That's already sown. Press s first if it isn't."
+  nothing_planted | "There's no crop here to mark as sown."
+  is_history      | "That season is history, so it counts as sown."
+  crop_in_use     | "That crop is in a field's history or plan, so it has to stay."
+}
+
+pub fn Farm.new(plan_start: PlanStart) -> Farm { Farm { plan_start } }
+
+pub fn Farm.plan_end(self) -> Year { @plan_start + plan_years - 1 }
+
+pub fn Farm.is_in_plan(self, year: Year) -> Bool { @plan_start <= year <= @plan_end() }
+
+pub fn Farm.move_plan(edit self, start: PlanStart) { @plan_start = start }
+
+pub fn Farm.planting_at(self, cell: Cell) -> Planting? {
+  field = try @fields.get(cell.field)
+  field.seasons.get(cell.year)
+}
+
+pub fn Farm.is_sown(self, cell: Cell) -> Bool {
+  cell.year < @plan_start or (@planting_at(cell) is some(planting) and planting.is_sown)
+}
+
+// Plants a crop, or with none, empties the cell. It doesn't ask the rotation rules, which the
+// family may overrule. History can always be corrected.
+pub fn Farm.plant(edit self, cell: Cell, crop: CropId?) {
+  require @fields.has(cell.field)
+  require if crop is some(id) { @rules.crops.has(id) }
+
+  claim if fails { identical(self, old self) }
+  claim if succeeds { @planting_at(cell)?.crop == crop }
+  claim every other: Cell {
+    other == cell or @planting_at(other) == (old self).planting_at(other)
+  }
+
+  if cell.year >= @plan_start and @is_sown(cell) { fail Refusal.already_sown }
+  edit seasons = @fields[cell.field].seasons
+  if crop is some(id) {
+    seasons[cell.year] = Planting { crop: id }
+  } else {
+    seasons.swap_remove(cell.year)
+  }
+}
+
+pub fn Farm.set_sown(edit self, cell: Cell, is_sown: Bool) {
+  require @fields.has(cell.field)
+
+  if cell.year < @plan_start { fail Refusal.is_history }
+  edit planting = @fields[cell.field].seasons.get(cell.year) else fail Refusal.nothing_planted
+  planting.is_sown = is_sown
+}
+
+// Crops and their rules
+
+pub fn Farm.add_crop(edit self, take crop: Crop) -> CropId {
+  id = @rules.unused_id()
+  @rules.put(id, crop)
+  id
+}
+
+pub fn Farm.replace_crop(edit self, id: CropId, take crop: Crop) { @rules.put(id, crop) }
+
+pub fn Farm.remove_crop(edit self, id: CropId) {
+  if @fields.any((_, field) => field.seasons.any((_, planting) => planting.crop == id)) {
+    fail Refusal.crop_in_use
+  }
+
+  @rules.remove(id)
+}
+
+pub fn Farm.set_may_follow(edit self, earlier: CropId, later: CropId, is_allowed: Bool) {
+  @rules.set_may_follow(earlier, later, is_allowed)
+}
+
+pub fn Farm.set_may_be_neighbors(edit self, a: CropId, b: CropId, is_allowed: Bool) {
+  @rules.set_may_be_neighbors(a, b, is_allowed)
+}
+
+// Fields and their borders
+
+fn unused_id(fields: Map<FieldId, Field>) -> FieldId {
+  claim not fields.has(result)
+
+  var number = 1
+  while fields.has(FieldId(number)) { number += 1 }
+  FieldId(number)
+}
+
+pub fn Farm.add_field(edit self, take name: Text, acres: FieldAcres) -> FieldId {
+  id = unused_id(@fields)
+  @fields[id] = Field { name, acres }
+  id
+}
+
+pub fn Farm.correct_field(edit self, id: FieldId, take name: Text, acres: FieldAcres) {
+  require @fields.has(id)
+
+  @fields[id].name = name
+  @fields[id].acres = acres
+}
+
+pub fn Farm.are_neighbors(self, a: FieldId, b: FieldId) -> Bool {
+  a != b and (@borders.has((a, b)) or @borders.has((b, a)))
+}
+
+pub fn Farm.add_border(edit self, a: FieldId, b: FieldId) { @borders.add((a, b)) }
+
+pub fn Farm.remove_border(edit self, a: FieldId, b: FieldId) {
+  @borders.swap_remove((a, b))
+  @borders.swap_remove((b, a))
+}
