@@ -1,6 +1,8 @@
 // The farm: its fields, and what each one grows in each season. This is all that's saved.
 import ./crops { Crop, CropId, Rulebook }
-import ./units { FieldAcres, Year }
+import ./units { Acres, FieldAcres, Year }
+
+part reshaping
 
 pub const plan_years = 6
 
@@ -14,7 +16,17 @@ pub data Cell { field: FieldId, year: Year }
 
 pub data Planting { crop: CropId, is_sown: Bool = false }
 
-pub data Field { name: Text, acres: FieldAcres, seasons: Map<Year, Planting> = Map() }
+// A split or a join ends the old fields and begins new ones. The old ones keep their seasons, which
+// the new ones reach through `ancestors`.
+pub data Field {
+  name: Text,
+  acres: FieldAcres,
+  since: Year? = none,  // The first season, for a field that a split or a join made.
+  until: Year? = none,  // The season after the last, for a field that was split or joined.
+  sources: List<FieldId> = [],  // The fields that this one was made from.
+  ancestors: Set<FieldId> = Set(),  // Its sources, their sources, and so on.
+  seasons: Map<Year, Planting> = Map(),
+}
 
 pub type Farm {
   // The years before this one are history.
@@ -28,6 +40,19 @@ pub type Farm {
   claim every _, field in @fields {
     every _, planting in field.seasons { @rules.crops.has(planting.crop) }
   }
+  // A field grows nothing before it begins or after it ends.
+  claim every _, field in @fields {
+    every year, _ in field.seasons { field.exists_in(year) }
+  }
+  // A field remembers all the land that its sources did.
+  claim every _, field in @fields {
+    every source in field.sources { field.ancestors.has(source) }
+  }
+  claim every _, field in @fields {
+    every id in field.ancestors {
+      @fields.has(id) and every older in @fields[id].ancestors { field.ancestors.has(older) }
+    }
+  }
 
 // Why a change wasn't made.
 pub table Refusal | message: Str {
@@ -35,6 +60,18 @@ pub table Refusal | message: Str {
   nothing_planted | "There's no crop here to mark as sown."
   is_history      | "That season is history, so it counts as sown."
   crop_in_use     | "That crop is in a field's history or plan, so it has to stay."
+  no_such_season  | "That field doesn't exist in that season."
+  reshaped_later  | "That land is split or joined later on. Take that back first."
+  part_too_large  | "The first part has to be smaller than the whole field."
+  same_field      | "A field can't be joined to itself."
+  join_too_large  | "Together they'd be over a million acres."
+  sown_apart      | "They're sown differently by then. Join them from a later season."
+  sown_since      | "That land has been sown since. Clear those seasons first."
+}
+
+pub fn Field.exists_in(self, year: Year) -> Bool {
+  (if @since is some(first) { first <= year } else { true })
+    and (if @until is some(end) { year < end } else { true })
 }
 
 pub fn Farm.new(plan_start: PlanStart) -> Farm { Farm { plan_start } }
@@ -44,6 +81,10 @@ pub fn Farm.plan_end(self) -> Year { @plan_start + plan_years - 1 }
 pub fn Farm.is_in_plan(self, year: Year) -> Bool { @plan_start <= year <= @plan_end() }
 
 pub fn Farm.move_plan(edit self, start: PlanStart) { @plan_start = start }
+
+pub fn Farm.has_cell(self, cell: Cell) -> Bool {
+  @fields.get(cell.field) is some(field) and field.exists_in(cell.year)
+}
 
 pub fn Farm.planting_at(self, cell: Cell) -> Planting? {
   field = try @fields.get(cell.field)
@@ -66,6 +107,7 @@ pub fn Farm.plant(edit self, cell: Cell, crop: CropId?) {
     other == cell or @planting_at(other) == (old self).planting_at(other)
   }
 
+  if not @has_cell(cell) { fail Refusal.no_such_season }
   if cell.year >= @plan_start and @is_sown(cell) { fail Refusal.already_sown }
   edit seasons = @fields[cell.field].seasons
   if crop is some(id) {
@@ -136,7 +178,18 @@ pub fn Farm.are_neighbors(self, a: FieldId, b: FieldId) -> Bool {
   a != b and (@borders.has((a, b)) or @borders.has((b, a)))
 }
 
-pub fn Farm.add_border(edit self, a: FieldId, b: FieldId) { @borders.add((a, b)) }
+// Returns whether `id` is that field, or was made from some of its land.
+pub fn Farm.holds_land_of(self, id: FieldId, older: FieldId) -> Bool {
+  id == older or (@fields.get(id) is some(field) and field.ancestors.has(older))
+}
+
+// Whatever the two are later split or joined into gets the border too.
+pub fn Farm.add_border(edit self, a: FieldId, b: FieldId) {
+  heirs_of_b = @fields.keys().filter(id => @holds_land_of(id, b))
+  for heir in @fields.keys().filter(id => @holds_land_of(id, a)) {
+    for other in heirs_of_b { @borders.add((heir, other)) }
+  }
+}
 
 pub fn Farm.remove_border(edit self, a: FieldId, b: FieldId) {
   @borders.swap_remove((a, b))
