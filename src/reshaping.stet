@@ -28,6 +28,7 @@ pub fn Farm.split(
   require @fields.has(cell.field)
 
   claim if fails { identical(self, old self) }
+  claim identical(@rules, old @rules)
   claim succeeds
     == ((old self).is_last_shape(cell) and first_acres < (old @fields)[cell.field].acres)
   claim if succeeds {
@@ -58,6 +59,7 @@ pub fn Farm.join(edit self, cell: Cell, other: FieldId, name: Str) -> FieldId {
   require @fields.has(cell.field), @fields.has(other)
 
   claim if fails { identical(self, old self) }
+  claim identical(@rules, old @rules)
   claim if succeeds {
     @inherits(result, cell.field, old self) and @inherits(result, other, old self)
   }

@@ -1,0 +1,182 @@
+// Checks a crop in a cell against the family's rules, and everything else that's planted.
+import ./crops { CropId, Rulebook }
+import ./farm { Cell, Farm, FieldId }
+
+pub type Rule = waiting_period | succession | neighbors
+
+// How another cell lies in relation to the one that's being checked.
+pub type Relation = same_land | next_door
+
+// A crop in another cell, which may limit what can be grown in this one.
+pub data Influence { cell: Cell, crop: CropId, relation: Relation }
+
+// A rule that would be broken, and the other crop that it would be broken with.
+pub data Objection { rule: Rule, cell: Cell, crop: CropId }
+
+// The rules as SPEC.md words them, for the claims.
+
+spec fn shares_land(farm: Farm, a: FieldId, b: FieldId) -> Bool {
+  farm.holds_land_of(a, b) or farm.holds_land_of(b, a)
+}
+
+// `later` can't be grown on the same land that many years after `earlier`.
+spec fn is_too_soon(rules: Rulebook, earlier: CropId, later: CropId, years: Int) -> Bool {
+  (years == 1 and rules.never_follow.has((earlier, later)))
+    or (rules.crops.get(earlier) is some(first)
+      and rules.crops.get(later) is some(second)
+      and first.family == second.family
+      and 1 <= years <= second.wait)
+}
+
+// Those two crops in those two cells would break a rule.
+pub spec fn clashes(farm: Farm, a: Cell, crop_a: CropId, b: Cell, crop_b: CropId) -> Bool {
+  if a.year == b.year {
+    farm.are_neighbors(a.field, b.field)
+      and (farm.rules.never_beside.has((crop_a, crop_b))
+        or farm.rules.never_beside.has((crop_b, crop_a)))
+  } else {
+    shares_land(farm, a.field, b.field)
+      and (is_too_soon(farm.rules, crop_a, crop_b, b.year - a.year)
+        or is_too_soon(farm.rules, crop_b, crop_a, a.year - b.year))
+  }
+}
+
+// The crop in that cell would break no rule with anything that's planted, in any year.
+pub spec fn fits(farm: Farm, cell: Cell, crop: CropId) -> Bool {
+  every other: Cell {
+    if farm.planting_at(other) is some(planting) {
+      not clashes(farm, cell, crop, other, planting.crop)
+    }
+  }
+}
+
+// Returns how two cells can limit each other, or none if they can't.
+pub fn relation(farm: Farm, a: Cell, b: Cell) -> Relation? {
+  if a.year == b.year {
+    if farm.are_neighbors(a.field, b.field) { :next_door } else { none }
+  } else if farm.holds_land_of(a.field, b.field) or farm.holds_land_of(b.field, a.field) {
+    :same_land
+  } else {
+    none
+  }
+}
+
+// Returns the rule that the crop in this cell breaks with that other crop, if any.
+pub fn broken_rule(rules: Rulebook, cell: Cell, crop: CropId, other: Influence) -> Rule? {
+  if other.relation is :next_door {
+    return if rules.may_be_neighbors(crop, other.crop) { none } else { :neighbors }
+  }
+
+  (earlier, later) = if other.cell.year < cell.year {
+    (other.crop, crop)
+  } else {
+    (crop, other.crop)
+  }
+
+  years = (cell.year - other.cell.year).abs()
+  returning = rules.crops[later]
+  if years <= returning.wait and rules.crops[earlier].family == returning.family {
+    :waiting_period
+  } else if years == 1 and not rules.may_follow(earlier, later) {
+    :succession
+  } else {
+    none
+  }
+}
+
+// Returns the fields that share land with this one, or border it.
+pub fn related_fields(farm: Farm, field: FieldId) -> List<FieldId> {
+  farm.fields.keys().filter(other => {
+    farm.holds_land_of(field, other)
+      or farm.holds_land_of(other, field)
+      or farm.are_neighbors(field, other)
+  })
+}
+
+// Returns every crop that's on this cell's land in another year, or next door in the same one.
+pub fn influences(farm: Farm, cell: Cell) -> List<Influence> {
+  claim every found in result {
+    farm.planting_at(found.cell) is some(planting)
+      and planting.crop == found.crop
+      and relation(farm, cell, found.cell) == found.relation
+  }
+
+  claim every other: Cell {
+    if farm.planting_at(other) is some(planting) and relation(farm, cell, other) is some(link) {
+      result.has(Influence { cell: other, crop: planting.crop, relation: link })
+    }
+  }
+
+  related_fields(farm, cell.field).flat_map(id => influences_from(farm, cell, id))
+}
+
+fn influences_from(farm: Farm, cell: Cell, id: FieldId) -> List<Influence> {
+  require farm.fields.has(id)
+
+  claim every found in result {
+    farm.planting_at(found.cell) is some(planting)
+      and planting.crop == found.crop
+      and relation(farm, cell, found.cell) == found.relation
+  }
+
+  claim every year, planting in farm.fields[id].seasons {
+    if relation(farm, cell, Cell { field: id, year }) is some(link) {
+      result.has(Influence { cell: Cell { field: id, year }, crop: planting.crop, relation: link })
+    }
+  }
+
+  farm.fields[id].seasons.filter_map((year, planting) => {
+    other = Cell { field: id, year }
+    Influence { cell: other, crop: planting.crop, relation: try relation(farm, cell, other) }
+  })
+}
+
+// Returns every reason not to grow the crop in this cell. What the cell holds now is ignored.
+pub fn objections(farm: Farm, cell: Cell, crop: CropId) -> List<Objection> {
+  require farm.rules.crops.has(crop)
+
+  claim result.is_empty() == fits(farm, cell, crop)
+  claim every objection in result {
+    farm.planting_at(objection.cell)?.crop == objection.crop
+      and clashes(farm, cell, crop, objection.cell, objection.crop)
+  }
+
+  influences(farm, cell).filter_map(other => {
+    Objection {
+      rule: try broken_rule(farm.rules, cell, crop, other),
+      cell: other.cell,
+      crop: other.crop,
+    }
+  })
+}
+
+// Returns the crops that would break a rule in this cell, which the table shades.
+pub fn ruled_out(farm: Farm, cell: Cell) -> List<CropId> {
+  claim every crop, _ in farm.rules.crops { result.has(crop) == not fits(farm, cell, crop) }
+
+  others = influences(farm, cell)
+  farm.rules.crops.keys().filter(crop => {
+    others.any(other => broken_rule(farm.rules, cell, crop, other) is not none)
+  })
+}
+
+// The harm that a split or a join must never do: whatever the land's past ruled out for the old
+// field is still ruled out for the new one. The `require` lines are what both of those claim.
+pub proof fn reshaping_lifts_no_restriction(
+  before: Farm,
+  after: Farm,
+  source: Cell,
+  heir: FieldId,
+  crop: CropId,
+  past: Cell,
+) {
+  require after.inherits(heir, source.field, before) and identical(after.rules, before.rules)
+  require after.planting_at(past) == before.planting_at(past)
+
+  claim if past.year < source.year
+      and before.holds_land_of(source.field, past.field)
+      and before.planting_at(past) is some(grown)
+      and clashes(before, source, crop, past, grown.crop) {
+    not fits(after, Cell { field: heir, year: source.year }, crop)
+  }
+}
