@@ -95,6 +95,13 @@ pub fn Farm.is_sown(self, cell: Cell) -> Bool {
   cell.year < @plan_start or (@planting_at(cell) is some(planting) and planting.is_sown)
 }
 
+// The plan's years, the rules and the lie of the land are as they were in `before`.
+pub spec fn Farm.differs_only_in_seasons(self, before: Farm) -> Bool {
+  identical(self, Farm { ..before, fields: @fields }) and every id: FieldId {
+    every other: FieldId { @holds_land_of(id, other) == before.holds_land_of(id, other) }
+  }
+}
+
 // Plants a crop, or with none, empties the cell. It doesn't ask the rotation rules, which the
 // family may overrule. History can always be corrected.
 pub fn Farm.plant(edit self, cell: Cell, crop: CropId?) {
@@ -103,6 +110,7 @@ pub fn Farm.plant(edit self, cell: Cell, crop: CropId?) {
 
   claim if fails { identical(self, old self) }
   claim if succeeds { @planting_at(cell)?.crop == crop }
+  claim @differs_only_in_seasons(old self)
   claim every other: Cell {
     other == cell or @planting_at(other) == (old self).planting_at(other)
   }

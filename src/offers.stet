@@ -1,0 +1,68 @@
+// Taking the crops that the program offers. Every offer goes through `take_offer`, so the search
+// that finds them doesn't have to be trusted.
+import ./crops { CropId }
+import ./farm { Cell, Farm }
+import ./rotation { clashes, fits }
+
+pub data Offer { cell: Cell, crop: CropId }
+
+pub data UnfitOffer { offer: Offer }
+
+// Whatever was sown or entered is as it was, and so are the empty cells of history.
+spec fn keeps_choices(before: Farm, after: Farm) -> Bool {
+  every cell: Cell {
+    if before.is_sown(cell) or before.planting_at(cell) is not none {
+      after.planting_at(cell) == before.planting_at(cell)
+    }
+  }
+}
+
+// If two crops break a rule, the family had planted both of them.
+spec fn adds_no_clash(before: Farm, after: Farm) -> Bool {
+  every a: Cell {
+    every b: Cell {
+      if after.planting_at(a) is some(first)
+          and after.planting_at(b) is some(second)
+          and clashes(before, a, first.crop, b, second.crop) {
+        before.planting_at(a) is not none and before.planting_at(b) is not none
+      }
+    }
+  }
+}
+
+// Returns whether this is an empty cell of the plan, which is the only kind that gets an offer.
+pub fn is_open(farm: Farm, cell: Cell) -> Bool {
+  farm.has_cell(cell) and farm.is_in_plan(cell.year) and farm.planting_at(cell) is none
+}
+
+pub fn take_offer(edit farm: Farm, offer: Offer) {
+  require farm.rules.crops.has(offer.crop)
+
+  claim succeeds == (is_open(old farm, offer.cell) and fits(old farm, offer.cell, offer.crop))
+  claim if succeeds { farm.planting_at(offer.cell)?.crop == offer.crop }
+  claim keeps_choices(old farm, farm)
+  claim adds_no_clash(old farm, farm)
+  claim farm.differs_only_in_seasons(old farm)
+
+  if not is_open(farm, offer.cell)
+      or not rotation.objections(farm, offer.cell, offer.crop).is_empty() {
+    fail UnfitOffer { offer }
+  }
+
+  farm.plant(offer.cell, offer.crop) catch _ { panic("an open cell can be planted") }
+}
+
+// If one doesn't fit, those before it stay.
+pub fn take_offers(edit farm: Farm, offers: [Offer]) {
+  claim keeps_choices(old farm, farm)
+  claim adds_no_clash(old farm, farm)
+  claim farm.differs_only_in_seasons(old farm)
+
+  for offer in offers {
+    invariant farm.differs_only_in_seasons(old farm)
+    invariant keeps_choices(old farm, farm)
+    invariant adds_no_clash(old farm, farm)
+
+    take_offer(edit farm, offer)
+  }
+}
