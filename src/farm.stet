@@ -80,6 +80,16 @@ pub fn Farm.plan_end(self) -> Year { @plan_start + plan_years - 1 }
 
 pub fn Farm.is_in_plan(self, year: Year) -> Bool { @plan_start <= year <= @plan_end() }
 
+// The plan's last year, or a later one that was planted before the plan was moved back.
+pub fn Farm.last_year(self) -> Year {
+  var last = @plan_end()
+  for _, field in @fields {
+    for year, _ in field.seasons { last = max(last, year) }
+  }
+
+  last
+}
+
 pub fn Farm.move_plan(edit self, start: PlanStart) { @plan_start = start }
 
 pub fn Farm.has_cell(self, cell: Cell) -> Bool {
@@ -180,6 +190,24 @@ pub fn Farm.correct_field(edit self, id: FieldId, take name: Text, acres: FieldA
 
   @fields[id].name = name
   @fields[id].acres = acres
+}
+
+// Returns the fields in the order that they were added, with each new shape just below its sources.
+// It leaves out one that was split or joined again in its first season, and so never grew anything.
+pub fn Farm.listed_fields(self) -> List<FieldId> {
+  var order = List<FieldId>()
+  for id, field in @fields {
+    above =
+      order.find_last_where(other => field.sources.any(source => @holds_land_of(other, source)))
+    order.insert(if above is some(position) { position + 1 } else { order.size }, id)
+  }
+
+  order.filter(id => @fields[id].since is none or @fields[id].since != @fields[id].until)
+}
+
+// Returns the fields that border this one in that season.
+pub fn Farm.neighbors_of(self, cell: Cell) -> List<FieldId> {
+  @fields.keys().filter(id => @are_neighbors(cell.field, id) and @fields[id].exists_in(cell.year))
 }
 
 pub fn Farm.are_neighbors(self, a: FieldId, b: FieldId) -> Bool {

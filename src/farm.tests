@@ -126,3 +126,11 @@ test "a new field doesn't inherit the borders of one that was removed" {
   added = farm.add_field("Lease", 10)
   expect not farm.are_neighbors(added, south)
 }
+
+test "new shapes are listed below their sources" {
+  var farm = small_farm()
+  (east, rest) = farm.split(at(north, 2028), "East", 30, "Rest")
+  (middle, west) = farm.split(at(rest, 2028), "Middle", 30, "West")
+  joined = farm.join(at(east, 2030), south, "Big")
+  expect farm.listed_fields() == [north, east, middle, west, south, joined, creek]
+}

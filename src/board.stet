@@ -1,0 +1,202 @@
+// Draws the table of fields and seasons, with each year's totals below it.
+import unicode
+import extra/tui { Frame, Run, Style }
+import ./app { App }
+import ./crops { CropId }
+import ./farm { Cell, Farm, FieldId }
+import ./rotation { Influence }
+import ./styles
+import ./totals { Acreage }
+import ./units { Acres, Year, acres_text }
+
+// The years' heading, the rule above the totals, and the three totals that are always shown.
+const fixed_rows = 5
+
+// `cell_width` includes a column for the cell's mark.
+type Columns { label_width: Int, cell_width: Int, years: List<Year> }
+
+// Shows the whole plan if it fits, and as much history as there's room for.
+fn Columns.new(app: App, width: Int) -> Columns {
+  label_width = (width / 5).clamp(17, 28)
+  cell_width = ((width - label_width) / 9).clamp(9, 14)
+  count = max((width - label_width) / cell_width, 1)
+  preferred = min(app.farm.plan_end() - count + 1, app.farm.plan_start)
+  first = max(preferred.clamp(app.year - count + 1, app.year), 1)
+  Columns {
+    label_width,
+    cell_width,
+    years: List.filled_by(count, offset => first + offset).filter_map(year => Year.of(year)),
+  }
+}
+
+fn Columns.x(self, column: Int) -> Int { @label_width + column * @cell_width }
+
+// A name at the left and a number at the right.
+fn Columns.label(self, name: Str, number: Str) -> Text {
+  "{unicode.fit(name, max(@label_width - number.size - 2, 0))} {number}"
+}
+
+pub fn draw(edit frame: Frame, app: App) {
+  columns = Columns(app, frame.columns)
+  fields = app.farm.listed_fields()
+
+  // The crops' rows take what the fields leave, and up to a third of the room in any case.
+  room = max(frame.rows - fixed_rows, 1)
+  crop_rows = min(app.farm.rules.crops.size, max(room - fields.size, room / 3))
+  field_rows = min(fields.size, room - crop_rows)
+  selected = fields.find_where(id => app.field == id) else 0
+  top = styles.scroll_start(selected, field_rows, fields.size)
+
+  position = if field_rows < fields.size { "Field {selected + 1}/{fields.size}" } else { "Field" }
+  frame.put(0, 0, columns.label(position, "acres"), styles.muted)
+  for column, year in columns.years {
+    style = if app.farm.is_in_plan(year) { styles.heading } else { styles.muted }
+    frame.put(columns.x(column) + 1, 0, "{year}", Style { ..style, underline: year == app.year })
+  }
+
+  for row, id in fields[top..top + field_rows] { draw_field(edit frame, app, columns, id, row + 1) }
+  draw_totals(edit frame, app.farm, columns, field_rows + 1, crop_rows)
+}
+
+fn draw_field(edit frame: Frame, app: App, columns: Columns, id: FieldId, y: Int) {
+  field = app.farm.fields[id]
+  name = if field.sources.is_empty() { field.name } else { "↳ {field.name}" }
+  frame.put(0, y, columns.label(name, acres_text(field.acres)), Style { bold: app.field == id })
+
+  for column, year in columns.years {
+    cell = Cell { field: id, year }
+    var runs = cell_runs(app, cell, columns.cell_width)
+    if app.cursor() == cell {
+      frame.put(columns.x(column), y, " ".repeat(columns.cell_width), Style { reverse: true })
+      for edit run in runs { run.style = Style { reverse: true } }
+    }
+
+    frame.put_row(columns.x(column), y, runs)
+  }
+}
+
+fn cell_runs(app: App, cell: Cell, width: Int) -> List<Run> {
+  farm = app.farm
+  field = farm.fields[cell.field]
+  if field.until == cell.year { return [Run { text: " ↓", style: styles.muted }] }
+  if not field.exists_in(cell.year) { return [] }
+
+  if farm.planting_at(cell) is some(planting) {
+    usual = styles.of_crop(farm.rules, planting.crop)
+    (mark, style) = if cell.year < farm.plan_start {
+      (" ", Style { ..usual, dim: true })
+    } else if not rotation.objections(farm, cell, planting.crop).is_empty() {
+      (styles.clash_mark, styles.alarm)
+    } else {
+      (if planting.is_sown { styles.sown_mark } else { " " }, Style { ..usual, bold: true })
+    }
+
+    name = unicode.truncate(farm.rules.crops[planting.crop].name, width - 1)
+    return [Run { text: "{mark}{name}", style }]
+  }
+
+  if cell.year < farm.plan_start { return [Run { text: " ·", style: styles.muted }] }
+  choices(app, cell, width)
+}
+
+// An empty cell has a place for each crop, with its key if it's allowed and a shade if it isn't.
+// What the crop under the cursor has ruled out is in red.
+fn choices(app: App, cell: Cell, width: Int) -> List<Run> {
+  crops = app.farm.rules.crops
+  ruled_out = rotation.ruled_out(app.farm, cell)
+  if crops.size >= width {
+    shade = if ruled_out.is_empty() { "" } else { styles.shade_mark.repeat(2) }
+    return [Run { text: " {crops.size - ruled_out.size} ok {shade}", style: styles.muted }]
+  }
+
+  var runs: List<Run> = [Run { text: " " }]
+  for id, crop in crops {
+    runs.push(
+      if not ruled_out.has(id) {
+        Run { text: "{crop.key}", style: styles.muted }
+      } else if is_ruled_out_by_cursor(app, cell, id) {
+        Run { text: styles.shade_mark, style: styles.alarm }
+      } else {
+        Run { text: styles.shade_mark, style: styles.muted }
+      }
+    )
+  }
+
+  runs
+}
+
+fn is_ruled_out_by_cursor(app: App, cell: Cell, crop: CropId) -> Bool {
+  cursor = app.cursor() else return false
+  chosen = app.farm.planting_at(cursor) else return false
+  relation = rotation.relation(app.farm, cell, cursor) else return false
+  other = Influence { cell: cursor, crop: chosen.crop, relation }
+  rotation.broken_rule(app.farm.rules, cell, crop, other) is not none
+}
+
+fn draw_totals(edit frame: Frame, farm: Farm, columns: Columns, top: Int, crop_rows: Int) {
+  // If the crops don't all fit, those with a need come first, and the last row has the rest.
+  crops = farm.rules.crops
+  ids = crops.keys().sorted_by(id => crops[id].need is none)
+  shown = ids.first_items(if ids.size > crop_rows { max(crop_rows - 1, 0) } else { ids.size })
+  has_others = shown.size < crop_rows
+
+  frame.put(0, top, "─".repeat(frame.columns), styles.muted)
+  frame.put(0, top, "{columns.label("Acres", "need")} ", styles.muted)
+  for row, id in shown {
+    crop = crops[id]
+    label = columns.label(crop.name, if crop.need is some(need) { acres_text(need) } else { "" })
+    frame.put(0, top + 1 + row, label, styles.of_crop(farm.rules, id))
+  }
+
+  if has_others { frame.put(0, top + crop_rows, "Other crops", styles.plain) }
+  for row, title in ["Empty", "Margin", "Busiest week"] {
+    frame.put(0, top + 1 + crop_rows + row, title, styles.plain)
+  }
+
+  for column, year in columns.years {
+    total = totals.acreage(farm, year)
+    var cells = shown.map(id => {
+      acres_run(total.of_crop(id), if year < farm.plan_start { none } else { crops[id].need })
+    })
+
+    if has_others {
+      cells.push(acres_run(ids[shown.size..].sum(id => total.of_crop(id)), none))
+    }
+
+    cells += [acres_run(total.empty, none), margin_run(farm, total), busiest_run(farm, total)]
+    for row, cell in cells {
+      text = unicode.truncate(cell.text, columns.cell_width - 1)
+      style = Style { ..cell.style, dim: cell.style.dim or year < farm.plan_start }
+      frame.put(columns.x(column) + 1, top + 1 + row, text, style)
+    }
+  }
+}
+
+fn acres_run(acres: Acres, need: Acres?) -> Run {
+  text = acres.to_int(:half_even).with_commas()
+  wanted = need
+    else return if acres == 0 { Run { text: "·", style: styles.muted } } else { Run { text } }
+  match totals.standing(acres, wanted) {
+    :short => Run { text: "{text} ▼", style: styles.caution }
+    :close => Run { text, style: styles.good }
+    :over => Run { text: "{text} ▲", style: styles.caution }
+  }
+}
+
+// A cell has room for eight characters, so a large amount is given in thousands.
+fn margin_run(farm: Farm, total: Acreage) -> Run {
+  margin = total.margin(farm)
+  whole = totals.dollars_text(margin)
+  Run {
+    text: if whole.size <= 8 {
+      whole
+    } else {
+      "{totals.dollars_text(margin.div(1000, :half_even))}k"
+    },
+  }
+}
+
+fn busiest_run(farm: Farm, total: Acreage) -> Run {
+  busiest = total.busiest_weeks(farm).first() else return Run { text: "·", style: styles.muted }
+  Run { text: "w{busiest.week} {busiest.acres.to_int(:half_even)}" }
+}

@@ -1,0 +1,73 @@
+import extra/term_ui as ui
+import ./crops { Crop }
+import ./desk { Desk, down, left, right, row }
+import ./fixtures { at, canola, creek, mustard, north, small_farm, south, wheat }
+import ./sample { sample_farm }
+
+fn planted_farm() -> Farm {
+  var farm = small_farm()
+  farm.plant(at(north, 2026), canola)
+  farm.plant(at(north, 2027), wheat)
+  farm.set_sown(at(north, 2027), true)
+  farm.plant(at(south, 2028), canola)
+  farm
+}
+
+test "the table shows what's planted, and shades what that rules out" {
+  screen = Desk(planted_farm()).press("")
+  expect row(screen, "Field ") == "Field acres 2026 2027 2028 2029 2030 2031 2032"
+  expect row(screen, "North") == "North 100 Canola •Wheat W░░░P WB░MP WBCMP WBCMP WBCMP"
+  expect row(screen, "South") == "South 60 · WB░░P Canola WB░░░ WB░░P WB░MP WBCMP"
+}
+
+test "the totals show acreage against need, margin and the busiest week" {
+  screen = Desk(planted_farm()).press("")
+  expect row(screen, "Wheat") == "Wheat 100 · 100 0 ▼ 0 ▼ 0 ▼ 0 ▼ 0 ▼"
+  expect row(screen, "Canola") == "Canola 40 100 0 ▼ 60 ▲ 0 ▼ 0 ▼ 0 ▼ 0 ▼"
+  expect row(screen, "Empty") == "Empty 100 100 140 200 200 200 200"
+  expect row(screen, "Margin") == "Margin $25,000 $20,000 $15,000 $0 $0 $0 $0"
+  expect row(screen, "Busiest") == "Busiest week · w30 50 · · · · ·"
+}
+
+test "both crops of a clash are marked" {
+  var farm = planted_farm()
+  farm.plant(at(south, 2030), mustard)
+  expect row(Desk(farm).press(""), "South").contains("!Canola WB░░░ !Mustard")
+}
+
+test "the table scrolls back into history, and down a long list" {
+  var farm = planted_farm()
+  farm.plant(at(north, 2020), mustard)
+  for number in 4..=40 { _ = farm.add_field("Lot {number}", 10) }
+
+  var desk = Desk(farm)
+  expect row(desk.press(left.repeat(7)), "Field ").starts_with("Field 1/40 acres 2020 2021")
+  expect ui.highlighted_text(desk.frame()).trim() == "Mustard"
+
+  screen = desk.press(right.repeat(20) + down.repeat(50))
+  expect screen.contains("Lot 40") and not screen.contains("North")
+  expect desk.app.year == 2032
+}
+
+test "a split field hands over to its parts" {
+  var farm = planted_farm()
+  _ = farm.split(at(north, 2029), "East", 30, "West")
+  screen = Desk(farm).press("")
+  expect row(screen, "North") == "North 100 Canola •Wheat W░░░P ↓"
+  expect row(screen, "↳ West") == "↳ West 70 WB░MP WBCMP WBCMP WBCMP"
+}
+
+test "a cell counts its choices when there are too many crops to show" {
+  var farm = planted_farm()
+  for key in "1234567".chars {
+    _ = farm.add_crop(Crop { name: "Trial", key, family: "trial" })
+  }
+
+  expect row(Desk(farm).press(""), "North").contains("•Wheat 9 ok ░░ 11 ok ░░ 12 ok")
+}
+
+test "it draws at any size" {
+  (width, height) = (each(0, 1, 20, 60, 300), each(0, 1, 7, 12, 100))
+  screen = Desk(sample_farm(2027), (width, height)).press(down)
+  if width >= 20 and height >= 7 { expect screen.contains("Windmill") }
+}

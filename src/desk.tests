@@ -1,0 +1,34 @@
+// Runs the view with no terminal, for the tests of each screen.
+import extra/term_ui as ui
+import extra/tui { Frame }
+import ./app { App }
+import ./farm { Farm }
+import ./view
+
+pub const up = "\x1b[A"
+pub const down = "\x1b[B"
+pub const right = "\x1b[C"
+pub const left = "\x1b[D"
+
+pub data Desk { app: App, session: ui.Session }
+
+pub fn Desk.new(farm: Farm, size: (Int, Int) = (80, 24)) -> Desk {
+  Desk { app: App.new(farm), session: ui.Session.new(size) }
+}
+
+pub fn Desk.frame(edit self) -> Frame {
+  @session.render((edit provider) => with ui.View = edit provider { view.show(edit @app) })
+}
+
+// Types the keys, and returns the text on the screen.
+pub fn Desk.press(edit self, keys: Str) -> Text {
+  @session.send_keys(keys)
+  @frame().text()
+}
+
+// Returns the words of the first row that starts with `start`.
+pub fn row(screen: Str, start: Str) -> Text {
+  line =
+    screen.lines().first_where(each => each.starts_with(start)) else panic("no {start} in {screen}")
+  line.words().list().join(" ")
+}
