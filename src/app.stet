@@ -1,11 +1,22 @@
 // The state of the interface, and what the user can do to it. It knows nothing about the screen.
-import ./farm { Cell, Farm, FieldId }
+import ./crops { CropId }
+import ./farm { Cell, Farm, FieldId, Refusal }
+import ./rotation
 import ./units { Year }
+
+pub type Dialog = pick_crop(Cell) | overrule(Cell, CropId)
+
+// A line that's shown until the next key.
+pub type Notice = news(Text) | warning(Text)
 
 pub type App {
   pub readonly farm: Farm,
   pub readonly field: FieldId?,  // The cursor's row. It's none only if there are no fields.
   pub readonly year: Year,       // The cursor's column.
+  pub dialog: Dialog? = none,
+  pub notice: Notice? = none,
+  undo_steps: List<Frozen<Farm>> = [],
+  redo_steps: List<Frozen<Farm>> = [],
 }
 
 pub fn App.new(take farm: Farm) -> App {
@@ -20,4 +31,84 @@ pub fn App.move_cursor(edit self, rows: Int, years: Int) {
   fields = @farm.listed_fields()
   row = fields.find_where(id => @field == id) else return
   @field = fields[(row + rows).clamp(0, fields.size - 1)]
+}
+
+pub fn App.tell(edit self, message: Str) { @notice = :news(message) }
+
+pub fn App.warn(edit self, message: Str) { @notice = :warning(message) }
+
+// Makes a change as one step of undo, or else says why it was refused. Returns whether it was made.
+pub fn App.change(edit self, apply: fn(edit Farm) fails Refusal) -> Bool {
+  var draft = copy @farm
+  apply(edit draft) catch refusal {
+    @warn(refusal.message)
+    return false
+  }
+
+  if draft != @farm { @replace_farm(draft) }
+  true
+}
+
+pub fn App.replace_farm(edit self, take farm: Farm) {
+  before = @swap_farm(farm)
+  @undo_steps.push(before)
+  @redo_steps.clear()
+}
+
+pub fn App.undo(edit self) {
+  earlier = @undo_steps.pop() else return @warn("There's nothing to undo.")
+  later = @swap_farm(earlier)
+  @redo_steps.push(later)
+  @tell("Undone. Ctrl-R redoes it.")
+}
+
+pub fn App.redo(edit self) {
+  later = @redo_steps.pop() else return @warn("There's nothing to redo.")
+  earlier = @swap_farm(later)
+  @undo_steps.push(earlier)
+}
+
+// Puts another farm in this one's place, and keeps the cursor inside its table.
+fn App.swap_farm(edit self, take farm: Farm) -> Frozen<Farm> {
+  row = @farm.listed_fields().find_where(id => @field == id) else 0
+  before = replace(edit @farm, farm)
+  fields = @farm.listed_fields()
+  if not fields.any(id => @field == id) { @field = fields.get(row) else fields.last() }
+  @year = min(@year, @farm.last_year())
+  Frozen.of(before)
+}
+
+// Plants a crop, but asks first if that would break a rule. History is fact, so it's just recorded.
+pub fn App.choose(edit self, cell: Cell, crop: CropId) {
+  @dialog = none
+  if @farm.has_cell(cell)
+      and not @farm.is_sown(cell)
+      and @farm.planting_at(cell)?.crop != crop
+      and not rotation.objections(@farm, cell, crop).is_empty() {
+    @dialog = :overrule(cell, crop)
+  } else {
+    @plant(cell, crop)
+  }
+}
+
+pub fn App.plant(edit self, cell: Cell, crop: CropId?) {
+  _ = @change((edit farm) => farm.plant(cell, crop))
+}
+
+pub fn App.open_picker(edit self, cell: Cell) {
+  if @farm.rules.crops.is_empty() { return @warn("There are no crops yet. Press c to add one.") }
+  @farm.check_changeable(cell) catch refusal { return @warn(refusal.message) }
+  @dialog = :pick_crop(cell)
+}
+
+pub fn App.toggle_sown(edit self, cell: Cell) {
+  _ = @change((edit farm) => farm.set_sown(cell, not farm.is_sown(cell)))
+}
+
+pub fn App.go_to(edit self, cell: Cell) { (@field, @year) = (cell.field, cell.year) }
+
+pub fn App.go_to_next_clash(edit self, from: Cell) {
+  cells = rotation.clashing_cells(@farm)
+  if cells.is_empty() { return @tell("The plan breaks none of your rules.") }
+  @go_to(cells[if cells.find(from) is some(position) { (position + 1) % cells.size } else { 0 }])
 }

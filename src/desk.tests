@@ -9,6 +9,9 @@ pub const up = "\x1b[A"
 pub const down = "\x1b[B"
 pub const right = "\x1b[C"
 pub const left = "\x1b[D"
+pub const escape = "\x1b"
+pub const delete = "\x1b[3~"
+pub const ctrl_r = "\x12"
 
 pub data Desk { app: App, session: ui.Session }
 

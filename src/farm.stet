@@ -112,8 +112,14 @@ pub spec fn Farm.differs_only_in_seasons(self, before: Farm) -> Bool {
   }
 }
 
+// History counts as sown, but it can always be corrected.
+pub fn Farm.check_changeable(self, cell: Cell) {
+  if not @has_cell(cell) { fail Refusal.no_such_season }
+  if cell.year >= @plan_start and @is_sown(cell) { fail Refusal.already_sown }
+}
+
 // Plants a crop, or with none, empties the cell. It doesn't ask the rotation rules, which the
-// family may overrule. History can always be corrected.
+// family may overrule.
 pub fn Farm.plant(edit self, cell: Cell, crop: CropId?) {
   require @fields.has(cell.field)
   require if crop is some(id) { @rules.crops.has(id) }
@@ -125,8 +131,7 @@ pub fn Farm.plant(edit self, cell: Cell, crop: CropId?) {
     other == cell or @planting_at(other) == (old self).planting_at(other)
   }
 
-  if not @has_cell(cell) { fail Refusal.no_such_season }
-  if cell.year >= @plan_start and @is_sown(cell) { fail Refusal.already_sown }
+  @check_changeable(cell)
   edit seasons = @fields[cell.field].seasons
   if crop is some(id) {
     seasons[cell.year] = Planting { crop: id }

@@ -160,6 +160,19 @@ pub fn ruled_out(farm: Farm, cell: Cell) -> List<CropId> {
   })
 }
 
+// Returns the plan's cells whose crops break a rule, in the table's order.
+pub fn clashing_cells(farm: Farm) -> List<Cell> {
+  farm.listed_fields().flat_map(field => {
+    cells = farm.fields[field].seasons.filter_map((year, planting) => {
+      cell = Cell { field, year }
+      if year < farm.plan_start or objections(farm, cell, planting.crop).is_empty() { return none }
+      cell
+    })
+
+    cells.sorted_by(cell => cell.year)
+  })
+}
+
 // The harm that a split or a join must never do: whatever the land's past ruled out for the old
 // field is still ruled out for the new one. The `require` lines are what both of those claim.
 pub proof fn reshaping_lifts_no_restriction(

@@ -1,5 +1,5 @@
 // What one year's choices add up to: acreage, expected margin and harvest work.
-import ./crops { CropId }
+import ./crops { Crop, CropId }
 import ./farm { Farm, Field }
 import ./units { Acres, Week, Year, weeks_in_year }
 
@@ -52,13 +52,10 @@ pub fn standing(acres: Acres, need: Acres) -> Standing {
   if acres * 10 < need * 9 { :short } else if acres * 10 > need * 11 { :over } else { :close }
 }
 
-pub fn Acreage.margin(self, farm: Farm) -> Dollars {
-  var total: Dollars = 0
-  for id, acres in @by_crop {
-    total += Dollars.units(acres.units * farm.rules.crops[id].margin)
-  }
+pub fn margin_of(crop: Crop, acres: Acres) -> Dollars { Dollars.units(acres.units * crop.margin) }
 
-  total
+pub fn Acreage.margin(self, farm: Farm) -> Dollars {
+  @by_crop.map((id, acres) => margin_of(farm.rules.crops[id], acres)).sum()
 }
 
 // Returns the weeks that have a harvest, in order. A crop's acres are spread evenly over its weeks.

@@ -1,22 +1,104 @@
 // The main screen, and what each key does there.
 import extra/term_ui as ui
-import ./app { App }
+import extra/tui { Run }
+import ./app { App, Dialog }
 import ./board
+import ./farm { Cell, Farm }
+import ./picker
+import ./rotation
 import ./styles
+import ./wording
 
 const page_rows = 10
 
 // This runs again after every key or timer, so change the state only inside a handler.
 pub fn show(edit app: App) {
-  ui.label(
-    "Fields Through the Years · plan for {app.farm.plan_start}–{app.farm.plan_end()}",
-    style: styles.heading,
-  )
+  ui.intercept_keys(_ => {
+    app.notice = none
+    false
+  })
+
+  title(app.farm)
   ui.canvas((edit frame) => board.draw(edit frame, app))
-  ui.label("arrows move  q quit", style: styles.muted)
+  ui.separator()
+  ui.column(height: :fixed(2), () => if app.cursor() is some(cell) { details(app.farm, cell) })
+  status_line(app)
 
   cursor_keys(edit app)
+  if app.cursor() is some(cell) { cell_keys(edit app, cell) }
+  if ui.is_pressed(:char('u')) { app.undo() }
+  if ui.is_pressed(:char('r'), mods: :ctrl) { app.redo() }
   if ui.is_pressed(:char('q')) { ui.quit() }
+
+  if app.dialog is some(dialog) { show_dialog(edit app, dialog) }
+}
+
+fn show_dialog(edit app: App, dialog: Dialog) {
+  match dialog {
+    :pick_crop(cell) => picker.pick_crop(edit app, cell)
+    :overrule(cell, crop) => picker.overrule(edit app, cell, crop)
+  }
+}
+
+fn title(farm: Farm) {
+  ui.row(() => {
+    ui.label(
+      "Fields Through the Years · {farm.plan_start}–{farm.plan_end()}",
+      style: styles.heading,
+    )
+    ui.spacer()
+    count = rotation.clashing_cells(farm).size
+    if count > 0 {
+      ui.label(
+        "{count.with_noun("crop breaks", "crops break")} a rule (press !)",
+        style: styles.alarm,
+      )
+    }
+  })
+}
+
+// Two rows about the cell under the cursor.
+fn details(farm: Farm, cell: Cell) {
+  ui.label(wording.place(farm, cell))
+  if not farm.has_cell(cell) {
+    return ui.label(wording.lineage(farm, cell.field).join(" "), style: styles.muted)
+  }
+
+  planting = farm.planting_at(cell) else return crop_keys(farm, cell)
+  objections = rotation.objections(farm, cell, planting.crop)
+  if cell.year >= farm.plan_start and objections.first() is some(first) {
+    more = if objections.size > 1 { " And {objections.size - 1} more." } else { "" }
+    ui.label("{wording.objection(farm, cell, planting.crop, first)}{more}", style: styles.alarm)
+  } else {
+    ui.label(wording.planting(farm, cell, planting.crop))
+  }
+}
+
+fn crop_keys(farm: Farm, cell: Cell) {
+  ruled_out = if farm.is_sown(cell) { [] } else { rotation.ruled_out(farm, cell) }
+  runs = farm.rules.crops.map((id, crop) => if ruled_out.has(id) {
+    Run { text: "{styles.shade_mark} {crop.name}  ", style: styles.muted }
+  } else {
+    Run { text: "{crop.key} {crop.name}  ", style: styles.of_crop(farm.rules, id) }
+  })
+
+  ui.styled_text(runs, wraps: false)
+}
+
+fn status_line(app: App) {
+  match app.notice {
+    some(:warning(text)) => ui.label(text, style: styles.alarm)
+    some(:news(text)) => ui.label(text, style: styles.good)
+    none => ui.label("Enter choose  s sown  u undo  q quit", style: styles.muted)
+  }
+}
+
+fn cell_keys(edit app: App, cell: Cell) {
+  if ui.is_pressed(:enter) { app.open_picker(cell) }
+  if ui.is_pressed(:delete) or ui.is_pressed(:backspace) { app.plant(cell, none) }
+  if ui.is_pressed(:char('s')) { app.toggle_sown(cell) }
+  if ui.is_pressed(:char('!')) { app.go_to_next_clash(cell) }
+  picker.crop_shortcuts(edit app, cell)
 }
 
 fn cursor_keys(edit app: App) {

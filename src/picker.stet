@@ -1,0 +1,85 @@
+// The dialogs for choosing one cell's crop.
+import unicode
+import extra/term_ui as ui
+import ./app { App }
+import ./crops { CropId }
+import ./farm { Cell, Farm }
+import ./parts
+import ./rotation
+import ./styles
+import ./totals
+import ./units { acres_text }
+import ./wording
+
+// A crop's own key chooses it.
+pub fn crop_shortcuts(edit app: App, cell: Cell) {
+  for (id, key) in app.farm.rules.crops.map((id, crop) => (id, crop.key)) {
+    if ui.is_pressed(:char(key)) { app.choose(cell, id) }
+  }
+}
+
+// No rule applies to history.
+fn reasons(farm: Farm, cell: Cell, crop: CropId) -> List<Text> {
+  if farm.is_sown(cell) { return [] }
+  rotation.objections(farm, cell, crop).map(found => wording.objection(farm, cell, crop, found))
+}
+
+// Says what the year would have of this crop, and what the field would earn.
+fn outlook(farm: Farm, cell: Cell, crop: CropId) -> Text {
+  is_there = farm.planting_at(cell)?.crop == crop
+  added = if is_there { 0 } else { farm.fields[cell.field].acres }
+  acres = acres_text(totals.acreage(farm, cell.year).of_crop(crop) + added)
+  need = if farm.rules.crops[crop].need is some(needed) {
+    " of {acres_text(needed)} needed"
+  } else {
+    ""
+  }
+
+  "{wording.margin(farm, cell.field, crop).pad_start(10)}   makes {acres} acres{need}"
+}
+
+pub fn pick_crop(edit app: App, cell: Cell) {
+  ids = app.farm.rules.crops.keys()
+  current = ids.find_where(id => app.farm.planting_at(cell)?.crop == id)
+    else ids.find_where(id => reasons(app.farm, cell, id).is_empty())
+    else 0
+
+  title = "{app.farm.fields[cell.field].name} in {cell.year}"
+  ui.dialog(
+    "pick",
+    title,
+    width: :fixed(76),
+    gap: 1,
+    () => parts.with_position(current, (edit selected) => {
+      selected = ui.list("crops", ids.size, selected, height: :fixed(min(ids.size, 12)), row => {
+        crop_row(app.farm, cell, ids[row])
+      })
+
+      ui.column(height: :fixed(3), () => {
+        ui.text(reasons(app.farm, cell, ids[selected]).join("\n"), style: styles.caution)
+      })
+
+      parts.hint("Enter or a crop's key chooses  Esc cancel")
+      crop_shortcuts(edit app, cell)
+      if ui.is_pressed(:enter) { app.choose(cell, ids[selected]) }
+      if ui.is_pressed(:escape) { app.dialog = none }
+    }),
+  )
+}
+
+fn crop_row(farm: Farm, cell: Cell, id: CropId) {
+  crop = farm.rules.crops[id]
+  name = unicode.fit(crop.name, 18)
+  if reasons(farm, cell, id).is_empty() {
+    ui.label("{crop.key} {name}{outlook(farm, cell, id)}", style: styles.of_crop(farm.rules, id))
+  } else {
+    ui.label("{crop.key} {name}{styles.shade_mark.repeat(10)}   ruled out", style: styles.muted)
+  }
+}
+
+pub fn overrule(edit app: App, cell: Cell, crop: CropId) {
+  question = "{app.farm.rules.crops[crop].name} is ruled out here"
+  if parts.confirm(edit app, question, reasons(app.farm, cell, crop), "plant it anyway") {
+    app.plant(cell, crop)
+  }
+}

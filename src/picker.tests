@@ -1,0 +1,66 @@
+import ./desk { Desk, ctrl_r, delete, down, escape, left, right, row }
+import ./fixtures { at, canola, mustard, north, small_farm, south, wheat }
+
+test "a crop's key plants it, and the totals and shading follow at once" {
+  screen = Desk(small_farm()).press("C")
+  expect row(screen, "North") == "North 100 · Canola WB░░░ WB░░P WB░MP WBCMP WBCMP"
+  expect row(screen, "South") == "South 60 · WBC░P WBCMP WBCMP WBCMP WBCMP WBCMP"
+  expect row(screen, "Margin").starts_with("Margin $0 $25,000 $0")
+  expect screen.contains("Canola, planned · margin $25,000")
+}
+
+test "the list gives each crop's outlook, or why it's ruled out" {
+  var desk = Desk(small_farm())
+  screen = desk.press("{left}M{right}\r")
+  expect screen.contains("$20,000   makes 100 acres of 100 needed")
+  expect desk.press(down + down)
+    .contains("Canola waits 3 years after any brassica: North has Mustard in 2026.")
+
+  _ = desk.press(escape)
+  _ = desk.press("\r\r")
+  expect desk.app.dialog is none and desk.app.farm.planting_at(at(north, 2027))?.crop == wheat
+}
+
+test "a crop that's ruled out is planted only after a yes, and stays marked" {
+  var desk = Desk(small_farm())
+  expect desk.press("C{down}M")
+    .contains("Mustard may not be next to Canola: North has Canola in 2027.")
+  _ = desk.press("\r{escape}")
+  expect desk.app.farm.planting_at(at(south, 2027)) is none
+
+  screen = desk.press("My")
+  expect row(screen, "South").contains("!Mustard") and screen.contains("2 crops break a rule")
+  _ = desk.press("!")
+  expect desk.app.cursor() == at(north, 2027)
+}
+
+test "a reason names the later crop when that's the one that has to wait" {
+  expect Desk(small_farm())
+    .press("{right}P{left}C")
+    .contains("Peas may not follow Canola: North has Peas in 2028.")
+}
+
+test "history is recorded without a question, and marks the plan that it spoils" {
+  screen = Desk(small_farm()).press("C{left}C{left}C")
+  expect row(screen, "North").starts_with("North 100 Canola Canola !Canola")
+  expect screen.contains("1 crop breaks a rule")
+}
+
+test "no key changes a sown crop until its mark is taken off" {
+  var desk = Desk(small_farm())
+  expect desk.press("Ws" + each("P", "\r", delete)).contains("That's already sown.")
+  expect desk.app.farm.planting_at(at(north, 2027))?.crop == wheat
+  _ = desk.press("s{delete}")
+  expect desk.app.farm == small_farm()
+}
+
+test "changes are undone and redone one at a time" {
+  var desk = Desk(small_farm())
+  _ = desk.press("WCCu")
+  expect desk.app.farm.planting_at(at(north, 2027))?.crop == wheat
+  expect desk.press("uu").contains("nothing to undo") and desk.app.farm == small_farm()
+
+  _ = desk.press(ctrl_r + ctrl_r)
+  expect desk.app.farm.planting_at(at(north, 2027))?.crop == canola
+  expect desk.press("uM{ctrl_r}").contains("nothing to redo")
+}

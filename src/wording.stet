@@ -1,0 +1,73 @@
+// The sentences that describe the farm, on the screen and on paper.
+import ./crops { CropId, Harvest }
+import ./farm { Cell, Farm, FieldId }
+import ./rotation { Objection }
+import ./totals { Dollars, dollars_text }
+import ./units { acres_text }
+
+pub fn field_names(farm: Farm, ids: [FieldId]) -> Text {
+  names = ids.map(id => farm.fields[id].name[..])
+  last = names.last() else return ""
+  if names.size == 1 { last } else { "{names[..names.size - 1].join(", ")} and {last}" }
+}
+
+pub fn place(farm: Farm, cell: Cell) -> Text {
+  field = farm.fields[cell.field]
+  neighbors = farm.neighbors_of(cell)
+  beside = if neighbors.is_empty() { "" } else { " · next to {field_names(farm, neighbors)}" }
+  "{field.name} in {cell.year} · {acres_text(field.acres)} acres{beside}"
+}
+
+// Says where a field came from and what became of it, with a sentence for each.
+pub fn lineage(farm: Farm, id: FieldId) -> List<Text> {
+  field = farm.fields[id]
+  var sentences = List<Text>()
+  if field.since is some(year) {
+    verb = if field.sources.size == 1 { "Split" } else { "Joined" }
+    sentences.push("{verb} from {field_names(farm, field.sources)} in {year}.")
+  }
+
+  if field.until is some(year) {
+    heirs = farm.fields.keys().filter(other => farm.fields[other].sources.has(id))
+    verb = if heirs.size == 1 { "Joined" } else { "Split" }
+    sentences.push("{verb} into {field_names(farm, heirs)} in {year}.")
+  }
+
+  sentences
+}
+
+pub fn harvest(weeks: Harvest) -> Text {
+  if weeks.first == weeks.last { "week {weeks.first}" } else { "weeks {weeks.first}–{weeks.last}" }
+}
+
+pub fn margin(farm: Farm, field: FieldId, crop: CropId) -> Text {
+  dollars_text(totals.margin_of(farm.rules.crops[crop], farm.fields[field].acres))
+}
+
+pub fn planting(farm: Farm, cell: Cell, id: CropId) -> Text {
+  crop = farm.rules.crops[id]
+  state = if cell.year < farm.plan_start {
+    "grown"
+  } else if farm.is_sown(cell) {
+    "sown"
+  } else {
+    "planned"
+  }
+
+  when = if crop.harvest is some(weeks) { " · harvest in {harvest(weeks)}" } else { "" }
+  "{crop.name}, {state} · margin {margin(farm, cell.field, id)}{when}"
+}
+
+// Gives the rule that the crop breaks in this cell, and the other crop that it breaks it with.
+pub fn objection(farm: Farm, cell: Cell, crop: CropId, found: Objection) -> Text {
+  (ours, theirs) = (farm.rules.crops[crop], farm.rules.crops[found.crop])
+  (earlier, later) = if found.cell.year < cell.year { (theirs, ours) } else { (ours, theirs) }
+  rule = match found.rule {
+    :waiting_period =>
+      "{later.name} waits {later.wait.with_noun("year", "years")} after any {later.family}"
+    :succession => "{later.name} may not follow {earlier.name}"
+    :neighbors => "{ours.name} may not be next to {theirs.name}"
+  }
+
+  "{rule}: {farm.fields[found.cell.field].name} has {theirs.name} in {found.cell.year}."
+}
