@@ -1,6 +1,6 @@
 // The state of the interface, and what the user can do to it. It knows nothing about the screen.
 import ./crops { CropId }
-import ./farm { Cell, Farm, FieldId, Refusal }
+import ./farm { Cell, Farm, FieldId, PlanStart, Refusal }
 import ./rotation
 import ./units { Year }
 
@@ -15,12 +15,15 @@ pub type App {
   pub readonly year: Year,       // The cursor's column.
   pub dialog: Dialog? = none,
   pub notice: Notice? = none,
+  pub save_problem: Text? = none,  // Why the last save failed, until one succeeds.
+  this_year: PlanStart,
   undo_steps: List<Frozen<Farm>> = [],
   redo_steps: List<Frozen<Farm>> = [],
 }
 
-pub fn App.new(take farm: Farm) -> App {
-  App { field: farm.listed_fields().first(), year: farm.plan_start, farm }
+pub fn App.new(take farm: Farm, this_year: PlanStart) -> App {
+  farm.catch_up(this_year)
+  App { field: farm.listed_fields().first(), year: farm.plan_start, this_year, farm }
 }
 
 pub fn App.cursor(self) -> Cell? { Cell { field: try @field, year: @year } }
@@ -49,7 +52,15 @@ pub fn App.change(edit self, apply: fn(edit Farm) fails Refusal) -> Bool {
   true
 }
 
-pub fn App.replace_farm(edit self, take farm: Farm) {
+// Shows the farm as somebody else saved it. An open dialog may be about something that's gone.
+pub fn App.adopt(edit self, take theirs: Farm) {
+  theirs.catch_up(@this_year)
+  @replace_farm(theirs)
+  @dialog = none
+  @warn("Someone else saved first, so this is their version. u replaces it with yours.")
+}
+
+fn App.replace_farm(edit self, take farm: Farm) {
   before = @swap_farm(farm)
   @undo_steps.push(before)
   @redo_steps.clear()
@@ -111,4 +122,12 @@ pub fn App.go_to_next_clash(edit self, from: Cell) {
   cells = rotation.clashing_cells(@farm)
   if cells.is_empty() { return @tell("The plan breaks none of your rules.") }
   @go_to(cells[if cells.find(from) is some(position) { (position + 1) % cells.size } else { 0 }])
+}
+
+// Moves the plan's first year on or back. The years that are over stay history.
+pub fn App.move_plan(edit self, years: Int) {
+  start = PlanStart.of(@farm.plan_start + years) else return @warn("There's no such year.")
+  if start < @this_year { return @warn("{start} is over, so it stays history.") }
+  _ = @change((edit farm) => farm.move_plan(start))
+  @tell("The plan now begins in {start}. The seasons before that count as sown.")
 }

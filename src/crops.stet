@@ -1,4 +1,5 @@
 // The family's crops, and their rules about pairs of them.
+import json { Json }
 import unicode
 import ./units { Margin, NeededAcres, Week, weeks_in_year }
 
@@ -34,6 +35,8 @@ pub type Rulebook {
   // A pair counts in either order.
   pub readonly never_beside: Set<(CropId, CropId)> = Set(),
 }
+
+pub Rulebook is Json
 
 pub fn Harvest.weeks(self) -> List<Week> {
   var weeks: List<Week> = [@first], week = @first

@@ -16,7 +16,7 @@ pub const ctrl_r = "\x12"
 pub data Desk { app: App, session: ui.Session }
 
 pub fn Desk.new(farm: Farm, size: (Int, Int) = (80, 24)) -> Desk {
-  Desk { app: App.new(farm), session: ui.Session.new(size) }
+  Desk { app: App.new(farm, 2027), session: ui.Session.new(size) }
 }
 
 pub fn Desk.frame(edit self) -> Frame {

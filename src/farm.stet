@@ -1,4 +1,5 @@
 // The farm: its fields, and what each one grows in each season. This is all that's saved.
+import json { Json }
 import ./crops { Crop, CropId, Rulebook }
 import ./units { Acres, FieldAcres, Year }
 
@@ -54,6 +55,9 @@ pub type Farm {
     }
   }
 
+// Reading a farm tests those claims, so a damaged file is refused.
+pub Farm is Json { is_saved = true }
+
 // Why a change wasn't made.
 pub table Refusal | message: Str {
   already_sown    | "That's already sown. Press s first if it isn't."
@@ -91,6 +95,9 @@ pub fn Farm.last_year(self) -> Year {
 }
 
 pub fn Farm.move_plan(edit self, start: PlanStart) { @plan_start = start }
+
+// A year that's over is history, whether or not the family has moved the plan on.
+pub fn Farm.catch_up(edit self, this_year: PlanStart) { @plan_start = max(@plan_start, this_year) }
 
 pub fn Farm.has_cell(self, cell: Cell) -> Bool {
   @fields.get(cell.field) is some(field) and field.exists_in(cell.year)

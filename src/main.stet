@@ -1,26 +1,77 @@
-// fields
+// fields FILE
 //
-// Shows a screen on the terminal until the user quits.
+// Plans a crop rotation on the terminal, and saves each change in FILE.
 import cli
 import io
+import json
 import screen_io { ScreenIo }
 import terminal
+import time
 import extra/term_ui as ui
 import ./app { App }
+import ./farm { Farm, PlanStart }
 import ./sample
+import ./storage { ChangedElsewhere }
 import ./view
 
-// Plans a crop rotation.
-data Options is cli.Cli {}
+// Plans six years of crops for the farm in FILE, and creates that file if it's new.
+data Options {
+  file: cli.File,
+  sample: Bool,  // start a new FILE with a made-up farm
+}
+
+Options is cli.Cli { file as "FILE" }
 
 // How long the program has to finish after a signal such as SIGTERM.
 const time_to_stop = 5s
+const save_delay = 200ms
+
+type Failure { message: LogLine }
+
+// `saved` is the farm that the file held when it was last read or written.
+type State { app: App, saved: Farm? }
+
+fn State.has_unsaved_changes(self) -> Bool { @saved != @app.farm }
+
+fn State.save(edit self, path: Path) {
+  storage.save(path, @app.farm, @saved)
+  @saved = @app.farm
+}
+
+fn load(path: Path) -> Farm? {
+  storage.load(path) catch e {
+    fail Failure {
+      message: match e {
+        io.Error(problem) => "can't read the farm: {problem}"
+        json.Error(problem) => "that file doesn't hold a farm: {problem}"
+      },
+    }
+  }
+}
+
+// After a failure the work goes on, and the save is tried again.
+fn autosave(path: Path, edit state: State) {
+  if not state.has_unsaved_changes() or not ui.every("save", save_delay) { return }
+  state.app.save_problem = none
+  state.save(path) catch e {
+    match e {
+      ChangedElsewhere(changed) => {
+        state.saved = changed.theirs
+        state.app.adopt(changed.theirs)
+      }
+      io.Error(problem) => state.app.save_problem = "{problem.unquoted()}"
+      json.Error(_) => state.app.save_problem = "the file no longer holds a farm"
+    }
+  }
+}
 
 // Takes over the terminal, runs the view until it ends, and then puts the terminal back.
-fn run_on_screen(edit app: App) -> ui.Ending {
+fn run_on_screen(path: Path, edit state: State) -> ui.Ending {
+  options = ui.Options { uses_mouse: false, uses_alt: false }
   (ending, received) = terminal.full_screen(time_to_stop, screen => with ScreenIo = screen.io() {
-    ui.run(edit app, (edit draft, edit provider) => with ui.View = edit provider {
-      view.show(edit draft)
+    ui.run(edit state, options, (edit draft, edit provider) => with ui.View = edit provider {
+      view.show(edit draft.app)
+      autosave(path, edit draft)
     })
   })
 
@@ -29,14 +80,42 @@ fn run_on_screen(edit app: App) -> ui.Ending {
   ending
 }
 
-fn main() -> u8 {
-  _ = cli.read<Options>("fields") catch e { return cli.report(e) }
-  var app = App.new(sample.sample_farm(2027))
-  ending = run_on_screen(edit app) catch e {
-    return io.report(1, "fields: can't use the terminal: {e}")
+// The work is saved however the screen ended. If it can't be, it's printed, so that it isn't lost.
+fn save_at_exit(path: Path, edit state: State) {
+  if not state.has_unsaved_changes() { return }
+  state.save(path) catch e {
+    Console.print(storage.encode(state.app.farm))
+    reason: LogLine = match e {
+      io.Error(problem) => "{problem}"
+      ChangedElsewhere(_) | json.Error(_) => "the file was changed elsewhere"
+    }
+
+    fail Failure { message: "can't save the farm, so it's printed above: {reason}" }
+  }
+}
+
+fn run(options: Options) -> ui.Ending {
+  path = options.file.path()
+  this_year = PlanStart.of(time.date(Clock.now()).year)
+    else fail Failure { message: "the computer's clock is far off" }
+  saved = load(path)
+  if options.sample and saved is not none {
+    fail Failure { message: "that file already holds a farm, so leave out --sample" }
   }
 
-  // Save the user's work however it ended, but act on what they chose only after a quit.
+  farm = saved else if options.sample { sample.sample_farm(this_year) } else { Farm.new(this_year) }
+  var state = State { app: App.new(farm, this_year), saved }
+  ending = run_on_screen(path, edit state) catch e {
+    fail Failure { message: "can't use the terminal: {e}" }
+  }
+
+  save_at_exit(path, edit state)
+  ending
+}
+
+fn main() -> u8 {
+  options = cli.read<Options>("fields") catch e { return cli.report(e) }
+  ending = run(options) catch failure { return io.report(1, "fields: {failure.message}") }
   match ending {
     :quit => 0
     :interrupted => 130  // as a shell reports Ctrl-C

@@ -64,3 +64,10 @@ test "changes are undone and redone one at a time" {
   expect desk.app.farm.planting_at(at(north, 2027))?.crop == canola
   expect desk.press("uM{ctrl_r}").contains("nothing to redo")
 }
+
+test "the plan moves on, and back as far as this year" {
+  var desk = Desk(small_farm())
+  expect row(desk.press("W>"), "Field ") == "Field acres 2027 2028 2029 2030 2031 2032 2033"
+  expect desk.app.farm.is_sown(at(north, 2027))
+  expect desk.press("<<").contains("2026 is over") and not desk.app.farm.is_sown(at(north, 2027))
+}

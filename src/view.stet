@@ -26,6 +26,8 @@ pub fn show(edit app: App) {
 
   cursor_keys(edit app)
   if app.cursor() is some(cell) { cell_keys(edit app, cell) }
+  if ui.is_pressed(:char('>')) { app.move_plan(1) }
+  if ui.is_pressed(:char('<')) { app.move_plan(-1) }
   if ui.is_pressed(:char('u')) { app.undo() }
   if ui.is_pressed(:char('r'), mods: :ctrl) { app.redo() }
   if ui.is_pressed(:char('q')) { ui.quit() }
@@ -86,6 +88,7 @@ fn crop_keys(farm: Farm, cell: Cell) {
 }
 
 fn status_line(app: App) {
+  if app.save_problem is some(problem) { ui.label("Not saved: {problem}", style: styles.alarm) }
   match app.notice {
     some(:warning(text)) => ui.label(text, style: styles.alarm)
     some(:news(text)) => ui.label(text, style: styles.good)

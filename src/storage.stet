@@ -1,0 +1,30 @@
+// The farm's file. Two people may have it open, so a save never replaces a version that this copy
+// of the program hasn't seen.
+import io
+import json
+import ./farm { Farm }
+
+// The file holds this farm, which somebody else saved.
+pub data ChangedElsewhere { theirs: Farm }
+
+const wait_for_other_saves = 2s
+
+pub fn encode(farm: Farm) -> Text { "{json.pretty(json.encode(farm))}\n" }
+
+// Returns none if there's no such file.
+pub fn load(path: Path) -> Farm? {
+  contents = io.read(path) catch io.Error { reason: :missing, .. } { return none }
+  json.decode_saved<Farm>(contents)
+}
+
+// `seen` is what the file held when it was last loaded or saved.
+pub fn save(path: Path, farm: Farm, seen: Farm?) {
+  io.update(path, wait: wait_for_other_saves, contents => {
+    if contents is some(saved) {
+      theirs = json.decode_saved<Farm>(saved)
+      if seen != theirs and theirs != farm { fail ChangedElsewhere { theirs } }
+    }
+
+    encode(farm).into_bytes()
+  })
+}

@@ -1,0 +1,140 @@
+// These scenes run the real main on a simulated machine, in March 2027.
+import extra/tui
+import server/scenarios {
+  HostProcess, becomes_true, read_file, run_command, set_disk_fault, start_command, wait,
+  write_file,
+}
+import ./desk { down }
+import ./fixtures { at, north, peas, small_farm, south, wheat }
+import ./main
+import ./crops
+
+with scenarios
+
+fn with_farm_file(scene: fn()) {
+  scenarios.run(main.main, autostart: false, () => {
+    write_file("farm.json", encode(small_farm()))
+    scene()
+  })
+}
+
+fn press(program: HostProcess, keys: Str, expected: Str) {
+  program.type_text(keys)
+  expect becomes_true(5s, () => {
+    var pane = tui.Pane.new(80, 24, 0)
+    _ = pane.push(program.terminal_output().bytes)
+    pane.frame(0).text().contains(expected)
+  })
+}
+
+fn open() -> HostProcess {
+  program = start_command("farm.json", has_terminal: true)
+  press(program, "", "North")
+  program
+}
+
+fn saved_farm() -> Farm {
+  json.decode_saved<Farm>(read_file("farm.json") else panic("the file is there"))
+}
+
+fn saved_crop(field: farm.FieldId) -> crops.CropId? {
+  saved_farm().planting_at(at(field, 2027))?.crop
+}
+
+test "a change is saved within a second, and outlasts a kill" {
+  with_farm_file(() => {
+    program = open()
+    press(program, "W", "Wheat, planned")
+    wait(1s)
+    program.signal(:kill)
+    press(open(), "", "Wheat, planned")
+  })
+}
+
+test "a change just before quitting is saved" {
+  with_farm_file(() => {
+    program = open()
+    program.type_text("W" + each("q", "\x03"))
+    _ = program.wait_for_exit(5s)
+    expect saved_crop(north) == wheat
+  })
+}
+
+test "when two people change the farm at once, the second to save is told" {
+  with_farm_file(() => {
+    (first, second) = (open(), open())
+    first.type_text("W")
+    second.type_text("{down}P")
+    wait(3s)
+
+    first_won = saved_crop(north) == wheat
+    expect first_won != (saved_crop(south) == peas)
+    loser = if first_won { second } else { first }
+    press(loser, "", "Someone else saved first")
+
+    // The loser's next change builds on the winner's.
+    press(loser, "{down}{down}W", "Wheat, planned")
+    wait(1s)
+    expect saved_crop(fixtures.creek) == wheat and (saved_crop(north) == wheat) == first_won
+  })
+}
+
+test "work goes on while the disk is full, and is saved once it isn't" {
+  with_farm_file(() => {
+    program = open()
+    set_disk_fault(:full)
+    press(program, "W", "Not saved")
+    expect saved_farm() == small_farm()
+
+    set_disk_fault(:ok)
+    expect becomes_true(1s, () => saved_crop(north) == wheat)
+  })
+}
+
+test "work that can't be saved is printed at the end" {
+  with_farm_file(() => {
+    program = open()
+    write_file("farm.json", "shopping list")
+    press(program, "W", "Not saved")
+    program.type_text("q")
+    expect program.wait_for_exit(5s) == 1 and program.terminal_output().contains(`"seasons"`)
+    expect read_file("farm.json") == "shopping list"
+  })
+}
+
+test "the years that have passed since the last save are history" {
+  with_farm_file(() => {
+    write_file("farm.json", encode(small_farm()).replace("2027", "2024"))
+    press(open(), "", "2027–2032")
+  })
+}
+
+test "a damaged file is refused and left alone" {
+  with_farm_file(() => {
+    var farm = small_farm()
+    farm.plant(at(north, 2027), peas)
+    _ = farm.split(at(north, 2028), "East", 30, "West")
+    (good, bad) = each(
+      (`"crop":5`, `"crop":6`),
+      (`"until":2028`, `"until":2027`),
+      (`"ancestors":[1]`, `"ancestors":[]`),
+      (`"acres":30.00`, `"acres":0`),
+      (`"family":"legume"`, `"family":"Legume"`),
+      (`"borders"`, `"boarders"`),
+    )
+
+    damaged = json.encode(farm).replace(good, bad)
+    expect damaged != json.encode(farm)
+    write_file("farm.json", damaged)
+    outcome = run_command("farm.json", has_terminal: true)
+    expect outcome.exit_code == 1 and read_file("farm.json") == damaged
+    expect (outcome.stdout + outcome.stderr).contains("doesn't hold a farm")
+  })
+}
+
+test "the sample never replaces a real farm" {
+  with_farm_file(() => {
+    expect run_command("farm.json --sample", has_terminal: true).exit_code == 1
+    expect saved_farm() == small_farm()
+  })
+}
