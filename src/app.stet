@@ -1,7 +1,9 @@
 // The state of the interface, and what the user can do to it. It knows nothing about the screen.
 import ./crops { CropId }
 import ./farm { Cell, Farm, FieldId, PlanStart, Refusal }
+import ./offers { Offer }
 import ./rotation
+import ./search
 import ./units { Year }
 
 pub type Dialog = pick_crop(Cell) | overrule(Cell, CropId)
@@ -9,10 +11,14 @@ pub type Dialog = pick_crop(Cell) | overrule(Cell, CropId)
 // A line that's shown until the next key.
 pub type Notice = news(Text) | warning(Text)
 
+// The offers that are on show, and the farm as it would be with all of them taken.
+pub data Proposal { offers: List<Offer>, outcome: Frozen<Farm> }
+
 pub type App {
   pub readonly farm: Farm,
   pub readonly field: FieldId?,  // The cursor's row. It's none only if there are no fields.
-  pub readonly year: Year,       // The cursor's column.
+  pub readonly year: Year,  // The cursor's column.
+  pub readonly proposal: Proposal? = none,  // Any other change to the farm withdraws it.
   pub dialog: Dialog? = none,
   pub notice: Notice? = none,
   pub save_problem: Text? = none,  // Why the last save failed, until one succeeds.
@@ -83,6 +89,7 @@ pub fn App.redo(edit self) {
 fn App.swap_farm(edit self, take farm: Farm) -> Frozen<Farm> {
   row = @farm.listed_fields().find_where(id => @field == id) else 0
   before = replace(edit @farm, farm)
+  @proposal = none
   fields = @farm.listed_fields()
   if not fields.any(id => @field == id) { @field = fields.get(row) else fields.last() }
   @year = min(@year, @farm.last_year())
@@ -130,4 +137,50 @@ pub fn App.move_plan(edit self, years: Int) {
   if start < @this_year { return @warn("{start} is over, so it stays history.") }
   _ = @change((edit farm) => farm.move_plan(start))
   @tell("The plan now begins in {start}. The seasons before that count as sown.")
+}
+
+pub fn App.offer_at(self, cell: Cell) -> Offer? {
+  proposal = try @proposal
+  proposal.offers.first_where(offer => offer.cell == cell)
+}
+
+// The totals count the offers that are on show.
+pub fn App.totaled_farm(self) -> read Farm {
+  if @proposal is some(proposal) { proposal.outcome } else { @farm }
+}
+
+pub fn App.toggle_offers(edit self) {
+  if @proposal.take() is not none { return }
+
+  found = search.find_offers(@farm)
+  outcome = with_offers(@farm, found)
+  left = offers.open_cells(outcome).size
+  if left > 0 {
+    @warn("Found no crop within your rules for {left.with_noun("empty cell", "empty cells")}.")
+  } else if found.is_empty() {
+    @tell("The plan has no empty cells. Clear some to get offers for them.")
+  }
+
+  if not found.is_empty() {
+    @proposal = Proposal { offers: found, outcome: Frozen.of(outcome) }
+  }
+}
+
+pub fn App.take_offer(edit self, cell: Cell) {
+  offer = @offer_at(cell) else return @warn("There's no offer for this cell.")
+  var rest = @proposal.take() else panic("an offer is part of a proposal")
+  rest.offers.retain(other => other != offer)
+  @replace_farm(with_offers(@farm, [offer]))
+  if not rest.offers.is_empty() { @proposal = rest }
+}
+
+pub fn App.take_every_offer(edit self) {
+  proposal = @proposal.take() else return @warn("Press o for offers first.")
+  @replace_farm(with_offers(@farm, proposal.offers))
+  @tell("Took {proposal.offers.size.with_noun("offer", "offers")}. u undoes that.")
+}
+
+fn with_offers(take farm: Farm, taken: [Offer]) -> Farm {
+  offers.take_offers(edit farm, taken) catch _ { panic("the search's offers all fit together") }
+  farm
 }

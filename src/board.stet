@@ -55,7 +55,7 @@ pub fn draw(edit frame: Frame, app: App) {
   }
 
   for row, id in fields[top..top + field_rows] { draw_field(edit frame, app, columns, id, row + 1) }
-  draw_totals(edit frame, app.farm, columns, field_rows + 1, crop_rows)
+  draw_totals(edit frame, app.totaled_farm(), columns, field_rows + 1, crop_rows)
 }
 
 fn draw_field(edit frame: Frame, app: App, columns: Columns, id: FieldId, y: Int) {
@@ -93,6 +93,12 @@ fn cell_runs(app: App, cell: Cell, width: Int) -> List<Run> {
 
     name = unicode.truncate(farm.rules.crops[planting.crop].name, width - 1)
     return [Run { text: "{mark}{name}", style }]
+  }
+
+  if app.offer_at(cell) is some(offer) {
+    name = unicode.truncate(farm.rules.crops[offer.crop].name, width - 1)
+    style = Style { ..styles.of_crop(farm.rules, offer.crop), italic: true }
+    return [Run { text: "{styles.offer_mark}{name}", style }]
   }
 
   if cell.year < farm.plan_start { return [Run { text: " ·", style: styles.muted }] }

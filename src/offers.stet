@@ -35,6 +35,16 @@ pub fn is_open(farm: Farm, cell: Cell) -> Bool {
   farm.has_cell(cell) and farm.is_in_plan(cell.year) and farm.planting_at(cell) is none
 }
 
+// In order of year.
+pub fn open_cells(farm: Farm) -> List<Cell> {
+  var cells = List<Cell>()
+  for year in farm.plan_start..=farm.plan_end() {
+    cells += farm.fields.map((field, _) => Cell { field, year }).filter(cell => is_open(farm, cell))
+  }
+
+  cells
+}
+
 pub fn take_offer(edit farm: Farm, offer: Offer) {
   require farm.rules.crops.has(offer.crop)
 

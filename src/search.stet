@@ -70,19 +70,16 @@ pub fn find_offers(farm: Farm, effort: Size = steps_for_each_cell) -> List<Offer
 fn open_slots(farm: Farm) -> List<Slot> {
   ids = farm.rules.crops.keys()
   var slots = List<Slot>()
-  for year in 0..plan_years {
-    for id, field in farm.fields {
-      cell = Cell { field: id, year: farm.plan_start + year }
-      if not offers.is_open(farm, cell) { continue }
-      ruled_out = rotation.ruled_out(farm, cell)
-      var candidates = List<Size>()
-      for position, crop in ids {
-        if not ruled_out.has(crop) { candidates.push(position) }
-      }
-
-      if candidates.is_empty() { continue }
-      slots.push(Slot { cell, year, acres: to_float(field.acres), candidates })
+  for cell in offers.open_cells(farm) {
+    ruled_out = rotation.ruled_out(farm, cell)
+    var candidates = List<Size>()
+    for position, crop in ids {
+      if not ruled_out.has(crop) { candidates.push(position) }
     }
+
+    if candidates.is_empty() { continue }
+    acres = to_float(farm.fields[cell.field].acres)
+    slots.push(Slot { cell, year: cell.year - farm.plan_start, acres, candidates })
   }
 
   for a in 0..slots.size {

@@ -26,6 +26,8 @@ pub fn show(edit app: App) {
 
   cursor_keys(edit app)
   if app.cursor() is some(cell) { cell_keys(edit app, cell) }
+  if ui.is_pressed(:char('o')) { app.toggle_offers() }
+  if ui.is_pressed(:char('e')) { app.take_every_offer() }
   if ui.is_pressed(:char('>')) { app.move_plan(1) }
   if ui.is_pressed(:char('<')) { app.move_plan(-1) }
   if ui.is_pressed(:char('u')) { app.undo() }
@@ -92,7 +94,13 @@ fn status_line(app: App) {
   match app.notice {
     some(:warning(text)) => ui.label(text, style: styles.alarm)
     some(:news(text)) => ui.label(text, style: styles.good)
-    none => ui.label("Enter choose  s sown  u undo  q quit", style: styles.muted)
+    none if app.proposal is not none => {
+      ui.label(
+        "The totals count the offers.  a take this one  e take every one  o hide them",
+        style: styles.caution,
+      )
+    }
+    none => ui.label("Enter choose  s sown  o offers  u undo  q quit", style: styles.muted)
   }
 }
 
@@ -100,6 +108,7 @@ fn cell_keys(edit app: App, cell: Cell) {
   if ui.is_pressed(:enter) { app.open_picker(cell) }
   if ui.is_pressed(:delete) or ui.is_pressed(:backspace) { app.plant(cell, none) }
   if ui.is_pressed(:char('s')) { app.toggle_sown(cell) }
+  if ui.is_pressed(:char('a')) { app.take_offer(cell) }
   if ui.is_pressed(:char('!')) { app.go_to_next_clash(cell) }
   picker.crop_shortcuts(edit app, cell)
 }

@@ -1,0 +1,40 @@
+import ./desk { Desk, down, row }
+import ./fixtures { at, barley, canola, creek, mustard, north, peas, small_farm, south, wheat }
+import ./offers
+
+test "offers are shown and totaled, and change nothing until they're taken" {
+  var desk = Desk(small_farm())
+  screen = desk.press("o")
+  expect row(screen, "North").count("?") == 6 and row(screen, "Empty") == "Empty 200 · · · · · ·"
+  expect desk.app.farm == small_farm()
+  expect not row(desk.press("o"), "North").contains("?")
+}
+
+test "one offer is taken, and then the rest, around what's sown and chosen" {
+  var desk = Desk(small_farm())
+  _ = desk.press("Bs{down}Mo")
+  expect desk.press("a").contains("There's no offer for this cell.")
+
+  _ = desk.press(down)
+  offer = desk.app.offer_at(at(creek, 2027)) else panic("Creek is empty")
+  expect row(desk.press("a"), "Creek").count("?") == 5
+  expect desk.app.farm.planting_at(offer.cell)?.crop == offer.crop
+
+  expect desk.press("e").contains("Took 15 offers.")
+  farm = desk.app.farm
+  expect offers.open_cells(farm).is_empty() and rotation.clashing_cells(farm).is_empty()
+  expect farm.planting_at(at(north, 2027))?.crop == barley and farm.is_sown(at(north, 2027))
+  expect farm.planting_at(at(south, 2027))?.crop == mustard
+  expect desk.press("o").contains("The plan has no empty cells.")
+}
+
+test "any other change withdraws the offers" {
+  var desk = Desk(small_farm())
+  expect desk.press("Wo" + each("P", "u", ">") + "e").contains("Press o for offers first.")
+}
+
+test "it says how many cells it couldn't fill" {
+  var farm = small_farm()
+  for crop in [wheat, barley, mustard, peas] { farm.remove_crop(crop) }
+  expect Desk(farm).press("o").contains("Found no crop within your rules for 12 empty cells.")
+}
