@@ -6,7 +6,7 @@ import ./rotation
 import ./search
 import ./units { Year }
 
-pub type Dialog = pick_crop(Cell) | overrule(Cell, CropId)
+pub type Dialog = pick_crop(Cell) | overrule(Cell, CropId) | crop_list(CropId?) | edit_crop(CropId?)
 
 // A line that's shown until the next key.
 pub type Notice = news(Text) | warning(Text)

@@ -3,6 +3,7 @@ import extra/term_ui as ui
 import extra/tui { Run }
 import ./app { App, Dialog }
 import ./board
+import ./crop_screens
 import ./farm { Cell, Farm }
 import ./picker
 import ./rotation
@@ -26,6 +27,7 @@ pub fn show(edit app: App) {
 
   cursor_keys(edit app)
   if app.cursor() is some(cell) { cell_keys(edit app, cell) }
+  if ui.is_pressed(:char('c')) { app.dialog = :crop_list(none) }
   if ui.is_pressed(:char('o')) { app.toggle_offers() }
   if ui.is_pressed(:char('e')) { app.take_every_offer() }
   if ui.is_pressed(:char('>')) { app.move_plan(1) }
@@ -41,6 +43,8 @@ fn show_dialog(edit app: App, dialog: Dialog) {
   match dialog {
     :pick_crop(cell) => picker.pick_crop(edit app, cell)
     :overrule(cell, crop) => picker.overrule(edit app, cell, crop)
+    :crop_list(start) => crop_screens.crop_list(edit app, start)
+    :edit_crop(id) => crop_screens.edit_crop(edit app, id)
   }
 }
 
@@ -100,7 +104,7 @@ fn status_line(app: App) {
         style: styles.caution,
       )
     }
-    none => ui.label("Enter choose  s sown  o offers  u undo  q quit", style: styles.muted)
+    none => ui.label("Enter choose  s sown  o offers  c crops  u undo  q quit", style: styles.muted)
   }
 }
 

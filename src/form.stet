@@ -1,0 +1,75 @@
+// A dialog of questions, each answered with a line of text.
+import bytes { Bytes, encode_to, try_decode }
+import unicode
+import extra/term_ui as ui
+import ./parts
+import ./styles
+
+pub data Question { label: Text, answer: Text = "", example: Text = "" }
+
+// `question` is the position of the answer that has to be changed.
+pub data Mistake { question: Size, message: Text }
+
+type Draft { answers: List<Text>, problem: Text = "" }
+Draft is Bytes
+
+// Calls `submit` with the trimmed answers. Returns true once that succeeds, or the user cancels.
+pub fn ask(title: Str, questions: [Question], submit: fn([Text]) fails Mistake) -> Bool {
+  var is_finished = false
+  initial = Draft { answers: questions.map(question => question.answer) }
+  ui.dialog("form", title, width: :fixed(76), gap: 1, () => {
+    ui.with_state("form", title, initial, try_decode<Draft>, encode_to<Draft>, (edit draft) => {
+      if inputs(questions, edit draft.answers) {
+        is_finished = true
+        submit(draft.answers.map(answer => Text(unicode.trim(answer)))) catch mistake {
+          is_finished = false
+          draft.problem = mistake.message
+          ui.focus(questions[mistake.question].label)
+        }
+      }
+
+      if not draft.problem.is_empty() { ui.text(draft.problem, style: styles.alarm) }
+      parts.hint("Enter next line, and at the last, save  ↑↓ move  Esc cancel")
+      if ui.is_pressed(:escape) { is_finished = true }
+    })
+  })
+
+  is_finished
+}
+
+// Returns true when Enter is pressed in the last one.
+fn inputs(questions: [Question], edit answers: List<Text>) -> Bool {
+  var is_submitted = false
+  ui.column(
+    () => for position, question in questions {
+      ui.row(() => {
+        style = if ui.has_focus(question.label) { styles.heading } else { styles.plain }
+        ui.label(question.label, style: style, width: :fixed(24))
+        if ui.text_input(question.label, edit answers[position], placeholder: question.example) {
+          if questions.get(position + 1) is some(next) {
+            ui.focus(next.label)
+          } else {
+            is_submitted = true
+          }
+        }
+      })
+    }
+  )
+
+  is_submitted
+}
+
+// Checks a name, which mustn't be blank or the same as one of the `taken` ones.
+pub fn name_from(answers: [Text], question: Size, taken: [Text]) -> Text {
+  name = answers[question]
+  if name.is_empty() { fail Mistake { question, message: "It needs a name." } }
+  if name.chars.any(char => char.is_unsafe_to_print()) {
+    fail Mistake { question, message: "That name has a character that can't be printed." }
+  }
+
+  if taken.any(other => unicode.name_key(other) == unicode.name_key(name)) {
+    fail Mistake { question, message: "The name {name} is taken." }
+  }
+
+  name
+}
