@@ -6,7 +6,14 @@ import ./rotation
 import ./search
 import ./units { Year }
 
-pub type Dialog = pick_crop(Cell) | overrule(Cell, CropId) | crop_list(CropId?) | edit_crop(CropId?)
+const no_crops = "There are no crops yet. Press c to add one."
+
+pub type Dialog =
+  | pick_crop(Cell)
+  | overrule(Cell, CropId)
+  | crop_list(CropId?)
+  | edit_crop(CropId?)
+  | rules
 
 // A line that's shown until the next key.
 pub type Notice = news(Text) | warning(Text)
@@ -114,9 +121,14 @@ pub fn App.plant(edit self, cell: Cell, crop: CropId?) {
 }
 
 pub fn App.open_picker(edit self, cell: Cell) {
-  if @farm.rules.crops.is_empty() { return @warn("There are no crops yet. Press c to add one.") }
+  if @farm.rules.crops.is_empty() { return @warn(no_crops) }
   @farm.check_changeable(cell) catch refusal { return @warn(refusal.message) }
   @dialog = :pick_crop(cell)
+}
+
+pub fn App.open_rules(edit self) {
+  if @farm.rules.crops.is_empty() { return @warn(no_crops) }
+  @dialog = :rules
 }
 
 pub fn App.toggle_sown(edit self, cell: Cell) {

@@ -7,6 +7,7 @@ import ./crop_screens
 import ./farm { Cell, Farm }
 import ./picker
 import ./rotation
+import ./rule_grid
 import ./styles
 import ./wording
 
@@ -28,6 +29,7 @@ pub fn show(edit app: App) {
   cursor_keys(edit app)
   if app.cursor() is some(cell) { cell_keys(edit app, cell) }
   if ui.is_pressed(:char('c')) { app.dialog = :crop_list(none) }
+  if ui.is_pressed(:char('r')) { app.open_rules() }
   if ui.is_pressed(:char('o')) { app.toggle_offers() }
   if ui.is_pressed(:char('e')) { app.take_every_offer() }
   if ui.is_pressed(:char('>')) { app.move_plan(1) }
@@ -45,6 +47,7 @@ fn show_dialog(edit app: App, dialog: Dialog) {
     :overrule(cell, crop) => picker.overrule(edit app, cell, crop)
     :crop_list(start) => crop_screens.crop_list(edit app, start)
     :edit_crop(id) => crop_screens.edit_crop(edit app, id)
+    :rules => rule_grid.show(edit app)
   }
 }
 
@@ -104,7 +107,10 @@ fn status_line(app: App) {
         style: styles.caution,
       )
     }
-    none => ui.label("Enter choose  s sown  o offers  c crops  u undo  q quit", style: styles.muted)
+    none => ui.label(
+      "Enter choose  s sown  o offers  c crops  r rules  u undo  q quit",
+      style: styles.muted,
+    )
   }
 }
 
