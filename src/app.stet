@@ -4,7 +4,7 @@ import ./farm { Cell, Farm, FieldId, PlanStart, Refusal }
 import ./offers { Offer }
 import ./rotation
 import ./search
-import ./units { Year }
+import ./units { FieldAcres, Year }
 
 const no_crops = "There are no crops yet. Press c to add one."
 
@@ -14,6 +14,13 @@ pub type Dialog =
   | crop_list(CropId?)
   | edit_crop(CropId?)
   | rules
+  | add_field
+  | edit_field(FieldId)
+  | neighbors(Cell)
+  | split(Cell)
+  | pick_partner(Cell)
+  | join(Cell, FieldId)
+  | remove_field(FieldId)
 
 // A line that's shown until the next key.
 pub type Notice = news(Text) | warning(Text)
@@ -195,4 +202,44 @@ pub fn App.take_every_offer(edit self) {
 fn with_offers(take farm: Farm, taken: [Offer]) -> Farm {
   offers.take_offers(edit farm, taken) catch _ { panic("the search's offers all fit together") }
   farm
+}
+
+pub fn App.add_field(edit self, name: Str, acres: FieldAcres) {
+  var field = @field
+  _ = @change((edit farm) => field = farm.add_field(name, acres))
+  @field = field
+  @tell("Added {name}. Press n to tick its neighbors, and go left to enter its history.")
+}
+
+pub fn App.open_neighbors(edit self, cell: Cell) {
+  if not @farm.has_cell(cell) { return @warn(Refusal.no_such_season.message) }
+  @dialog = :neighbors(cell)
+}
+
+pub fn App.toggle_border(edit self, a: FieldId, b: FieldId) {
+  _ = @change((edit farm) => {
+    if farm.are_neighbors(a, b) { farm.remove_border(a, b) } else { farm.add_border(a, b) }
+  })
+}
+
+// Opens a dialog that splits or joins the cell's field, unless it can't be.
+pub fn App.open_reshaping(edit self, cell: Cell, dialog: Dialog) {
+  @farm.check_last_shape(cell) catch refusal { return @warn(refusal.message) }
+  @dialog = dialog
+}
+
+pub fn App.split(edit self, cell: Cell, first_name: Str, acres: FieldAcres, second_name: Str) {
+  var part = cell.field
+  if @change((edit farm) => part = farm.split(cell, first_name, acres, second_name).0) {
+    @field = part
+    @tell("Both parts have the old field's neighbors. Press n to untick any that don't touch.")
+  }
+}
+
+pub fn App.join(edit self, cell: Cell, other: FieldId, name: Str) {
+  var joined = cell.field
+  if @change((edit farm) => joined = farm.join(cell, other, name)) {
+    @field = joined
+    @tell("Joined. Any season in which the two plans differed is now empty.")
+  }
 }

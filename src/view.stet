@@ -5,6 +5,7 @@ import ./app { App, Dialog }
 import ./board
 import ./crop_screens
 import ./farm { Cell, Farm }
+import ./field_screens
 import ./picker
 import ./rotation
 import ./rule_grid
@@ -30,6 +31,7 @@ pub fn show(edit app: App) {
   if app.cursor() is some(cell) { cell_keys(edit app, cell) }
   if ui.is_pressed(:char('c')) { app.dialog = :crop_list(none) }
   if ui.is_pressed(:char('r')) { app.open_rules() }
+  if ui.is_pressed(:char('f')) { app.dialog = :add_field }
   if ui.is_pressed(:char('o')) { app.toggle_offers() }
   if ui.is_pressed(:char('e')) { app.take_every_offer() }
   if ui.is_pressed(:char('>')) { app.move_plan(1) }
@@ -48,6 +50,13 @@ fn show_dialog(edit app: App, dialog: Dialog) {
     :crop_list(start) => crop_screens.crop_list(edit app, start)
     :edit_crop(id) => crop_screens.edit_crop(edit app, id)
     :rules => rule_grid.show(edit app)
+    :add_field => field_screens.add_field(edit app)
+    :edit_field(id) => field_screens.edit_field(edit app, id)
+    :neighbors(cell) => field_screens.neighbors(edit app, cell)
+    :split(cell) => field_screens.split(edit app, cell)
+    :pick_partner(cell) => field_screens.pick_partner(edit app, cell)
+    :join(cell, other) => field_screens.join(edit app, cell, other)
+    :remove_field(id) => field_screens.remove(edit app, id)
   }
 }
 
@@ -108,7 +117,7 @@ fn status_line(app: App) {
       )
     }
     none => ui.label(
-      "Enter choose  s sown  o offers  c crops  r rules  u undo  q quit",
+      "Enter choose  s sown  o offers  c crops  r rules  f field  u undo  q quit",
       style: styles.muted,
     )
   }
@@ -121,6 +130,12 @@ fn cell_keys(edit app: App, cell: Cell) {
   if ui.is_pressed(:char('a')) { app.take_offer(cell) }
   if ui.is_pressed(:char('!')) { app.go_to_next_clash(cell) }
   picker.crop_shortcuts(edit app, cell)
+
+  if ui.is_pressed(:char('i')) { app.dialog = :edit_field(cell.field) }
+  if ui.is_pressed(:char('n')) { app.open_neighbors(cell) }
+  if ui.is_pressed(:char('/')) { app.open_reshaping(cell, :split(cell)) }
+  if ui.is_pressed(:char('+')) { app.open_reshaping(cell, :pick_partner(cell)) }
+  if ui.is_pressed(:char('x')) { app.dialog = :remove_field(cell.field) }
 }
 
 fn cursor_keys(edit app: App) {

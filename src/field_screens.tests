@@ -1,0 +1,64 @@
+import ./desk { Desk, down, escape, left, right, row }
+import ./fixtures { creek, north, small_farm }
+
+const clear_line = "\x15"
+
+test "a farm is entered from nothing" {
+  var desk = Desk(Farm.new(2027))
+  _ = desk.press("caOats\r\r\r2\r\r\r\r{escape}")
+  screen = desk.press("fHome\r80.5\r{left}O")
+  expect row(screen, "Home") == "Home 80.5 Oats ░ ░ O O O O"
+}
+
+test "a field needs a name of its own, and some acres" {
+  var desk = Desk(small_farm())
+  expect desk.press("fnorth\r10\r").contains("The name north is taken.")
+  expect desk.press(" 40\r{clear_line}" + each("", "0", "-3", "1,5", "1000001") + "\r")
+    .contains("Give the acres")
+  expect desk.app.farm == small_farm()
+}
+
+test "a field is corrected" {
+  expect row(Desk(small_farm()).press("i 40\r{clear_line}40\r"), "North")
+    .starts_with("North 40 40 ·")
+}
+
+test "a neighbor is ticked and unticked" {
+  var desk = Desk(small_farm())
+  _ = desk.press("n {down} ")
+  expect desk.press(escape).contains("North in 2027 · 100 acres · next to Creek")
+}
+
+test "both parts of a split are shaded by the old field's crop" {
+  var desk = Desk(small_farm())
+  expect desk.press("C{right}/\r100\r\r").contains("has to be smaller")
+  screen = desk.press("{clear_line}25\r\r")
+  expect row(screen, "↳ North 1") == "↳ North 1 25 WB░░░ WB░░P WB░MP WBCMP WBCMP"
+  expect row(screen, "↳ North 2") == "↳ North 2 75 WB░░░ WB░░P WB░MP WBCMP WBCMP"
+  expect desk.press(left).contains("Split from North in 2028.")
+}
+
+test "a joined field is shaded by the crops of both, until the join is taken back" {
+  var desk = Desk(small_farm())
+  screen = desk.press("C{down}{down}P{right}+\r\r")
+  expect row(screen, "↳ Creek+") == "↳ Creek+Nor… 140 WB░░░ WB░░░ WB░MP WBCMP WBCMP"
+  expect desk.press("x").contains("The land goes back to Creek and North")
+  _ = desk.press("y")
+  expect desk.app.farm.listed_fields() == small_farm().listed_fields()
+}
+
+test "a join that would erase a sown crop is refused" {
+  var desk = Desk(small_farm())
+  expect desk.press("Ws+\r\r").contains("They're sown differently")
+    and desk.app.farm.fields.size == 3
+}
+
+test "the cursor stays in the table as fields are removed and put back" {
+  var desk = Desk(small_farm())
+  _ = desk.press("xyxy")
+  expect desk.app.field == creek
+  _ = desk.press("xy")
+  expect desk.app.cursor() is none
+  _ = desk.press("uuu")
+  expect desk.app.farm == small_farm() and desk.app.field == creek
+}
