@@ -21,6 +21,7 @@ pub type Dialog =
   | pick_partner(Cell)
   | join(Cell, FieldId)
   | remove_field(FieldId)
+  | field_sheet(FieldId)
 
 // A line that's shown until the next key.
 pub type Notice = news(Text) | warning(Text)
@@ -36,6 +37,7 @@ pub type App {
   pub dialog: Dialog? = none,
   pub notice: Notice? = none,
   pub save_problem: Text? = none,  // Why the last save failed, until one succeeds.
+  pub wants_sheets: Bool = false,  // The user has just asked for the sheets to be written.
   this_year: PlanStart,
   undo_steps: List<Frozen<Farm>> = [],
   redo_steps: List<Frozen<Farm>> = [],

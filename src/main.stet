@@ -11,6 +11,7 @@ import extra/term_ui as ui
 import ./app { App }
 import ./farm { Farm, PlanStart }
 import ./sample
+import ./sheets
 import ./storage { ChangedElsewhere }
 import ./view
 
@@ -18,6 +19,7 @@ import ./view
 data Options {
   file: cli.File,
   sample: Bool,  // start a new FILE with a made-up farm
+  print: Bool,   // print each field's history and plan, and change nothing
 }
 
 Options is cli.Cli { file as "FILE" }
@@ -65,12 +67,27 @@ fn autosave(path: Path, edit state: State) {
   }
 }
 
+fn write_sheets(farm_path: Path, edit app: App) {
+  path: Path = "field-sheets.txt"
+  {
+    if io.is_same_file(path, farm_path) {
+      return app.warn("Not written: that's the farm's own file.")
+    }
+
+    io.save(path, sheets.all_sheets(app.farm))
+    app.tell("Wrote {sheets.file_name} in the working folder, ready to print.")
+  } catch e {
+    app.warn("Not written: {e.unquoted()}")
+  }
+}
+
 // Takes over the terminal, runs the view until it ends, and then puts the terminal back.
 fn run_on_screen(path: Path, edit state: State) -> ui.Ending {
   options = ui.Options { uses_mouse: false, uses_alt: false }
   (ending, received) = terminal.full_screen(time_to_stop, screen => with ScreenIo = screen.io() {
     ui.run(edit state, options, (edit draft, edit provider) => with ui.View = edit provider {
       view.show(edit draft.app)
+      if replace(edit draft.app.wants_sheets, false) { write_sheets(path, edit draft.app) }
       autosave(path, edit draft)
     })
   })
@@ -94,7 +111,12 @@ fn save_at_exit(path: Path, edit state: State) {
   }
 }
 
-fn run(options: Options) -> ui.Ending {
+fn print_sheets(take farm: Farm, this_year: PlanStart) {
+  farm.catch_up(this_year)
+  io.write_stdout(sheets.all_sheets(farm)) catch e { fail Failure { message: "can't print: {e}" } }
+}
+
+fn run(options: Options) -> u8 {
   path = options.file.path()
   this_year = PlanStart.of(time.date(Clock.now()).year)
     else fail Failure { message: "the computer's clock is far off" }
@@ -103,21 +125,25 @@ fn run(options: Options) -> ui.Ending {
     fail Failure { message: "that file already holds a farm, so leave out --sample" }
   }
 
-  farm = saved else if options.sample { sample.sample_farm(this_year) } else { Farm.new(this_year) }
-  var state = State { app: App.new(farm, this_year), saved }
+  farm = if options.sample { some(sample.sample_farm(this_year)) } else { saved }
+  if options.print {
+    print_sheets(farm else fail Failure { message: "there's no such file to print" }, this_year)
+    return 0
+  }
+
+  var state = State { app: App.new(farm else Farm.new(this_year), this_year), saved }
   ending = run_on_screen(path, edit state) catch e {
     fail Failure { message: "can't use the terminal: {e}" }
   }
 
   save_at_exit(path, edit state)
-  ending
-}
-
-fn main() -> u8 {
-  options = cli.read<Options>("fields") catch e { return cli.report(e) }
-  ending = run(options) catch failure { return io.report(1, "fields: {failure.message}") }
   match ending {
     :quit => 0
     :interrupted => 130  // as a shell reports Ctrl-C
   }
+}
+
+fn main() -> u8 {
+  options = cli.read<Options>("fields") catch e { return cli.report(e) }
+  run(options) catch failure { io.report(1, "fields: {failure.message}") }
 }

@@ -138,3 +138,25 @@ test "the sample never replaces a real farm" {
     expect saved_farm() == small_farm()
   })
 }
+
+test "the sheets are printed, or written from the table, and the farm is left alone" {
+  with_farm_file(() => {
+    printed = run_command("farm.json --print")
+    expect printed.exit_code == 0 and printed.stdout.count("\nPlan\n") == 3
+    expect run_command("missing.json --print").exit_code == 1
+
+    program = open()
+    press(program, "p", "North, 100 acres")
+    press(program, "w", "Wrote field-sheets.txt")
+    expect read_file("field-sheets.txt") == printed.stdout and saved_farm() == small_farm()
+  })
+}
+
+test "the sheets never replace the farm's own file" {
+  with_farm_file(() => {
+    write_file("field-sheets.txt", encode(small_farm()))
+    program = start_command("field-sheets.txt", has_terminal: true)
+    press(program, "pw", "Not written")
+    expect read_file("field-sheets.txt") == encode(small_farm())
+  })
+}

@@ -6,6 +6,7 @@ import ./board
 import ./crop_screens
 import ./farm { Cell, Farm }
 import ./field_screens
+import ./pages
 import ./picker
 import ./rotation
 import ./rule_grid
@@ -57,6 +58,7 @@ fn show_dialog(edit app: App, dialog: Dialog) {
     :pick_partner(cell) => field_screens.pick_partner(edit app, cell)
     :join(cell, other) => field_screens.join(edit app, cell, other)
     :remove_field(id) => field_screens.remove(edit app, id)
+    :field_sheet(id) => pages.field_sheet(edit app, id)
   }
 }
 
@@ -131,6 +133,7 @@ fn cell_keys(edit app: App, cell: Cell) {
   if ui.is_pressed(:char('!')) { app.go_to_next_clash(cell) }
   picker.crop_shortcuts(edit app, cell)
 
+  if ui.is_pressed(:char('p')) { app.dialog = :field_sheet(cell.field) }
   if ui.is_pressed(:char('i')) { app.dialog = :edit_field(cell.field) }
   if ui.is_pressed(:char('n')) { app.open_neighbors(cell) }
   if ui.is_pressed(:char('/')) { app.open_reshaping(cell, :split(cell)) }

@@ -1,0 +1,47 @@
+import ./fixtures { at, canola, creek, mustard, north, peas, small_farm, south, wheat }
+
+test "a joined field's sheet has the history of all its land, and its plan" {
+  var farm = small_farm()
+  farm.plant(at(creek, 2026), canola)
+  farm.plant(at(north, 2025), peas)
+  farm.plant(at(north, 2027), wheat)
+  farm.set_sown(at(north, 2027), true)
+  joined = farm.join(at(north, 2028), creek, "Big")
+  farm.plant(at(joined, 2028), mustard)
+
+  expected = """
+    Big, 140 acres
+    ==============
+    Joined from North and Creek in 2028.
+    Next to South.
+
+    History
+      2025  on North: Peas
+      2026  on Creek: Canola
+
+    Plan
+      2027  on North: Wheat, sown · margin $20,000 · harvest in weeks 30–31
+      2027  on Creek: Nothing planned · ruled out: Canola, Mustard, Peas
+      2028  Mustard, planned · margin $21,000
+            ! Mustard waits 2 years after any brassica: Creek has Canola in 2026.
+      2029  Nothing planned · ruled out: Canola, Mustard
+      2030  Nothing planned · ruled out: Canola, Mustard
+      2031  Nothing planned · ruled out: Canola
+      2032  Nothing planned
+    """
+  expect sheet(farm, joined).join("\n") == expected
+}
+
+test "a field that's gone has a history and no plan" {
+  var farm = small_farm()
+  farm.plant(at(creek, 2020), wheat)
+  _ = farm.split(at(creek, 2021), "East", 10, "West")
+  expect sheet(farm, creek)[2..]
+    == ["Split into East and West in 2021.", "", "History", "  2020  Wheat"]
+}
+
+test "a name from an edited file can't send codes to the terminal" {
+  var farm = small_farm()
+  farm.correct_field(south, "\x1b[2J", 10)
+  expect not all_sheets(farm).contains("\x1b")
+}
