@@ -22,6 +22,8 @@ pub type Dialog =
   | join(Cell, FieldId)
   | remove_field(FieldId)
   | field_sheet(FieldId)
+  | year_summary
+  | help
 
 // A line that's shown until the next key.
 pub type Notice = news(Text) | warning(Text)

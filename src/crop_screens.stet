@@ -36,7 +36,7 @@ fn cell_text(crop: Crop, column: Size) -> Text {
 pub fn crop_list(edit app: App, start: CropId?) {
   rules = app.farm.rules
   ids = rules.crops.keys()
-  ui.dialog("crops", "Crops", width: :fixed(78), gap: 1, () => {
+  ui.dialog("crops", "Crops", width: parts.dialog_width, gap: 1, () => {
     parts.with_position(ids.find_where(id => start == id) else 0, (edit selected) => {
       height = ui.Length.fixed(min(ids.size, 12) + 1)
       selected = ui.table_list(

@@ -69,7 +69,7 @@ pub fn neighbors(edit app: App, cell: Cell) {
   ui.dialog(
     "neighbors",
     title,
-    width: :fixed(64),
+    width: parts.dialog_width,
     gap: 1,
     () => parts.with_position(0, (edit selected) => {
       selected = ui.list(
@@ -125,7 +125,7 @@ pub fn pick_partner(edit app: App, cell: Cell) {
   ui.dialog(
     "partner",
     title,
-    width: :fixed(64),
+    width: parts.dialog_width,
     gap: 1,
     () => parts.with_position(0, (edit selected) => {
       selected = ui.list(

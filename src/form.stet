@@ -17,7 +17,7 @@ Draft is Bytes
 pub fn ask(title: Str, questions: [Question], submit: fn([Text]) fails Mistake) -> Bool {
   var is_finished = false
   initial = Draft { answers: questions.map(question => question.answer) }
-  ui.dialog("form", title, width: :fixed(76), gap: 1, () => {
+  ui.dialog("form", title, width: parts.dialog_width, gap: 1, () => {
     ui.with_state("form", title, initial, try_decode<Draft>, encode_to<Draft>, (edit draft) => {
       if inputs(questions, edit draft.answers) {
         is_finished = true

@@ -4,10 +4,31 @@ import ./app { App }
 import ./farm { FieldId }
 import ./parts
 import ./sheets
+import ./year_summary
+
+const help_text = """
+  Plan                                 Farm
+    arrows  move, and left for history   c  crops, waiting periods and needs
+    Enter   choose a crop from a list    r  rules for following, neighbors
+    W, P…   plant a crop by its key      f  add a field
+    Delete  empty the cell               i  correct its name or acres
+    s       mark it as sown, or not      n  tick its neighbors
+    o       show offers, or hide them    /  split it from this year on
+    a, e    take this offer, every one   +  join it to another
+    !       go to the next broken rule   x  remove it, or take back / or +
+    >, <    move the plan on or back
+    u       undo, and Ctrl-R redoes    Read
+    q       quit (it's always saved)     y  this year's totals and harvest
+                                         p  this field's history and plan
+  In the table
+    WB░░P  an empty cell's choices, shaded where a crop is ruled out
+    • sown   ? an offer   ! breaks a rule   ▼▲ over a tenth off the need
+    w31 240  the busiest harvest week, and its acres
+  """
 
 // Lines that scroll if there are too many, above a line of keys.
 fn page(edit app: App, title: Str, lines: [Text], keys: Str, handlers: fn(edit App)) {
-  ui.dialog("page", title, width: :fixed(78), height: :percent(90), () => {
+  ui.dialog("page", title, width: parts.dialog_width, height: :percent(90), () => {
     ui.scroll(
       title,
       () => for line in lines {
@@ -25,4 +46,17 @@ pub fn field_sheet(edit app: App, id: FieldId) {
   page(edit app, "History and plan", sheets.sheet(app.farm, id), keys, (edit current) => {
     if ui.is_pressed(:char('w')) { (current.wants_sheets, current.dialog) = (true, none) }
   })
+}
+
+pub fn year(edit app: App) {
+  title = "{app.year}{if app.proposal is none { "" } else { ", with the offers" }}"
+  lines = year_summary.lines(app.totaled_farm(), app.year)
+  page(edit app, title, lines, "←→ other years  ", (edit current) => {
+    if ui.is_pressed(:left) { current.move_cursor(0, -1) }
+    if ui.is_pressed(:right) { current.move_cursor(0, 1) }
+  })
+}
+
+pub fn help(edit app: App) {
+  page(edit app, "Keys", help_text.lines().map(line => Text(line)), "", (edit _) => {})
 }

@@ -4,6 +4,9 @@ import extra/term_ui as ui
 import ./app { App }
 import ./styles
 
+// As wide as the usual terminal, so that no scraps of the table show at the sides.
+pub const dialog_width = ui.Length.fixed(80)
+
 type Position { row: Size }
 Position is Bytes
 
@@ -24,7 +27,7 @@ pub fn hint(text: Str) { ui.text(text, style: styles.muted) }
 // Asks a question, closes at either answer, and returns true when that's yes.
 pub fn confirm(edit app: App, question: Str, lines: [Text], action: Str) -> Bool {
   var is_confirmed = false
-  ui.dialog("confirm", question, width: :fixed(76), gap: 1, () => {
+  ui.dialog("confirm", question, width: dialog_width, gap: 1, () => {
     ui.text(lines.join("\n"))
     hint("y {action}  Esc cancel")
     if ui.is_pressed(:char('y')) { is_confirmed = true }

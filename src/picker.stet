@@ -48,7 +48,7 @@ pub fn pick_crop(edit app: App, cell: Cell) {
   ui.dialog(
     "pick",
     title,
-    width: :fixed(76),
+    width: parts.dialog_width,
     gap: 1,
     () => parts.with_position(current, (edit selected) => {
       selected = ui.list("crops", ids.size, selected, height: :fixed(min(ids.size, 12)), row => {

@@ -42,7 +42,7 @@ fn sentence(rules: Rulebook, topic: Topic, row: CropId, column: CropId) -> Text 
 // The farm has to have a crop.
 pub fn show(edit app: App) {
   ids = app.farm.rules.crops.keys()
-  ui.dialog("rules", "Rules", width: :fixed(76), gap: 1, () => {
+  ui.dialog("rules", "Rules", width: parts.dialog_width, gap: 1, () => {
     ui.with_state("grid", "", Position {}, try_decode<Position>, encode_to<Position>, (edit at) => {
       (row, column) = (ids[at.row], ids[at.column])
       ui.label(at.topic.title, style: styles.heading)

@@ -115,7 +115,7 @@ fn Search.new(farm: Farm, take slots: List<Slot>) -> Search {
     margins: crops.map((_, crop) => F64(crop.margin) / F64(max(largest_margin, 1))),
     clashes: clash_table(farm.rules, slots[0].cell.field),
     acres: planted.map(total => crops.map((id, _) => to_float(total.of_crop(id)))),
-    farm_acres: to_float(planted[0].empty + planted[0].by_crop.values().sum()),
+    farm_acres: to_float(planted[0].whole()),
     field_acres: slots.sum(slot => slot.acres) / F64(slots.size),
     slots,
   }

@@ -20,6 +20,8 @@ spec fn area_growing(fields: [Field], year: Year, crop: CropId) -> Int {
 
 pub fn Acreage.of_crop(self, crop: CropId) -> Acres { @by_crop.get(crop) else 0 }
 
+pub fn Acreage.whole(self) -> Acres { @by_crop.values().sum() + @empty }
+
 pub fn acreage(farm: Farm, year: Year) -> Acreage {
   // Every acre is counted once, under the crop that's on it.
   claim result.by_crop.values().sum(acres => acres.units) + result.empty.units == farm.size_in(year)

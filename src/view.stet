@@ -23,7 +23,12 @@ pub fn show(edit app: App) {
   })
 
   title(app.farm)
-  ui.canvas((edit frame) => board.draw(edit frame, app))
+  if app.farm.fields.is_empty() {
+    welcome(app.farm)
+  } else {
+    ui.canvas((edit frame) => board.draw(edit frame, app))
+  }
+
   ui.separator()
   ui.column(height: :fixed(2), () => if app.cursor() is some(cell) { details(app.farm, cell) })
   status_line(app)
@@ -33,6 +38,8 @@ pub fn show(edit app: App) {
   if ui.is_pressed(:char('c')) { app.dialog = :crop_list(none) }
   if ui.is_pressed(:char('r')) { app.open_rules() }
   if ui.is_pressed(:char('f')) { app.dialog = :add_field }
+  if ui.is_pressed(:char('y')) { app.dialog = :year_summary }
+  if ui.is_pressed(:char('?')) { app.dialog = :help }
   if ui.is_pressed(:char('o')) { app.toggle_offers() }
   if ui.is_pressed(:char('e')) { app.take_every_offer() }
   if ui.is_pressed(:char('>')) { app.move_plan(1) }
@@ -59,6 +66,8 @@ fn show_dialog(edit app: App, dialog: Dialog) {
     :join(cell, other) => field_screens.join(edit app, cell, other)
     :remove_field(id) => field_screens.remove(edit app, id)
     :field_sheet(id) => pages.field_sheet(edit app, id)
+    :year_summary => pages.year(edit app)
+    :help => pages.help(edit app)
   }
 }
 
@@ -76,6 +85,15 @@ fn title(farm: Farm) {
         style: styles.alarm,
       )
     }
+  })
+}
+
+fn welcome(farm: Farm) {
+  ui.column(height: :fill, gap: 1, padding: (2, 1), () => {
+    ui.text("This farm has {farm.rules.crops.size.with_noun("crop", "crops")} and no fields yet.")
+    ui.text("Press c to add your crops, and how long each must stay away.")
+    ui.text("Press r to say what may follow what, and what shouldn't be neighbors.")
+    ui.text("Press f to add each field.")
   })
 }
 
@@ -110,8 +128,9 @@ fn crop_keys(farm: Farm, cell: Cell) {
 fn status_line(app: App) {
   if app.save_problem is some(problem) { ui.label("Not saved: {problem}", style: styles.alarm) }
   match app.notice {
-    some(:warning(text)) => ui.label(text, style: styles.alarm)
-    some(:news(text)) => ui.label(text, style: styles.good)
+    some(:warning(text)) => ui.text(text, style: styles.alarm)
+    some(:news(text)) => ui.text(text, style: styles.good)
+    none if app.dialog is not none => ui.label(" ")
     none if app.proposal is not none => {
       ui.label(
         "The totals count the offers.  a take this one  e take every one  o hide them",
@@ -119,7 +138,7 @@ fn status_line(app: App) {
       )
     }
     none => ui.label(
-      "Enter choose  s sown  o offers  c crops  r rules  f field  u undo  q quit",
+      "Enter choose  s sown  o offers  y year  p print  u undo  ? all keys  q quit",
       style: styles.muted,
     )
   }

@@ -38,3 +38,9 @@ test "it says how many cells it couldn't fill" {
   for crop in [wheat, barley, mustard, peas] { farm.remove_crop(crop) }
   expect Desk(farm).press("o").contains("Found no crop within your rules for 12 empty cells.")
 }
+
+test "a new farm says how to begin, and ? lists the keys" {
+  var desk = Desk(Farm.new(2027))
+  expect desk.press("").contains("Press f to add each field.")
+  expect desk.press("?").contains("the busiest harvest week")
+}

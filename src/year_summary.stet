@@ -1,0 +1,58 @@
+// One year in full: acreage against need, margin, and a chart of the harvest weeks.
+import time
+import unicode
+import zone
+import ./farm { Farm }
+import ./totals { Acreage, dollars_text }
+import ./units { Acres, Week, Year, acres_text }
+
+const bar_width = 36
+
+pub fn lines(farm: Farm, year: Year) -> List<Text> {
+  total = totals.acreage(farm, year)
+  acreage_lines(farm, total) + ["", "Acres to harvest each week"] + harvest_lines(farm, total, year)
+}
+
+fn row(name: Str, acres: Str, margin: Str, need: Str) -> Text {
+  "{unicode.fit(name, 16)}{acres.pad_start(11)}{margin.pad_start(14)}   {need}".trim_end()
+}
+
+fn acreage_lines(farm: Farm, total: Acreage) -> List<Text> {
+  var rows: List<Text> = [row("Crop", "Acres", "Margin", "Need")]
+  for id, crop in farm.rules.crops {
+    acres = total.of_crop(id)
+    need = if crop.need is some(needed) { comparison(acres, needed) } else { "" }
+    rows.push(row(crop.name, acres_text(acres), dollars_text(totals.margin_of(crop, acres)), need))
+  }
+
+  if total.empty > 0 { rows.push(row("Empty", acres_text(total.empty), "", "")) }
+  rows.push(row("Whole farm", acres_text(total.whole()), dollars_text(total.margin(farm)), ""))
+  rows
+}
+
+fn comparison(acres: Acres, need: Acres) -> Text {
+  verdict: Text = match totals.standing(acres, need) {
+    :short => "{acres_text(need - acres)} short"
+    :close => "close"
+    :over => "{acres_text(acres - need)} over"
+  }
+
+  "{acres_text(need)}: {verdict}"
+}
+
+fn harvest_lines(farm: Farm, total: Acreage, year: Year) -> List<Text> {
+  busiest = total.busiest_weeks(farm).first() else return ["Nothing to harvest."]
+  total.harvest_weeks(farm).map(each => {
+    bar = "█".repeat((each.acres.units * bar_width).ceil_div(busiest.acres.units))
+    amount = each.acres.to_int(:half_even).with_commas()
+    note = if each.acres == busiest.acres { ", busiest" } else { "" }
+    "Week {"{each.week}".pad_start(2)}  {monday_of(year, each.week).pad_end(6)}  {bar} {amount}{note}"
+  })
+}
+
+// Weeks are numbered as in ISO 8601, so week 1 is the one that has January 4.
+fn monday_of(year: Year, week: Week) -> Text {
+  january_4 = time.Date.of(year, 1, 4) else panic("every year has one")
+  day = january_4.plus_days(7 * (week - 1)) else panic("52 weeks fit in a year")
+  zone.format("%b %-d", day.monday().start_of_day())
+}
