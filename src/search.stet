@@ -15,6 +15,7 @@ import ./units { Acres }
 const far_miss_cost = 0.2  // For being beyond the tolerance at all.
 const near_miss_weight = 0.2
 const margin_weight = 0.05
+const least_gain = 0.000001  // Anything less may be a rounding error.
 
 // Over the search, the temperature falls and the price of a clash rises, between these values.
 const temperatures = (0.5, 0.02)
@@ -166,10 +167,10 @@ fn Search.set(edit self, at: Size, crop: Size?) -> F64 {
 }
 
 fn Search.attempt(take self, seed: Size, steps: Size) -> Search {
-  @fill_gaps()
+  @settle()
   @anneal(seed, steps)
   @remove_clashes()
-  @fill_gaps()
+  @settle()
   self
 }
 
@@ -239,17 +240,24 @@ fn Search.remove_clashes(edit self) {
   }
 }
 
-// Gives each empty slot the cheapest crop that clashes with nothing, if there is one.
-fn Search.fill_gaps(edit self) {
-  for at in 0..@slots.size {
-    slot = @slots[at]
-    if slot.crop is not none { continue }
-    allowed = slot.candidates.filter(crop => @clash_count(at, crop) == 0)
-    best = allowed.min_by(crop => {
-      acres = @acres[slot.year][crop]
-      @acreage_cost(crop, acres + slot.acres) - @acreage_cost(crop, acres)
-    })
-
-    _ = @set(at, best)
+// Improves one slot at a time, until none can be. So a slot stays empty only if nothing fits.
+fn Search.settle(edit self) {
+  var has_changed = true
+  while has_changed {
+    has_changed = false
+    for at in 0..@slots.size {
+      if @improve(at) { has_changed = true }
+    }
   }
+}
+
+// Gives the slot the cheapest crop that clashes with nothing, and returns whether that's a change.
+fn Search.improve(edit self, at: Size) -> Bool {
+  had = @slots[at].crop
+  for crop in @slots[at].candidates.filter(each => @clash_count(at, each) == 0) {
+    before = @slots[at].crop
+    if @set(at, crop) > -least_gain and before is not none { _ = @set(at, before) }
+  }
+
+  @slots[at].crop != had
 }

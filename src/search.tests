@@ -93,3 +93,18 @@ test "every offer can be taken, and a cell is left empty only if nothing fits" (
     }
   }
 }
+
+// An earlier search offered a fallow where mustard fitted.
+test "among the crops with no need, no offer could simply be changed for a better margin" {
+  offered = find_offers(sample_farm(2027))
+  var farm = sample_farm(2027)
+  offers.take_offers(edit farm, offered)
+  for offer in offered {
+    crop = farm.rules.crops[offer.crop]
+    for id, other in farm.rules.crops {
+      if crop.need is none and other.need is none and other.margin > crop.margin {
+        expect rotation.ruled_out(farm, offer.cell).has(id)
+      }
+    }
+  }
+}
