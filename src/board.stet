@@ -169,7 +169,11 @@ fn draw_totals(edit frame: Frame, farm: Farm, columns: Columns, top: Int, crop_r
       cells.push(acres_run(ids[shown.size..].sum(id => total.of_crop(id)), none))
     }
 
-    cells += [acres_run(total.empty, none), margin_run(farm, total), busiest_run(farm, total)]
+    cells += [
+      acres_run(total.empty, none),
+      margin_run(farm, total, columns.cell_width),
+      busiest_run(farm, total),
+    ]
     for row, cell in cells {
       text = unicode.truncate(cell.text, columns.cell_width - 1)
       style = Style { ..cell.style, dim: cell.style.dim or year < farm.plan_start }
@@ -189,12 +193,12 @@ fn acres_run(acres: Acres, need: Acres?) -> Run {
   }
 }
 
-// A cell has room for eight characters, so a large amount is given in thousands.
-fn margin_run(farm: Farm, total: Acreage) -> Run {
+// An amount that's too wide for its cell is given in thousands.
+fn margin_run(farm: Farm, total: Acreage, cell_width: Int) -> Run {
   margin = total.margin(farm)
   whole = totals.dollars_text(margin)
   Run {
-    text: if whole.size <= 8 {
+    text: if whole.size < cell_width {
       whole
     } else {
       "{totals.dollars_text(margin.div(1000, :half_even))}k"

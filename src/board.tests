@@ -71,3 +71,10 @@ test "it draws at any size" {
   screen = Desk(sample_farm(2027), (width, height)).press(down)
   if width >= 20 and height >= 7 { expect screen.contains("Windmill") }
 }
+
+test "a margin that doesn't fit is given in thousands" {
+  var farm = planted_farm()
+  farm.correct_field(north, "North", 10_000)
+  expect row(Desk(farm).press(""), "Margin").starts_with("Margin $2,500k $2,000k $15,000")
+  expect row(Desk(farm, (160, 24)).press(""), "Margin").contains("$2,500,000 $2,000,000")
+}

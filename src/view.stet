@@ -17,8 +17,8 @@ const page_rows = 10
 
 // This runs again after every key or timer, so change the state only inside a handler.
 pub fn show(edit app: App) {
-  ui.intercept_keys(_ => {
-    app.notice = none
+  ui.intercept_keys(event => {
+    if event is not :key(:char('l'), :ctrl) { app.notice = none }  // Ctrl-L only redraws.
     false
   })
 

@@ -43,7 +43,8 @@ class Program:
     def press(self, keys, expected):
         """Types the keys, and returns the seconds until the program draws the expected text."""
         start = time.monotonic()
-        os.write(self.terminal, keys.encode())
+        # Only the cells that change are sent, so Ctrl-L asks for the whole screen.
+        os.write(self.terminal, keys.encode() + b"\x0c")
         drawn = b""
         while expected.encode() not in ESCAPE.sub(b"", drawn):
             more = self.read()
