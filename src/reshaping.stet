@@ -40,6 +40,12 @@ pub fn Farm.split(
   }
 
   claim every year: Year { @size_in(year) == (old self).size_in(year) }
+  claim every year: Year {
+    if succeeds and year >= cell.year {
+      @fields[result.0].seasons.get(year) == (old @fields)[cell.field].seasons.get(year)
+        and @fields[result.1].seasons.get(year) == (old @fields)[cell.field].seasons.get(year)
+    }
+  }
 
   @check_last_shape(cell)
   whole = @fields[cell.field]
@@ -48,7 +54,9 @@ pub fn Farm.split(
 
   @end_field(cell)
   first = @add_heir(first_name, first_acres, [cell.field], cell.year, seasons)
+  prove @inherits(first, cell.field, old self)
   second = @add_heir(second_name, second_acres, [cell.field], cell.year, seasons)
+  prove @inherits(first, cell.field, old self) and @inherits(second, cell.field, old self)
   @borders.add((first, second))
   (first, second)
 }
@@ -69,6 +77,17 @@ pub fn Farm.join(edit self, cell: Cell, other: FieldId, name: Str) -> FieldId {
   }
 
   claim every year: Year { @size_in(year) == (old self).size_in(year) }
+
+  // A crop that's in the ground is never erased.
+  claim every later: Cell {
+    if succeeds
+        and (later.field == cell.field or later.field == other)
+        and later.year >= cell.year
+        and (old self).is_sown(later)
+        and (old self).planting_at(later) is some(sown) {
+      @fields[result].seasons.get(later.year)?.crop == sown.crop
+    }
+  }
 
   other_cell = Cell { field: other, year: cell.year }
   if other == cell.field { fail Refusal.same_field }
@@ -127,6 +146,11 @@ fn Farm.is_sown_unlike(self, from: Cell, other: FieldId) -> Bool {
 
 fn Farm.common_seasons(self, from: Cell, other: FieldId) -> Map<Year, Planting> {
   claim every year, planting in result { year >= from.year and @rules.crops.has(planting.crop) }
+  claim every year, ours in @fields[from.field].seasons {
+    if year >= from.year and @planting_at(Cell { field: other, year })?.crop == ours.crop {
+      result.get(year)?.crop == ours.crop
+    }
+  }
 
   var common = Map<Year, Planting>()
   for year, ours in @fields[from.field].seasons {
@@ -202,6 +226,7 @@ fn Farm.add_heir(
     id == result or identical(@fields.get(id), (old @fields).get(id))
   }
 
+  claim identical(@fields[result].seasons, seasons)
   claim every pair in old @borders { @borders.has(pair) }
   claim every source in sources { @inherits(result, source, old self) }
   claim every cell: Cell {
