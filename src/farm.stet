@@ -131,6 +131,7 @@ pub fn Farm.plant(edit self, cell: Cell, crop: CropId?) {
   require @fields.has(cell.field)
   require if crop is some(id) { @rules.crops.has(id) }
 
+  claim succeeds == (@has_cell(cell) and (cell.year < @plan_start or not (old self).is_sown(cell)))
   claim if fails { identical(self, old self) }
   claim if succeeds { @planting_at(cell)?.crop == crop }
   claim @differs_only_in_seasons(old self)

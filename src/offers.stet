@@ -64,11 +64,16 @@ pub fn take_offer(edit farm: Farm, offer: Offer) {
 
 // If one doesn't fit, those before it stay.
 pub fn take_offers(edit farm: Farm, offers: [Offer]) {
+  claim if succeeds {
+    every offer in offers { farm.planting_at(offer.cell)?.crop == offer.crop }
+  }
+
   claim keeps_choices(old farm, farm)
   claim adds_no_clash(old farm, farm)
   claim farm.differs_only_in_seasons(old farm)
 
-  for offer in offers {
+  for at, offer in offers {
+    invariant every taken in offers[..at] { farm.planting_at(taken.cell)?.crop == taken.crop }
     invariant farm.differs_only_in_seasons(old farm)
     invariant keeps_choices(old farm, farm)
     invariant adds_no_clash(old farm, farm)

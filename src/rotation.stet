@@ -85,7 +85,7 @@ pub fn broken_rule(rules: Rulebook, cell: Cell, crop: CropId, other: Influence) 
 }
 
 // Returns the fields that share land with this one, or border it.
-pub fn related_fields(farm: Farm, field: FieldId) -> List<FieldId> {
+fn related_fields(farm: Farm, field: FieldId) -> List<FieldId> {
   farm.fields.keys().filter(other => {
     farm.holds_land_of(field, other)
       or farm.holds_land_of(other, field)
@@ -93,32 +93,43 @@ pub fn related_fields(farm: Farm, field: FieldId) -> List<FieldId> {
   })
 }
 
-// Returns every crop that's on this cell's land in another year, or next door in the same one.
-pub fn influences(farm: Farm, cell: Cell) -> List<Influence> {
-  claim every found in result {
+spec fn has_only_influences(farm: Farm, cell: Cell, list: [Influence]) -> Bool {
+  every found in list {
     farm.planting_at(found.cell) is some(planting)
       and planting.crop == found.crop
       and relation(farm, cell, found.cell) == found.relation
   }
+}
 
-  claim every other: Cell {
+spec fn has_every_influence(farm: Farm, cell: Cell, list: [Influence]) -> Bool {
+  every other: Cell {
     if farm.planting_at(other) is some(planting) and relation(farm, cell, other) is some(link) {
-      result.has(Influence { cell: other, crop: planting.crop, relation: link })
+      list.has(Influence { cell: other, crop: planting.crop, relation: link })
+    }
+  }
+}
+
+// Returns every crop that's on this cell's land in another year, or next door in the same one.
+fn influences(farm: Farm, cell: Cell) -> List<Influence> {
+  claim has_only_influences(farm, cell, result)
+  claim has_every_influence(farm, cell, result)
+
+  related = related_fields(farm, cell.field)
+
+  // Leaving out the other fields loses nothing.
+  prove every other: Cell {
+    if farm.fields.has(other.field) and relation(farm, cell, other) is not none {
+      related.has(other.field)
     }
   }
 
-  related_fields(farm, cell.field).flat_map(id => influences_from(farm, cell, id))
+  related.flat_map(id => influences_from(farm, cell, id))
 }
 
 fn influences_from(farm: Farm, cell: Cell, id: FieldId) -> List<Influence> {
   require farm.fields.has(id)
 
-  claim every found in result {
-    farm.planting_at(found.cell) is some(planting)
-      and planting.crop == found.crop
-      and relation(farm, cell, found.cell) == found.relation
-  }
-
+  claim has_only_influences(farm, cell, result)
   claim every year, planting in farm.fields[id].seasons {
     if relation(farm, cell, Cell { field: id, year }) is some(link) {
       result.has(Influence { cell: Cell { field: id, year }, crop: planting.crop, relation: link })
@@ -155,9 +166,16 @@ pub fn ruled_out(farm: Farm, cell: Cell) -> List<CropId> {
   claim every crop, _ in farm.rules.crops { result.has(crop) == not fits(farm, cell, crop) }
 
   others = influences(farm, cell)
-  farm.rules.crops.keys().filter(crop => {
-    others.any(other => broken_rule(farm.rules, cell, crop, other) is not none)
-  })
+  farm.rules.crops.keys().filter(crop => breaks_any_rule(farm, cell, crop, others))
+}
+
+fn breaks_any_rule(farm: Farm, cell: Cell, crop: CropId, others: [Influence]) -> Bool {
+  proved require farm.rules.crops.has(crop)
+  proved require has_only_influences(farm, cell, others) and has_every_influence(farm, cell, others)
+
+  claim result == not fits(farm, cell, crop)
+
+  others.any(other => broken_rule(farm.rules, cell, crop, other) is not none)
 }
 
 // Returns the plan's cells whose crops break a rule, in the table's order.
