@@ -19,3 +19,17 @@ SPEC.md is a short brief. These are the readings that were chosen, for the owner
 
 ## Other rules
 - A season is named after the year of its harvest, and a field has one crop in a season. Fallow is a crop with no harvest.
+- A year that's over becomes history when the farm is opened, so the plan moves on by itself. `>` moves it on sooner, and `<` moves it back as far as this year.
+- An empty season in history counts toward a waiting period as a clear year.
+- A choice rules out earlier empty cells as well as later ones. Both crops of a broken rule are marked, unless they're history.
+- A crop with no family is in one of its own. A family's name ignores capitals.
+- Offers fill as many cells as they can, then come close to the needs, and then favor margin. They don't try to spread the harvest. Any other change withdraws them.
+- A crop's acres are spread evenly over its harvest weeks, which are ISO weeks 1 to 52.
+- Both parts of a split border each other and all of the old field's neighbors, until those are unticked. A neighbor that's ticked later reaches the parts too, but unticking affects only that pair.
+- A join empties the later seasons in which the two plans differ, and is refused if that would erase a sown crop. The fields needn't be neighbors.
+- Taking back a split or a join empties the plan from that year on, and is refused once the new fields have been sown.
+- Correcting a field's acres changes all of its years, and no field that it was split or joined with.
+- A crop that's in any field's history or plan can't be removed.
+- If someone else has saved the file first, their version is shown in place of yours, and undo puts yours back over it. Undo lasts until the program ends.
+- A farm that can't be saved on quitting is printed instead, and the exit code is 1.
+- Acres have two decimal places, up to a million for a field or a need. A margin is whole dollars an acre, up to 100,000 either way. A waiting period is at most 99 years.
