@@ -40,9 +40,12 @@ pub fn draw(edit frame: Frame, app: App) {
   columns = Columns(app, frame.columns)
   fields = app.farm.listed_fields()
 
-  // The crops' rows take what the fields leave, and up to a third of the room in any case.
+  // The crops' rows take what the fields leave. Those with a need, and a row for the others, may
+  // take up to half of the room in any case.
+  crops = app.farm.rules.crops
+  wanted = crops.count((_, crop) => crop.need is not none) + 1
   room = max(frame.rows - fixed_rows, 1)
-  crop_rows = min(app.farm.rules.crops.size, max(room - fields.size, room / 3))
+  crop_rows = min(crops.size, max(room - fields.size, min(wanted, room / 2)))
   field_rows = min(fields.size, room - crop_rows)
   selected = fields.find_where(id => app.field == id) else 0
   top = styles.scroll_start(selected, field_rows, fields.size)

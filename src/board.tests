@@ -78,3 +78,11 @@ test "a margin that doesn't fit is given in thousands" {
   expect row(Desk(farm).press(""), "Margin").starts_with("Margin $2,500k $2,000k $15,000")
   expect row(Desk(farm, (160, 24)).press(""), "Margin").contains("$2,500,000 $2,000,000")
 }
+
+test "a long list of fields leaves room for the crops that have a need" {
+  var farm = sample_farm(2027)
+  for number in 1..=20 { _ = farm.add_field("Lot {number}", 10) }
+  screen = Desk(farm).press("")
+  expect row(screen, "Peas").starts_with("Peas 150 140 0 ▼")
+  expect row(screen, "Other crops").starts_with("Other crops 160 ·")
+}
