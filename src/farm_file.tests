@@ -1,0 +1,44 @@
+// Which files are read as a farm, and which are refused.
+import json
+import ./crops { CropId }
+import ./farm { Farm, FieldId }
+import ./fixtures { at }
+
+// The first release saved this. It has the odd things that a fair file may have: a field that was
+// split again in its first season, parts that no longer add up after a correction, and a joined
+// field that's listed as bordering itself and its own source.
+const first_release = `
+  {"plan_start": 2027,
+  "rules": {
+    "crops": [
+      [1, {"name": "Wheat", "key": "W", "family": "cereal", "wait": 0, "need": 100.00,
+        "margin": 200, "harvest": {"first": 30, "last": 31}}],
+      [2, {"name": "Canola", "key": "C", "family": "brassica", "wait": 3, "margin": 250}]],
+    "never_follow": [[1, 2]],
+    "never_beside": [[1, 2]]},
+  "fields": [
+    [1, {"name": "North", "acres": 100.00, "until": 2028, "sources": [], "ancestors": [],
+      "seasons": [[2026, {"crop": 2, "is_sown": false}], [2027, {"crop": 1, "is_sown": true}]]}],
+    [2, {"name": "Creek", "acres": 40.00, "until": 2030, "sources": [], "ancestors": [],
+      "seasons": []}],
+    [3, {"name": "North 1", "acres": 35.00, "since": 2028, "until": 2030, "sources": [1],
+      "ancestors": [1], "seasons": []}],
+    [4, {"name": "North 2", "acres": 70.00, "since": 2028, "until": 2028, "sources": [1],
+      "ancestors": [1], "seasons": []}],
+    [5, {"name": "North 2 1", "acres": 30.00, "since": 2028, "sources": [4], "ancestors": [4, 1],
+      "seasons": []}],
+    [6, {"name": "North 2 2", "acres": 40.00, "since": 2028, "sources": [4], "ancestors": [4, 1],
+      "seasons": []}],
+    [7, {"name": "North 1+Creek", "acres": 70.00, "since": 2030, "sources": [3, 2],
+      "ancestors": [3, 2, 1], "seasons": [[2030, {"crop": 2, "is_sown": false}]]}]],
+  "borders": [[3, 4], [5, 3], [6, 3], [5, 6], [7, 4], [7, 5], [7, 6], [1, 2], [1, 7], [3, 2],
+    [3, 7], [4, 2], [4, 7], [5, 2], [5, 7], [6, 2], [6, 7], [7, 2], [7, 7]]}
+  `
+
+test "a farm that the first release saved still opens" {
+  farm = json.decode_saved<Farm>(first_release)
+  expect farm.listed_fields() == [1, 3, 5, 6, 2, 7].map(number => FieldId(number))
+  expect farm.is_sown(at(FieldId(1), 2027))
+  expect farm.planting_at(at(FieldId(7), 2030))?.crop == CropId(2)
+  expect farm.neighbors_of(at(FieldId(7), 2030)) == [FieldId(5), FieldId(6)]
+}
