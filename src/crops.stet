@@ -35,6 +35,14 @@ pub type Rulebook {
   // A pair counts in either order.
   pub readonly never_beside: Set<(CropId, CropId)> = Set(),
 }
+  // Otherwise a new crop that was given the id would get the rule.
+  claim every pair in @never_follow { @crops.has(pair.0) and @crops.has(pair.1) }
+  claim every pair in @never_beside { @crops.has(pair.0) and @crops.has(pair.1) }
+  // A key plants one crop.
+  // allow(slow-guard): a farm has a few dozen crops at most.
+  claim every id, crop in @crops {
+    every other_id, other in @crops { id == other_id or crop.key != other.key }
+  }
 
 pub Rulebook is Json
 
@@ -67,10 +75,23 @@ pub fn Rulebook.unused_id(self) -> CropId {
 }
 
 // Adds a crop, or replaces the one that has this id.
-pub fn Rulebook.put(edit self, id: CropId, take crop: Crop) { @crops[id] = crop }
+pub fn Rulebook.put(edit self, id: CropId, take crop: Crop) {
+  require @crops.all((other_id, other) => other_id == id or other.key != crop.key)
+
+  @crops[id] = crop
+}
 
 // Its rules go too, since a later crop may be given its id.
 pub fn Rulebook.remove(edit self, id: CropId) {
+  claim not @crops.has(id)
+  claim every other: CropId { other == id or @crops.get(other) == (old @crops).get(other) }
+  claim every pair: (CropId, CropId) {
+    if pair.0 != id and pair.1 != id {
+      @never_follow.has(pair) == (old @never_follow).has(pair)
+        and @never_beside.has(pair) == (old @never_beside).has(pair)
+    }
+  }
+
   @crops.retain((other, _) => other != id)
   @never_follow.retain(pair => pair.0 != id and pair.1 != id)
   @never_beside.retain(pair => pair.0 != id and pair.1 != id)
@@ -85,7 +106,13 @@ pub fn Rulebook.may_be_neighbors(self, a: CropId, b: CropId) -> Bool {
 }
 
 pub fn Rulebook.set_may_follow(edit self, earlier: CropId, later: CropId, is_allowed: Bool) {
+  require @crops.has(earlier), @crops.has(later)
+
   claim @may_follow(earlier, later) == is_allowed
+  claim identical(self, Rulebook { ..old self, never_follow: @never_follow })
+  claim every pair: (CropId, CropId) {
+    pair == (earlier, later) or @never_follow.has(pair) == (old @never_follow).has(pair)
+  }
 
   if is_allowed {
     @never_follow.swap_remove((earlier, later))
@@ -95,7 +122,13 @@ pub fn Rulebook.set_may_follow(edit self, earlier: CropId, later: CropId, is_all
 }
 
 pub fn Rulebook.set_may_be_neighbors(edit self, a: CropId, b: CropId, is_allowed: Bool) {
+  require @crops.has(a), @crops.has(b)
+
   claim @may_be_neighbors(a, b) == is_allowed and @may_be_neighbors(b, a) == is_allowed
+  claim identical(self, Rulebook { ..old self, never_beside: @never_beside })
+  claim every pair: (CropId, CropId) {
+    pair == (a, b) or pair == (b, a) or @never_beside.has(pair) == (old @never_beside).has(pair)
+  }
 
   if is_allowed {
     @never_beside.swap_remove((a, b))

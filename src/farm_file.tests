@@ -42,3 +42,35 @@ test "a farm that the first release saved still opens" {
   expect farm.planting_at(at(FieldId(7), 2030))?.crop == CropId(2)
   expect farm.neighbors_of(at(FieldId(7), 2030)) == [FieldId(5), FieldId(6)]
 }
+
+// Returns why that file is refused once each `(good, bad)` is replaced, or "" if it's accepted.
+fn refusal(changes: [(Str, Str)]) -> Text {
+  var file = Text(first_release)
+  for (good, bad) in changes {
+    expect file.count(good) == 1
+    file = file.replace(good, bad)
+  }
+
+  _ = json.decode_saved<Farm>(file) catch problem { return "{problem}" }
+  ""
+}
+
+test "a rule about a crop that doesn't exist is refused" {
+  (rule, pair) = (each("never_follow", "never_beside"), each("[1, 3]", "[3, 1]"))
+  expect refusal([("\"{rule}\": [[1, 2]", "\"{rule}\": [{pair}")])
+    .ends_with("breaks a rule on \"crops\" and \"{rule}\"")
+}
+
+test "two crops with one key are refused" {
+  expect refusal([(`"key": "C"`, `"key": "W"`)]).ends_with(`breaks a rule on "crops"`)
+}
+
+test "an id or a season that's given twice is refused, since one of the two would be lost" {
+  expect refusal([
+    each(
+      (`[[2026, {"crop": 2`, `[[2027, {"crop": 2`),
+      (`"crops": [`, `"crops": [[1, {"name": "Rye", "key": "R", "family": "cereal"}],`),
+      (`"fields": [`, `"fields": [[2, {"name": "Lease", "acres": 10}],`),
+    ),
+  ]) != ""
+}
