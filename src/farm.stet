@@ -3,7 +3,7 @@ import json { Json }
 import ./crops { Crop, CropId, Rulebook }
 import ./units { Acres, FieldAcres, Year }
 
-part reshaping
+part lineage, reshaping, proofs/lineage
 
 pub const plan_years = 6
 
@@ -45,15 +45,11 @@ pub type Farm {
   claim every _, field in @fields {
     every year, _ in field.seasons { field.exists_in(year) }
   }
-  // A field remembers all the land that its sources did.
-  claim every _, field in @fields {
-    every source in field.sources { field.ancestors.has(source) }
-  }
-  claim every _, field in @fields {
-    every id in field.ancestors {
-      @fields.has(id) and every older in @fields[id].ancestors { field.ancestors.has(older) }
-    }
-  }
+  claim has_known_fields(@borders, @fields)
+  // The fields are as some run of splits and joins would have left them.
+  claim remembers_all_land(@fields), remembers_no_other_land(@fields)
+  // allow(slow-guard): only a field that was split or joined is compared with the others.
+  claim begins_as_sources_end(@fields), ends_in_heirs(@fields), is_reshaped_once(@fields)
 
 // Reading a farm tests those claims, so a damaged file is refused.
 pub Farm is Json { is_saved = true }

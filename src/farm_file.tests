@@ -74,3 +74,62 @@ test "an id or a season that's given twice is refused, since one of the two woul
     ),
   ]) != ""
 }
+
+test "a border with a field that doesn't exist is refused" {
+  expect refusal([("[7, 7]", each("[7, 8]", "[8, 7]"))])
+    .ends_with(`breaks a rule on "fields" and "borders"`)
+}
+
+// Each has one fault, and is otherwise a fair list of fields.
+const impossible_fields: List<List<Text>> = [
+  // It's its own source, or two fields are each other's.
+  [`"since": 2028, "until": 2028, "sources": [0], "ancestors": [0]`],
+  [
+    `"since": 2028, "until": 2028, "sources": [1], "ancestors": [0, 1]`,
+    `"since": 2028, "until": 2028, "sources": [0], "ancestors": [0, 1]`,
+  ],
+  // It ends with nothing made from it, or begins from nothing.
+  [`"until": 2028`],
+  [`"since": 2028`],
+  // It has the history of land that it wasn't made from.
+  [`"ancestors": [1]`, `"seasons": []`],
+  [`"until": 2028`, `"since": 2028, "sources": [0], "ancestors": [0, 2]`, `"seasons": []`],
+  // Its land would be counted twice in some year, or not at all.
+  [`"seasons": []`, `"sources": [0], "ancestors": [0]`],
+  [`"seasons": []`, `"since": 2028, "sources": [0], "ancestors": [0]`],
+  [`"until": 2029`, `"since": 2028, "sources": [0], "ancestors": [0]`],
+  [`"until": 2027`, `"since": 2028, "sources": [0], "ancestors": [0]`],
+  // It ends before it begins.
+  [
+    `"until": 2028`,
+    `"since": 2028, "until": 2027, "sources": [0], "ancestors": [0]`,
+    `"since": 2027, "sources": [1], "ancestors": [0, 1]`,
+  ],
+  // It's both split and joined.
+  [
+    `"until": 2028`,
+    `"until": 2028`,
+    `"since": 2028, "sources": [0], "ancestors": [0]`,
+    `"since": 2028, "sources": [0, 1], "ancestors": [0, 1]`,
+  ],
+]
+
+// The fields are numbered from 0.
+fn file_of(fields: [Text]) -> Text {
+  entries = List.filled_by(fields.size, id => {
+    "[{id}, \{\"name\": \"Lot\", \"acres\": 10, {fields[id]}}]"
+  })
+
+  "\{\"plan_start\": 2027, \"fields\": [{entries.join(", ")}]}"
+}
+
+test "fields that no splits or joins could have made are refused" {
+  _ = json.decode_saved<Farm>(
+    file_of(impossible_fields[each(0..impossible_fields.size)])
+  ) catch problem {
+    expect "{problem}".ends_with(`breaks a rule on "fields"`)
+    return
+  }
+
+  panic("it was accepted")
+}

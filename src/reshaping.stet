@@ -2,8 +2,10 @@
 part of farm
 
 // The size of the farm in that season, in hundredths of an acre.
-pub spec fn Farm.size_in(self, year: Year) -> Int {
-  @fields.values().sum(field => if field.exists_in(year) { field.acres.units } else { 0 })
+pub spec fn Farm.size_in(self, year: Year) -> Int { size_of(@fields, year) }
+
+spec fn size_of(fields: Fields, year: Year) -> Int {
+  fields.values().sum(field => if field.exists_in(year) { field.acres.units } else { 0 })
 }
 
 // `heir` has all the land and all the neighbors that `source` had in the farm `before`.
@@ -13,6 +15,71 @@ pub spec fn Farm.inherits(self, heir: FieldId, source: FieldId, before: Farm) ->
   })
     and every other, _ in before.fields {
       if before.are_neighbors(source, other) { @are_neighbors(heir, other) }
+    }
+}
+
+// In that year `sources` end and `heirs` are made from them. Every other field is as it was.
+spec fn is_reshaping(
+  before: Fields,
+  after: Fields,
+  sources: [FieldId],
+  heirs: [FieldId],
+  year: Year,
+) -> Bool {
+  opaque
+  not sources.is_empty()
+    and not heirs.is_empty()
+    and (every id in sources {
+      before.get(id) is some(was) and after.get(id) is some(now) and now.has_ended(was, year)
+    })
+    and (every id in heirs {
+      not before.has(id) and after.get(id) is some(heir) and heir.is_heir(before, sources, year)
+    })
+    and every id: FieldId {
+      sources.has(id) or heirs.has(id) or identical(after.get(id), before.get(id))
+    }
+}
+
+// It's the field `was`, which was being farmed then, but with no seasons from `end` on.
+spec fn Field.has_ended(self, was: Field, end: Year) -> Bool {
+  was.until is none
+    and (if was.since is some(first) { first <= end })
+    and identical(self, Field { ..was, until: end, seasons: @seasons })
+    and every year: Year {
+      @seasons.get(year) == if year < end { was.seasons.get(year) } else { none }
+    }
+}
+
+// It begins in that year, and remembers all the land of `sources` and no other.
+spec fn Field.is_heir(self, fields: Fields, sources: [FieldId], year: Year) -> Bool {
+  @since == year
+    and @until is none
+    and @sources == sources
+    and every id: FieldId { @ancestors.has(id) == is_land_of(fields, sources, id) }
+}
+
+// `other` is the field `id`, or was made by the same split.
+spec fn goes_with(fields: Fields, id: FieldId, other: FieldId) -> Bool {
+  fields.get(id) is some(field)
+    and fields.get(other) is some(part)
+    and (other == id or (not field.sources.is_empty() and part.sources == field.sources))
+}
+
+// The field `id` is gone, with any other part of its split, and what it was made from carries on.
+// Every other field is as it was.
+spec fn is_removal(before: Fields, after: Fields, id: FieldId) -> Bool {
+  before.has(id)
+    and (every other: FieldId {
+      after.has(other) == (before.has(other) and not goes_with(before, id, other))
+    })
+    and every other, was in before {
+      if goes_with(before, id, other) {
+        was.until is none
+      } else if before[id].sources.has(other) {
+        identical(after[other], Field { ..was, until: none })
+      } else {
+        identical(after[other], was)
+      }
     }
 }
 
@@ -51,14 +118,40 @@ pub fn Farm.split(
   whole = @fields[cell.field]
   second_acres = FieldAcres.of(whole.acres - first_acres) else fail Refusal.part_too_large
   seasons = whole.seasons.filter((year, _) => year >= cell.year)
+  first_part = @new_heir(first_name, first_acres, [cell.field], cell.year, seasons)
+  second_part = @new_heir(second_name, second_acres, [cell.field], cell.year, seasons)
+  neighbors = @neighbors_of_any([cell.field])
 
-  @end_field(cell)
-  first = @add_heir(first_name, first_acres, [cell.field], cell.year, seasons)
-  prove @inherits(first, cell.field, old self)
-  second = @add_heir(second_name, second_acres, [cell.field], cell.year, seasons)
-  prove @inherits(first, cell.field, old self) and @inherits(second, cell.field, old self)
+  end_field(edit @fields, cell)
+  first = add_heir(edit @fields, edit @borders, first_part, neighbors)
+  second = add_heir(edit @fields, edit @borders, second_part, neighbors)
   @borders.add((first, second))
+  proof reshaping_keeps_lineage(old self, @fields, [cell.field], [first, second], cell.year)
+  proof reshaping_keeps_seasons(old self, @fields, [cell.field], [first, second], cell.year)
   (first, second)
+}
+
+// They're two fields that are farmed from that season on, aren't too large together, and aren't
+// sown differently.
+spec fn Farm.can_join(self, cell: Cell, other: FieldId) -> Bool {
+  other_cell = Cell { field: other, year: cell.year }
+  other != cell.field
+    and @is_last_shape(cell)
+    and @is_last_shape(other_cell)
+    and @fields[cell.field].acres.units + @fields[other].acres.units <= 100_000_000
+    and @is_sown_like(cell, other)
+    and @is_sown_like(other_cell, cell.field)
+}
+
+// Whatever the field is sown with from that season on, `other` grows too.
+spec fn Farm.is_sown_like(self, from: Cell, other: FieldId) -> Bool {
+  every year: Year {
+    if year >= from.year
+        and @planting_at(Cell { field: from.field, year }) is some(ours)
+        and (ours.is_sown or year < @plan_start) {
+      @planting_at(Cell { field: other, year })?.crop == ours.crop
+    }
+  }
 }
 
 // Joins two fields from the cell's season on. The new field carries on with the crops that both
@@ -89,6 +182,25 @@ pub fn Farm.join(edit self, cell: Cell, other: FieldId, name: Str) -> FieldId {
     }
   }
 
+  acres = @check_joinable(cell, other)
+  joined = @new_heir(name, acres, [cell.field, other], cell.year, @common_seasons(cell, other))
+  neighbors = @neighbors_of_any([cell.field, other])
+
+  end_field(edit @fields, cell)
+  end_field(edit @fields, Cell { field: other, year: cell.year })
+  id = add_heir(edit @fields, edit @borders, joined, neighbors)
+  proof reshaping_keeps_lineage(old self, @fields, [cell.field, other], [id], cell.year)
+  proof reshaping_keeps_seasons(old self, @fields, [cell.field, other], [id], cell.year)
+  id
+}
+
+// Returns the acres that the two would have together.
+fn Farm.check_joinable(self, cell: Cell, other: FieldId) -> FieldAcres {
+  claim succeeds == @can_join(cell, other)
+  claim if succeeds {
+    result.units == @fields[cell.field].acres.units + @fields[other].acres.units
+  }
+
   other_cell = Cell { field: other, year: cell.year }
   if other == cell.field { fail Refusal.same_field }
   @check_last_shape(cell)
@@ -99,10 +211,7 @@ pub fn Farm.join(edit self, cell: Cell, other: FieldId, name: Str) -> FieldId {
     fail Refusal.sown_apart
   }
 
-  seasons = @common_seasons(cell, other)
-  @end_field(cell)
-  @end_field(other_cell)
-  @add_heir(name, acres, [cell.field, other], cell.year, seasons)
+  acres
 }
 
 // Removes a field with its history. For a field that a split or a join made, it takes that back
@@ -112,7 +221,7 @@ pub fn Farm.remove_field(edit self, id: FieldId) {
 
   sources = @fields[id].sources
   removed = @fields.filter((other, field) => {
-    other == id or field.ancestors.has(id) or sources.any(source => field.ancestors.has(source))
+    other == id or (not sources.is_empty() and field.sources == sources)
   })
 
   for other, field in removed {
@@ -121,8 +230,22 @@ pub fn Farm.remove_field(edit self, id: FieldId) {
     if has_been_sown and not sources.is_empty() { fail Refusal.sown_since }
   }
 
-  @drop_fields(removed)
-  for source in sources { @resume_field(source) }
+  // Their borders go too, since a later field may be given one of their ids.
+  @fields.retain((other, _) => not removed.has(other))
+  @borders.retain(pair => not removed.has(pair.0) and not removed.has(pair.1))
+  prove every other: FieldId { removed.has(other) == goes_with(old @fields, id, other) }
+  prove every other: FieldId {
+    if removed.has(other) { (old @fields)[other].until is none }
+  }
+
+  prove every source in sources {
+    (old @fields).has(source) and (old @fields)[source].until is not none
+  } by {
+    unfold begins_as_sources_end(old @fields)
+  }
+
+  resume_fields(edit @fields, sources)
+  proof removal_keeps_lineage(old self, @fields, id)
 }
 
 // Returns whether the field exists in that season, and isn't split or joined afterward.
@@ -137,6 +260,8 @@ pub fn Farm.check_last_shape(self, cell: Cell) {
 
 // Returns whether, from that season on, the field is sown with anything that `other` doesn't grow.
 fn Farm.is_sown_unlike(self, from: Cell, other: FieldId) -> Bool {
+  claim result == not @is_sown_like(from, other)
+
   @fields[from.field].seasons.any((year, planting) => {
     year >= from.year
       and @is_sown(Cell { field: from.field, year })
@@ -163,85 +288,104 @@ fn Farm.common_seasons(self, from: Cell, other: FieldId) -> Map<Year, Planting> 
   common
 }
 
-fn Farm.end_field(edit self, from: Cell) {
-  require @is_last_shape(from)
-
-  spec ended = (old @fields)[from.field]
-  claim identical(self, Farm { ..old self, fields: @fields })
-  claim every id: FieldId {
-    id == from.field or identical(@fields.get(id), (old @fields).get(id))
-  }
-
-  claim @fields.has(from.field) and @fields[from.field].ancestors == ended.ancestors
-  claim every cell: Cell {
-    if cell.year < from.year { @planting_at(cell) == (old self).planting_at(cell) }
-  }
-
-  claim every year: Year {
-    @size_in(year)
-      == (old self).size_in(year) - if year >= from.year { ended.acres.units } else { 0 }
-  }
-
-  edit field = @fields[from.field]
-  field.seasons.retain((year, _) => year < from.year)
-  field.until = from.year
-}
-
-// Their borders go too, since a later field may be given one of their ids.
-fn Farm.drop_fields(edit self, removed: Map<FieldId, Field>) {
-  proved require every id, field in @fields {
-    removed.has(id) or every older in field.ancestors { not removed.has(older) }
-  }
-
-  @fields.retain((id, _) => not removed.has(id))
-  @borders.retain(pair => not removed.has(pair.0) and not removed.has(pair.1))
-}
-
-fn Farm.resume_field(edit self, id: FieldId) { @fields[id].until = none }
-
 // Returns these fields and all of their ancestors.
 fn Farm.land_of(self, sources: [FieldId]) -> Set<FieldId> {
-  claim every id: FieldId {
-    result.has(id) == any source in sources { @holds_land_of(source, id) }
-  }
+  claim every id: FieldId { result.has(id) == is_land_of(@fields, sources, id) }
 
   var land = Set.of(sources)
-  for source in sources { land.add_all(@fields[source].ancestors) }
+  for at, source in sources {
+    invariant every id: FieldId {
+      land.has(id) == (sources.has(id) or is_land_of(@fields, sources[..at], id))
+    }
+
+    land.add_all(@fields[source].ancestors)
+  }
+
   land
 }
 
-fn Farm.add_heir(
-  edit self,
+fn Farm.new_heir(
+  self,
   name: Str,
   acres: FieldAcres,
   sources: [FieldId],
   since: Year,
   seasons: Map<Year, Planting>,
-) -> FieldId {
-  require sources.all(source => @fields.has(source))
-  require seasons.all((year, planting) => year >= since and @rules.crops.has(planting.crop))
+) -> Field {
+  claim result.is_heir(@fields, sources, since)
+  claim result.name == name and result.acres == acres and identical(result.seasons, seasons)
 
-  claim identical(@rules, old @rules) and not (old @fields).has(result) and @fields.has(result)
+  Field { name, acres, since, sources, ancestors: @land_of(sources), seasons }
+}
+
+// Returns the fields that border any of these, in any season.
+fn Farm.neighbors_of_any(self, sources: [FieldId]) -> List<FieldId> {
+  claim every id in result { @fields.has(id) }
   claim every id: FieldId {
-    id == result or identical(@fields.get(id), (old @fields).get(id))
+    result.has(id) == any source in sources { @are_neighbors(source, id) }
   }
 
-  claim identical(@fields[result].seasons, seasons)
-  claim every pair in old @borders { @borders.has(pair) }
-  claim every source in sources { @inherits(result, source, old self) }
-  claim every cell: Cell {
-    if cell.year < since { @planting_at(cell) == (old self).planting_at(cell) }
+  @fields.keys().filter(other => sources.any(source => @are_neighbors(source, other)))
+}
+
+// The farm's claims don't hold partway through a change, so the steps below take only its parts.
+
+fn end_field(edit fields: Fields, from: Cell) {
+  proved require fields.get(from.field) is some(field)
+    and field.exists_in(from.year)
+    and field.until is none
+
+  spec was = (old fields)[from.field]
+  claim fields.has(from.field) and fields[from.field].has_ended(was, from.year)
+  claim every id: FieldId {
+    id == from.field or identical(fields.get(id), (old fields).get(id))
   }
 
   claim every year: Year {
-    @size_in(year) == (old self).size_in(year) + if year >= since { acres.units } else { 0 }
+    size_of(fields, year)
+      == size_of(old fields, year) - if year >= from.year { was.acres.units } else { 0 }
   }
 
-  ancestors = @land_of(sources)
-  neighbors = @fields.keys().filter(other => sources.any(source => @are_neighbors(source, other)))
+  edit field = fields[from.field]
+  field.seasons.retain((year, _) => year < from.year)
+  field.until = from.year
+}
 
-  id = unused_id(@fields)
-  @fields[id] = Field { name, acres, since, sources, ancestors, seasons }
-  for neighbor in neighbors { @borders.add((id, neighbor)) }
+fn add_heir(
+  edit fields: Fields,
+  edit borders: Borders,
+  take heir: Field,
+  neighbors: [FieldId],
+) -> FieldId {
+  proved require has_known_fields(borders, fields) and every id in neighbors { fields.has(id) }
+
+  claim has_known_fields(borders, fields)
+  claim not (old fields).has(result) and fields.has(result) and identical(fields[result], old heir)
+  claim every id: FieldId {
+    id == result or identical(fields.get(id), (old fields).get(id))
+  }
+
+  claim every pair: (FieldId, FieldId) {
+    borders.has(pair) == ((old borders).has(pair) or (pair.0 == result and neighbors.has(pair.1)))
+  }
+
+  claim every year: Year {
+    size_of(fields, year)
+      == size_of(old fields, year)
+        + if (old heir).exists_in(year) { (old heir).acres.units } else { 0 }
+  }
+
+  id = unused_id(fields)
+  fields[id] = heir
+  for neighbor in neighbors { borders.add((id, neighbor)) }
   id
+}
+
+fn resume_fields(edit fields: Fields, ids: [FieldId]) {
+  claim every id: FieldId { fields.has(id) == (old fields).has(id) }
+  claim every id, field in old fields {
+    identical(fields[id], if ids.has(id) { Field { ..field, until: none } } else { field })
+  }
+
+  for id in ids { fields[id].until = none }
 }
