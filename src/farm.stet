@@ -69,16 +69,44 @@ pub table Refusal | message: Str {
   sown_since      | "That land has been sown since. Clear those seasons first."
 }
 
+// The claims use the next few helpers too, so each has a claim of its own on what's stored.
+
 pub fn Field.exists_in(self, year: Year) -> Bool {
+  claim result == ((@since else 1) <= year < (if @until is some(end) { Int(end) } else { 10_000 }))
+
   (if @since is some(first) { first <= year } else { true })
     and (if @until is some(end) { year < end } else { true })
+}
+
+pub fn Farm.is_in_plan(self, year: Year) -> Bool {
+  claim result == (0 <= year - @plan_start < 6)
+
+  @plan_start <= year <= @plan_end()
+}
+
+pub fn Farm.has_cell(self, cell: Cell) -> Bool {
+  claim result == (@fields.has(cell.field) and @fields[cell.field].exists_in(cell.year))
+
+  @fields.get(cell.field) is some(field) and field.exists_in(cell.year)
+}
+
+pub fn Farm.planting_at(self, cell: Cell) -> Planting? {
+  claim result
+    == if @fields.has(cell.field) { @fields[cell.field].seasons.get(cell.year) } else { none }
+
+  field = try @fields.get(cell.field)
+  field.seasons.get(cell.year)
+}
+
+pub fn Farm.is_sown(self, cell: Cell) -> Bool {
+  claim result == (cell.year < @plan_start or @planting_at(cell)?.is_sown == true)
+
+  cell.year < @plan_start or (@planting_at(cell) is some(planting) and planting.is_sown)
 }
 
 pub fn Farm.new(plan_start: PlanStart) -> Farm { Farm { plan_start } }
 
 pub fn Farm.plan_end(self) -> Year { @plan_start + plan_years - 1 }
-
-pub fn Farm.is_in_plan(self, year: Year) -> Bool { @plan_start <= year <= @plan_end() }
 
 // The plan's last year, or a later one that was planted before the plan was moved back.
 pub fn Farm.last_year(self) -> Year {
@@ -95,23 +123,10 @@ pub fn Farm.move_plan(edit self, start: PlanStart) { @plan_start = start }
 // A year that's over is history, whether or not the family has moved the plan on.
 pub fn Farm.catch_up(edit self, this_year: PlanStart) { @plan_start = max(@plan_start, this_year) }
 
-pub fn Farm.has_cell(self, cell: Cell) -> Bool {
-  @fields.get(cell.field) is some(field) and field.exists_in(cell.year)
-}
-
-pub fn Farm.planting_at(self, cell: Cell) -> Planting? {
-  field = try @fields.get(cell.field)
-  field.seasons.get(cell.year)
-}
-
-pub fn Farm.is_sown(self, cell: Cell) -> Bool {
-  cell.year < @plan_start or (@planting_at(cell) is some(planting) and planting.is_sown)
-}
-
 // The plan's years, the rules and the lie of the land are as they were in `before`.
 pub spec fn Farm.differs_only_in_seasons(self, before: Farm) -> Bool {
   identical(self, Farm { ..before, fields: @fields }) and every id: FieldId {
-    every other: FieldId { @holds_land_of(id, other) == before.holds_land_of(id, other) }
+    every other: FieldId { @comes_from(id, other) == before.comes_from(id, other) }
   }
 }
 
@@ -220,11 +235,15 @@ pub fn Farm.neighbors_of(self, cell: Cell) -> List<FieldId> {
 }
 
 pub fn Farm.are_neighbors(self, a: FieldId, b: FieldId) -> Bool {
+  claim result == @touches(a, b)
+
   a != b and (@borders.has((a, b)) or @borders.has((b, a)))
 }
 
 // Returns whether `id` is that field, or was made from some of its land.
 pub fn Farm.holds_land_of(self, id: FieldId, older: FieldId) -> Bool {
+  claim result == @comes_from(id, older)
+
   id == older or (@fields.get(id) is some(field) and field.ancestors.has(older))
 }
 

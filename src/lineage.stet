@@ -69,3 +69,25 @@ spec fn is_reshaped_once(fields: Fields) -> Bool {
 spec fn has_known_fields(borders: Borders, fields: Fields) -> Bool {
   every pair in borders { fields.has(pair.0) and fields.has(pair.1) }
 }
+
+// The claims use these two words, and the code uses `holds_land_of` and `are_neighbors`. Keep them
+// apart, so that a slip in the code can't change what's claimed of it.
+
+// `id` is that field, or was split or joined from it, or from a field that was, and so on.
+pub spec fn Farm.comes_from(self, id: FieldId, older: FieldId) -> Bool {
+  opaque
+
+  decreases if @fields.get(id) is some(field) { field.ancestors.size } else { 0 }
+
+  // So `ancestors` is never stale.
+  claim result == (id == older or (@fields.has(id) and @fields[id].ancestors.has(older)))
+
+  field = @fields.get(id) else return id == older
+  proof sources_have_fewer_ancestors(@fields, id)
+  id == older or any source in field.sources { @comes_from(source, older) }
+}
+
+// They're two fields with a border between them, whichever way round it was ticked.
+pub spec fn Farm.touches(self, a: FieldId, b: FieldId) -> Bool {
+  a != b and (@borders.has((a, b)) or @borders.has((b, a)))
+}

@@ -32,6 +32,11 @@ spec fn adds_no_clash(before: Farm, after: Farm) -> Bool {
 
 // Returns whether this is an empty cell of the plan, which is the only kind that gets an offer.
 pub fn is_open(farm: Farm, cell: Cell) -> Bool {
+  claim result
+    == (farm.has_cell(cell)
+      and farm.plan_start <= cell.year < farm.plan_start + 6
+      and not farm.fields[cell.field].seasons.has(cell.year))
+
   farm.has_cell(cell) and farm.is_in_plan(cell.year) and farm.planting_at(cell) is none
 }
 

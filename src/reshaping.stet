@@ -11,10 +11,10 @@ spec fn size_of(fields: Fields, year: Year) -> Int {
 // `heir` has all the land and all the neighbors that `source` had in the farm `before`.
 pub spec fn Farm.inherits(self, heir: FieldId, source: FieldId, before: Farm) -> Bool {
   (every older: FieldId {
-    if before.holds_land_of(source, older) { @holds_land_of(heir, older) }
+    if before.comes_from(source, older) { @comes_from(heir, older) }
   })
     and every other, _ in before.fields {
-      if before.are_neighbors(source, other) { @are_neighbors(heir, other) }
+      if before.touches(source, other) { @touches(heir, other) }
     }
 }
 
@@ -250,6 +250,11 @@ pub fn Farm.remove_field(edit self, id: FieldId) {
 
 // Returns whether the field exists in that season, and isn't split or joined afterward.
 pub fn Farm.is_last_shape(self, cell: Cell) -> Bool {
+  claim result
+    == (@fields.get(cell.field) is some(field)
+      and field.until is none
+      and (field.since else 1) <= cell.year)
+
   @has_cell(cell) and @fields[cell.field].until is none
 }
 
@@ -322,7 +327,7 @@ fn Farm.new_heir(
 fn Farm.neighbors_of_any(self, sources: [FieldId]) -> List<FieldId> {
   claim every id in result { @fields.has(id) }
   claim every id: FieldId {
-    result.has(id) == any source in sources { @are_neighbors(source, id) }
+    result.has(id) == any source in sources { @touches(source, id) }
   }
 
   @fields.keys().filter(other => sources.any(source => @are_neighbors(source, other)))

@@ -16,7 +16,7 @@ pub data Objection { rule: Rule, cell: Cell, crop: CropId }
 // The rules as SPEC.md words them, for the claims.
 
 spec fn shares_land(farm: Farm, a: FieldId, b: FieldId) -> Bool {
-  farm.holds_land_of(a, b) or farm.holds_land_of(b, a)
+  farm.comes_from(a, b) or farm.comes_from(b, a)
 }
 
 // `later` can't be grown on the same land that many years after `earlier`.
@@ -31,7 +31,7 @@ spec fn is_too_soon(rules: Rulebook, earlier: CropId, later: CropId, years: Int)
 // Those two crops in those two cells would break a rule.
 pub spec fn clashes(farm: Farm, a: Cell, crop_a: CropId, b: Cell, crop_b: CropId) -> Bool {
   if a.year == b.year {
-    farm.are_neighbors(a.field, b.field)
+    farm.touches(a.field, b.field)
       and (farm.rules.never_beside.has((crop_a, crop_b))
         or farm.rules.never_beside.has((crop_b, crop_a)))
   } else {
@@ -205,7 +205,7 @@ pub proof fn reshaping_lifts_no_restriction(
   require after.planting_at(past) == before.planting_at(past)
 
   claim if past.year < source.year
-      and before.holds_land_of(source.field, past.field)
+      and before.comes_from(source.field, past.field)
       and before.planting_at(past) is some(grown)
       and clashes(before, source, crop, past, grown.crop) {
     not fits(after, Cell { field: heir, year: source.year }, crop)

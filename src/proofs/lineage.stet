@@ -197,3 +197,13 @@ proof fn all_ancestors_have_ended(fields: Fields) {
     ancestors_have_ended(fields, id, older)
   }
 }
+
+proof fn sources_have_fewer_ancestors(fields: Fields, id: FieldId) {
+  require remembers_all_land(fields), remembers_no_other_land(fields), fields.has(id)
+
+  claim every source in fields[id].sources {
+    fields.has(source) and fields[source].ancestors.size < fields[id].ancestors.size
+  } by {
+    has_fewer_ancestors(fields, id, source)
+  }
+}
