@@ -88,6 +88,8 @@ pub spec fn Farm.comes_from(self, id: FieldId, older: FieldId) -> Bool {
 }
 
 // They're two fields with a border between them, whichever way round it was ticked.
-pub spec fn Farm.touches(self, a: FieldId, b: FieldId) -> Bool {
-  a != b and (@borders.has((a, b)) or @borders.has((b, a)))
+pub spec fn Farm.touches(self, a: FieldId, b: FieldId) -> Bool { has_border(@borders, a, b) }
+
+spec fn has_border(borders: Borders, a: FieldId, b: FieldId) -> Bool {
+  a != b and (borders.has((a, b)) or borders.has((b, a)))
 }

@@ -18,6 +18,40 @@ pub spec fn Farm.inherits(self, heir: FieldId, source: FieldId, before: Farm) ->
     }
 }
 
+// In that year `heirs` take the place of `sources`, and nothing else about the farm changes.
+pub spec fn Farm.is_reshaped(
+  self,
+  before: Farm,
+  sources: [FieldId],
+  heirs: [FieldId],
+  year: Year,
+) -> Bool {
+  identical(self, Farm { ..before, fields: @fields, borders: @borders })
+    and is_reshaping(before.fields, @fields, sources, heirs, year)
+    and hands_on_borders(before.borders, @borders, sources, heirs)
+}
+
+// The heirs border each other and just what their sources did. Other borders are as they were.
+spec fn hands_on_borders(
+  before: Borders,
+  after: Borders,
+  sources: [FieldId],
+  heirs: [FieldId],
+) -> Bool {
+  opaque
+  every a: FieldId {
+    every b: FieldId {
+      if heirs.has(a) and heirs.has(b) {
+        has_border(after, a, b) == (a != b)
+      } else if heirs.has(a) {
+        has_border(after, a, b) == any source in sources { has_border(before, source, b) }
+      } else {
+        heirs.has(b) or has_border(after, a, b) == has_border(before, a, b)
+      }
+    }
+  }
+}
+
 // In that year `sources` end and `heirs` are made from them. Every other field is as it was.
 spec fn is_reshaping(
   before: Fields,
@@ -99,6 +133,17 @@ pub fn Farm.split(
   claim succeeds
     == ((old self).is_last_shape(cell) and first_acres < (old @fields)[cell.field].acres)
   claim if succeeds {
+    result.0 != result.1 and @is_reshaped(old self, [cell.field], [result.0, result.1], cell.year)
+  }
+
+  claim if succeeds {
+    @fields[result.0].name == first_name
+      and @fields[result.0].acres == first_acres
+      and @fields[result.1].name == second_name
+      and @fields[result.1].acres.units == (old @fields)[cell.field].acres.units - first_acres.units
+  }
+
+  claim if succeeds {
     @inherits(result.0, cell.field, old self) and @inherits(result.1, cell.field, old self)
   }
 
@@ -128,6 +173,7 @@ pub fn Farm.split(
   @borders.add((first, second))
   proof reshaping_keeps_lineage(old self, @fields, [cell.field], [first, second], cell.year)
   proof reshaping_keeps_seasons(old self, @fields, [cell.field], [first, second], cell.year)
+  proof heirs_get_borders(old self, @borders, neighbors, [cell.field], [first, second])
   (first, second)
 }
 
@@ -154,6 +200,13 @@ spec fn Farm.is_sown_like(self, from: Cell, other: FieldId) -> Bool {
   }
 }
 
+// The crop that both fields have in that year, which is sown if either one is.
+spec fn Farm.common_planting(self, a: FieldId, b: FieldId, year: Year) -> Planting? {
+  first = try @planting_at(Cell { field: a, year })
+  second = try @planting_at(Cell { field: b, year })
+  if first.crop != second.crop { none } else if first.is_sown { first } else { second }
+}
+
 // Joins two fields from the cell's season on. The new field carries on with the crops that both
 // were to grow, and the seasons in which their plans differed are left empty.
 pub fn Farm.join(edit self, cell: Cell, other: FieldId, name: Str) -> FieldId {
@@ -161,6 +214,23 @@ pub fn Farm.join(edit self, cell: Cell, other: FieldId, name: Str) -> FieldId {
 
   claim if fails { identical(self, old self) }
   claim identical(@rules, old @rules)
+  claim succeeds == (old self).can_join(cell, other)
+  claim if succeeds {
+    @is_reshaped(old self, [cell.field, other], [result], cell.year)
+  }
+
+  claim if succeeds {
+    @fields[result].name == name
+      and @fields[result].acres.units
+        == (old @fields)[cell.field].acres.units + (old @fields)[other].acres.units
+  }
+
+  claim every year: Year {
+    if succeeds and year >= cell.year {
+      @fields[result].seasons.get(year) == (old self).common_planting(cell.field, other, year)
+    }
+  }
+
   claim if succeeds {
     @inherits(result, cell.field, old self) and @inherits(result, other, old self)
   }
@@ -171,7 +241,7 @@ pub fn Farm.join(edit self, cell: Cell, other: FieldId, name: Str) -> FieldId {
 
   claim every year: Year { @size_in(year) == (old self).size_in(year) }
 
-  // A crop that's in the ground is never erased.
+  // A crop that's in the ground is never erased, and never loses its mark.
   claim every later: Cell {
     if succeeds
         and (later.field == cell.field or later.field == other)
@@ -179,6 +249,8 @@ pub fn Farm.join(edit self, cell: Cell, other: FieldId, name: Str) -> FieldId {
         and (old self).is_sown(later)
         and (old self).planting_at(later) is some(sown) {
       @fields[result].seasons.get(later.year)?.crop == sown.crop
+        and @is_sown(Cell { field: result, year: later.year })
+        and if sown.is_sown { @fields[result].seasons[later.year].is_sown }
     }
   }
 
@@ -191,6 +263,7 @@ pub fn Farm.join(edit self, cell: Cell, other: FieldId, name: Str) -> FieldId {
   id = add_heir(edit @fields, edit @borders, joined, neighbors)
   proof reshaping_keeps_lineage(old self, @fields, [cell.field, other], [id], cell.year)
   proof reshaping_keeps_seasons(old self, @fields, [cell.field, other], [id], cell.year)
+  proof heirs_get_borders(old self, @borders, neighbors, [cell.field, other], [id])
   id
 }
 
@@ -276,9 +349,9 @@ fn Farm.is_sown_unlike(self, from: Cell, other: FieldId) -> Bool {
 
 fn Farm.common_seasons(self, from: Cell, other: FieldId) -> Map<Year, Planting> {
   claim every year, planting in result { year >= from.year and @rules.crops.has(planting.crop) }
-  claim every year, ours in @fields[from.field].seasons {
-    if year >= from.year and @planting_at(Cell { field: other, year })?.crop == ours.crop {
-      result.get(year)?.crop == ours.crop
+  claim every year: Year {
+    if year >= from.year {
+      result.get(year) == @common_planting(from.field, other, year)
     }
   }
 

@@ -211,3 +211,25 @@ pub proof fn reshaping_lifts_no_restriction(
     not fits(after, Cell { field: heir, year: source.year }, crop)
   }
 }
+
+// The opposite harm: the past rules out nothing for a new field that it didn't for an old one.
+pub proof fn reshaping_invents_no_restriction(
+  before: Farm,
+  after: Farm,
+  sources: [FieldId],
+  heirs: [FieldId],
+  cell: Cell,
+  crop: CropId,
+  past: Cell,
+) {
+  require after.is_reshaped(before, sources, heirs, cell.year), heirs.has(cell.field)
+  require after.planting_at(past) == before.planting_at(past)
+
+  claim if past.year < cell.year
+      and after.planting_at(past) is some(grown)
+      and clashes(after, cell, crop, past, grown.crop) {
+    any source in sources {
+      not fits(before, Cell { field: source, year: cell.year }, crop)
+    }
+  }
+}

@@ -207,3 +207,25 @@ proof fn sources_have_fewer_ancestors(fields: Fields, id: FieldId) {
     has_fewer_ancestors(fields, id, source)
   }
 }
+
+proof fn heirs_get_borders(
+  before: Farm,
+  after: Borders,
+  neighbors: [FieldId],
+  sources: [FieldId],
+  heirs: [FieldId],
+) {
+  require 1 <= heirs.size <= 2, every id in heirs { not before.fields.has(id) }
+  require every id: FieldId {
+    neighbors.has(id) == any source in sources { before.touches(source, id) }
+  }
+
+  require every pair: (FieldId, FieldId) {
+    after.has(pair)
+      == (before.borders.has(pair)
+        or (heirs.has(pair.0) and neighbors.has(pair.1))
+        or (heirs.size == 2 and pair == (heirs[0], heirs[1])))
+  }
+
+  claim hands_on_borders(before.borders, after, sources, heirs)
+}
