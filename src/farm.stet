@@ -123,11 +123,17 @@ pub fn Farm.move_plan(edit self, start: PlanStart) { @plan_start = start }
 // A year that's over is history, whether or not the family has moved the plan on.
 pub fn Farm.catch_up(edit self, this_year: PlanStart) { @plan_start = max(@plan_start, this_year) }
 
-// The plan's years, the rules and the lie of the land are as they were in `before`.
+// The plan's years, the rules, the fields' acres and the lie of the land are as they were in
+// `before`.
 pub spec fn Farm.differs_only_in_seasons(self, before: Farm) -> Bool {
-  identical(self, Farm { ..before, fields: @fields }) and every id: FieldId {
-    every other: FieldId { @comes_from(id, other) == before.comes_from(id, other) }
-  }
+  identical(self, Farm { ..before, fields: @fields })
+    and every id: FieldId {
+      every other: FieldId { @comes_from(id, other) == before.comes_from(id, other) }
+    }
+    and (every id: FieldId { @fields.has(id) == before.fields.has(id) })
+    and every id, was in before.fields {
+      identical(@fields[id], Field { ..was, seasons: @fields[id].seasons })
+    }
 }
 
 // History counts as sown, but it can always be corrected.
@@ -161,6 +167,15 @@ pub fn Farm.plant(edit self, cell: Cell, crop: CropId?) {
 
 pub fn Farm.set_sown(edit self, cell: Cell, is_sown: Bool) {
   require @fields.has(cell.field)
+
+  claim succeeds == (cell.year >= @plan_start and (old self).planting_at(cell) is not none)
+  claim if fails { identical(self, old self) }
+  claim if succeeds { @is_sown(cell) == is_sown }
+  claim @planting_at(cell)?.crop == (old self).planting_at(cell)?.crop
+  claim @differs_only_in_seasons(old self)
+  claim every other: Cell {
+    other == cell or @planting_at(other) == (old self).planting_at(other)
+  }
 
   if cell.year < @plan_start { fail Refusal.is_history }
   edit planting = @fields[cell.field].seasons.get(cell.year) else fail Refusal.nothing_planted
@@ -203,7 +218,17 @@ fn unused_id(fields: Map<FieldId, Field>) -> FieldId {
   FieldId(number)
 }
 
+spec fn Farm.differs_only_in_field(self, before: Farm, id: FieldId) -> Bool {
+  identical(self, Farm { ..before, fields: @fields }) and every other: FieldId {
+    other == id or identical(@fields.get(other), before.fields.get(other))
+  }
+}
+
 pub fn Farm.add_field(edit self, take name: Text, acres: FieldAcres) -> FieldId {
+  claim not (old @fields).has(result) and @fields.get(result) == Field { name: old name, acres }
+  claim @differs_only_in_field(old self, result)
+  claim every other: FieldId { not @touches(result, other) }
+
   id = unused_id(@fields)
   @fields[id] = Field { name, acres }
   id
@@ -211,6 +236,9 @@ pub fn Farm.add_field(edit self, take name: Text, acres: FieldAcres) -> FieldId 
 
 pub fn Farm.correct_field(edit self, id: FieldId, take name: Text, acres: FieldAcres) {
   require @fields.has(id)
+
+  claim identical(@fields.get(id), Field { ..(old @fields)[id], name: old name, acres })
+  claim @differs_only_in_field(old self, id)
 
   @fields[id].name = name
   @fields[id].acres = acres
@@ -249,13 +277,45 @@ pub fn Farm.holds_land_of(self, id: FieldId, older: FieldId) -> Bool {
 
 // Whatever the two are later split or joined into gets the border too.
 pub fn Farm.add_border(edit self, a: FieldId, b: FieldId) {
-  heirs_of_b = @fields.keys().filter(id => @holds_land_of(id, b))
-  for heir in @fields.keys().filter(id => @holds_land_of(id, a)) {
-    for other in heirs_of_b { @borders.add((heir, other)) }
+  require @fields.has(a), @fields.has(b)
+
+  claim identical(self, Farm { ..old self, borders: @borders })
+  claim a == b or @touches(a, b)
+  claim every pair: (FieldId, FieldId) {
+    @borders.has(pair)
+      == ((old @borders).has(pair)
+        or ((old self).comes_from(pair.0, a) and (old self).comes_from(pair.1, b)))
+  }
+
+  add_pairs(edit @borders, @holders_of(a), @holders_of(b))
+}
+
+// Returns that field, and those that were made from its land.
+fn Farm.holders_of(self, older: FieldId) -> List<FieldId> {
+  claim every id: FieldId {
+    result.has(id) == (@fields.has(id) and @comes_from(id, older))
+  }
+
+  @fields.keys().filter(id => @holds_land_of(id, older))
+}
+
+fn add_pairs(edit borders: Borders, firsts: [FieldId], seconds: [FieldId]) {
+  claim every pair: (FieldId, FieldId) {
+    borders.has(pair) == ((old borders).has(pair) or (firsts.has(pair.0) and seconds.has(pair.1)))
+  }
+
+  for first in firsts {
+    for second in seconds { borders.add((first, second)) }
   }
 }
 
 pub fn Farm.remove_border(edit self, a: FieldId, b: FieldId) {
+  claim identical(self, Farm { ..old self, borders: @borders })
+  claim not @touches(a, b)
+  claim every pair: (FieldId, FieldId) {
+    pair == (a, b) or pair == (b, a) or @borders.has(pair) == (old @borders).has(pair)
+  }
+
   @borders.swap_remove((a, b))
   @borders.swap_remove((b, a))
 }

@@ -99,6 +99,28 @@ spec fn goes_with(fields: Fields, id: FieldId, other: FieldId) -> Bool {
     and (other == id or (not field.sources.is_empty() and part.sources == field.sources))
 }
 
+// It isn't split or joined later, and nor is any other part of its split. If a split or a join made
+// them, none has been sown.
+spec fn Farm.can_remove(self, id: FieldId) -> Bool {
+  every other, field in @fields {
+    if goes_with(@fields, id, other) {
+      field.until is none
+        and (field.sources.is_empty()
+          or every year, planting in field.seasons { year >= @plan_start and not planting.is_sown })
+    }
+  }
+}
+
+// The fields that are left have the same borders with each other.
+spec fn Farm.is_without(self, before: Farm, id: FieldId) -> Bool {
+  identical(self, Farm { ..before, fields: @fields, borders: @borders })
+    and is_removal(before.fields, @fields, id)
+    and every pair: (FieldId, FieldId) {
+      @borders.has(pair)
+        == (before.borders.has(pair) and @fields.has(pair.0) and @fields.has(pair.1))
+    }
+}
+
 // The field `id` is gone, with any other part of its split, and what it was made from carries on.
 // Every other field is as it was.
 spec fn is_removal(before: Fields, after: Fields, id: FieldId) -> Bool {
@@ -292,25 +314,27 @@ fn Farm.check_joinable(self, cell: Cell, other: FieldId) -> FieldAcres {
 pub fn Farm.remove_field(edit self, id: FieldId) {
   require @fields.has(id)
 
+  claim succeeds == (old self).can_remove(id)
+  claim if fails { identical(self, old self) }
+  claim if succeeds { @is_without(old self, id) }
+
+  // No history and no sown crop is lost, except with a field that the family itself added.
+  claim every cell: Cell {
+    if (old self).is_sown(cell) and (cell.field != id or (old @fields)[id].since is not none) {
+      @planting_at(cell) == (old self).planting_at(cell)
+    }
+  }
+
   sources = @fields[id].sources
   removed = @fields.filter((other, field) => {
     other == id or (not sources.is_empty() and field.sources == sources)
   })
 
-  for other, field in removed {
-    if field.until is not none { fail Refusal.reshaped_later }
-    has_been_sown = field.seasons.any((year, _) => @is_sown(Cell { field: other, year }))
-    if has_been_sown and not sources.is_empty() { fail Refusal.sown_since }
-  }
+  @check_removable(id, removed)
 
   // Their borders go too, since a later field may be given one of their ids.
   @fields.retain((other, _) => not removed.has(other))
   @borders.retain(pair => not removed.has(pair.0) and not removed.has(pair.1))
-  prove every other: FieldId { removed.has(other) == goes_with(old @fields, id, other) }
-  prove every other: FieldId {
-    if removed.has(other) { (old @fields)[other].until is none }
-  }
-
   prove every source in sources {
     (old @fields).has(source) and (old @fields)[source].until is not none
   } by {
@@ -319,6 +343,54 @@ pub fn Farm.remove_field(edit self, id: FieldId) {
 
   resume_fields(edit @fields, sources)
   proof removal_keeps_lineage(old self, @fields, id)
+}
+
+fn Farm.check_removable(self, id: FieldId, removed: Fields) {
+  proved require every other: FieldId {
+    identical(
+      removed.get(other),
+      if goes_with(@fields, id, other) { @fields.get(other) } else { none },
+    )
+  }
+
+  claim succeeds == @can_remove(id)
+
+  for other, field in removed {
+    if field.until is not none { fail Refusal.reshaped_later }
+    has_been_sown = field.seasons.any((year, _) => @is_sown(Cell { field: other, year }))
+    if has_been_sown and not field.sources.is_empty() { fail Refusal.sown_since }
+  }
+}
+
+// Taking back a split or a join leaves every field with the acres, years, land and neighbors that
+// it had before. All that's lost is the plan from that year on, for the fields that were reshaped.
+pub proof fn taking_back_restores_the_farm(
+  before: Farm,
+  reshaped: Farm,
+  after: Farm,
+  sources: [FieldId],
+  heirs: [FieldId],
+  year: Year,
+  chosen: FieldId,
+) {
+  require reshaped.is_reshaped(before, sources, heirs, year)
+  require heirs.has(chosen), after.is_without(reshaped, chosen)
+
+  claim every id: FieldId { after.fields.has(id) == before.fields.has(id) }
+  claim every id, field in before.fields {
+    identical(after.fields[id], Field { ..field, seasons: after.fields[id].seasons })
+  }
+
+  claim every cell: Cell {
+    after.planting_at(cell)
+      == if sources.has(cell.field) and cell.year >= year { none } else { before.planting_at(cell) }
+  }
+
+  claim every a: FieldId {
+    every b: FieldId { after.touches(a, b) == before.touches(a, b) }
+  }
+
+  prove every id: FieldId { goes_with(reshaped.fields, chosen, id) == heirs.has(id) }
 }
 
 // Returns whether the field exists in that season, and isn't split or joined afterward.
