@@ -149,9 +149,8 @@ pub fn App.toggle_sown(edit self, cell: Cell) {
 pub fn App.go_to(edit self, cell: Cell) { (@field, @year) = (cell.field, cell.year) }
 
 pub fn App.go_to_next_clash(edit self, from: Cell) {
-  cells = rotation.clashing_cells(@farm)
-  if cells.is_empty() { return @tell("The plan breaks none of your rules.") }
-  @go_to(cells[if cells.find(from) is some(position) { (position + 1) % cells.size } else { 0 }])
+  next = rotation.next_clash(@farm, from) else return @tell("The plan breaks none of your rules.")
+  @go_to(next)
 }
 
 // Moves the plan's first year on or back. The years that are over stay history.

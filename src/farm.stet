@@ -247,8 +247,19 @@ pub fn Farm.correct_field(edit self, id: FieldId, take name: Text, acres: FieldA
 // Returns the fields in the order that they were added, with each new shape just below its sources.
 // It leaves out one that was split or joined again in its first season, and so never grew anything.
 pub fn Farm.listed_fields(self) -> List<FieldId> {
+  claim result.all_distinct(id => id)
+  claim every id in result { @fields.has(id) }
+  claim every cell: Cell {
+    if @has_cell(cell) { result.has(cell.field) }
+  }
+
   var order = List<FieldId>()
   for id, field in @fields {
+    invariant order.all_distinct(each => each)
+    invariant every each: FieldId {
+      order.has(each) == (@fields.has(each) and not _rest.has(each))
+    }
+
     above =
       order.find_last_where(other => field.sources.any(source => @holds_land_of(other, source)))
     order.insert(if above is some(position) { position + 1 } else { order.size }, id)

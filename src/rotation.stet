@@ -178,17 +178,72 @@ fn breaks_any_rule(farm: Farm, cell: Cell, crop: CropId, others: [Influence]) ->
   others.any(other => broken_rule(farm.rules, cell, crop, other) is not none)
 }
 
-// Returns the plan's cells whose crops break a rule, in the table's order.
-pub fn clashing_cells(farm: Farm) -> List<Cell> {
-  farm.listed_fields().flat_map(field => {
-    cells = farm.fields[field].seasons.filter_map((year, planting) => {
-      cell = Cell { field, year }
-      if year < farm.plan_start or objections(farm, cell, planting.crop).is_empty() { return none }
-      cell
-    })
+// The cell isn't history, and its crop breaks a rule.
+pub spec fn breaks_a_rule(farm: Farm, cell: Cell) -> Bool {
+  opaque
+  cell.year >= farm.plan_start
+    and farm.planting_at(cell) is some(planting)
+    and not fits(farm, cell, planting.crop)
+}
 
-    cells.sorted_by(cell => cell.year)
-  })
+// Returns the plan's cells whose crops break a rule, in the table's order. The title counts them.
+pub fn clashing_cells(farm: Farm) -> List<Cell> {
+  claim every cell: Cell { result.has(cell) == breaks_a_rule(farm, cell) }
+  claim result.all_distinct(cell => cell)
+
+  var cells = List<Cell>()
+  fields = farm.listed_fields()
+  for at, field in fields {
+    invariant every cell: Cell {
+      cells.has(cell) == (fields[..at].has(cell.field) and breaks_a_rule(farm, cell))
+    }
+
+    invariant cells.all_distinct(cell => cell)
+
+    cells += clashing_cells_of(farm, field)
+  }
+
+  cells
+}
+
+fn clashing_cells_of(farm: Farm, field: FieldId) -> List<Cell> {
+  require farm.fields.has(field)
+
+  claim every cell: Cell {
+    result.has(cell) == (cell.field == field and breaks_a_rule(farm, cell))
+  }
+
+  claim result.all_distinct(cell => cell)
+
+  var cells = List<Cell>()
+  seasons = farm.fields[field].seasons
+  for year, planting in seasons {
+    invariant every cell: Cell {
+      cells.has(cell)
+        == (cell.field == field and not _rest.has(cell.year) and breaks_a_rule(farm, cell))
+    }
+
+    invariant cells.all_distinct(cell => cell)
+
+    cell = Cell { field, year }
+    if year >= farm.plan_start and not objections(farm, cell, planting.crop).is_empty() {
+      cells.push(cell)
+    }
+  }
+
+  cells.sorted_by(cell => cell.year)
+}
+
+// Returns the clashing cell after `from`, or else the first. So asking again reaches each in turn.
+pub fn next_clash(farm: Farm, from: Cell) -> Cell? {
+  claim if result is some(next) { breaks_a_rule(farm, next) }
+  claim every cell: Cell {
+    if breaks_a_rule(farm, cell) { result is some(next) and (cell == from or next != from) }
+  }
+
+  cells = clashing_cells(farm)
+  position = cells.find(from) else return cells.first()
+  cells.get(position + 1) else cells.first()
 }
 
 // The harm that a split or a join must never do: whatever the land's past ruled out for the old
