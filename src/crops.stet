@@ -46,9 +46,27 @@ pub type Rulebook {
 
 pub Rulebook is Json
 
+pub spec fn Harvest.covers(self, week: Int) -> Bool {
+  if @first <= @last { @first <= week <= @last } else { @first <= week <= 52 or 1 <= week <= @last }
+}
+
+pub spec fn Harvest.length(self) -> Int {
+  if @first <= @last { @last - @first + 1 } else { 52 - @first + 1 + @last }
+}
+
 pub fn Harvest.weeks(self) -> List<Week> {
+  claim result.size == @length() and result.all_distinct(week => week)
+  claim every week: Week { result.has(week) == @covers(week) }
+
   var weeks: List<Week> = [@first], week = @first
   while week != @last {
+    invariant @covers(week)
+      and weeks.size == Harvest { first: @first, last: week }.length()
+      and weeks.all_distinct(each => each)
+    invariant every each: Week {
+      weeks.has(each) == Harvest { first: @first, last: week }.covers(each)
+    }
+
     week = week % weeks_in_year + 1
     weeks.push(week)
   }

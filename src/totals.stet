@@ -1,5 +1,5 @@
 // What one year's choices add up to: acreage, expected margin and harvest work.
-import ./crops { Crop, CropId }
+import ./crops { Crop, CropId, Harvest }
 import ./farm { Farm, Field }
 import ./units { Acres, Week, Year, weeks_in_year }
 
@@ -18,6 +18,31 @@ spec fn area_growing(fields: [Field], year: Year, crop: CropId) -> Int {
   fields.sum(field => if field.seasons.get(year)?.crop == crop { field.acres.units } else { 0 })
 }
 
+// The margin on that many hundredths of an acre.
+spec fn cents_from(farm: Farm, id: CropId, area: Int) -> Int {
+  opaque
+  if farm.rules.crops.get(id) is some(crop) { area * crop.margin } else { 0 }
+}
+
+proof fn margin_adds_up(farm: Farm, id: CropId, a: Int, b: Int) {
+  claim cents_from(farm, id, a + b) == cents_from(farm, id, a) + cents_from(farm, id, b)
+  claim cents_from(farm, id, 0) == 0
+}
+
+// In cents, added up field by field.
+spec fn fields_margin(farm: Farm, fields: [Field], year: Year) -> Int {
+  fields.sum(field => if field.seasons.get(year) is some(planting) {
+    cents_from(farm, planting.crop, field.acres.units)
+  } else {
+    0
+  })
+}
+
+// In cents, added up crop by crop.
+spec fn crops_margin(farm: Farm, by_crop: Map<CropId, Acres>) -> Int {
+  by_crop.entry_list().sum(entry => cents_from(farm, entry.key, entry.value.units))
+}
+
 pub fn Acreage.of_crop(self, crop: CropId) -> Acres { @by_crop.get(crop) else 0 }
 
 pub fn Acreage.whole(self) -> Acres { @by_crop.values().sum() + @empty }
@@ -29,6 +54,8 @@ pub fn acreage(farm: Farm, year: Year) -> Acreage {
     result.of_crop(crop).units == area_growing(farm.fields.values(), year, crop)
   }
 
+  claim crops_margin(farm, result.by_crop) == fields_margin(farm, farm.fields.values(), year)
+
   spec fields = farm.fields.values()
   var total = Acreage {}
   for at in 0..farm.fields.size {
@@ -38,9 +65,28 @@ pub fn acreage(farm: Farm, year: Year) -> Acreage {
       total.of_crop(crop).units == area_growing(fields[..at], year, crop)
     }
 
+    invariant crops_margin(farm, total.by_crop) == fields_margin(farm, fields[..at], year)
+
     field = farm.fields.value_at(at)
+    prove fields_margin(farm, fields[..at + 1], year)
+      == fields_margin(farm, fields[..at], year)
+        + if field.seasons.get(year) is some(planting) {
+          cents_from(farm, planting.crop, field.acres.units)
+        } else {
+          0
+        }
+
     if field.seasons.get(year) is some(planting) {
+      spec before = total
       total.by_crop.get_or_insert(planting.crop, 0) += field.acres
+      proof margin_adds_up(
+        farm,
+        planting.crop,
+        before.of_crop(planting.crop).units,
+        field.acres.units,
+      )
+      prove crops_margin(farm, total.by_crop)
+        == crops_margin(farm, before.by_crop) + cents_from(farm, planting.crop, field.acres.units)
     } else if field.exists_in(year) {
       total.empty += field.acres
     }
@@ -51,30 +97,129 @@ pub fn acreage(farm: Farm, year: Year) -> Acreage {
 
 // Close is within a tenth of the need.
 pub fn standing(acres: Acres, need: Acres) -> Standing {
+  claim if need >= 0 {
+    (result is :close) == ((acres.units - need.units).abs() * 10 <= need.units)
+  }
+
+  claim if need >= 0 and result is not :close { (result is :short) == (acres < need) }
+
   if acres * 10 < need * 9 { :short } else if acres * 10 > need * 11 { :over } else { :close }
 }
 
 pub fn margin_of(crop: Crop, acres: Acres) -> Dollars { Dollars.units(acres.units * crop.margin) }
 
 pub fn Acreage.margin(self, farm: Farm) -> Dollars {
+  claim result.units == crops_margin(farm, @by_crop)
+
   @by_crop.map((id, acres) => margin_of(farm.rules.crops[id], acres)).sum()
 }
 
-// Returns the weeks that have a harvest, in order. A crop's acres are spread evenly over its weeks.
-pub fn Acreage.harvest_weeks(self, farm: Farm) -> List<HarvestWeek> {
-  var all = List.filled_by(weeks_in_year, index => HarvestWeek { week: index + 1, acres: 0 })
-  for id, acres in @by_crop {
-    harvest = farm.rules.crops[id].harvest else continue
-    weeks = harvest.weeks()
-    shares = acres.split_by_weights(weeks.map(_ => 1)) else panic("a harvest has at least a week")
-    for index, week in weeks { all[week - 1].acres += shares[index] }
+// A crop's even share of a week's harvest, in hundredths of an acre, rounded down or up.
+spec fn share_of(farm: Farm, id: CropId, acres: Acres, week: Int, rounds_up: Bool) -> Int {
+  harvest = farm.rules.crops.get(id)?.harvest else return 0
+  if not harvest.covers(week) { return 0 }
+  if rounds_up {
+    acres.units.ceil_div(harvest.length())
+  } else {
+    acres.units.floor_div(harvest.length())
+  }
+}
+
+type CropAcres = MapEntry<CropId, Acres>
+
+// `acres` is the sum of the crops' shares of that week, each to within a hundredth of an acre.
+spec fn is_work_of(farm: Farm, crops: [CropAcres], week: Int, acres: Acres) -> Bool {
+  crops.sum(crop => share_of(farm, crop.key, crop.value, week, false)) <= acres.units
+    and acres.units <= crops.sum(crop => share_of(farm, crop.key, crop.value, week, true))
+}
+
+// In hundredths of an acre.
+spec fn area_harvested(farm: Farm, crops: [CropAcres]) -> Int {
+  crops.sum(crop => if farm.rules.crops.get(crop.key)?.harvest is none {
+    0
+  } else {
+    crop.value.units
+  })
+}
+
+// Returns all the year's weeks, in order. A crop's acres are spread evenly over its weeks.
+fn Acreage.every_week(self, farm: Farm) -> List<HarvestWeek> {
+  claim result.size == 52
+  claim result.sum(each => each.acres.units) == area_harvested(farm, @by_crop.entry_list())
+  claim every i in 0..52 {
+    result[i].week == i + 1 and is_work_of(farm, @by_crop.entry_list(), i + 1, result[i].acres)
   }
 
-  all.filter(each => each.acres > 0)
+  spec crops = @by_crop.entry_list()
+  var all = List.filled_by(weeks_in_year, index => HarvestWeek { week: index + 1, acres: 0 })
+  for at in 0..@by_crop.size {
+    invariant all.size == 52
+    invariant all.sum(each => each.acres.units) == area_harvested(farm, crops[..at])
+    invariant every i in 0..52 {
+      all[i].week == i + 1 and is_work_of(farm, crops[..at], i + 1, all[i].acres)
+    }
+
+    harvest = farm.rules.crops[@by_crop.key_at(at)].harvest else continue
+    spread(edit all, harvest, @by_crop.value_at(at))
+  }
+
+  all
+}
+
+fn spread(edit all: List<HarvestWeek>, harvest: Harvest, acres: Acres) {
+  require all.size == weeks_in_year
+
+  claim all.size == 52
+  claim all.sum(each => each.acres.units) == (old all).sum(each => each.acres.units) + acres.units
+  claim every i in 0..52 {
+    added = all[i].acres.units - (old all)[i].acres.units
+    all[i].week == (old all)[i].week
+      and if harvest.covers(i + 1) {
+        acres.units.floor_div(harvest.length()) <= added <= acres.units.ceil_div(harvest.length())
+      } else {
+        added == 0
+      }
+  }
+
+  weeks = harvest.weeks()
+  shares = acres.split_by_weights(weeks.map(_ => 1)) else panic("a harvest has at least a week")
+  prove weeks.map(_ => 1).sum() == weeks.size
+  prove every share in shares {
+    acres.units.floor_div(harvest.length()) <= share.units <= acres.units.ceil_div(harvest.length())
+  }
+
+  for index, week in weeks {
+    invariant all.size == 52
+    invariant all.sum(each => each.acres.units)
+      == (old all).sum(each => each.acres.units) + shares[..index].sum(share => share.units)
+    invariant every i in 0..52 {
+      added = all[i].acres.units - (old all)[i].acres.units
+      all[i].week == (old all)[i].week
+        and if weeks[..index].has(i + 1) {
+          acres.units.floor_div(harvest.length()) <= added <= acres.units.ceil_div(harvest.length())
+        } else {
+          added == 0
+        }
+    }
+
+    all[week - 1].acres += shares[index]
+  }
+}
+
+// Returns the weeks that have a harvest, in order.
+pub fn Acreage.harvest_weeks(self, farm: Farm) -> List<HarvestWeek> {
+  claim every each: HarvestWeek {
+    result.has(each) == (each.acres > 0 and @every_week(farm).has(each))
+  }
+
+  @every_week(farm).filter(each => each.acres > 0)
 }
 
 // Returns the weeks that have a harvest, from the busiest down. A tie goes to the earlier week.
 pub fn Acreage.busiest_weeks(self, farm: Farm) -> List<HarvestWeek> {
+  claim is_permutation(result, @harvest_weeks(farm))
+  claim every each in result { each.acres <= result[0].acres }
+
   @harvest_weeks(farm).sorted_by(each => -each.acres.units)
 }
 
