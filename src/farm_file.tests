@@ -1,8 +1,10 @@
 // Which files are read as a farm, and which are refused.
 import json
 import ./crops { CropId }
+import ./drawn { Changes, farm_after }
 import ./farm { Farm, FieldId }
 import ./fixtures { at }
+import ./storage
 
 // The first release saved this. It has the odd things that a fair file may have: a field that was
 // split again in its first season, parts that no longer add up after a correction, and a joined
@@ -132,4 +134,11 @@ test "fields that no splits or joins could have made are refused" {
   }
 
   panic("it was accepted")
+}
+
+test "any farm that the program can make is read back as it was" (changes: Changes) {
+  farm = farm_after(changes)
+  read_back = json.decode_saved<Farm>(storage.encode(farm))
+  expect read_back == farm and read_back.listed_fields() == farm.listed_fields()
+  expect read_back.rules.crops.keys() == farm.rules.crops.keys()
 }

@@ -1,3 +1,4 @@
+import ./drawn { Changes, farm_after }
 import ./fixtures { at, barley, canola, creek, north, peas, small_farm, south, wheat }
 
 test "a year's acreage, margin and harvest follow its choices" {
@@ -37,3 +38,11 @@ expect standing(90, 100) == :close and standing(110, 100) == :close and standing
 expect standing(89.99, 100) == :short and standing(110.01, 100) == :over
 
 expect dollars_text(26_000.49) == "$26,000" and dollars_text(-400) == "-$400"
+
+// A correction may change the size in only some years, as NOTES.md says.
+test "the farm is one size in every year, however it's reshaped and taken back" (changes: Changes) {
+  farm = farm_after(changes.filter(change => change is not :correct(_, _)))
+  added =
+    farm.fields.values().filter(field => field.sources.is_empty()).sum(field => field.acres.units)
+  for year in 2024..=2031 { expect acreage(farm, year).whole().units == added }
+}

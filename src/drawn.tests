@@ -1,0 +1,78 @@
+// Farms for generated tests, each made by a run of the changes that a family can make.
+import ./crops { Crop, CropId, Harvest, WaitYears }
+import ./farm { Farm, FieldId }
+import ./fixtures { at, small_farm }
+import ./units { Acres, FieldAcres, Week, Year }
+
+// There are few of each, so that two changes often meet.
+pub type Pick = Int where 0 <= it <= 4
+pub type Season = Year where 2025 <= it <= 2030
+pub type Hundredths = Int where 1 <= it <= 9999
+pub type Rate = Int where -999 <= it <= 999
+
+pub type Change =
+  | plant(Pick, Season, Pick)
+  | plant_everywhere(Season, Pick)
+  | sow(Pick, Season)
+  | split(Pick, Season, Hundredths)
+  | join(Pick, Pick, Season)
+  | remove(Pick)
+  | tick(Pick, Pick)
+  | untick(Pick, Pick)
+  | add_field(Hundredths)
+  | correct(Pick, Hundredths)
+  | edit_crop(Pick, Pick, Rate, Week, Week)
+  | ban_following(Pick, Pick)
+  | ban_neighbors(Pick, Pick)
+  | move_on
+
+pub type Changes = List<Change> where it.size <= 30
+
+fn crop(pick: Pick) -> CropId { CropId(pick + 1) }
+
+fn acres(amount: Hundredths) -> FieldAcres { FieldAcres(Acres.units(amount)) }
+
+// Counts back from the newest field.
+fn field(farm: Farm, pick: Pick) -> FieldId {
+  ids = farm.fields.keys().reversed()
+  ids[pick % ids.size]
+}
+
+// A change that's refused is skipped, and so is one that would leave no fields.
+pub fn apply(edit farm: Farm, change: Change) {
+  {
+    match change {
+      :plant(pick, year, kind) => farm.plant(at(field(farm, pick), year), crop(kind))
+      :plant_everywhere(year, kind) => for id in farm.fields.keys() {
+        farm.plant(at(id, year), crop(kind)) catch _ { continue }
+      }
+      :sow(pick, year) => farm.set_sown(at(field(farm, pick), year), true)
+      :split(pick, year, amount) =>
+        _ = farm.split(at(field(farm, pick), year), "A", acres(amount), "B")
+      :join(a, b, year) => _ = farm.join(at(field(farm, a), year), field(farm, b), "C")
+      :remove(pick) => if farm.fields.size > 1 { farm.remove_field(field(farm, pick)) }
+      :tick(a, b) => farm.add_border(field(farm, a), field(farm, b))
+      :untick(a, b) => farm.remove_border(field(farm, a), field(farm, b))
+      :add_field(amount) => _ = farm.add_field("Lease", acres(amount))
+      :correct(pick, amount) => farm.correct_field(field(farm, pick), "D", acres(amount))
+      :edit_crop(kind, wait, margin, first, last) => {
+        was = farm.rules.crops[crop(kind)]
+        farm.replace_crop(crop(kind), Crop {
+          ..was,
+          wait,
+          margin,
+          harvest: Harvest { first, last },
+        })
+      }
+      :ban_following(a, b) => farm.set_may_follow(crop(a), crop(b), false)
+      :ban_neighbors(a, b) => farm.set_may_be_neighbors(crop(a), crop(b), false)
+      :move_on => farm.move_plan(2028)
+    }
+  } catch _ {}
+}
+
+pub fn farm_after(changes: [Change]) -> Farm {
+  var farm = small_farm()
+  for change in changes { apply(edit farm, change) }
+  farm
+}

@@ -1,0 +1,190 @@
+// Compares the screen with a slow model, on generated farms. The model reads only what's stored,
+// and calls none of the program's helpers.
+import ./crops { CropId, Harvest }
+import ./desk { Desk }
+import ./drawn { Changes, farm_after }
+import ./farm { Cell, Farm, Field, FieldId }
+import ./fixtures { at }
+import ./totals
+import ./units { Year }
+
+fn is_made_from(farm: Farm, id: FieldId, older: FieldId) -> Bool {
+  id == older or farm.fields[id].sources.any(source => is_made_from(farm, source, older))
+}
+
+fn is_farmed(field: Field, year: Year) -> Bool {
+  (field.since else 1) <= year < (field.until else 9999)
+}
+
+fn comes_too_soon(farm: Farm, earlier: CropId, later: CropId, years: Int) -> Bool {
+  (first, second) = (farm.rules.crops[earlier], farm.rules.crops[later])
+  (first.family == second.family and years <= second.wait)
+    or (years == 1 and farm.rules.never_follow.has((earlier, later)))
+}
+
+fn is_forbidden(farm: Farm, cell: Cell, crop: CropId) -> Bool {
+  farm.fields.any((id, field) => field.seasons.any((year, other) => {
+    if year < cell.year {
+      is_made_from(farm, cell.field, id)
+        and comes_too_soon(farm, other.crop, crop, cell.year - year)
+    } else if year > cell.year {
+      is_made_from(farm, id, cell.field)
+        and comes_too_soon(farm, crop, other.crop, year - cell.year)
+    } else {
+      id != cell.field
+        and farm.borders.any(pair => pair == (id, cell.field) or pair == (cell.field, id))
+        and farm.rules.never_beside.any(
+          pair => pair == (crop, other.crop) or pair == (other.crop, crop)
+        )
+    }
+  }))
+}
+
+// What the table should show in a season of the plan.
+fn expected_cell(farm: Farm, cell: Cell) -> Text {
+  field = farm.fields[cell.field]
+  if not is_farmed(field, cell.year) {
+    return if field.until == cell.year { "↓" } else { "" }
+  }
+
+  planting = field.seasons.get(cell.year)
+    else return farm.rules.crops
+      .map((id, crop) => if is_forbidden(farm, cell, id) { Text("░") } else { "{crop.key}" })
+      .join("")
+
+  mark = if is_forbidden(farm, cell, planting.crop) {
+    "!"
+  } else if planting.is_sown {
+    "•"
+  } else {
+    ""
+  }
+
+  "{mark}{farm.rules.crops[planting.crop].name}"
+}
+
+// At this size every row is shown, with the plan and the six years before it.
+fn wide_desk(farm: Farm) -> Desk { Desk(farm, (200, 80)) }
+
+fn text_under(screen: Str, line: Str, year: Int) -> Text {
+  start = screen.lines()[1].find_bytes("{year}") else panic("no {year} in {screen}")
+  chars = line.pad_end(200).char_list()[start - 1..start + 13]
+  chars.map(char => "{char}").join("").trim()
+}
+
+fn total_in(screen: Str, title: Str, year: Int) -> Text {
+  below =
+    screen.lines().last_where(line => line.starts_with(title)) else panic("no {title} in {screen}")
+  text_under(screen, below, year)
+}
+
+test "each cell is shaded and marked as the rules say" (changes: Changes) {
+  farm = farm_after(changes)
+  screen = wide_desk(farm).press("")
+  for row, id in farm.listed_fields() {
+    for year in farm.plan_start..farm.plan_start + 6 {
+      expect text_under(screen, screen.lines()[2 + row], year) == expected_cell(farm, at(id, year))
+    }
+  }
+}
+
+test "the title counts the crops that break a rule, and ! visits each in turn" (changes: Changes) {
+  farm = farm_after(changes)
+  var broken = List<Cell>()
+  for id in farm.listed_fields() {
+    for year in farm.plan_start..=2030 {
+      if farm.fields[id].seasons.get(year) is some(planting)
+          and is_forbidden(farm, at(id, year), planting.crop) {
+        broken.push(at(id, year))
+      }
+    }
+  }
+
+  var desk = wide_desk(farm)
+  screen = desk.press("")
+  title = screen.lines()[0].trim()
+  if broken.is_empty() {
+    expect not title.contains("rule") and desk.press("!").contains("breaks none of your rules")
+    return
+  }
+
+  expect title.ends_with(
+    " {broken.size} {if broken.size == 1 { "crop breaks" } else { "crops break" }} a rule (press !)"
+  )
+  first = if desk.app.cursor() == broken[0] { 1 } else { 0 }
+  for turn in first..=first + broken.size {
+    _ = desk.press("!")
+    expect desk.app.cursor() == broken[turn % broken.size]
+  }
+}
+
+// A half goes to the even number.
+fn rounded(hundredths: Int) -> Int {
+  (whole, rest) = (hundredths.floor_div(100), hundredths.floor_mod(100))
+  if rest > 50 or (rest == 50 and whole % 2 != 0) { whole + 1 } else { whole }
+}
+
+// Deals each crop's hundredths of an acre out to its weeks. The result is indexed by week.
+fn weekly_work(farm: Farm, grown: Map<CropId, Int>) -> List<Int> {
+  var work = List.filled(53, 0)
+  for id, area in grown {
+    harvest = farm.rules.crops[id].harvest else continue
+    length = (harvest.last - harvest.first + 52) % 52 + 1
+    for turn in 0..length {
+      work[(harvest.first - 1 + turn) % 52 + 1] += area / length
+        + if turn < area % length { 1 } else { 0 }
+    }
+  }
+
+  work
+}
+
+test "each year's totals are those of its fields" (changes: Changes) {
+  farm = farm_after(changes)
+  screen = wide_desk(farm).press("")
+  for year in 2025..=2031 {
+    var grown = Map<CropId, Int>(), empty = 0, cents = 0
+    for _, field in farm.fields {
+      if field.seasons.get(year) is some(planting) {
+        grown.get_or_insert(planting.crop, 0) += field.acres.units
+        cents += field.acres.units * farm.rules.crops[planting.crop].margin
+      } else if is_farmed(field, year) {
+        empty += field.acres.units
+      }
+    }
+
+    for id, crop in farm.rules.crops {
+      area = grown.get(id) else 0
+      number = rounded(area).with_commas()
+      expected: Text = match crop.need {
+        some(need) if year >= farm.plan_start => {
+          gap = area - need.units
+          if gap * 10 > need.units {
+            "{number} ▲"
+          } else if -gap * 10 > need.units {
+            "{number} ▼"
+          } else {
+            number
+          }
+        }
+        else => if area == 0 { "·" } else { number }
+      }
+
+      expect total_in(screen, "{crop.name}  ", year) == expected
+    }
+
+    expect total_in(screen, "Empty", year)
+      == if empty == 0 { "·" } else { rounded(empty).with_commas() }
+    expect total_in(screen, "Margin", year) == "${rounded(cents).with_commas()}".replace("$-", "-$")
+
+    work = weekly_work(farm, grown)
+    most = work.max() else panic("a year has weeks")
+    busiest = work.find(most) else panic("some week has the most")
+    expect total_in(screen, "Busiest", year)
+      == if most == 0 { "·" } else { "w{busiest} {rounded(most)}" }
+    expect totals.acreage(farm, year)
+        .harvest_weeks(farm)
+        .map(each => (Int(each.week), each.acres.units))
+      == List.filled_by(53, week => (week, work[week])).filter(each => each.1 > 0)
+  }
+}
