@@ -6,6 +6,7 @@ SPEC.md is a short brief. These are the readings that were chosen, for the owner
 - **Whose waiting period counts when two crops of one family differ?** That of the crop being planted. If canola stays away 3 years and mustard 2, canola needs 3 clear years after either, and mustard needs 2.
 - **May the family break its own rule?** Yes, after a question, and the cell stays marked. History is fact, so it's recorded without one. Offers never break a rule.
 - **Which land goes where when a joined field is split again?** The program has no map, so each part keeps the restrictions of all of it. That can rule out too much, but never too little.
+- **Should correcting one part of a split change the other?** It doesn't, since the program can't tell which figure was wrong. The farm's size then differs before and after the split, and a warning gives both figures. The same goes for a join.
 - **When is a season sown?** When it's before the plan's first year, or when the family has marked that field's crop as sown.
 - **How close is "close to what the farm needs"?** Within a tenth of a crop's need, which is the same every year.
 
@@ -28,7 +29,7 @@ SPEC.md is a short brief. These are the readings that were chosen, for the owner
 - Both parts of a split border each other and all of the old field's neighbors, until those are unticked. A neighbor that's ticked later reaches the parts too, but unticking affects only that pair.
 - A join empties the later seasons in which the two plans differ, and is refused if that would erase a sown crop. The fields needn't be neighbors.
 - Taking back a split or a join empties the plan from that year on, and is refused once the new fields have been sown.
-- Correcting a field's acres changes all of its years, and no field that it was split or joined with.
+- Correcting a field's acres changes all of its years, and no field that it was split or joined with. It warns if they no longer add up.
 - A crop that's in any field's history or plan can't be removed.
 - If someone else has saved the file first, their version is shown in place of yours, and undo puts yours back over it. Undo lasts until the program ends.
 - A farm that can't be saved on quitting is printed instead, and the exit code is 1.

@@ -4,7 +4,8 @@ import ./farm { Cell, Farm, FieldId, PlanStart, Refusal }
 import ./offers { Offer }
 import ./rotation
 import ./search
-import ./units { FieldAcres, Year }
+import ./totals
+import ./units { FieldAcres, Year, acres_text }
 
 const no_crops = "There are no crops yet. Press c to add one."
 
@@ -212,6 +213,22 @@ pub fn App.add_field(edit self, name: Str, acres: FieldAcres) {
   _ = @change((edit farm) => field = farm.add_field(name, acres))
   @field = field
   @tell("Added {name}. Press n to tick its neighbors, and go left to enter its history.")
+}
+
+// A correction doesn't reach the fields that this one was split or joined with, so it says if they
+// no longer add up.
+pub fn App.correct_field(edit self, id: FieldId, name: Str, acres: FieldAcres) {
+  _ = @change((edit farm) => farm.correct_field(id, name, acres))
+  for boundary in [@farm.fields[id].since, @farm.fields[id].until] {
+    year = boundary else continue
+    earlier = Year.of(year - 1) else continue
+    (before, after) = (totals.acreage(@farm, earlier).whole(), totals.acreage(@farm, year).whole())
+    if before != after {
+      return @warn(
+        "The farm has {acres_text(before)} acres in {earlier} and {acres_text(after)} in {year}. Correct the other fields of that split or join too."
+      )
+    }
+  }
 }
 
 pub fn App.open_neighbors(edit self, cell: Cell) {

@@ -240,6 +240,14 @@ pub fn Farm.correct_field(edit self, id: FieldId, take name: Text, acres: FieldA
   claim identical(@fields.get(id), Field { ..(old @fields)[id], name: old name, acres })
   claim @differs_only_in_field(old self, id)
 
+  // So a field that was split or joined changes the farm's size in only some years.
+  spec was = (old @fields)[id]
+  claim every year: Year {
+    @size_in(year)
+      == (old self).size_in(year)
+        + if was.exists_in(year) { acres.units - was.acres.units } else { 0 }
+  }
+
   @fields[id].name = name
   @fields[id].acres = acres
 }

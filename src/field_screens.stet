@@ -50,8 +50,7 @@ pub fn edit_field(edit app: App, id: FieldId) {
 
   is_finished = form.ask("Correct this field, in all of its years", questions, answers => {
     name = form.name_from(answers, 0, names_in_use(app.farm, [id]))
-    acres = acres_from(answers, 1)
-    _ = app.change((edit farm) => farm.correct_field(id, name, acres))
+    app.correct_field(id, name, acres_from(answers, 1))
   })
 
   if is_finished { app.dialog = none }

@@ -1,5 +1,6 @@
-import ./desk { Desk, down, escape, left, right, row }
+import ./desk { Desk, down, escape, left, right, row, up }
 import ./fixtures { creek, north, small_farm }
+import ./sample { sample_farm }
 
 const clear_line = "\x15"
 
@@ -21,6 +22,23 @@ test "a field needs a name of its own, and some acres" {
 test "a field is corrected" {
   expect row(Desk(small_farm()).press("i 40\r{clear_line}40\r"), "North")
     .starts_with("North 40 40 ·")
+}
+
+test "a correction says so if the parts of a split no longer add up" {
+  var desk = Desk(sample_farm(2027))
+  _ = desk.press("{right}/\r60\r\r")
+  expect desk.press("i\r{clear_line}70\r").contains("1,000 acres in 2027 and 1,010 in 2028")
+  _ = desk.press("{down}i\r{clear_line}90\r")
+  expect desk.app.notice is none
+  expect desk.press("{up}{up}i\r{clear_line}150\r").contains("990 acres in 2027 and 1,000 in 2028")
+}
+
+test "a correction says so if a joined field no longer adds up, and not for any other field" {
+  var desk = Desk(small_farm())
+  _ = desk.press("{right}+\r\r")
+  expect desk.press("i\r{clear_line}160.5\r").contains("200 acres in 2027 and 200.5 in 2028")
+  _ = desk.press("{down}i\r{clear_line}45\r")
+  expect desk.app.farm.fields[creek].acres == 45 and desk.app.notice is none
 }
 
 test "a neighbor is ticked and unticked" {
