@@ -15,6 +15,9 @@ import ./sheets
 import ./storage { ChangedElsewhere }
 import ./view
 
+// So no later command can get around the check for someone else's save.
+claim never uses files except [files.read, storage.save, write_sheets]
+
 // Plans six years of crops for the farm in FILE, and creates that file if it's new.
 data Options {
   file: cli.File,

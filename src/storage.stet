@@ -19,12 +19,25 @@ pub fn load(path: Path) -> Farm? {
 
 // `seen` is what the file held when it was last loaded or saved.
 pub fn save(path: Path, farm: Farm, seen: Farm?) {
-  io.update(path, wait: wait_for_other_saves, contents => {
-    if contents is some(saved) {
-      theirs = json.decode_saved<Farm>(saved)
-      if seen != theirs and theirs != farm { fail ChangedElsewhere { theirs } }
+  claim never uses files except [io.update]
+
+  io.update(path, wait: wait_for_other_saves, contents => replacement(contents, farm, seen))
+}
+
+// Returns what to write over the file's contents.
+fn replacement(contents: [u8]?, ours: Farm, seen: Farm?) -> List<u8> {
+  // Only a farm that this program has seen is replaced, or one that's the same as ours.
+  claim succeeds
+    == if contents is some(saved) {
+      json.decode_saved<Farm>(saved) returns theirs and (seen == theirs or theirs == ours)
+    } else {
+      true
     }
 
-    encode(farm).into_bytes()
-  })
+  if contents is some(saved) {
+    theirs = json.decode_saved<Farm>(saved)
+    if seen != theirs and theirs != ours { fail ChangedElsewhere { theirs } }
+  }
+
+  encode(ours).into_bytes()
 }

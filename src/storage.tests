@@ -1,8 +1,8 @@
 // These scenes run the real main on a simulated machine, in March 2027.
 import extra/tui
 import server/scenarios {
-  HostProcess, becomes_true, read_file, run_command, set_disk_fault, start_command, wait,
-  write_file,
+  HostProcess, becomes_true, power_loss, read_file, run_command, set_disk_fault, start_command,
+  wait, write_file,
 }
 import ./desk { down }
 import ./fixtures { at, north, peas, small_farm, south, wheat }
@@ -48,6 +48,41 @@ test "a change is saved within a second, and outlasts a kill" {
     wait(1s)
     program.signal(:kill)
     press(open(), "", "Wheat, planned")
+  })
+}
+
+test "a change that has been saved outlasts a power cut" {
+  with_farm_file(() => {
+    press(open(), "W", "Wheat, planned")
+    wait(1s)
+    power_loss()
+    expect saved_crop(north) == wheat
+  })
+}
+
+test "a crash or a failing disk during a save leaves the old farm or the new one" {
+  with_farm_file(() => {
+    program = open()
+    simulate(() => {
+      program.type_text("W")
+      wait(1s)
+    })
+
+    var changed = small_farm()
+    changed.plant(at(north, 2027), wheat)
+    expect saved_farm() == small_farm() or saved_farm() == changed
+  })
+}
+
+test "quitting doesn't overwrite what someone else saved" {
+  with_farm_file(() => {
+    program = open()
+    var theirs = small_farm()
+    theirs.plant(at(south, 2027), peas)
+    write_file("farm.json", encode(theirs))
+    program.type_text("Wq")
+    expect program.wait_for_exit(5s) == 1 and saved_farm() == theirs
+    expect program.terminal_output().contains("printed above: the file was changed elsewhere")
   })
 }
 
