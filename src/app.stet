@@ -1,7 +1,7 @@
 // The state of the interface, and what the user can do to it. It knows nothing about the screen.
 import ./crops { CropId }
 import ./farm { Cell, Farm, FieldId, PlanStart, Refusal }
-import ./offers { Offer }
+import ./offers { Offer, adds_no_clash, keeps_choices }
 import ./rotation
 import ./search
 import ./totals
@@ -86,6 +86,8 @@ pub fn App.adopt(edit self, take theirs: Farm) {
 }
 
 fn App.replace_farm(edit self, take farm: Farm) {
+  claim identical(@farm, old farm)
+
   before = @swap_farm(farm)
   @undo_steps.push(before)
   @redo_steps.clear()
@@ -173,6 +175,8 @@ pub fn App.totaled_farm(self) -> read Farm {
 }
 
 pub fn App.toggle_offers(edit self) {
+  claim identical(@farm, old @farm)
+
   if @proposal.take() is not none { return }
 
   found = search.find_offers(@farm)
@@ -190,6 +194,9 @@ pub fn App.toggle_offers(edit self) {
 }
 
 pub fn App.take_offer(edit self, cell: Cell) {
+  claim keeps_choices(old @farm, @farm) and adds_no_clash(old @farm, @farm)
+  claim @farm.differs_only_in_seasons(old @farm)
+
   offer = @offer_at(cell) else return @warn("There's no offer for this cell.")
   var rest = @proposal.take() else panic("an offer is part of a proposal")
   rest.offers.retain(other => other != offer)
@@ -198,12 +205,18 @@ pub fn App.take_offer(edit self, cell: Cell) {
 }
 
 pub fn App.take_every_offer(edit self) {
+  claim keeps_choices(old @farm, @farm) and adds_no_clash(old @farm, @farm)
+  claim @farm.differs_only_in_seasons(old @farm)
+
   proposal = @proposal.take() else return @warn("Press o for offers first.")
   @replace_farm(with_offers(@farm, proposal.offers))
   @tell("Took {proposal.offers.size.with_noun("offer", "offers")}. u undoes that.")
 }
 
 fn with_offers(take farm: Farm, taken: [Offer]) -> Farm {
+  claim keeps_choices(old farm, result) and adds_no_clash(old farm, result)
+  claim result.differs_only_in_seasons(old farm)
+
   offers.take_offers(edit farm, taken) catch _ { panic("the search's offers all fit together") }
   farm
 }

@@ -186,11 +186,16 @@ pub fn Farm.set_sown(edit self, cell: Cell, is_sown: Bool) {
 
 pub fn Farm.add_crop(edit self, take crop: Crop) -> CropId {
   id = @rules.unused_id()
+
+  // allow(slow-guard): it compares the key with a few dozen others at most.
   @rules.put(id, crop)
   id
 }
 
-pub fn Farm.replace_crop(edit self, id: CropId, take crop: Crop) { @rules.put(id, crop) }
+pub fn Farm.replace_crop(edit self, id: CropId, take crop: Crop) {
+  // allow(slow-guard): it compares the key with a few dozen others at most.
+  @rules.put(id, crop)
+}
 
 pub fn Farm.remove_crop(edit self, id: CropId) {
   if @fields.any((_, field) => field.seasons.any((_, planting) => planting.crop == id)) {

@@ -9,7 +9,7 @@ pub data Offer { cell: Cell, crop: CropId }
 pub data UnfitOffer { offer: Offer }
 
 // Whatever was sown or entered is as it was, and so are the empty cells of history.
-spec fn keeps_choices(before: Farm, after: Farm) -> Bool {
+pub spec fn keeps_choices(before: Farm, after: Farm) -> Bool {
   every cell: Cell {
     if before.is_sown(cell) or before.planting_at(cell) is not none {
       after.planting_at(cell) == before.planting_at(cell)
@@ -18,7 +18,7 @@ spec fn keeps_choices(before: Farm, after: Farm) -> Bool {
 }
 
 // If two crops break a rule, the family had planted both of them.
-spec fn adds_no_clash(before: Farm, after: Farm) -> Bool {
+pub spec fn adds_no_clash(before: Farm, after: Farm) -> Bool {
   every a: Cell {
     every b: Cell {
       if after.planting_at(a) is some(first)
