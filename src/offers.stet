@@ -80,6 +80,8 @@ pub fn take_offers(edit farm: Farm, offers: [Offer]) {
   for at, offer in offers {
     invariant every taken in offers[..at] { farm.planting_at(taken.cell)?.crop == taken.crop }
     invariant farm.differs_only_in_seasons(old farm)
+
+    // What each offer keeps, the whole run of them does.
     invariant keeps_choices(old farm, farm)
     invariant adds_no_clash(old farm, farm)
 

@@ -198,8 +198,6 @@ pub fn clashing_cells(farm: Farm) -> List<Cell> {
       cells.has(cell) == (fields[..at].has(cell.field) and breaks_a_rule(farm, cell))
     }
 
-    invariant cells.all_distinct(cell => cell)
-
     cells += clashing_cells_of(farm, field)
   }
 

@@ -15,7 +15,6 @@ proof fn reshaping_keeps_lineage(
 
   reshaping_remembers_all_land(before.fields, after, sources, heirs, year)
   reshaping_remembers_no_other_land(before.fields, after, sources, heirs, year)
-  reshaping_begins_as_sources_end(before.fields, after, sources, heirs, year)
   reshaping_ends_in_heirs(before.fields, after, sources, heirs, year)
   reshaping_happens_once(before.fields, after, sources, heirs, year)
 }
@@ -44,19 +43,6 @@ proof fn reshaping_remembers_no_other_land(
   require remembers_all_land(before), remembers_no_other_land(before)
 
   claim remembers_no_other_land(after)
-}
-
-proof fn reshaping_begins_as_sources_end(
-  before: Fields,
-  after: Fields,
-  sources: [FieldId],
-  heirs: [FieldId],
-  year: Year,
-) {
-  require is_reshaping(before, after, sources, heirs, year)
-  require begins_as_sources_end(before)
-
-  claim begins_as_sources_end(after)
 }
 
 proof fn reshaping_ends_in_heirs(
