@@ -17,6 +17,12 @@ test "a mistake keeps the form open at that line" {
   expect desk.app.farm.rules.with_key('K') is not none
 }
 
+test "a crop can't be edited to have another's key" {
+  var desk = Desk(small_farm())
+  expect desk.press("c\r\r\x7fP" + "\r".repeat(6)).contains("Peas has the key P. Choose another.")
+  expect desk.app.farm == small_farm()
+}
+
 test "a longer waiting period shades more at once" {
   var desk = Desk(small_farm())
   _ = desk.press("Cc{down}{down}\r{down}{down}{down}\x7f4\r\r\r\r{escape}")

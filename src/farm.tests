@@ -113,6 +113,16 @@ test "splits and joins are taken back from the latest" {
   expect farm == small_farm()
 }
 
+test "taking back a split drops the ticks and corrections that were made on its parts" {
+  var farm = small_farm()
+  (east, west) = farm.split(at(north, 2028), "East", 30, "West")
+  farm.add_border(east, creek)
+  for part in [east, west] { farm.remove_border(part, south) }
+  farm.correct_field(east, "East", 35)
+  farm.remove_field(east)
+  expect farm == small_farm()
+}
+
 test "a split isn't taken back once a part is sown" {
   var farm = small_farm()
   (east, west) = farm.split(at(north, 2026), "East", 30, "West")
