@@ -7,6 +7,7 @@ SPEC.md is a short brief. These are the readings that were chosen, for the owner
 - **May the family break its own rule?** Yes, after a question, and the cell stays marked. History is fact, so it's recorded without one. Offers never break a rule.
 - **Which land goes where when a joined field is split again?** The program has no map, so each part keeps the restrictions of all of it. That can rule out too much, but never too little.
 - **Should correcting one part of a split change the other?** It doesn't, since the program can't tell which figure was wrong. The farm's size then differs before and after the split, and a warning gives both figures. The same goes for a join.
+- **Does a neighbor that's ticked for one part also border the field that was split?** No. It isn't checked in the years before the split, and it's dropped if the split is taken back.
 - **When is a season sown?** When it's before the plan's first year, or when the family has marked that field's crop as sown.
 - **How close is "close to what the farm needs"?** Within a tenth of a crop's need, which is the same every year.
 
@@ -28,9 +29,10 @@ SPEC.md is a short brief. These are the readings that were chosen, for the owner
 - A crop's acres are spread evenly over its harvest weeks, which are ISO weeks 1 to 52.
 - Both parts of a split border each other and all of the old field's neighbors, until those are unticked. A neighbor that's ticked later reaches the parts too, but unticking affects only that pair.
 - A join empties the later seasons in which the two plans differ, and is refused if that would erase a sown crop. The fields needn't be neighbors.
-- Taking back a split or a join empties the plan from that year on, and is refused once the new fields have been sown.
+- Taking back a split or a join empties the plan from that year on, and is refused once the new fields have been sown. The old fields carry on with their own acres and neighbors, whatever was corrected or ticked on the new ones.
 - Correcting a field's acres changes all of its years, and no field that it was split or joined with. It warns if they no longer add up.
 - A crop that's in any field's history or plan can't be removed.
 - If someone else has saved the file first, their version is shown in place of yours, and undo puts yours back over it. Undo lasts until the program ends.
+- A file is refused, and left alone, if it names a crop or a field that doesn't exist, gives two crops one key, has a number out of range, or has fields that no splits and joins could have made. Parts whose acres don't add up are accepted, since a correction can leave them so.
 - A farm that can't be saved on quitting is printed instead, and the exit code is 1.
 - Acres have two decimal places, up to a million for a field or a need. A margin is whole dollars an acre, up to 100,000 either way. A waiting period is at most 99 years.

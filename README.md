@@ -30,13 +30,36 @@ Each change is saved as you make it. `?` lists all the keys, and these are the m
 | `q` | Quit |
 
 ## What's proved
+**The rules**
 - A crop is ruled out of a cell exactly when it would break a waiting period, a rule about following or a rule about neighbors. That counts its whole family, every recorded year, and the fields that this one was split or joined from.
-- A field that's split or joined keeps the history and the neighbors of all the land in it, and the farm's size stays the same in every year. Both parts of a split keep the later crops, and a join keeps the sown ones.
-- Taking offers never changes a season that's sown or a crop that you entered, and never breaks a rule. Each offer is checked against the rules as it's taken.
-- A year's acreage counts every acre once, under the crop that's on it.
+- The count of broken rules has each crop that breaks one, once, and no other. It leaves out history. `!` goes to such a crop if there is one, and to a different one if there's another.
+- Showing offers changes nothing. Taking them never changes a season that's sown or a crop that you entered, and never breaks a rule.
+
+**The land**
+- A field that's made by a split or a join has the history and the neighbors of all the land in it, and no others, except that the parts of a split border each other. Every other field and border stays as it was.
+- Each part of a split has the acres that you asked for, and the later crops. A join keeps the crops that both fields had planned, with their sown marks, and is refused if it would erase one that's sown.
+- A split or a join leaves the farm's size as it was in every year. **That stops at a correction.** Correcting a field's acres changes only that field's years, so if you split 160 acres into 60 and 100 and correct the 60 to 70, the farm is 10 acres larger from the split on.
+- Taking back a split or a join loses no history and no sown crop. If nothing has changed since, the fields get back the acres, history and neighbors that they had, with nothing planned from that year on.
+- Adding or removing a field leaves the others alone, and a new field has no history and no neighbors. Ticking a neighbor reaches just those two and the fields made from them, and unticking just that pair.
+- No change leaves a planting, a rule or a border that names something missing, a field that's made from itself, or one that ends with nothing made from it.
+
+**The totals**
+- A year's acreage counts every acre once, under the crop that's on it, and its margin is the sum of its fields' margins. A crop is close to its need exactly when it's within a tenth.
+- Each acre that has a harvest is counted in its crop's weeks, spread evenly to a hundredth of an acre. No week has more than the one that's called busiest.
+
+**Saving**
+- A save goes ahead only if the file is missing, holds the farm that it's told was last seen there, or already holds yours. Keeping track of what was last seen is only tested.
+
+The proofs stop at the farm and its numbers. They don't cover which cell or field a key acts on, or how an answer is rounded and drawn. None says that the program can't panic.
+
+## What's checked as it runs
+- Each offer is checked against the rules as it's taken, since the search isn't trusted.
+- A crop's key is checked against the other crops' when it's added or edited.
+- A file is checked as it's read, against the rules that the proofs rely on. NOTES.md says what's refused.
 
 ## What's only tested
 - That the search for offers fills the plan and comes close to your needs. It finds a good plan, which may not be the best one. On 300 fields it takes about a second.
-- Margins and harvest weeks, when a join is allowed, and taking back a split or a join.
-- The screens, the keys and the printed sheets, including that they show what was proved.
-- Saving, also with a full disk or two people at once. A file is checked as it's read, and is refused if it has an unknown crop, a number out of range or a gap in a field's ancestors.
+- That the table shows what was proved. Its shading, marks, totals and count of broken rules, and the order in which `!` visits them, are compared with a slow model on generated farms.
+- That the farm is one size in every year after any run of splits, joins and take-backs, and the warning when a correction changes that.
+- The dialogs, the keys, undo and the printed sheets.
+- That a saved farm reads back the same, also after a crash, a power cut or a full disk, or with two people at once.
