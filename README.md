@@ -48,7 +48,7 @@ Each change is saved as you make it. `?` lists all the keys, and these are the m
 - Each acre that has a harvest is counted in its crop's weeks, spread evenly to a hundredth of an acre. No week has more than the one that's called busiest.
 
 **Saving**
-- A save goes ahead only if the file is missing, holds the farm that it's told was last seen there, or already holds yours. Keeping track of what was last seen is only tested.
+- The check before a save passes exactly when the file is missing, holds the farm that was last seen there, or already holds yours. That each save gives that check the file and what was last seen is only tested.
 
 The proofs stop at the farm and its numbers. They don't cover which cell or field a key acts on, or how an answer is rounded and drawn. None says that the program can't panic.
 
