@@ -4,7 +4,7 @@ import server/scenarios {
   HostProcess, becomes_true, power_loss, read_file, run_command, set_disk_fault, start_command,
   wait, write_file,
 }
-import ./desk { down }
+import ./desk { down, right }
 import ./fixtures { at, north, peas, small_farm, south, wheat }
 import ./main
 import ./crops
@@ -18,13 +18,15 @@ fn with_farm_file(scene: fn()) {
   })
 }
 
+fn screen_of(program: HostProcess) -> Text {
+  var pane = tui.Pane.new(80, 24, 0)
+  _ = pane.push(program.terminal_output().bytes)
+  pane.frame(0).text()
+}
+
 fn press(program: HostProcess, keys: Str, expected: Str) {
   program.type_text(keys)
-  expect becomes_true(5s, () => {
-    var pane = tui.Pane.new(80, 24, 0)
-    _ = pane.push(program.terminal_output().bytes)
-    pane.frame(0).text().contains(expected)
-  })
+  expect becomes_true(5s, () => screen_of(program).contains(expected))
 }
 
 fn open() -> HostProcess {
@@ -111,6 +113,50 @@ test "when two people change the farm at once, the second to save is told" {
     press(loser, "{down}{down}W", "Wheat, planned")
     wait(1s)
     expect saved_crop(fixtures.creek) == wheat and (saved_crop(north) == wheat) == first_won
+  })
+}
+
+// Someone else plants peas on South. This program hasn't seen that when it plants wheat on North.
+fn open_and_save_second() -> HostProcess {
+  program = open()
+  write_file("farm.json", encode(their_farm()))
+  press(program, "W", "Someone else saved first")
+  program
+}
+
+fn their_farm() -> Farm {
+  var farm = small_farm()
+  farm.plant(at(south, 2027), peas)
+  farm
+}
+
+test "the news that someone else saved first outlasts the next key" {
+  with_farm_file(() => {
+    program = open_and_save_second()
+    program.type_text(right)
+    wait(1s)
+    expect screen_of(program).contains("Someone else saved first")
+  })
+}
+
+test "the rest of a name that was being typed doesn't overwrite what someone else saved" {
+  with_farm_file(() => {
+    program = open()
+    write_file("farm.json", encode(their_farm()))
+    press(program, "WfSo", "Someone else saved first")
+    program.type_text("uth")
+    wait(1s)
+    expect saved_farm() == their_farm()
+  })
+}
+
+test "one undo too many doesn't overwrite what someone else saved" {
+  with_farm_file(() => {
+    program = open_and_save_second()
+    press(program, "{right}B", "Barley, planned")
+    program.type_text("uu")
+    wait(1s)
+    expect saved_farm() == their_farm()
   })
 }
 
