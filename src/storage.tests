@@ -4,7 +4,7 @@ import server/scenarios {
   HostProcess, becomes_true, power_loss, read_file, run_command, set_disk_fault, start_command,
   wait, write_file,
 }
-import ./desk { down, right }
+import ./desk { ctrl_r, delete, down, escape, right }
 import ./fixtures { at, north, peas, small_farm, south, wheat }
 import ./main
 import ./crops
@@ -157,6 +157,47 @@ test "one undo too many doesn't overwrite what someone else saved" {
     program.type_text("uu")
     wait(1s)
     expect saved_farm() == their_farm()
+  })
+}
+
+// None of these leaves North's row, or says that someone else's work may be replaced.
+const everyday_keys: List<Text> = [
+  "u",
+  ctrl_r,
+  right,
+  delete,
+  escape,
+  "\r",
+  " ",
+  "B",
+  "s",
+  "o",
+  "e",
+]
+
+type EverydayKey = Int where 0 <= it < everyday_keys.size
+type EverydayKeys = List<EverydayKey> where it.size <= 12
+
+test "no everyday key hides someone else's save, or overwrites it" (keys: EverydayKeys) {
+  with_farm_file(() => {
+    program = open_and_save_second()
+    for key in keys {
+      program.type_text(everyday_keys[key])
+      wait(300ms)
+      expect saved_crop(south) == peas
+      expect screen_of(program).contains("Someone else saved first")
+    }
+  })
+}
+
+test "no everyday key overwrites someone else's save once it's been seen" (keys: EverydayKeys) {
+  with_farm_file(() => {
+    program = open_and_save_second()
+    for key in keys {
+      program.type_text(everyday_keys[key])
+      wait(300ms)
+      expect saved_crop(south) == peas
+    }
   })
 }
 
