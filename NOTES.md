@@ -32,7 +32,7 @@ SPEC.md is a short brief. These are the readings that were chosen, for the owner
 - Taking back a split or a join empties the plan from that year on, and is refused once the new fields have been sown. The old fields carry on with their own acres and neighbors, whatever was corrected or ticked on the new ones.
 - Correcting a field's acres changes all of its years, and no field that it was split or joined with. It warns if they no longer add up.
 - A crop that's in any field's history or plan can't be removed.
-- If someone else has saved the file first, their version is shown in place of yours, and undo puts yours back over it. Undo lasts until the program ends.
+- If someone else has saved the file first, nothing is saved until you type `theirs` or `mine`. The two aren't merged. After `theirs`, undo asks before it puts yours back. After `mine`, redo brings theirs back until your next change. Undo lasts until the program ends.
 - A file is refused, and left alone, if it names a crop or a field that doesn't exist, gives two crops one key, has a number out of range, or has fields that no splits and joins could have made. Parts whose acres don't add up are accepted, since a correction can leave them so.
 - A farm that can't be saved on quitting is printed instead, and the exit code is 1.
 - Acres have two decimal places, up to a million for a field or a need. A margin is whole dollars an acre, up to 100,000 either way. A waiting period is at most 99 years.

@@ -25,6 +25,8 @@ pub type Dialog =
   | field_sheet(FieldId)
   | year_summary
   | help
+  | saved_elsewhere(Frozen<Farm>)  // It has their version.
+  | undo_their_save
 
 // A line that's shown until the next key.
 pub type Notice = news(Text) | warning(Text)
@@ -32,8 +34,14 @@ pub type Notice = news(Text) | warning(Text)
 // The offers that are on show, and the farm as it would be with all of them taken.
 pub data Proposal { offers: List<Offer>, outcome: Frozen<Farm> }
 
+// `farm` is the one on the other side of the step, which may be where someone else's save came in.
+type Step { farm: Frozen<Farm>, is_their_save: Bool }
+
 pub type App {
   pub readonly farm: Farm,
+  // What the file held when it was last read or written, or else a version that the user has been
+  // asked about. A save replaces nothing else.
+  pub readonly saved: Farm?,
   pub readonly field: FieldId?,  // The cursor's row. It's none only if there are no fields.
   pub readonly year: Year,  // The cursor's column.
   pub readonly proposal: Proposal? = none,  // Any other change to the farm withdraws it.
@@ -42,14 +50,18 @@ pub type App {
   pub save_problem: Text? = none,  // Why the last save failed, until one succeeds.
   pub wants_sheets: Bool = false,  // The user has just asked for the sheets to be written.
   this_year: PlanStart,
-  undo_steps: List<Frozen<Farm>> = [],
-  redo_steps: List<Frozen<Farm>> = [],
+  undo_steps: List<Step> = [],
+  redo_steps: List<Step> = [],
 }
 
-pub fn App.new(take farm: Farm, this_year: PlanStart) -> App {
+pub fn App.new(take farm: Farm, this_year: PlanStart, take saved: Farm? = none) -> App {
   farm.catch_up(this_year)
-  App { field: farm.listed_fields().first(), year: farm.plan_start, this_year, farm }
+  App { field: farm.listed_fields().first(), year: farm.plan_start, this_year, farm, saved }
 }
+
+pub fn App.has_unsaved_changes(self) -> Bool { @saved != @farm }
+
+pub fn App.mark_saved(edit self) { @saved = @farm }
 
 pub fn App.cursor(self) -> Cell? { Cell { field: try @field, year: @year } }
 
@@ -77,33 +89,54 @@ pub fn App.change(edit self, apply: fn(edit Farm) fails Refusal) -> Bool {
   true
 }
 
-// Shows the farm as somebody else saved it. An open dialog may be about something that's gone.
-pub fn App.adopt(edit self, take theirs: Farm) {
+// Carries on with the farm as somebody else saved it.
+pub fn App.keep_theirs(edit self, take theirs: Farm) {
+  @saved = theirs
   theirs.catch_up(@this_year)
-  @replace_farm(theirs)
+  @replace_farm(theirs, is_their_save: true)
   @dialog = none
-  @warn("Someone else saved first, so this is their version. u replaces it with yours.")
+  @tell("This is their version. u asks before it replaces that with yours.")
 }
 
-fn App.replace_farm(edit self, take farm: Farm) {
+pub fn App.keep_ours(edit self, theirs: Farm) {
+  @keep_theirs(theirs)
+  @undo_their_save()
+}
+
+fn App.replace_farm(edit self, take farm: Farm, is_their_save: Bool = false) {
   claim identical(@farm, old farm)
 
   before = @swap_farm(farm)
-  @undo_steps.push(before)
+  @undo_steps.push(Step { farm: before, is_their_save })
   @redo_steps.clear()
 }
 
+// It asks first if that would take away what someone else saved.
 pub fn App.undo(edit self) {
-  earlier = @undo_steps.pop() else return @warn("There's nothing to undo.")
-  later = @swap_farm(earlier)
-  @redo_steps.push(later)
-  @tell("Undone. Ctrl-R redoes it.")
+  step = @undo_steps.last() else return @warn("There's nothing to undo.")
+  if step.is_their_save {
+    @dialog = :undo_their_save
+  } else {
+    @step_back()
+    @tell("Undone. Ctrl-R redoes it.")
+  }
+}
+
+pub fn App.undo_their_save(edit self) {
+  @step_back()
+  @tell("Your version replaces theirs. Ctrl-R brings theirs back.")
+}
+
+fn App.step_back(edit self) {
+  step = @undo_steps.pop() else panic("there's a step to undo")
+  later = @swap_farm(step.farm)
+  @redo_steps.push(Step { ..step, farm: later })
 }
 
 pub fn App.redo(edit self) {
-  later = @redo_steps.pop() else return @warn("There's nothing to redo.")
-  earlier = @swap_farm(later)
-  @undo_steps.push(earlier)
+  step = @redo_steps.pop() else return @warn("There's nothing to redo.")
+  earlier = @swap_farm(step.farm)
+  @undo_steps.push(Step { ..step, farm: earlier })
 }
 
 // Puts another farm in this one's place, and keeps the cursor inside its table.

@@ -33,14 +33,9 @@ const save_delay = 200ms
 
 type Failure { message: LogLine }
 
-// `saved` is the farm that the file held when it was last read or written.
-type State { app: App, saved: Farm? }
-
-fn State.has_unsaved_changes(self) -> Bool { @saved != @app.farm }
-
-fn State.save(edit self, path: Path) {
-  storage.save(path, @app.farm, @saved)
-  @saved = @app.farm
+fn save(path: Path, edit app: App) {
+  storage.save(path, app.farm, app.saved)
+  app.mark_saved()
 }
 
 fn load(path: Path) -> Farm? {
@@ -55,17 +50,15 @@ fn load(path: Path) -> Farm? {
 }
 
 // After a failure the work goes on, and the save is tried again.
-fn autosave(path: Path, edit state: State) {
-  if not state.has_unsaved_changes() or not ui.every("save", save_delay) { return }
-  state.app.save_problem = none
-  state.save(path) catch e {
+fn autosave(path: Path, edit app: App) {
+  if app.dialog is some(:saved_elsewhere(_)) { return }
+  if not app.has_unsaved_changes() or not ui.every("save", save_delay) { return }
+  app.save_problem = none
+  save(path, edit app) catch e {
     match e {
-      ChangedElsewhere(changed) => {
-        state.saved = changed.theirs
-        state.app.adopt(changed.theirs)
-      }
-      io.Error(problem) => state.app.save_problem = "{problem.unquoted()}"
-      json.Error(_) => state.app.save_problem = "the file no longer holds a farm"
+      ChangedElsewhere(changed) => app.dialog = :saved_elsewhere(Frozen.of(changed.theirs))
+      io.Error(problem) => app.save_problem = "{problem.unquoted()}"
+      json.Error(_) => app.save_problem = "the file no longer holds a farm"
     }
   }
 }
@@ -85,12 +78,12 @@ fn write_sheets(farm_path: Path, edit app: App) {
 }
 
 // Takes over the terminal, runs the view until it ends, and then puts the terminal back.
-fn run_on_screen(path: Path, edit state: State) -> ui.Ending {
+fn run_on_screen(path: Path, edit app: App) -> ui.Ending {
   options = ui.Options { uses_mouse: false, uses_alt: false }
   (ending, received) = terminal.full_screen(time_to_stop, screen => with ScreenIo = screen.io() {
-    ui.run(edit state, options, (edit draft, edit provider) => with ui.View = edit provider {
-      view.show(edit draft.app)
-      if replace(edit draft.app.wants_sheets, false) { write_sheets(path, edit draft.app) }
+    ui.run(edit app, options, (edit draft, edit provider) => with ui.View = edit provider {
+      view.show(edit draft)
+      if replace(edit draft.wants_sheets, false) { write_sheets(path, edit draft) }
       autosave(path, edit draft)
     })
   })
@@ -101,10 +94,10 @@ fn run_on_screen(path: Path, edit state: State) -> ui.Ending {
 }
 
 // The work is saved however the screen ended. If it can't be, it's printed, so that it isn't lost.
-fn save_at_exit(path: Path, edit state: State) {
-  if not state.has_unsaved_changes() { return }
-  state.save(path) catch e {
-    Console.print(storage.encode(state.app.farm))
+fn save_at_exit(path: Path, edit app: App) {
+  if not app.has_unsaved_changes() { return }
+  save(path, edit app) catch e {
+    Console.print(storage.encode(app.farm))
     reason: LogLine = match e {
       io.Error(problem) => "{problem}"
       ChangedElsewhere(_) | json.Error(_) => "the file was changed elsewhere"
@@ -134,12 +127,12 @@ fn run(options: Options) -> u8 {
     return 0
   }
 
-  var state = State { app: App.new(farm else Farm.new(this_year), this_year), saved }
-  ending = run_on_screen(path, edit state) catch e {
+  var app = App.new(farm else Farm.new(this_year), this_year, saved)
+  ending = run_on_screen(path, edit app) catch e {
     fail Failure { message: "can't use the terminal: {e}" }
   }
 
-  save_at_exit(path, edit state)
+  save_at_exit(path, edit app)
   match ending {
     :quit => 0
     :interrupted => 130  // as a shell reports Ctrl-C

@@ -17,7 +17,7 @@ pub fn load(path: Path) -> Farm? {
   json.decode_saved<Farm>(contents)
 }
 
-// `seen` is what the file held when it was last loaded or saved.
+// `seen` is the version that may be replaced.
 pub fn save(path: Path, farm: Farm, seen: Farm?) {
   claim never uses files except [io.update]
 

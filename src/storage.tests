@@ -108,6 +108,7 @@ test "when two people change the farm at once, the second to save is told" {
     expect first_won != (saved_crop(south) == peas)
     loser = if first_won { second } else { first }
     press(loser, "", "Someone else saved first")
+    press(loser, "theirs\r", "This is their version")
 
     // The loser's next change builds on the winner's.
     press(loser, "{down}{down}W", "Wheat, planned")
@@ -153,10 +154,44 @@ test "the rest of a name that was being typed doesn't overwrite what someone els
 test "one undo too many doesn't overwrite what someone else saved" {
   with_farm_file(() => {
     program = open_and_save_second()
-    press(program, "{right}B", "Barley, planned")
-    program.type_text("uu")
+    press(program, "theirs\r{right}B", "Barley, planned")
+    press(program, "uu", "Undo what someone else saved?")
     wait(1s)
     expect saved_farm() == their_farm()
+  })
+}
+
+test "their save is replaced when the user says so, and redo brings it back" {
+  with_farm_file(() => {
+    program = open_and_save_second()
+    press(program, each("Mine\r", "stray\rmine\r", "theirs\ruy"), "Your version replaces theirs")
+    wait(1s)
+    expect saved_crop(north) == wheat and saved_crop(south) is none
+
+    press(program, "{ctrl_r}u", "Undo what someone else saved?")
+    wait(1s)
+    expect saved_farm() == their_farm()
+  })
+}
+
+test "a save that's made while the question is up gets a question of its own" {
+  with_farm_file(() => {
+    program = open_and_save_second()
+    var later = their_farm()
+    later.plant(at(south, 2028), wheat)
+    write_file("farm.json", encode(later))
+    program.type_text("mine\r")
+    wait(1s)
+    expect saved_farm() == later and screen_of(program).contains("Someone else saved first")
+  })
+}
+
+test "leaving without an answer keeps their version, and prints ours" {
+  with_farm_file(() => {
+    program = open_and_save_second()
+    program.type_text("\x03")
+    expect program.wait_for_exit(5s) == 1 and saved_farm() == their_farm()
+    expect program.terminal_output().contains("printed above: the file was changed elsewhere")
   })
 }
 
@@ -193,6 +228,7 @@ test "no everyday key hides someone else's save, or overwrites it" (keys: Everyd
 test "no everyday key overwrites someone else's save once it's been seen" (keys: EverydayKeys) {
   with_farm_file(() => {
     program = open_and_save_second()
+    press(program, "theirs\r", "This is their version")
     for key in keys {
       program.type_text(everyday_keys[key])
       wait(300ms)

@@ -11,6 +11,7 @@ import ./picker
 import ./rotation
 import ./rule_grid
 import ./styles
+import ./their_save
 import ./wording
 
 const page_rows = 10
@@ -68,6 +69,8 @@ fn show_dialog(edit app: App, dialog: Dialog) {
     :field_sheet(id) => pages.field_sheet(edit app, id)
     :year_summary => pages.year(edit app)
     :help => pages.help(edit app)
+    :saved_elsewhere(theirs) => their_save.choose_version(edit app, theirs)
+    :undo_their_save => their_save.confirm_undo(edit app)
   }
 }
 
