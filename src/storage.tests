@@ -260,6 +260,28 @@ test "work that can't be saved is printed at the end" {
   })
 }
 
+test "undoing a change that couldn't be saved takes the alarm down once the disk has room" {
+  with_farm_file(() => {
+    program = open()
+    set_disk_fault(:full)
+    press(program, "W", "Not saved")
+    press(program, "u", "Undone")
+    set_disk_fault(:ok)
+    wait(1s)
+    expect not screen_of(program).contains("Not saved") and saved_farm() == small_farm()
+  })
+}
+
+test "a farm whose file was spoiled is printed at the end, even after an undo" {
+  with_farm_file(() => {
+    program = open()
+    write_file("farm.json", "shopping list")
+    press(program, "W", "Not saved")
+    program.type_text("uq")
+    expect program.wait_for_exit(5s) == 1 and program.terminal_output().contains(`"seasons"`)
+  })
+}
+
 test "the years that have passed since the last save are history" {
   with_farm_file(() => {
     write_file("farm.json", encode(small_farm()).replace("2027", "2024"))
