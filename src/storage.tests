@@ -4,7 +4,7 @@ import server/scenarios {
   HostProcess, becomes_true, power_loss, read_file, run_command, set_disk_fault, start_command,
   wait, write_file,
 }
-import ./desk { ctrl_r, delete, down, escape, right }
+import ./desk { Desk, ctrl_r, delete, down, escape, right }
 import ./fixtures { at, north, peas, small_farm, south, wheat }
 import ./main
 import ./crops
@@ -279,6 +279,31 @@ test "a farm whose file was spoiled is printed at the end, even after an undo" {
     press(program, "W", "Not saved")
     program.type_text("uq")
     expect program.wait_for_exit(5s) == 1 and program.terminal_output().contains(`"seasons"`)
+  })
+}
+
+test "after a failed save, the alarm and the exit code say if the file is behind" (
+  keys: EverydayKeys,
+) {
+  with_farm_file(() => {
+    program = open()
+    if each(true, false) { set_disk_fault(:full) } else { write_file("farm.json", "shopping list") }
+    press(program, "W", "Not saved")
+
+    var desk = Desk(small_farm())
+    _ = desk.press("W")
+    for key in keys {
+      program.type_text(everyday_keys[key])
+      _ = desk.press(everyday_keys[key])
+      wait(300ms)
+    }
+
+    set_disk_fault(:ok)
+    wait(1s)
+    is_behind = read_file("farm.json") != encode(desk.app.farm)
+    expect screen_of(program).contains("Not saved") == is_behind
+    program.type_text("{escape}q")
+    expect program.wait_for_exit(5s) == if is_behind { 1 } else { 0 }
   })
 }
 
