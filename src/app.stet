@@ -59,7 +59,8 @@ pub fn App.new(take farm: Farm, this_year: PlanStart, take saved: Farm? = none) 
   App { field: farm.listed_fields().first(), year: farm.plan_start, this_year, farm, saved }
 }
 
-pub fn App.has_unsaved_changes(self) -> Bool { @saved != @farm }
+// After a failed save there's no telling what the file holds, even if the change is undone.
+pub fn App.needs_saving(self) -> Bool { @saved != @farm or @save_problem is not none }
 
 pub fn App.mark_saved(edit self) { @saved = @farm }
 

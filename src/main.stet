@@ -52,7 +52,7 @@ fn load(path: Path) -> Farm? {
 // After a failure the work goes on, and the save is tried again.
 fn autosave(path: Path, edit app: App) {
   if app.dialog is some(:saved_elsewhere(_)) { return }
-  if not app.has_unsaved_changes() or not ui.every("save", save_delay) { return }
+  if not app.needs_saving() or not ui.every("save", save_delay) { return }
   app.save_problem = none
   save(path, edit app) catch e {
     match e {
@@ -95,7 +95,7 @@ fn run_on_screen(path: Path, edit app: App) -> ui.Ending {
 
 // The work is saved however the screen ended. If it can't be, it's printed, so that it isn't lost.
 fn save_at_exit(path: Path, edit app: App) {
-  if not app.has_unsaved_changes() { return }
+  if not app.needs_saving() { return }
   save(path, edit app) catch e {
     Console.print(storage.encode(app.farm))
     reason: LogLine = match e {
