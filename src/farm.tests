@@ -1,3 +1,4 @@
+import ./drawn { Changes, Pick, apply, farm_after }
 import ./fixtures { at, canola, creek, north, peas, small_farm, south, wheat }
 
 test "the plan is six years long" {
@@ -100,6 +101,29 @@ test "a border that's added later reaches the parts too" {
   (east, _) = farm.split(at(north, 2029), "East", 30, "West")
   farm.add_border(creek, north)
   expect farm.are_neighbors(east, creek)
+}
+
+// North is split first, so that there's always a part. At the end, each pair is ticked or unticked.
+test "whatever borders a part of a split borders the field that was split" (
+  changes: Changes,
+  pairs: List<(Pick, Pick)>,
+) {
+  var farm = farm_after([drawn.Change.split(2, 2028, 2500)] + changes)
+  for (a, b) in pairs {
+    before = copy farm
+    apply(edit farm, :tick(a, b))
+    if farm == before { apply(edit farm, :untick(a, b)) }
+  }
+
+  for part, field in farm.fields {
+    [whole] = field.sources else continue
+    for other, _ in farm.fields {
+      is_other_land = not farm.holds_land_of(other, whole) and not farm.holds_land_of(whole, other)
+      if is_other_land and farm.are_neighbors(part, other) {
+        expect farm.are_neighbors(whole, other)
+      }
+    }
+  }
 }
 
 test "splits and joins are taken back from the latest" {
