@@ -7,7 +7,7 @@ SPEC.md is a short brief. These are the readings that were chosen, for the owner
 - **May the family break its own rule?** Yes, after a question, and the cell stays marked. History is fact, so it's recorded without one. Offers never break a rule.
 - **Which land goes where when a joined field is split again?** The program has no map, so each part keeps the restrictions of all of it. That can rule out too much, but never too little.
 - **Should correcting one part of a split change the other?** It doesn't, since the program can't tell which figure was wrong. The farm's size then differs before and after the split, and a warning gives both figures. The same goes for a join.
-- **Does a neighbor that's ticked for one part also border the field that was split?** No. It isn't checked in the years before the split, and it's dropped if the split is taken back.
+- **Which of the old fields gets a neighbor that's ticked for a joined one?** Neither, since the program can't tell which it touches. Until it's ticked for one of them too, it isn't checked in the years before the join, and it's dropped if the join is taken back. It could go to both instead, which would rule out too much.
 - **When is a season sown?** When it's before the plan's first year, or when the family has marked that field's crop as sown.
 - **How close is "close to what the farm needs"?** Within a tenth of a crop's need, which is the same every year.
 
@@ -27,9 +27,10 @@ SPEC.md is a short brief. These are the readings that were chosen, for the owner
 - A crop with no family is in one of its own. A family's name ignores capitals.
 - Offers fill as many cells as they can, then come close to the needs, and then favor margin. They don't try to spread the harvest. Any other change withdraws them.
 - A crop's acres are spread evenly over its harvest weeks, which are ISO weeks 1 to 52.
-- Both parts of a split border each other and all of the old field's neighbors, until those are unticked. A neighbor that's ticked later reaches the parts too, but unticking affects only that pair.
+- Both parts of a split border each other and all of the old field's neighbors, until those are unticked. Ticking or unticking a neighbor of the old field reaches both parts. Ticking one for a part reaches the old field too, and stays there if the part is unticked again.
+- A joined field borders all that its sources did. Ticking a neighbor of a source reaches it too, but unticking doesn't, since the other source may touch that neighbor.
 - A join empties the later seasons in which the two plans differ, and is refused if that would erase a sown crop. The fields needn't be neighbors.
-- Taking back a split or a join empties the plan from that year on, and is refused once the new fields have been sown. The old fields carry on with their own acres and neighbors, whatever was corrected or ticked on the new ones.
+- Taking back a split or a join empties the plan from that year on, and is refused once the new fields have been sown. The old fields carry on with their own acres and neighbors.
 - Correcting a field's acres changes all of its years, and no field that it was split or joined with. It warns if they no longer add up.
 - A crop that's in any field's history or plan can't be removed.
 - If someone else has saved the file first, nothing is saved until you type `theirs` or `mine`. The two aren't merged. After `theirs`, undo asks before it puts yours back. After `mine`, redo brings theirs back until your next change. Undo lasts until the program ends.

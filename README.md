@@ -40,7 +40,8 @@ Each change is saved as you make it. `?` lists all the keys, and these are the m
 - Each part of a split has the acres that you asked for, and the later crops. A join keeps the crops that both fields had planned, with their sown marks, and is refused if it would erase one that's sown.
 - A split or a join leaves the farm's size as it was in every year. **That stops at a correction.** Correcting a field's acres changes only that field's years, so if you split 160 acres into 60 and 100 and correct the 60 to 70, the farm is 10 acres larger from the split on.
 - Taking back a split or a join loses no history and no sown crop. If nothing has changed since, the fields get back the acres, history and neighbors that they had, with nothing planned from that year on.
-- Adding or removing a field leaves the others alone, and a new field has no history and no neighbors. Ticking a neighbor reaches just those two and the fields made from them, and unticking just that pair.
+- Adding or removing a field leaves the others alone, and a new field has no history and no neighbors.
+- Ticking a neighbor reaches those two, the fields made from them, and the field that each was split from. Unticking reaches those two and their parts. How much further either goes, through a chain of splits and joins, is only tested.
 - No change leaves a planting, a rule or a border that names something missing, a field that's made from itself, or one that ends with nothing made from it.
 
 **The totals**

@@ -299,7 +299,20 @@ pub fn Farm.holds_land_of(self, id: FieldId, older: FieldId) -> Bool {
   id == older or (@fields.get(id) is some(field) and field.ancestors.has(older))
 }
 
-// Whatever the two are later split or joined into gets the border too.
+// Returns whether all the land of `id` came from `whole`, as a part's does. A field that was joined
+// with other land doesn't lie within either of its sources.
+pub fn Farm.lies_within(self, id: FieldId, whole: FieldId) -> Bool {
+  claim if result { @comes_from(id, whole) }
+  claim if id == whole or (@fields.has(id) and @fields[id].sources == [whole]) { result }
+
+  id == whole
+    or (@fields.get(id) is some(field)
+      and field.ancestors.has(whole)
+      and field.ancestors.all(
+        older => @holds_land_of(older, whole) or @holds_land_of(whole, older)
+      ))
+}
+
 pub fn Farm.add_border(edit self, a: FieldId, b: FieldId) {
   require @fields.has(a), @fields.has(b)
 
@@ -308,19 +321,23 @@ pub fn Farm.add_border(edit self, a: FieldId, b: FieldId) {
   claim every pair: (FieldId, FieldId) {
     @borders.has(pair)
       == ((old @borders).has(pair)
-        or ((old self).comes_from(pair.0, a) and (old self).comes_from(pair.1, b)))
+        or (((old self).comes_from(pair.0, a) or (old self).lies_within(a, pair.0))
+          and ((old self).comes_from(pair.1, b) or (old self).lies_within(b, pair.1))))
   }
 
-  add_pairs(edit @borders, @holders_of(a), @holders_of(b))
+  add_pairs(edit @borders, @reached_by_tick(a), @reached_by_tick(b))
 }
 
-// Returns that field, and those that were made from its land.
-fn Farm.holders_of(self, older: FieldId) -> List<FieldId> {
+// Returns that field, those that were made from its land, and those that it lies within.
+fn Farm.reached_by_tick(self, ticked: FieldId) -> List<FieldId> {
+  require @fields.has(ticked)
+
+  claim every id in result { @fields.has(id) }
   claim every id: FieldId {
-    result.has(id) == (@fields.has(id) and @comes_from(id, older))
+    result.has(id) == (@comes_from(id, ticked) or @lies_within(ticked, id))
   }
 
-  @fields.keys().filter(id => @holds_land_of(id, older))
+  @fields.keys().filter(id => @holds_land_of(id, ticked) or @lies_within(ticked, id))
 }
 
 fn add_pairs(edit borders: Borders, firsts: [FieldId], seconds: [FieldId]) {
@@ -333,13 +350,18 @@ fn add_pairs(edit borders: Borders, firsts: [FieldId], seconds: [FieldId]) {
   }
 }
 
+// If two fields don't touch, nor does anything that lies within them.
 pub fn Farm.remove_border(edit self, a: FieldId, b: FieldId) {
   claim identical(self, Farm { ..old self, borders: @borders })
   claim not @touches(a, b)
   claim every pair: (FieldId, FieldId) {
-    pair == (a, b) or pair == (b, a) or @borders.has(pair) == (old @borders).has(pair)
+    @borders.has(pair) == ((old @borders).has(pair) and not (old self).is_between(pair, a, b))
   }
 
-  @borders.swap_remove((a, b))
-  @borders.swap_remove((b, a))
+  @borders = @borders.filter(pair => not @is_between(pair, a, b))
+}
+
+fn Farm.is_between(self, border: (FieldId, FieldId), a: FieldId, b: FieldId) -> Bool {
+  (@lies_within(border.0, a) and @lies_within(border.1, b))
+    or (@lies_within(border.0, b) and @lies_within(border.1, a))
 }

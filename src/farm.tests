@@ -137,14 +137,38 @@ test "splits and joins are taken back from the latest" {
   expect farm == small_farm()
 }
 
-test "taking back a split drops the ticks and corrections that were made on its parts" {
-  var farm = small_farm()
+test "taking back a split keeps a part's new neighbor, and drops its unticks and corrections" {
+  var farm = small_farm(), expected = small_farm()
   (east, west) = farm.split(at(north, 2028), "East", 30, "West")
   farm.add_border(east, creek)
   for part in [east, west] { farm.remove_border(part, south) }
   farm.correct_field(east, "East", 35)
   farm.remove_field(east)
-  expect farm == small_farm()
+  expected.add_border(north, creek)
+  expect farm == expected
+}
+
+test "a tick for one part doesn't reach the other, and an untick doesn't reach the whole" {
+  var farm = small_farm()
+  (east, west) = farm.split(at(north, 2028), "East", 30, "West")
+  farm.add_border(east, creek)
+  farm.remove_border(east, south)
+  expect farm.neighbors_of(at(east, 2028)) == [creek, west]
+  expect farm.neighbors_of(at(west, 2028)) == [south, east]
+  expect farm.neighbors_of(at(north, 2027)) == [south, creek]
+}
+
+test "a joined field lies within another only if all of its land does" {
+  var farm = small_farm()
+  (east, west) = farm.split(at(north, 2028), "East", 30, "West")
+  rejoined = farm.join(at(east, 2029), west, "North")
+  big = farm.join(at(rejoined, 2030), creek, "Big")
+  expect farm.fields.keys().filter(id => farm.lies_within(rejoined, id)) == [north, rejoined]
+  expect farm.fields.keys().filter(id => farm.lies_within(big, id)) == [big]
+
+  // The border with South may be along Creek's land.
+  farm.remove_border(north, south)
+  expect farm.are_neighbors(big, south) and not farm.are_neighbors(rejoined, south)
 }
 
 test "a split isn't taken back once a part is sown" {
