@@ -79,6 +79,11 @@ test "a joined field is shaded by the crops of both, until the join is taken bac
   expect desk.app.farm.listed_fields() == small_farm().listed_fields()
 }
 
+test "a joined field isn't said to be next to its own land before the join" {
+  screen = Desk(small_farm()).press("{right}+\r\r{left}")
+  expect row(screen, "North+South in") == "North+South in 2027 · 160 acres"
+}
+
 test "a join that would erase a sown crop is refused" {
   var desk = Desk(small_farm())
   expect desk.press("Ws+\r\r").contains("They're sown differently")

@@ -40,6 +40,13 @@ test "a field that's gone has a history and no plan" {
     == ["Split into East and West in 2021.", "", "History", "  2020  Wheat"]
 }
 
+test "a field that's gone is next to what it was last next to, and not to its own heir" {
+  var farm = small_farm()
+  farm.plant(at(north, 2020), wheat)
+  _ = farm.join(at(north, 2021), south, "Big")
+  expect sheet(farm, north)[2..4] == ["Joined into Big in 2021.", "Next to South."]
+}
+
 test "a name from an edited file can't send codes to the terminal" {
   var farm = small_farm()
   farm.correct_field(south, "\x1b[2J", 10)
