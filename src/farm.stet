@@ -283,6 +283,12 @@ pub fn Farm.listed_fields(self) -> List<FieldId> {
 
 // Returns the fields that border this one in that season.
 pub fn Farm.neighbors_of(self, cell: Cell) -> List<FieldId> {
+  // Two fields are next to each other only while both are farmed.
+  claim every id: FieldId {
+    result.has(id)
+      == (@touches(cell.field, id) and @has_cell(cell) and @has_cell(Cell { ..cell, field: id }))
+  }
+
   @fields.keys().filter(id => @are_neighbors(cell.field, id) and @fields[id].exists_in(cell.year))
 }
 
