@@ -289,6 +289,7 @@ pub fn Farm.neighbors_of(self, cell: Cell) -> List<FieldId> {
       == (@touches(cell.field, id) and @has_cell(cell) and @has_cell(Cell { ..cell, field: id }))
   }
 
+  if not @has_cell(cell) { return [] }
   @fields.keys().filter(id => @are_neighbors(cell.field, id) and @fields[id].exists_in(cell.year))
 }
 

@@ -1,7 +1,7 @@
 // A page of history and plan for each field, to print.
 import printf
 import unicode
-import ./farm { Cell, Farm, FieldId }
+import ./farm { Cell, Farm, Field, FieldId }
 import ./rotation
 import ./units { Year, acres_text }
 import ./wording
@@ -22,7 +22,7 @@ pub fn sheet(farm: Farm, id: FieldId) -> List<Text> {
   title = "{field.name}, {acres_text(field.acres)} acres"
   var lines: List<Text> = [title, "=".repeat(unicode.display_width(title))]
   lines += wording.lineage(farm, id)
-  neighbors = farm.neighbors_of(Cell { field: id, year: max(field.since else 1, farm.plan_start) })
+  neighbors = farm.neighbors_of(Cell { field: id, year: nearest_season(field, farm.plan_start) })
   if not neighbors.is_empty() {
     lines.push("Next to {wording.field_names(farm, neighbors)}.")
   }
@@ -44,6 +44,15 @@ pub fn sheet(farm: Farm, id: FieldId) -> List<Text> {
   if not plan.is_empty() { lines += ["", "Plan"] }
   for cell in plan { lines += season_lines(farm, id, cell) }
   lines
+}
+
+// Returns that year if the field is farmed then, or else its first season or its last.
+fn nearest_season(field: Field, year: Year) -> Year {
+  if field.until is some(end) and end <= year {
+    max(end - 1, 1)
+  } else {
+    max(field.since else 1, year)
+  }
 }
 
 fn season_lines(farm: Farm, id: FieldId, cell: Cell) -> List<Text> {
