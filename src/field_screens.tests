@@ -41,6 +41,14 @@ test "a correction says so if a joined field no longer adds up, and not for any 
   expect desk.app.farm.fields[creek].acres == 45 and desk.app.notice is none
 }
 
+test "taking back a split says so if the farm no longer adds up" {
+  var desk = Desk(small_farm())
+  _ = desk.press("{right}/\r40\r\r{down}/\r20\r\r")
+  _ = desk.press("i\r{clear_line}30\r{up}{up}i\r{clear_line}110\r")
+  expect desk.app.notice is none
+  expect desk.press("{down}{down}xy").contains("210 acres in 2027 and 200 in 2028")
+}
+
 test "a neighbor is ticked and unticked" {
   var desk = Desk(small_farm())
   _ = desk.press("n {down} ")
