@@ -5,7 +5,7 @@ import ./offers { Offer, adds_no_clash, keeps_choices }
 import ./rotation
 import ./search
 import ./totals
-import ./units { FieldAcres, Year, acres_text }
+import ./units { Acres, FieldAcres, Year, acres_text }
 
 const no_crops = "There are no crops yet. Press c to add one."
 
@@ -86,9 +86,26 @@ pub fn App.change(edit self, apply: fn(edit Farm) fails Refusal) -> Bool {
     return false
   }
 
+  if size_warning(@farm, draft) is some(warning) { @warn(warning) }
   if draft != @farm { @replace_farm(draft) }
   true
 }
+
+// A correction doesn't reach the fields that one was split or joined with, so it can leave the farm
+// with two sizes. So can taking back a split or a join that has been corrected.
+fn size_warning(before: Farm, after: Farm) -> Text? {
+  for year in Set.of(after.fields.filter_map((_, field) => field.since)) {
+    earlier = Year.of(year - 1) else continue
+    (from, to) = (size_in(after, earlier), size_in(after, year))
+    if from != to and to - from != size_in(before, year) - size_in(before, earlier) {
+      return "The farm has {acres_text(from)} acres in {earlier} and {acres_text(to)} in {year}. Correct the other fields of that split or join too."
+    }
+  }
+
+  none
+}
+
+fn size_in(farm: Farm, year: Year) -> Acres { totals.acreage(farm, year).whole() }
 
 // Carries on with the farm as somebody else saved it.
 pub fn App.keep_theirs(edit self, take theirs: Farm) {
@@ -262,20 +279,8 @@ pub fn App.add_field(edit self, name: Str, acres: FieldAcres) {
   @tell("Added {name}. Press n to tick its neighbors, and go left to enter its history.")
 }
 
-// A correction doesn't reach the fields that this one was split or joined with, so it says if they
-// no longer add up.
 pub fn App.correct_field(edit self, id: FieldId, name: Str, acres: FieldAcres) {
   _ = @change((edit farm) => farm.correct_field(id, name, acres))
-  for boundary in [@farm.fields[id].since, @farm.fields[id].until] {
-    year = boundary else continue
-    earlier = Year.of(year - 1) else continue
-    (before, after) = (totals.acreage(@farm, earlier).whole(), totals.acreage(@farm, year).whole())
-    if before != after {
-      return @warn(
-        "The farm has {acres_text(before)} acres in {earlier} and {acres_text(after)} in {year}. Correct the other fields of that split or join too."
-      )
-    }
-  }
 }
 
 pub fn App.open_neighbors(edit self, cell: Cell) {
