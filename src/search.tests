@@ -1,6 +1,7 @@
 import ./crops { Crop }
 import ./fixtures { at, canola, creek, mustard, north, peas, small_farm, south, wheat }
 import ./sample { sample_farm }
+import ./units { NeededAcres }
 
 fn with_offers_taken(take farm: Farm, effort: Size) -> Farm {
   offers.take_offers(edit farm, find_offers(farm, effort))
@@ -107,4 +108,31 @@ test "among the crops with no need, no offer could simply be changed for a bette
       }
     }
   }
+}
+
+// Each of the crops stays away until the others have had their turn.
+fn farm_with_a_cycle(needs: [NeededAcres]) -> Farm {
+  var farm = Farm.new(2027)
+  for position, need in needs {
+    key = "ABCDE".char_list()[position]
+    _ = farm.add_crop(Crop {
+      name: "{key}",
+      key,
+      family: "family {position}",
+      wait: needs.size - 1,
+      need,
+    })
+  }
+
+  farm
+}
+
+test "two fields at the same point of a strict rotation are both filled" {
+  var farm = farm_with_a_cycle([100, 100, 100])
+  for name in ["A", "B"] {
+    field = farm.add_field(name, 100)
+    farm.plant(at(field, 2026), CropId(1))
+  }
+
+  expect offers.open_cells(with_offers_taken(farm, steps_for_each_cell)) == []
 }
