@@ -1,7 +1,7 @@
 import ./crops { Crop }
 import ./fixtures { at, canola, creek, mustard, north, peas, small_farm, south, wheat }
 import ./sample { sample_farm }
-import ./units { NeededAcres }
+import ./units { FieldAcres, NeededAcres }
 
 fn with_offers_taken(take farm: Farm, effort: Size) -> Farm {
   offers.take_offers(edit farm, find_offers(farm, effort))
@@ -135,4 +135,28 @@ test "two fields at the same point of a strict rotation are both filled" {
   }
 
   expect offers.open_cells(with_offers_taken(farm, steps_for_each_cell)) == []
+}
+
+type WholeAcres = Int where 1 <= it <= 1280
+
+// `start` is where the field is in the cycle, and `entered` is a season that the family has filled.
+data Lot { acres: WholeAcres, start: Choice, entered: Season, neighbor: Choice }
+
+type Lots = List<Lot> where it.size <= 5
+type Needs = List<WholeAcres> where 3 <= it.size <= 5
+
+// The farm is built around a full plan, in which every field follows the cycle.
+test "where a small farm has a full plan, the offers fill it" (needs: Needs, lots: Lots) {
+  var farm = farm_with_a_cycle(needs.map(need => NeededAcres(need)))
+  for crop in farm.rules.crops.keys() { farm.set_may_be_neighbors(crop, crop, false) }
+  ids = lots.map(lot => farm.add_field("Lot", FieldAcres(lot.acres)))
+  for position, lot in lots {
+    farm.plant(at(ids[position], lot.entered), CropId((lot.start + lot.entered) % needs.size + 1))
+    neighbor = lot.neighbor % lots.size
+    if (lot.start - lots[neighbor].start) % needs.size != 0 {
+      farm.add_border(ids[position], ids[neighbor])
+    }
+  }
+
+  expect offers.open_cells(with_offers_taken(farm, 200)).is_empty()
 }
