@@ -59,7 +59,7 @@ The proofs stop at the farm and its numbers. They don't cover which cell or fiel
 - A file is checked as it's read, against the rules that the proofs rely on. NOTES.md says what's refused.
 
 ## What's only tested
-- That the search for offers fills the plan and comes close to your needs. It finds a good plan, which may not be the best one. On 300 fields it takes about a second.
+- That the search for offers fills the plan and comes close to your needs. It finds a good plan, which may not be the best one, so it can miss a need that another plan would meet. On 300 fields it takes about a second.
 - That the table shows what was proved. Its shading, marks, totals and count of broken rules, and the order in which `!` visits them, are compared with a slow model on generated farms.
 - That the farm is one size in every year after any run of splits, joins and take-backs, and the warning when a correction, or a take-back after one, changes that.
 - The dialogs, the keys, undo and the printed sheets.

@@ -2,7 +2,8 @@
 // within the rules, then to bring each year close to the farm's needs, and last for a good margin.
 //
 // Rules may be broken along the way, at a rising price, since that lets the search get from one
-// good plan to another. Whatever still clashes at the end is taken out.
+// good plan to another. Whatever still clashes at the end is taken out, and other offers are then
+// changed to make room in the gaps that this leaves.
 import random { Rng }
 import ./crops { CropId, Rulebook }
 import ./farm { Cell, Farm, plan_years }
@@ -28,6 +29,10 @@ const max_attempts = 8
 const steps_for_each_cell = 5000
 const max_steps = 3_000_000
 
+// Each attempt shares this many tries among its gaps. It looks for the smallest repairs first.
+const max_repair_tries = 100_000
+const repair_sizes = [2, 4, 8, 16, 32]
+
 // Crops are numbered by their position in the rulebook, and years from the plan's start.
 type Slot {
   cell: Cell,
@@ -49,6 +54,9 @@ type Search {
   field_acres: F64,
   clash_price: F64 = clash_prices.0,
 }
+
+// The slots that a repair has given a crop, how many it may, and how many more crops it may try.
+type Repair { placed: List<Size> = [], max_size: Size = 0, tries_left: Size }
 
 fn to_float(acres: Acres) -> F64 { F64(acres.units) / 100.0 }
 
@@ -135,12 +143,14 @@ fn Search.acreage_cost(self, crop: Size, acres: F64) -> F64 {
   cost / @field_acres
 }
 
+fn Search.clashes_with(self, slot: Slot, crop: Size, link: Size) -> Bool {
+  other = @slots[link]
+  other.crop is some(theirs) and @clashes[slot.year - other.year + plan_years - 1][crop][theirs]
+}
+
 fn Search.clash_count(self, at: Size, crop: Size) -> Int {
   slot = @slots[at]
-  slot.linked.count(link => {
-    other = @slots[link]
-    other.crop is some(theirs) and @clashes[slot.year - other.year + plan_years - 1][crop][theirs]
-  })
+  slot.linked.count(link => @clashes_with(slot, crop, link))
 }
 
 // Adds acres of a crop to a slot's year, or takes them away, and returns the change in cost.
@@ -170,6 +180,8 @@ fn Search.attempt(take self, seed: Size, steps: Size) -> Search {
   @settle()
   @anneal(seed, steps)
   @remove_clashes()
+  @settle()
+  @fill_gaps()
   @settle()
   self
 }
@@ -238,6 +250,45 @@ fn Search.remove_clashes(edit self) {
   for at in reverse 0..@slots.size {
     if @slots[at].crop is some(crop) and @clash_count(at, crop) > 0 { _ = @set(at, none) }
   }
+}
+
+// A full plan comes first, so this takes no account of the needs or the margin.
+fn Search.fill_gaps(edit self) {
+  gaps = List.filled_by(@slots.size, at => at).filter(at => @slots[at].crop is none)
+  for at in gaps {
+    var repair = Repair { tries_left: max_repair_tries / gaps.size }
+    for size in repair_sizes {
+      repair.max_size = size
+      if @place([at], edit repair) { break }
+    }
+  }
+}
+
+// Gives a crop to each of these empty slots, and a new one to each slot that's in the way, and so
+// on. If it can't, it returns false, with every slot as it was.
+fn Search.place(edit self, waiting: [Size], edit repair: Repair) -> Bool {
+  at = waiting.first() else return true
+  if repair.placed.size + waiting.size > repair.max_size { return false }
+
+  slot = @slots[at]
+  for crop in slot.candidates {
+    if repair.tries_left == 0 { break }
+    repair.tries_left -= 1
+    in_the_way = slot.linked.filter(link => @clashes_with(slot, crop, link))
+    if in_the_way.any(link => repair.placed.has(link)) { continue }
+
+    had = in_the_way.map(link => (link, @slots[link].crop))
+    for link in in_the_way { _ = @set(link, none) }
+    _ = @set(at, crop)
+    repair.placed.push(at)
+    if @place(waiting[1..] + in_the_way, edit repair) { return true }
+
+    _ = repair.placed.pop()
+    _ = @set(at, none)
+    for (link, was) in had { _ = @set(link, was) }
+  }
+
+  false
 }
 
 // Improves one slot at a time, until none can be. So a slot stays empty only if nothing fits.
