@@ -54,6 +54,12 @@ test "no key changes a sown crop until its mark is taken off" {
   expect desk.app.farm == small_farm()
 }
 
+test "a sown crop is still sown if it was entered again while the plan was moved on" {
+  var desk = Desk(small_farm())
+  _ = desk.press("Ws>" + each("W", "P") + "<")
+  expect desk.app.farm.is_sown(at(north, 2027))
+}
+
 test "changes are undone and redone one at a time" {
   var desk = Desk(small_farm())
   _ = desk.press("WCCu")
