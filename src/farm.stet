@@ -151,6 +151,12 @@ pub fn Farm.plant(edit self, cell: Cell, crop: CropId?) {
   claim succeeds == (@has_cell(cell) and (cell.year < @plan_start or not (old self).is_sown(cell)))
   claim if fails { identical(self, old self) }
   claim if succeeds { @planting_at(cell)?.crop == crop }
+
+  // It never puts a sown mark on a crop or takes one off, even in history, where that's not shown.
+  claim if @planting_at(cell) is some(now) {
+    now.is_sown == ((old self).planting_at(cell)?.is_sown == true)
+  }
+
   claim @differs_only_in_seasons(old self)
   claim every other: Cell {
     other == cell or @planting_at(other) == (old self).planting_at(other)
