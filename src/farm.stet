@@ -165,7 +165,7 @@ pub fn Farm.plant(edit self, cell: Cell, crop: CropId?) {
   @check_changeable(cell)
   edit seasons = @fields[cell.field].seasons
   if crop is some(id) {
-    seasons[cell.year] = Planting { crop: id }
+    seasons.get_or_insert(cell.year, Planting { crop: id }).crop = id
   } else {
     seasons.swap_remove(cell.year)
   }
