@@ -19,6 +19,11 @@ test "a field needs a name of its own, and some acres" {
   expect desk.app.farm == small_farm()
 }
 
+test "a field's name is still taken when it's due to be split" {
+  var desk = Desk(small_farm())
+  expect desk.press("{right}/\r25\r\rfNorth\r10\r").contains("The name North is taken.")
+}
+
 test "a field is corrected" {
   expect row(Desk(small_farm()).press("i 40\r{clear_line}40\r"), "North")
     .starts_with("North 40 40 ·")
