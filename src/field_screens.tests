@@ -24,6 +24,36 @@ test "a field's name is still taken when it's due to be split" {
   expect desk.press("{right}/\r25\r\rfNorth\r10\r").contains("The name North is taken.")
 }
 
+type Name = north | south | east
+
+type Naming = add(Name) | rename(Name) | split(Name, Name) | join(Name) | remove | next | previous
+type Namings = List<Naming> where it.size <= 12
+
+test "no two fields that are farmed in one season have one name" (namings: Namings) {
+  var desk = Desk(small_farm())
+  _ = desk.press("{right}/\r25\r\r")
+  for naming in namings {
+    _ = desk.press(match naming {
+      :add(name) => "f{name.name}\r10\r"
+      :rename(name) => "i{clear_line}{name.name}\r\r"
+      :split(first, rest) => "/{clear_line}{first.name}\r1\r{clear_line}{rest.name}\r"
+      :join(name) => "+\r{clear_line}{name.name}\r"
+      :remove => "xy"
+      :next => down
+      :previous => up
+    })
+
+    _ = desk.press(escape)
+    for year in 2027..=2028 {
+      names = desk.app.farm.fields.filter_map((_, field) => {
+        if field.exists_in(year) { some(field.name.lower_ascii()) } else { none }
+      })
+
+      expect Set.of(names).size == names.size
+    }
+  }
+}
+
 test "a field is corrected" {
   expect row(Desk(small_farm()).press("i 40\r{clear_line}40\r"), "North")
     .starts_with("North 40 40 ·")
