@@ -10,11 +10,13 @@ import ./wording
 
 const max_rows = 12
 
-// The names of the fields that are still farmed, apart from those on the land of `changing`.
+// The names of the fields, apart from those that `changing` were made from or into, which are never
+// farmed at the same time.
 fn names_in_use(farm: Farm, changing: [FieldId]) -> List<Text> {
   farm.fields.filter_map((id, field) => {
-    is_changing = changing.any(other => farm.holds_land_of(id, other))
-    if field.until is none and not is_changing { some(field.name) } else { none }
+    is_same_land =
+      changing.any(other => farm.holds_land_of(id, other) or farm.holds_land_of(other, id))
+    if is_same_land { none } else { some(field.name) }
   })
 }
 
@@ -49,7 +51,9 @@ pub fn edit_field(edit app: App, id: FieldId) {
   ]
 
   is_finished = form.ask("Correct this field, in all of its years", questions, answers => {
-    name = form.name_from(answers, 0, names_in_use(app.farm, [id]))
+    // A farm's file may have two fields with one name, and that mustn't stop a change of acres.
+    taken = names_in_use(app.farm, [id]).filter(other => other != field.name)
+    name = form.name_from(answers, 0, taken)
     app.correct_field(id, name, acres_from(answers, 1))
   })
 

@@ -54,6 +54,16 @@ test "no two fields that are farmed in one season have one name" (namings: Namin
   }
 }
 
+test "a part may have the old field's name, and a field may keep a name that another has" {
+  var farm = small_farm()
+  farm.correct_field(creek, "South", 40)
+  var desk = Desk(farm)
+  _ = desk.press("{right}/{clear_line}North\r25\r\r")
+  expect row(desk.press(""), "↳ North ").starts_with("↳ North 25")
+  _ = desk.press("{down}{down}{down}i\r{clear_line}45\r")
+  expect desk.app.farm.fields[creek].acres == 45
+}
+
 test "a field is corrected" {
   expect row(Desk(small_farm()).press("i 40\r{clear_line}40\r"), "North")
     .starts_with("North 40 40 ·")
