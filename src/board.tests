@@ -1,7 +1,7 @@
 import extra/term_ui as ui
 import ./crops { Crop }
 import ./desk { Desk, down, left, right, row }
-import ./fixtures { at, canola, creek, mustard, north, small_farm, south, wheat }
+import ./fixtures { at, barley, canola, creek, mustard, north, small_farm, south, wheat }
 import ./sample { sample_farm }
 
 fn planted_farm() -> Farm {
@@ -85,4 +85,13 @@ test "a long list of fields leaves room for the crops that have a need" {
   screen = Desk(farm).press("")
   expect row(screen, "Peas").starts_with("Peas 150 140 0 ▼")
   expect row(screen, "Other crops").starts_with("Other crops 160 ·")
+}
+
+test "winter wheat and winter barley don't look the same in the table" {
+  var farm = small_farm()
+  for (id, name) in [(wheat, "Winter wheat"), (barley, "Winter barley")] {
+    farm.replace_crop(id, Crop { ..farm.rules.crops[id], name })
+  }
+
+  expect row(Desk(farm).press("B{right}W"), "North").starts_with("North 100 · B Winte… W Winte…")
 }
