@@ -95,3 +95,31 @@ test "winter wheat and winter barley don't look the same in the table" {
 
   expect row(Desk(farm).press("B{right}W"), "North").starts_with("North 100 · B Winte… W Winte…")
 }
+
+type Shared = Int where 0 <= it <= 30
+type Width = Int where 80 <= it <= 160
+
+test "two crops never read the same, however much of a name they share" (
+  shared: Shared,
+  width: Width,
+) {
+  var farm = small_farm()
+  for (id, ending) in [(wheat, "one"), (barley, "two")] {
+    name = "{"x".repeat(shared)}{ending}"
+    farm.replace_crop(id, Crop { ..farm.rules.crops[id], name, wait: 0, need: none, margin: 0 })
+  }
+
+  farm.correct_field(south, "South", 100)
+  farm.plant(at(north, 2026), wheat)
+  farm.plant(at(south, 2026), barley)
+  var desk = Desk(farm, (width, 24))
+
+  // Only the crops' names could tell the two fields' seasons apart, or the two crops' totals.
+  screen = desk.press(left)
+  seasons = ["North", "South"].map(field => Text(row(screen, field).trim_prefix(field)))
+  expect seasons[0] != seasons[1]
+  for page in [screen, desk.press("y")] {
+    rows = page.lines().filter(line => line.contains(" 100 "))
+    expect Set.of(rows).size == rows.size
+  }
+}
