@@ -33,6 +33,7 @@ SPEC.md is a short brief. These are the readings that were chosen, for the owner
 - Taking back a split or a join empties the plan from that year on, and is refused once the new fields have been sown. The old fields carry on with their own acres and neighbors.
 - Correcting a field's acres changes all of its years, and no field that it was split or joined with. Any change that leaves them no longer adding up warns, once.
 - A field's name can't be another's, whatever the capitals, unless one was made from the other. That includes fields that have been split or joined.
+- A crop's name that's cut short begins with its key, if it would otherwise read like another's.
 - A sheet names the field's neighbors in the plan's first year, or in the nearest year that the field is farmed.
 - A crop that's in any field's history or plan can't be removed.
 - If someone else has saved the file first, nothing is saved until you type `theirs` or `mine`. The two aren't merged. After `theirs`, undo asks before it puts yours back. After `mine`, redo brings theirs back until your next change. Undo lasts until the program ends.

@@ -8,6 +8,7 @@ import ./rotation { Influence }
 import ./styles
 import ./totals { Acreage }
 import ./units { Acres, Year, acres_text }
+import ./wording
 
 // The years' heading, the rule above the totals, and the three totals that are always shown.
 const fixed_rows = 5
@@ -33,8 +34,10 @@ fn Columns.x(self, column: Int) -> Int { @label_width + column * @cell_width }
 
 // A name at the left and a number at the right.
 fn Columns.label(self, name: Str, number: Str) -> Text {
-  "{unicode.fit(name, max(@label_width - number.size - 2, 0))} {number}"
+  "{unicode.fit(name, @name_width(number))} {number}"
 }
+
+fn Columns.name_width(self, number: Str) -> Int { max(@label_width - number.size - 2, 0) }
 
 pub fn draw(edit frame: Frame, app: App) {
   columns = Columns(app, frame.columns)
@@ -94,12 +97,12 @@ fn cell_runs(app: App, cell: Cell, width: Int) -> List<Run> {
       (if planting.is_sown { styles.sown_mark } else { " " }, Style { ..usual, bold: true })
     }
 
-    name = unicode.truncate(farm.rules.crops[planting.crop].name, width - 1)
+    name = wording.short_name(farm.rules, planting.crop, width - 1)
     return [Run { text: "{mark}{name}", style }]
   }
 
   if app.offer_at(cell) is some(offer) {
-    name = unicode.truncate(farm.rules.crops[offer.crop].name, width - 1)
+    name = wording.short_name(farm.rules, offer.crop, width - 1)
     style = Style { ..styles.of_crop(farm.rules, offer.crop), italic: true }
     return [Run { text: "{styles.offer_mark}{name}", style }]
   }
@@ -152,8 +155,8 @@ fn draw_totals(edit frame: Frame, farm: Farm, columns: Columns, top: Int, crop_r
   frame.put(0, top, "─".repeat(frame.columns), styles.muted)
   frame.put(0, top, "{columns.label("Acres", "need")} ", styles.muted)
   for row, id in shown {
-    crop = crops[id]
-    label = columns.label(crop.name, if crop.need is some(need) { acres_text(need) } else { "" })
+    need = if crops[id].need is some(acres) { acres_text(acres) } else { "" }
+    label = columns.label(wording.short_name(farm.rules, id, columns.name_width(need)), need)
     frame.put(0, top + 1 + row, label, styles.of_crop(farm.rules, id))
   }
 

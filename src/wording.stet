@@ -1,5 +1,6 @@
 // The sentences that describe the farm, on the screen and on paper.
-import ./crops { CropId, Harvest }
+import unicode
+import ./crops { CropId, Harvest, Rulebook }
 import ./farm { Cell, Farm, FieldId }
 import ./rotation { Objection }
 import ./totals { Dollars, dollars_text }
@@ -9,6 +10,17 @@ pub fn field_names(farm: Farm, ids: [FieldId]) -> Text {
   names = ids.map(id => farm.fields[id].name[..])
   last = names.last() else return ""
   if names.size == 1 { last } else { "{names[..names.size - 1].join(", ")} and {last}" }
+}
+
+// Cuts a crop's name to that width. Its key goes first if it would then read like another crop's.
+pub fn short_name(rules: Rulebook, id: CropId, width: Int) -> Text {
+  crop = rules.crops[id]
+  short = unicode.truncate(crop.name, width)
+  is_ambiguous = short != crop.name
+    and rules.crops.any(
+      (other_id, other) => other_id != id and unicode.truncate(other.name, width) == short
+    )
+  if is_ambiguous { unicode.truncate("{crop.key} {crop.name}", width) } else { short }
 }
 
 pub fn place(farm: Farm, cell: Cell) -> Text {

@@ -5,7 +5,9 @@ import zone
 import ./farm { Farm }
 import ./totals { Acreage, dollars_text }
 import ./units { Acres, Week, Year, acres_text }
+import ./wording
 
+const name_width = 16
 const bar_width = 36
 
 pub fn lines(farm: Farm, year: Year) -> List<Text> {
@@ -14,7 +16,7 @@ pub fn lines(farm: Farm, year: Year) -> List<Text> {
 }
 
 fn row(name: Str, acres: Str, margin: Str, need: Str) -> Text {
-  "{unicode.fit(name, 16)}{acres.pad_start(11)}{margin.pad_start(14)}   {need}".trim_end()
+  "{unicode.fit(name, name_width)}{acres.pad_start(11)}{margin.pad_start(14)}   {need}".trim_end()
 }
 
 fn acreage_lines(farm: Farm, total: Acreage) -> List<Text> {
@@ -22,7 +24,8 @@ fn acreage_lines(farm: Farm, total: Acreage) -> List<Text> {
   for id, crop in farm.rules.crops {
     acres = total.of_crop(id)
     need = if crop.need is some(needed) { comparison(acres, needed) } else { "" }
-    rows.push(row(crop.name, acres_text(acres), dollars_text(totals.margin_of(crop, acres)), need))
+    name = wording.short_name(farm.rules, id, name_width)
+    rows.push(row(name, acres_text(acres), dollars_text(totals.margin_of(crop, acres)), need))
   }
 
   if total.empty > 0 { rows.push(row("Empty", acres_text(total.empty), "", "")) }
