@@ -123,3 +123,13 @@ test "two crops never read the same, however much of a name they share" (
     expect Set.of(rows).size == rows.size
   }
 }
+
+test "the heading gives the cursor's whole place in a long list" {
+  var farm = small_farm()
+  count = each(40, 400)
+  for number in 4..=count { _ = farm.add_field("Lot {number}", 10) }
+  var desk = Desk(farm)
+  desk.app.move_cursor(each(0, 8, 9, 98, 99), 0)
+  place = farm.listed_fields().find_where(id => desk.app.field == id) else panic("it's on a field")
+  expect desk.press("").lines()[1].contains("{place + 1}/{count} ")
+}
