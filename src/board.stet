@@ -53,8 +53,10 @@ pub fn draw(edit frame: Frame, app: App) {
   selected = fields.find_where(id => app.field == id) else 0
   top = styles.scroll_start(selected, field_rows, fields.size)
 
-  position = if field_rows < fields.size { "Field {selected + 1}/{fields.size}" } else { "Field" }
-  frame.put(0, 0, columns.label(position, "acres"), styles.muted)
+  position = if field_rows < fields.size { "{selected + 1}/{fields.size}" } else { "" }
+  title = "Field {position}"
+  heading = if title.size <= columns.name_width("acres") { title } else { position }
+  frame.put(0, 0, columns.label(heading, "acres"), styles.muted)
   for column, year in columns.years {
     style = if app.farm.is_in_plan(year) { styles.heading } else { styles.muted }
     frame.put(columns.x(column) + 1, 0, "{year}", Style { ..style, underline: year == app.year })
