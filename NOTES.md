@@ -8,6 +8,9 @@ SPEC.md is a short brief. These are the readings that were chosen, for the owner
 - **Which land goes where when a joined field is split again?** The program has no map, so each part keeps the restrictions of all of it. That can rule out too much, but never too little.
 - **Should correcting one part of a split change the other?** It doesn't, since the program can't tell which figure was wrong. The farm's size then differs before and after the split, and a warning gives both figures. The same goes for a join.
 - **Which of the old fields gets a neighbor that's ticked for a joined one?** Neither, since the program can't tell which it touches. Until it's ticked for one of them too, it isn't checked in the years before the join, and it's dropped if the join is taken back. It could go to both instead, which would rule out too much.
+- **What about land that's bought or given up?** There's no way to say so. A field that you add counts in every year, and removing one erases its history.
+- **Should a file be refused if a part of a split has been deleted from it by hand?** It opens, with no warning, and the farm is smaller from that year on. So does one with an extra part. Refusing them would close the only way to give up land.
+- **Should two people's changes be merged?** They aren't, so the second to save chooses whose changes are lost. A copy that's only being looked at doesn't notice the other's saves.
 - **When is a season sown?** When it's before the plan's first year, or when the family has marked that field's crop as sown.
 - **How close is "close to what the farm needs"?** Within a tenth of a crop's need, which is the same every year.
 
@@ -21,10 +24,11 @@ SPEC.md is a short brief. These are the readings that were chosen, for the owner
 
 ## Other rules
 - A season is named after the year of its harvest, and a field has one crop in a season. Fallow is a crop with no harvest.
-- A year that's over becomes history when the farm is opened, so the plan moves on by itself. `>` moves it on sooner, and `<` moves it back as far as this year.
+- A year that's over, by UTC, becomes history when the farm is opened, so the plan moves on by itself. `>` moves it on sooner, and `<` moves it back as far as this year.
+- A planned crop becomes history with its year, whether or not it was marked as sown.
 - An empty season in history counts toward a waiting period as a clear year.
 - A choice rules out earlier empty cells as well as later ones. Both crops of a broken rule are marked, unless they're history.
-- A crop with no family is in one of its own. A family's name ignores capitals.
+- A crop with no family is put in one that's named after it. Other crops can join that family, and it keeps its name if the crop is renamed. A family's name ignores capitals.
 - Offers fill as many cells as they can, then come close to the needs, and then favor margin. They don't try to spread the harvest. Any other change withdraws them.
 - A crop's acres are spread evenly over its harvest weeks, which are ISO weeks 1 to 52.
 - Both parts of a split border each other and all of the old field's neighbors, until those are unticked. Ticking or unticking a neighbor of the old field reaches both parts. Ticking one for a part reaches the old field too, and stays there if the part is unticked again.
@@ -37,6 +41,6 @@ SPEC.md is a short brief. These are the readings that were chosen, for the owner
 - A sheet names the field's neighbors in the plan's first year, or in the nearest year that the field is farmed.
 - A crop that's in any field's history or plan can't be removed.
 - If someone else has saved the file first, nothing is saved until you type `theirs` or `mine`. The two aren't merged. After `theirs`, undo asks before it puts yours back. After `mine`, redo brings theirs back until your next change. Undo lasts until the program ends.
-- A file is refused, and left alone, if it names a crop or a field that doesn't exist, gives two crops one key, has a number out of range, or has fields that no splits and joins could have made. Parts whose acres don't add up are accepted, since a correction can leave them so.
+- A file is refused, and left alone, if it names a crop or a field that doesn't exist, gives two crops one key, has a number out of range, or has fields whose years or history don't match what they were made from. Parts whose acres don't add up are accepted, since a correction can leave them so.
 - A farm that can't be saved on quitting is printed instead, and the exit code is 1.
 - Acres have two decimal places, up to a million for a field or a need. A margin is whole dollars an acre, up to 100,000 either way. A waiting period is at most 99 years.

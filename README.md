@@ -33,6 +33,7 @@ Each change is saved as you make it. `?` lists all the keys, and these are the m
 **The rules**
 - A crop is ruled out of a cell exactly when it would break a waiting period, a rule about following or a rule about neighbors. That counts its whole family, every recorded year, and the fields that this one was split or joined from.
 - The count of broken rules has each crop that breaks one, once, and no other. It leaves out history. `!` goes to such a crop if there is one, and to a different one if there's another.
+- Planting is refused in a season of the plan that's marked as sown, and never adds or removes a crop's mark.
 - Showing offers changes nothing. Taking them never changes a season that's sown or a crop that you entered, and never breaks a rule.
 
 **The land**
@@ -41,7 +42,8 @@ Each change is saved as you make it. `?` lists all the keys, and these are the m
 - A split or a join leaves the farm's size as it was in every year. **That stops at a correction.** Correcting a field's acres changes only that field's years, so if you split 160 acres into 60 and 100 and correct the 60 to 70, the farm is 10 acres larger from the split on.
 - Taking back a split or a join loses no history and no sown crop. If nothing has changed since, the fields get back the acres, history and neighbors that they had, with nothing planned from that year on.
 - Adding or removing a field leaves the others alone, and a new field has no history and no neighbors.
-- Ticking a neighbor reaches those two, the fields made from them, and the field that each was split from. Unticking reaches those two and their parts. How much further either goes, through a chain of splits and joins, is only tested.
+- Ticking a neighbor reaches those two, the fields made from them, and the field that each was split from. Unticking reaches those two and their parts. How much further either goes through a chain of splits and joins, and that it stops there, is only tested.
+- A field's neighbors in a season are the ones that it borders, while both are farmed.
 - No change leaves a planting, a rule or a border that names something missing, a field that's made from itself, or one that ends with nothing made from it.
 
 **The totals**
@@ -49,7 +51,7 @@ Each change is saved as you make it. `?` lists all the keys, and these are the m
 - Each acre that has a harvest is counted in its crop's weeks, spread evenly to a hundredth of an acre. No week has more than the one that's called busiest.
 
 **Saving**
-- The check before a save passes exactly when the file is missing, holds the farm that was last seen there, or already holds yours. That each save gives that check the file and what was last seen is only tested.
+- The check before a save passes exactly when the file is missing, holds the farm that was last seen there, or already holds yours. That each save gives that check the file and what was last seen is only tested. So is that you're asked before someone else's save is replaced.
 
 The proofs stop at the farm and its numbers. They don't cover which cell or field a key acts on, or how an answer is rounded and drawn. None says that the program can't panic.
 
@@ -59,7 +61,7 @@ The proofs stop at the farm and its numbers. They don't cover which cell or fiel
 - A file is checked as it's read, against the rules that the proofs rely on. NOTES.md says what's refused.
 
 ## What's only tested
-- That the search for offers fills the plan and comes close to your needs. It finds a good plan, which may not be the best one, so it can miss a need that another plan would meet. On 300 fields it takes about a second.
+- That the search for offers fills the plan and comes close to your needs. It finds a good plan, which may not be the best one, so it can miss a need, or rarely leave a cell empty, where another plan wouldn't. On 300 fields it takes about a second.
 - That the table shows what was proved. Its shading, marks, totals and count of broken rules, and the order in which `!` visits them, are compared with a slow model on generated farms.
 - That the farm is one size in every year after any run of splits, joins and take-backs, and the warning when a correction, or a take-back after one, changes that.
 - The dialogs, the keys, undo and the printed sheets.
