@@ -326,16 +326,36 @@ pub fn Farm.lies_within(self, id: FieldId, whole: FieldId) -> Bool {
       ))
 }
 
+// A tick between `a` and `b` goes back to the fields that each was made from, and on to those that
+// were made from it. It says nothing about two fields that both were made from.
+spec fn Farm.tick_reaches(self, a: FieldId, b: FieldId, pair: (FieldId, FieldId)) -> Bool {
+  (@comes_from(pair.0, a) or @comes_from(a, pair.0))
+    and (@comes_from(pair.1, b) or @comes_from(b, pair.1))
+    and not (@comes_from(a, pair.0)
+      and @comes_from(a, pair.1)
+      and @comes_from(b, pair.0)
+      and @comes_from(b, pair.1))
+}
+
 pub fn Farm.add_border(edit self, a: FieldId, b: FieldId) {
   require @fields.has(a), @fields.has(b)
 
   claim identical(self, Farm { ..old self, borders: @borders })
   claim a == b or @touches(a, b)
   claim every pair: (FieldId, FieldId) {
-    @borders.has(pair)
-      == ((old @borders).has(pair)
-        or (((old self).comes_from(pair.0, a) or (old self).lies_within(a, pair.0))
-          and ((old self).comes_from(pair.1, b) or (old self).lies_within(b, pair.1))))
+    @borders.has(pair) == ((old @borders).has(pair) or (old self).tick_reaches(a, b, pair))
+  }
+
+  // However far back you look, or take back, the other field's land is still next to all of this
+  // one's. That leaves out only the land that both were made from.
+  claim every ours: FieldId {
+    every theirs: FieldId {
+      if (old self).comes_from(a, ours)
+          and (old self).comes_from(b, theirs)
+          and not (old self).comes_from(a, theirs) {
+        @touches(ours, theirs)
+      }
+    }
   }
 
   add_pairs(edit @borders, @reached_by_tick(a), @reached_by_tick(b))
