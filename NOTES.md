@@ -7,7 +7,6 @@ SPEC.md is a short brief. These are the readings that were chosen, for the owner
 - **May the family break its own rule?** Yes, after a question, and the cell stays marked. History is fact, so it's recorded without one. Offers never break a rule.
 - **Which land goes where when a joined field is split again?** The program has no map, so each part keeps the restrictions of all of it. That can rule out too much, but never too little.
 - **Should correcting one part of a split change the other?** It doesn't, since the program can't tell which figure was wrong. The farm's size then differs before and after the split, and a warning gives both figures. The same goes for a join.
-- **Which of the old fields gets a neighbor that's ticked for a joined one?** Neither, since the program can't tell which it touches. Until it's ticked for one of them too, it isn't checked in the years before the join, and it's dropped if the join is taken back. It could go to both instead, which would rule out too much.
 - **What about land that's bought or given up?** There's no way to say so. A field that you add counts in every year, and removing one erases its history.
 - **Should a file be refused if a part of a split has been deleted from it by hand?** It opens, with no warning, and the farm is smaller from that year on. So does one with an extra part. Refusing them would close the only way to give up land.
 - **Should two people's changes be merged?** They aren't, so the second to save chooses whose changes are lost. A copy that's only being looked at doesn't notice the other's saves.
@@ -21,6 +20,7 @@ SPEC.md is a short brief. These are the readings that were chosen, for the owner
 4. Taking an offer never breaks one of our rules.
 5. Every acre is counted once in each year's totals.
 6. What we enter is still there next time, and nobody's saved work is overwritten without their knowing.
+7. A neighbor that we tick for a joined field is checked before the join too, and outlasts taking it back.
 
 ## Other rules
 - A season is named after the year of its harvest, and a field has one crop in a season. Fallow is a crop with no harvest.
@@ -31,8 +31,10 @@ SPEC.md is a short brief. These are the readings that were chosen, for the owner
 - A crop with no family is put in one that's named after it. Other crops can join that family, and it keeps its name if the crop is renamed. A family's name ignores capitals.
 - Offers fill as many cells as they can, then come close to the needs, and then favor margin. They don't try to spread the harvest. Any other change withdraws them.
 - A crop's acres are spread evenly over its harvest weeks, which are ISO weeks 1 to 52.
-- Both parts of a split border each other and all of the old field's neighbors, until those are unticked. Ticking or unticking a neighbor of the old field reaches both parts. Ticking one for a part reaches the old field too, and stays there if the part is unticked again.
-- A joined field borders all that its sources did. Ticking a neighbor of a source reaches it too, but unticking doesn't, since the other source may touch that neighbor.
+- Both parts of a split border each other and all of the old field's neighbors, until those are unticked. A joined field borders all that its sources did.
+- A tick reaches every field that either ticked field was made from, through any chain of splits and joins, and every field that was made from the ticked ones. It doesn't reach the other part of a split, and adds no border between two fields that both ticked ones were made from.
+- An untick reaches the two fields and those that lie wholly within them, as parts do. So the old fields keep a neighbor that's unticked for a part or a joined field, and a joined field keeps one that's unticked for a source.
+- A saved farm opens with just the borders that it has. If only its joined field has a neighbor, untick and tick that again to give it to the old fields.
 - A join empties the later seasons in which the two plans differ, and is refused if that would erase a sown crop. The fields needn't be neighbors.
 - Taking back a split or a join empties the plan from that year on, and is refused once the new fields have been sown. The old fields carry on with their own acres and neighbors.
 - Correcting a field's acres changes all of its years, and no field that it was split or joined with. Any change that leaves them no longer adding up warns, once.

@@ -29,6 +29,8 @@ Each change is saved as you make it. `?` lists all the keys, and these are the m
 | `p` | The field's history and plan. `w` there writes every field's to field-sheets.txt |
 | `q` | Quit |
 
+The program has no map. So a neighbor that you tick for a joined field goes to all the old fields that it was made from, and **that can rule out too much** in the years before the join. Go to one of those years, and untick it for any old field that doesn't touch it.
+
 ## What's proved
 **The rules**
 - A crop is ruled out of a cell exactly when it would break a waiting period, a rule about following or a rule about neighbors. That counts its whole family, every recorded year, and the fields that this one was split or joined from.
@@ -42,7 +44,8 @@ Each change is saved as you make it. `?` lists all the keys, and these are the m
 - A split or a join leaves the farm's size as it was in every year. **That stops at a correction.** Correcting a field's acres changes only that field's years, so if you split 160 acres into 60 and 100 and correct the 60 to 70, the farm is 10 acres larger from the split on.
 - Taking back a split or a join loses no history and no sown crop. If nothing has changed since, the fields get back the acres, history and neighbors that they had, with nothing planned from that year on.
 - Adding or removing a field leaves the others alone, and a new field has no history and no neighbors.
-- Ticking a neighbor reaches those two, the fields made from them, and the field that each was split from. Unticking reaches those two and their parts. How much further either goes through a chain of splits and joins, and that it stops there, is only tested.
+- Ticking a neighbor reaches those two, the fields made from them, and the fields that they were made from, through any chain of splits and joins, and no others. It adds no border between two fields that both were made from. Taking back a split or a join leaves the borders between the other fields alone.
+- Unticking reaches those two and their parts. How much further it goes through a chain of splits and joins, and that it stops there, is only tested.
 - A field's neighbors in a season are the ones that it borders, while both are farmed.
 - No change leaves a planting, a rule or a border that names something missing, a field that's made from itself, or one that ends with nothing made from it.
 

@@ -33,7 +33,7 @@ fn crop(pick: Pick) -> CropId { CropId(pick + 1) }
 fn acres(amount: Hundredths) -> FieldAcres { FieldAcres(Acres.units(amount)) }
 
 // Counts back from the newest field.
-fn field(farm: Farm, pick: Pick) -> FieldId {
+pub fn field(farm: Farm, pick: Pick) -> FieldId {
   ids = farm.fields.keys().reversed()
   ids[pick % ids.size]
 }

@@ -312,6 +312,12 @@ pub fn Farm.holds_land_of(self, id: FieldId, older: FieldId) -> Bool {
   id == older or (@fields.get(id) is some(field) and field.ancestors.has(older))
 }
 
+// Returns whether they're one field, or one was made from the other. Two that are related in that
+// way are never farmed at the same time.
+pub fn Farm.is_same_land(self, a: FieldId, b: FieldId) -> Bool {
+  @holds_land_of(a, b) or @holds_land_of(b, a)
+}
+
 // Returns whether all the land of `id` came from `whole`, as a part's does. A field that was joined
 // with other land doesn't lie within either of its sources.
 pub fn Farm.lies_within(self, id: FieldId, whole: FieldId) -> Bool {
@@ -358,28 +364,46 @@ pub fn Farm.add_border(edit self, a: FieldId, b: FieldId) {
     }
   }
 
-  add_pairs(edit @borders, @reached_by_tick(a), @reached_by_tick(b))
+  add_pairs(edit @borders, @reached_by_tick(a), @reached_by_tick(b), @shared_land(a, b))
 }
 
-// Returns that field, those that were made from its land, and those that it lies within.
+// Returns the fields that both were made from.
+fn Farm.shared_land(self, a: FieldId, b: FieldId) -> Set<FieldId> {
+  require @fields.has(a)
+
+  claim every id: FieldId {
+    result.has(id) == (@comes_from(a, id) and @comes_from(b, id))
+  }
+
+  @land_of([a]).filter(id => @holds_land_of(b, id))
+}
+
+// Returns that field, those that were made from its land, and those that it was made from.
 fn Farm.reached_by_tick(self, ticked: FieldId) -> List<FieldId> {
   require @fields.has(ticked)
 
   claim every id in result { @fields.has(id) }
   claim every id: FieldId {
-    result.has(id) == (@comes_from(id, ticked) or @lies_within(ticked, id))
+    result.has(id) == (@comes_from(id, ticked) or @comes_from(ticked, id))
   }
 
-  @fields.keys().filter(id => @holds_land_of(id, ticked) or @lies_within(ticked, id))
+  @fields.keys().filter(id => @is_same_land(id, ticked))
 }
 
-fn add_pairs(edit borders: Borders, firsts: [FieldId], seconds: [FieldId]) {
+// It leaves out a pair if both are `shared`.
+fn add_pairs(edit borders: Borders, firsts: [FieldId], seconds: [FieldId], shared: Set<FieldId>) {
   claim every pair: (FieldId, FieldId) {
-    borders.has(pair) == ((old borders).has(pair) or (firsts.has(pair.0) and seconds.has(pair.1)))
+    borders.has(pair)
+      == ((old borders).has(pair)
+        or (firsts.has(pair.0)
+          and seconds.has(pair.1)
+          and not (shared.has(pair.0) and shared.has(pair.1))))
   }
 
   for first in firsts {
-    for second in seconds { borders.add((first, second)) }
+    for second in seconds {
+      if not (shared.has(first) and shared.has(second)) { borders.add((first, second)) }
+    }
   }
 }
 

@@ -1,4 +1,4 @@
-import ./drawn { Changes, Pick, apply, farm_after }
+import ./drawn { Change, Changes, Pick, apply, farm_after }
 import ./fixtures { at, canola, creek, north, peas, small_farm, south, wheat }
 
 test "the plan is six years long" {
@@ -103,15 +103,28 @@ test "a border that's added later reaches the parts too" {
   expect farm.are_neighbors(east, creek)
 }
 
+// Makes the change, and if it's a tick, notes each pair that both of its fields were made from.
+fn apply_noting_shared(edit farm: Farm, change: Change, edit shared: Set<(FieldId, FieldId)>) {
+  if change is :tick(a, b) {
+    ticked = [drawn.field(farm, a), drawn.field(farm, b)]
+    land = farm.fields.keys().filter(id => ticked.all(each => farm.holds_land_of(each, id)))
+    for first in land { shared.extend(land.map(second => (first, second))) }
+  }
+
+  apply(edit farm, change)
+}
+
 // North is split first, so that there's always a part. At the end, each pair is ticked or unticked.
+// The one exception is that a tick adds no border between two fields that both were made from.
 test "whatever borders a part of a split borders the field that was split" (
   changes: Changes,
   pairs: List<(Pick, Pick)>,
 ) {
-  var farm = farm_after([drawn.Change.split(2, 2028, 2500)] + changes)
+  var farm = farm_after([:split(2, 2028, 2500)]), shared = Set<(FieldId, FieldId)>()
+  for change in changes { apply_noting_shared(edit farm, change, edit shared) }
   for (a, b) in pairs {
     before = copy farm
-    apply(edit farm, :tick(a, b))
+    apply_noting_shared(edit farm, :tick(a, b), edit shared)
     if farm == before { apply(edit farm, :untick(a, b)) }
   }
 
@@ -121,6 +134,7 @@ test "whatever borders a part of a split borders the field that was split" (
       is_other_land = not farm.holds_land_of(other, whole) and not farm.holds_land_of(whole, other)
       if is_other_land and farm.are_neighbors(part, other) {
         expect farm.are_neighbors(whole, other)
+          or shared.any(pair => pair.0 == whole and farm.holds_land_of(other, pair.1))
       }
     }
   }

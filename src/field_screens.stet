@@ -14,9 +14,7 @@ const max_rows = 12
 // farmed at the same time.
 fn names_in_use(farm: Farm, changing: [FieldId]) -> List<Text> {
   farm.fields.filter_map((id, field) => {
-    is_same_land =
-      changing.any(other => farm.holds_land_of(id, other) or farm.holds_land_of(other, id))
-    if is_same_land { none } else { some(field.name) }
+    if changing.any(other => farm.is_same_land(id, other)) { none } else { some(field.name) }
   })
 }
 

@@ -79,3 +79,15 @@ test "a tick reaches back through a split and a join, and doesn't make the old f
   _ = desk.press(" ")
   expect desk.app.farm.are_neighbors(top, bottom) and not desk.app.farm.are_neighbors(east, west)
 }
+
+test "a part gets a border that its whole doesn't, if both ticked fields were made from the whole" {
+  var farm = joined_farm()
+  (near, far) = farm.split(at(road, 2028), "Near", 40, "Far")
+  bigger = farm.join(at(big, 2029), near, "Bigger")
+  (top, bottom) = farm.split(at(bigger, 2030), "Top", 50, "Bottom")
+  rest = farm.join(at(bottom, 2031), far, "Rest")
+  farm.remove_border(top, rest)
+  farm.add_border(top, rest)
+  expect farm.neighbors_of(at(big, 2028)) == [far]
+  for field in [east, west, road] { expect farm.neighbors_of(at(field, 2027)).is_empty() }
+}
