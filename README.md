@@ -29,7 +29,7 @@ Each change is saved as you make it. `?` lists all the keys, and these are the m
 | `p` | The field's history and plan. `w` there writes every field's to field-sheets.txt |
 | `q` | Quit |
 
-The program has no map. So a neighbor that you tick for a joined field goes to all the old fields that it was made from, and **that can rule out too much** in the years before the join. Go to one of those years, and untick it for any old field that doesn't touch it.
+The program has no map. So a neighbor that you tick for a joined field goes to all the old fields that it was made from, and **that can rule out too much** in the years before the join. A message names them. Go to one of those years, and untick it for any old field that doesn't touch it.
 
 ## What's proved
 **The rules**
@@ -67,5 +67,6 @@ The proofs stop at the farm and its numbers. They don't cover which cell or fiel
 - That the search for offers fills the plan and comes close to your needs. It finds a good plan, which may not be the best one, so it can miss a need, or rarely leave a cell empty, where another plan wouldn't. On 300 fields it takes about a second.
 - That the table shows what was proved. Its shading, marks, totals and count of broken rules, and the order in which `!` visits them, are compared with a slow model on generated farms.
 - That the farm is one size in every year after any run of splits, joins and take-backs, and the warning when a correction, or a take-back after one, changes that.
+- Which old fields are named when a tick reaches back through a join.
 - The dialogs, the keys, undo and the printed sheets.
 - That a saved farm reads back the same, also after a crash, a power cut or a full disk, or with two people at once.

@@ -6,6 +6,7 @@ import ./rotation
 import ./search
 import ./totals
 import ./units { Acres, FieldAcres, Year, acres_text }
+import ./wording
 
 const no_crops = "There are no crops yet. Press c to add one."
 
@@ -289,9 +290,17 @@ pub fn App.open_neighbors(edit self, cell: Cell) {
 }
 
 pub fn App.toggle_border(edit self, a: FieldId, b: FieldId) {
-  _ = @change((edit farm) => {
-    if farm.are_neighbors(a, b) { farm.remove_border(a, b) } else { farm.add_border(a, b) }
-  })
+  if @farm.are_neighbors(a, b) {
+    _ = @change((edit farm) => farm.remove_border(a, b))
+    return
+  }
+
+  _ = @change((edit farm) => farm.add_border(a, b))
+  old_fields = @farm.reached_through_join(a, b)
+  if not old_fields.is_empty() {
+    names = wording.field_names(@farm, old_fields)
+    @tell("{names} got it too. You can untick any old field that doesn't touch.")
+  }
 }
 
 // Opens a dialog that splits or joins the cell's field, unless it can't be.

@@ -407,6 +407,17 @@ fn add_pairs(edit borders: Borders, firsts: [FieldId], seconds: [FieldId], share
   }
 }
 
+// Returns the old fields that a tick gives a neighbor which they may not touch, since they were
+// joined with other land.
+pub fn Farm.reached_through_join(self, a: FieldId, b: FieldId) -> List<FieldId> {
+  @listed_fields().filter(id => [(a, b), (b, a)].any(((ticked, neighbor)) => {
+    @holds_land_of(ticked, id)
+      and not @lies_within(ticked, id)
+      and @land_of([neighbor])
+        .any(other => not @holds_land_of(ticked, other) and not @holds_land_of(other, id))
+  }))
+}
+
 // If two fields don't touch, nor does anything that lies within them.
 pub fn Farm.remove_border(edit self, a: FieldId, b: FieldId) {
   claim identical(self, Farm { ..old self, borders: @borders })

@@ -1,6 +1,7 @@
 // How far a ticked neighbor reaches through splits and joins.
 import ./crops { Crop }
 import ./desk { Desk, down, escape, left, right, row, up }
+import ./drawn { Changes, Pick, Season, farm_after }
 import ./farm { Farm, FieldId }
 import ./fixtures { at }
 
@@ -8,6 +9,8 @@ const east = FieldId(1)
 const west = FieldId(2)
 const road = FieldId(3)
 const big = FieldId(4)
+
+const got_it_too = "East and West got it too. You can untick any old field that doesn't touch."
 
 // East and West are joined into Big from 2028. Road has mustard in 2027, and nothing has a
 // neighbor.
@@ -70,7 +73,7 @@ test "a tick reaches back through a split and a join, and doesn't make the old f
   (top, bottom) = farm.split(at(big, 2030), "Top", 50, "Bottom")
   var desk = Desk(farm)
   desk.app.go_to(at(top, 2030))
-  _ = desk.press("n{down} ")
+  expect desk.press("n{down} ").contains(got_it_too)
   expect farm.fields.keys().filter(id => desk.app.farm.are_neighbors(id, road))
     == [east, west, big, top]
 
@@ -78,6 +81,7 @@ test "a tick reaches back through a split and a join, and doesn't make the old f
   expect not desk.app.farm.are_neighbors(top, bottom)
   _ = desk.press(" ")
   expect desk.app.farm.are_neighbors(top, bottom) and not desk.app.farm.are_neighbors(east, west)
+  expect desk.app.notice is none
 }
 
 test "a part gets a border that its whole doesn't, if both ticked fields were made from the whole" {
@@ -90,4 +94,56 @@ test "a part gets a border that its whole doesn't, if both ticked fields were ma
   farm.add_border(top, rest)
   expect farm.neighbors_of(at(big, 2028)) == [far]
   for field in [east, west, road] { expect farm.neighbors_of(at(field, 2027)).is_empty() }
+}
+
+test "a tick that reaches back through a join says so, from either side, and an untick doesn't" {
+  var desk = Desk(joined_farm())
+  desk.app.go_to(at(each(big, road), 2028))
+  expect desk.press("n ").contains(got_it_too)
+  expect not desk.press(" ").contains("got it too")
+  expect desk.press(" ").contains(got_it_too)
+}
+
+test "a tick that reaches no field from before a join has no message" {
+  var farm = joined_farm()
+  (near, _) = farm.split(at(road, 2027), "Near", 40, "Far")
+  var desk = Desk(farm)
+  desk.app.toggle_border(near, east)
+  expect desk.app.farm.are_neighbors(road, big) and desk.app.notice is none
+}
+
+test "the message names the old fields that have a row, however the joins were chained" {
+  var farm = joined_farm()
+  all = farm.join(at(big, 2028), road, "All")
+  creek = farm.add_field("Creek", 40)
+  var desk = Desk(farm)
+  desk.app.toggle_border(all, creek)
+  expect desk.press("").contains("East, West and Road got it too.")
+}
+
+// North and Creek are joined first, so that there's always a joined field.
+test "an old field that was joined never gets a neighbor without being named" (
+  changes: Changes,
+  picks: (Pick, Pick),
+  year: Season,
+) {
+  before = farm_after([drawn.Change.join(0, 2, 2026)] + changes)
+  farmed = before.fields.keys().filter(id => before.has_cell(at(id, year)))
+  if farmed.is_empty() { return }
+  (a, b) = (farmed[picks.0 % farmed.size], farmed[picks.1 % farmed.size])
+  if a == b { return }
+
+  var after = copy before
+  after.add_border(a, b)
+  named = after.reached_through_join(a, b)
+  for _, joined in before.fields {
+    if joined.sources.size < 2 or joined.since is some(first) and first > year { continue }
+    for id in joined.sources {
+      for season in 2024..year {
+        if after.neighbors_of(at(id, season)) != before.neighbors_of(at(id, season)) {
+          expect named.has(id)
+        }
+      }
+    }
+  }
 }
