@@ -2,7 +2,9 @@
 import unicode
 import ./desk { Desk, down, right, row }
 import ./farm { Farm }
+import ./fixtures { at }
 import ./sample { sample_farm }
+import ./units { FieldAcres, acres_text }
 
 fn farm_of(names: [Str]) -> Farm {
   var farm = Farm.new(2027)
@@ -54,4 +56,77 @@ test "long names can be told apart in the lists of neighbors and of fields to jo
   screen = Desk(farm).press(each("n", "+"))
   rows = screen.lines().filter(line => line.starts_with("│") and line.contains("2,000 acres"))
   expect rows[0].contains("east") and rows[1].contains("west")
+}
+
+// There are few, so that names often begin or end alike. Some look like what the table adds.
+const words: List<Text> = [
+  "Anderson",
+  "north",
+  "NORTH",
+  "south",
+  "quarter",
+  "Section14NE",
+  "Section14NW",
+  "北の畑",
+  "1",
+  "11",
+  "#1",
+  "#2",
+  "…",
+  "↳",
+]
+
+// The wider the number, the less room there is for the name.
+const sizes: List<FieldAcres> = [60, 2000, 1234.5, 999_999.99]
+
+type Word = Int where 0 <= it < words.size
+type Words = List<Word> where 1 <= it.size <= 5
+type SizePick = Int where 0 <= it < sizes.size
+data Lot { words: Words, size: SizePick, is_split: Bool }
+type Lots = List<Lot> where 1 <= it.size <= 8
+type Width = Int where 80 <= it <= 160
+
+// Returns whether `shown` could be that name, where each "…" may stand for anything.
+fn reads_as(shown: Str, name: Str) -> Bool {
+  (start, some(rest)) = shown.cut_text("…") else return shown == name
+  after = name.strip_prefix(start) else return false
+  any at in 0..=after.size {
+    after.slice(at, after.size) is some(end) and reads_as(rest, end)
+  }
+}
+
+test "no two fields with different names read the same, and each row keeps the rest" (
+  start: Words,
+  lots: Lots,
+  width: Width,
+) {
+  var farm = Farm.new(2027)
+  for number, lot in lots {
+    // Every other name has the same start.
+    picks = if number % 2 == 0 { start + lot.words } else { lot.words }
+    name = picks.map(word => words[word]).join(" ")
+    id = farm.add_field(name, sizes[lot.size])
+    if lot.is_split { _ = farm.split(at(id, 2028), "{name} 1", 20, "{name} 2") }
+  }
+
+  lines = Desk(farm, (width, 40)).press("").lines().map(line => Text(line))
+  acres_end = (lines[1].find_bytes("acres") else panic("there's a heading")) + 5
+  fields = farm.listed_fields().map(id => farm.fields[id])
+  var seen = Map<Text, Text>()
+  for position, field in fields {
+    label = unicode.truncate(lines[2 + position], acres_end, "")
+    acres = " {acres_text(field.acres)}"
+    title = (label.strip_suffix(acres) else panic("no acres in {label}")).trim_end()
+    expect seen.get_or_insert(title, field.name) == field.name
+
+    mark = if field.sources.is_empty() { "" } else { "↳" }
+    shown = (title.strip_prefix(mark) else panic("no ↳ in {label}")).trim_start()
+    room = acres_end - acres.size - 2 * mark.char_count()
+    if unicode.display_width(field.name) > room {
+      expect fields.all(other => other.name == field.name or not reads_as(shown, other.name))
+      expect reads_as(shown, field.name) or shown.cut_last('#').1?.to_int() is not none
+    } else if not field.name.starts_with("↳ ") {
+      expect shown == field.name
+    }
+  }
 }
