@@ -21,6 +21,7 @@ SPEC.md is a short brief. These are the readings that were chosen, for the owner
 5. Every acre is counted once in each year's totals.
 6. What we enter is still there next time, and nobody's saved work is overwritten without their knowing.
 7. A neighbor that we tick for a joined field is checked before the join too, and outlasts taking it back.
+8. At 80 columns or more, no two fields with different names read the same in the table.
 
 ## Other rules
 - A season is named after the year of its harvest, and a field has one crop in a season. Fallow is a crop with no harvest.
@@ -39,6 +40,7 @@ SPEC.md is a short brief. These are the readings that were chosen, for the owner
 - Taking back a split or a join empties the plan from that year on, and is refused once the new fields have been sown. The old fields carry on with their own acres and neighbors.
 - Correcting a field's acres changes all of its years, and no field that it was split or joined with. Any change that leaves them no longer adding up warns, once.
 - A field's name can't be another's, whatever the capitals, unless one was made from the other. That includes fields that have been split or joined.
+- A field's name is cut so that it can't be that of any other row, on the screen or not, whatever the capitals. The lists of neighbors and of fields to join do the same. A name that's typed with a "↳" gets its row's number, even if it fits, when it could pass for another field's row.
 - A crop's name that's cut short begins with its key, if it would otherwise read like another's.
 - A sheet names the field's neighbors in the plan's first year, or in the nearest year that the field is farmed.
 - A crop that's in any field's history or plan can't be removed.

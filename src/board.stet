@@ -4,6 +4,7 @@ import extra/tui { Frame, Run, Style }
 import ./app { App }
 import ./crops { CropId }
 import ./farm { Cell, Farm, FieldId }
+import ./field_names { FieldNames, heir_mark }
 import ./rotation { Influence }
 import ./styles
 import ./totals { Acreage }
@@ -62,15 +63,30 @@ pub fn draw(edit frame: Frame, app: App) {
     frame.put(columns.x(column) + 1, 0, "{year}", Style { ..style, underline: year == app.year })
   }
 
-  for row, id in fields[top..top + field_rows] { draw_field(edit frame, app, columns, id, row + 1) }
+  names = FieldNames(app.farm, fields)
+  for row, id in fields[top..top + field_rows] {
+    label = field_label(app.farm, names, columns, id)
+    frame.put(0, row + 1, label, Style { bold: app.field == id })
+    draw_seasons(edit frame, app, columns, id, row + 1)
+  }
+
   draw_totals(edit frame, app.totaled_farm(), columns, field_rows + 1, crop_rows)
 }
 
-fn draw_field(edit frame: Frame, app: App, columns: Columns, id: FieldId, y: Int) {
-  field = app.farm.fields[id]
-  name = if field.sources.is_empty() { field.name } else { "↳ {field.name}" }
-  frame.put(0, y, columns.label(name, acres_text(field.acres)), Style { bold: app.field == id })
+fn field_label(farm: Farm, names: FieldNames, columns: Columns, id: FieldId) -> Text {
+  field = farm.fields[id]
+  acres = acres_text(field.acres)
+  width = columns.name_width(acres)
+  var name = names.fit(id, if field.sources.is_empty() { width } else { width - 2 })
+  if not field.sources.is_empty() {
+    // A long row number may need the space after the mark.
+    name = "{heir_mark}{if unicode.display_width(name) <= width - 2 { " " } else { "" }}{name}"
+  }
 
+  "{unicode.pad_end(name, width)} {acres}"
+}
+
+fn draw_seasons(edit frame: Frame, app: App, columns: Columns, id: FieldId, y: Int) {
   for column, year in columns.years {
     cell = Cell { field: id, year }
     var runs = cell_runs(app, cell, columns.cell_width)

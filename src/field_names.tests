@@ -58,6 +58,48 @@ test "long names can be told apart in the lists of neighbors and of fields to jo
   expect rows[0].contains("east") and rows[1].contains("west")
 }
 
+test "a cut that can't be another field's keeps just the start of the name" {
+  var desk = Desk(farm_of(["Anderson north quarter", "Anderson north quarter", "Railroad east"]))
+  expect labels(edit desk) == ["Anderson … 2,000", "Anderson … 2,000", "Railroad … 2,000"]
+}
+
+test "a name keeps two pieces if it takes both to tell it apart" {
+  var farm = farm_of(["Anderson north quarter", "Anderson south quarter"])
+  for id, field in copy farm.fields {
+    _ = farm.split(at(id, 2028), "{field.name} 1", 1000, "{field.name} 2")
+  }
+
+  var desk = Desk(farm)
+  expect labels(edit desk)[..3] == ["…north…ter 2,000", "↳ …north…1 1,000", "↳ …north…2 1,000"]
+}
+
+test "a name is cut inside a word if whole words don't fit" {
+  var desk = Desk(farm_of(["TheAndersonNorthQuarter", "theandersonSouthQuarter"]))
+  expect labels(edit desk) == ["…rsonNort… 2,000", "…rsonSout… 2,000"]
+}
+
+test "a name that no cut tells apart gets its row's number, unless another name ends in that" {
+  var desk = Desk(farm_of(["Lot #3", "Lot 11111111111", "Lot 111111111111"]))
+  expect labels(edit desk) == ["Lot #3 2,000", "Lot 111…#2 2,000", "Lot 111…#6 2,000"]
+}
+
+test "a row's number is never cut, however little room the acres leave" {
+  var farm = farm_of([])
+  for _ in 1..=120 { _ = farm.add_field("Lot", 10) }
+  whole = farm.add_field("Anderson 111", 999_999.99)
+  (first, _) = farm.split(at(whole, 2028), "Anderson 1111", 500_000.01, "Anderson 11111")
+  var desk = Desk(farm)
+  desk.app.go_to(at(first, 2028))
+  expect desk.press("").contains("\n↳#122 500,000.01\n↳#123 499,999.98\n")
+}
+
+test "a name that's typed with the mark doesn't read like the part that has it" {
+  var farm = farm_of(["↳ East", "Home"])
+  _ = farm.split(at(farm.listed_fields()[1], 2028), "East", 1000, "West")
+  var desk = Desk(farm)
+  expect labels(edit desk) == ["↳ East#1 2,000", "Home 2,000", "↳ East 1,000", "↳ West 1,000"]
+}
+
 // There are few, so that names often begin or end alike. Some look like what the table adds.
 const words: List<Text> = [
   "Anderson",

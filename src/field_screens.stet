@@ -3,12 +3,14 @@ import unicode
 import extra/term_ui as ui
 import ./app { App }
 import ./farm { Cell, Farm, FieldId }
+import ./field_names { FieldNames }
 import ./form { Mistake, Question }
 import ./parts
 import ./units { Acres, FieldAcres, acres_text }
 import ./wording
 
 const max_rows = 12
+const name_width = 30
 
 // The names of the fields, apart from those that `changing` were made from or into, which are never
 // farmed at the same time.
@@ -58,14 +60,15 @@ pub fn edit_field(edit app: App, id: FieldId) {
   if is_finished { app.dialog = none }
 }
 
-fn field_label(farm: Farm, id: FieldId) -> Text {
-  field = farm.fields[id]
-  "{unicode.fit(field.name, 30)} {acres_text(field.acres).pad_start(9)} acres"
+fn field_label(farm: Farm, names: FieldNames, id: FieldId) -> Text {
+  name = unicode.pad_end(names.fit(id, name_width), name_width)
+  "{name} {acres_text(farm.fields[id].acres).pad_start(9)} acres"
 }
 
 pub fn neighbors(edit app: App, cell: Cell) {
-  others = app.farm.listed_fields()
-    .filter(id => id != cell.field and app.farm.fields[id].exists_in(cell.year))
+  listed = app.farm.listed_fields()
+  names = FieldNames(app.farm, listed)
+  others = listed.filter(id => id != cell.field and app.farm.fields[id].exists_in(cell.year))
   title = "Next to {app.farm.fields[cell.field].name} in {cell.year}"
   ui.dialog(
     "neighbors",
@@ -80,7 +83,7 @@ pub fn neighbors(edit app: App, cell: Cell) {
         height: :fixed(min(others.size, max_rows)),
         row => {
           mark = if app.farm.are_neighbors(cell.field, others[row]) { "[x]" } else { "[ ]" }
-          ui.label("{mark} {field_label(app.farm, others[row])}")
+          ui.label("{mark} {field_label(app.farm, names, others[row])}")
         },
       )
 
@@ -118,7 +121,9 @@ pub fn split(edit app: App, cell: Cell) {
 
 // Neighbors are listed first.
 pub fn pick_partner(edit app: App, cell: Cell) {
-  others = app.farm.listed_fields()
+  listed = app.farm.listed_fields()
+  names = FieldNames(app.farm, listed)
+  others = listed
     .filter(id => id != cell.field and app.farm.is_last_shape(Cell { field: id, year: cell.year }))
     .sorted_by(id => not app.farm.are_neighbors(cell.field, id))
 
@@ -136,7 +141,7 @@ pub fn pick_partner(edit app: App, cell: Cell) {
         height: :fixed(min(others.size, max_rows)),
         row => {
           beside = if app.farm.are_neighbors(cell.field, others[row]) { ", next door" } else { "" }
-          ui.label("{field_label(app.farm, others[row])}{beside}")
+          ui.label("{field_label(app.farm, names, others[row])}{beside}")
         },
       )
 
