@@ -1,8 +1,9 @@
 import extra/term_ui as ui
-import ./crops { Crop }
+import ./crops { Crop, Harvest }
 import ./desk { Desk, down, left, right, row }
 import ./fixtures { at, barley, canola, creek, mustard, north, small_farm, south, wheat }
 import ./sample { sample_farm }
+import ./units { FieldAcres, Margin, NeededAcres, Week }
 
 fn planted_farm() -> Farm {
   var farm = small_farm()
@@ -132,4 +133,42 @@ test "the heading gives the cursor's whole place in a long list" {
   desk.app.move_cursor(each(0, 8, 9, 98, 99), 0)
   place = farm.listed_fields().find_where(id => desk.app.field == id) else panic("it's on a field")
   expect desk.press("").lines()[1].contains("{place + 1}/{count} ")
+}
+
+// One field, with wheat in 2027.
+fn wheat_farm(acres: FieldAcres, margin: Margin, need: NeededAcres?, week: Week) -> Farm {
+  var farm = Farm.new(2027)
+  harvest = Harvest { first: week, last: week }
+  crop = farm.add_crop(Crop { name: "Wheat", key: 'W', family: "cereal", need, margin, harvest })
+  farm.plant(at(farm.add_field("Home", acres), 2027), crop)
+  farm
+}
+
+// The totals of 2027, at 80 columns.
+fn wheat_totals(farm: Farm) -> List<Text> {
+  lines = Desk(farm).press("").lines().map(line => Text(line))
+  ["Wheat", "Margin", "Busiest"].map(title => {
+    line = lines.first_where(each => each.starts_with(title)) else panic("no {title}")
+    Text(line.char_list()[27..35].map(char => "{char}").join("").trim())
+  })
+}
+
+test "a total that doesn't fit is rounded, and keeps its week, its sign and its mark" {
+  expect wheat_totals(wheat_farm(123_400, 1000, 100_000, 31)) == ["123k ▲", "$123M", "w31 123k"]
+  expect wheat_totals(wheat_farm(12_000, 1000, 100_000, 31)) == ["12,000 ▼", "$12,000k", "w31 12k"]
+  expect wheat_totals(wheat_farm(12_000, -1000, none, 9)) == ["12,000", "-$12M", "w9 12000"]
+  expect wheat_totals(wheat_farm(1_000_000, 100_000, none, 31)) == ["1,000k", "$100B", "w31 1M"]
+}
+
+test "a total is rounded once, from its exact amount, with ties to even" {
+  expect wheat_totals(wheat_farm(122_500, 1000, 1, 31)) == ["122k ▲", "$122M", "w31 122k"]
+  expect wheat_totals(wheat_farm(123_500, 1000, 1, 31)) == ["124k ▲", "$124M", "w31 124k"]
+  expect wheat_totals(wheat_farm(122_500.01, 1000, 1, 31)) == ["123k ▲", "$123M", "w31 123k"]
+  expect wheat_totals(wheat_farm(123_499.99, 1000, 1, 31)) == ["123k ▲", "$123M", "w31 123k"]
+  expect wheat_totals(wheat_farm(100_149.99, 10, 1, 31))[1] == "$1,001k"
+}
+
+test "the year's page has the full figures" {
+  page = Desk(wheat_farm(123_400, 1000, 100_000, 31)).press("y")
+  expect page.contains("123,400  $123,400,000") and page.contains("123,400, busiest")
 }
