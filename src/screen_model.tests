@@ -1,12 +1,12 @@
 // Compares the screen with a slow model, on generated farms. The model reads only what's stored,
 // and calls none of the program's helpers.
-import ./crops { CropId, Harvest }
+import ./crops { Crop, CropId, Harvest }
 import ./desk { Desk }
 import ./drawn { Changes, farm_after }
 import ./farm { Cell, Farm, Field, FieldId }
 import ./fixtures { at }
 import ./totals
-import ./units { Year }
+import ./units { Acres, FieldAcres, Margin, Week, Year }
 
 fn is_made_from(farm: Farm, id: FieldId, older: FieldId) -> Bool {
   id == older or farm.fields[id].sources.any(source => is_made_from(farm, source, older))
@@ -66,16 +66,25 @@ fn expected_cell(farm: Farm, cell: Cell) -> Text {
 // At this size every row is shown, with the plan and the six years before it.
 fn wide_desk(farm: Farm) -> Desk { Desk(farm, (200, 80)) }
 
-fn text_under(screen: Str, line: Str, year: Int) -> Text {
-  start = screen.lines()[1].find_bytes("{year}") else panic("no {year} in {screen}")
-  chars = line.pad_end(200).char_list()[start - 1..start + 13]
+fn column_of(screen: Str, year: Int) -> Int {
+  screen.lines()[1].find_bytes("{year}") else panic("no {year} in {screen}")
+}
+
+fn line_of(screen: Str, title: Str) -> Text {
+  screen.lines().last_where(line => line.starts_with(title)) else panic("no {title} in {screen}")
+}
+
+fn text_at(line: Str, column: Int, width: Int) -> Text {
+  chars = line.pad_end(200).char_list()[column..column + width]
   chars.map(char => "{char}").join("").trim()
 }
 
+fn text_under(screen: Str, line: Str, year: Int) -> Text {
+  text_at(line, column_of(screen, year) - 1, 14)
+}
+
 fn total_in(screen: Str, title: Str, year: Int) -> Text {
-  below =
-    screen.lines().last_where(line => line.starts_with(title)) else panic("no {title} in {screen}")
-  text_under(screen, below, year)
+  text_under(screen, line_of(screen, title), year)
 }
 
 test "each cell is shaded and marked as the rules say" (changes: Changes) {
@@ -119,9 +128,9 @@ test "the title counts the crops that break a rule, and ! visits each in turn" (
 }
 
 // A half goes to the even number.
-fn rounded(hundredths: Int) -> Int {
-  (whole, rest) = (hundredths.floor_div(100), hundredths.floor_mod(100))
-  if rest > 50 or (rest == 50 and whole % 2 != 0) { whole + 1 } else { whole }
+fn rounded(hundredths: Int, unit: Int = 1) -> Int {
+  (whole, rest) = (hundredths.floor_div(100 * unit), hundredths.floor_mod(100 * unit))
+  if rest > 50 * unit or (rest == 50 * unit and whole % 2 != 0) { whole + 1 } else { whole }
 }
 
 // Deals each crop's hundredths of an acre out to its weeks. The result is indexed by week.
@@ -186,5 +195,64 @@ test "each year's totals are those of its fields" (changes: Changes) {
         .harvest_weeks(farm)
         .map(each => (Int(each.week), each.acres.units))
       == List.filled_by(53, week => (week, work[week])).filter(each => each.1 > 0)
+  }
+}
+
+// Returns the first that fits of the whole figure, its thousands, its millions and so on. In
+// `form`, N stands for the figure with commas, and n for it without.
+fn fitted(form: Str, hundredths: Int, room: Int) -> Text {
+  var unit = 1
+  for letter in ["", "k", "M", "B", "T"] {
+    figure = rounded(hundredths, unit)
+    text = form
+      .replace("n", "{figure}{letter}")
+      .replace("N", "{figure.with_commas()}{letter}")
+      .replace("$-", "-$")
+    if text.char_count() <= room { return text }
+    unit *= 1000
+  }
+
+  panic("these farms aren't that large")
+}
+
+type Digits = Int where 1 <= it <= 10_000
+type Zeros = Int where 0 <= it <= 4
+type Copies = Int where 1 <= it <= 30
+type Width = Int where 80 <= it <= 160
+
+test "no total is cut off, whatever its size and the screen's" (
+  area: (Digits, Zeros),
+  copies: Copies,
+  margin: Margin,
+  week: Week,
+  width: Width,
+) {
+  var farm = Farm.new(2027)
+  harvest = Harvest { first: week, last: week }
+  wheat = farm.add_crop(Crop {
+    name: "Wheat",
+    key: 'W',
+    family: "cereal",
+    need: 500_000,
+    margin,
+    harvest,
+  })
+
+  each_area = area.0 * 10.pow(area.1)
+  for _ in 0..copies {
+    farm.plant(at(farm.add_field("Lot", FieldAcres(Acres.units(each_area))), 2027), wheat)
+  }
+
+  screen = Desk(farm, (width, 24)).press("")
+  (start, next) = (column_of(screen, 2027), column_of(screen, 2028))
+  (room, total) = (next - start - 1, each_area * copies)
+  mark = if total > 55_000_000 { " ▲" } else if total < 45_000_000 { " ▼" } else { "" }
+  for (title, column, expected) in [
+    ("Wheat  ", start, fitted("N{mark}", total, room)),
+    ("Empty", next, fitted("N", total, room)),
+    ("Margin", start, fitted("$N", total * margin, room)),
+    ("Busiest", start, fitted("w{week} n", total, room)),
+  ] {
+    expect text_at(line_of(screen, title), column, room + 1) == expected
   }
 }
