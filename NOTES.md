@@ -21,7 +21,7 @@ SPEC.md is a short brief. These are the readings that were chosen, for the owner
 5. Every acre is counted once in each year's totals.
 6. What we enter is still there next time, and nobody's saved work is overwritten without their knowing.
 7. A neighbor that we tick for a joined field is checked before the join too, and outlasts taking it back.
-8. At 80 columns or more, no two fields with different names read the same in the table.
+8. At 80 columns or more, no two fields with different names read the same in the table, and no total is cut off.
 
 ## Other rules
 - A season is named after the year of its harvest, and a field has one crop in a season. Fallow is a crop with no harvest.

@@ -10,6 +10,8 @@ An empty cell has a letter for each crop, or `░` where that crop is ruled out.
 
 A field's name that doesn't fit is cut, with `…` for what's left out. If its start could be another field's, the part that tells them apart is kept, as in `Section…NE` or `And…north…`. Where there's no room for that, it ends in `#` and its row's number, as in `Anderso…#3`, or a higher number if another field's name ends that way. The line below the table names the cursor's field.
 
+A total that doesn't fit is rounded to whole thousands (`k`), or if need be to millions (`M`), billions (`B`), trillions (`T`) or quadrillions (`Q`), with ties to even. `y` shows the full figures.
+
 ## Running it
 Build it with `stet build`, which writes tmp/main. It's laid out for a terminal of 80 by 24 or larger.
 
@@ -68,7 +70,7 @@ The proofs stop at the farm and its numbers. They don't cover which cell or fiel
 ## What's only tested
 - That the search for offers fills the plan and comes close to your needs. It finds a good plan, which may not be the best one, so it can miss a need, or rarely leave a cell empty, where another plan wouldn't. On 300 fields it takes about a second.
 - That the table shows what was proved. Its shading, marks, totals and count of broken rules, and the order in which `!` visits them, are compared with a slow model on generated farms.
-- That no two fields with different names read the same in the table, on generated names at 80 to 160 columns.
+- That no two fields with different names read the same in the table, and that no total is cut off, on generated farms at 80 to 160 columns.
 - That the farm is one size in every year after any run of splits, joins and take-backs, and the warning when a correction, or a take-back after one, changes that.
 - Which old fields are named when a tick reaches back through a join.
 - The dialogs, the keys, undo and the printed sheets.

@@ -7,7 +7,7 @@ import ./farm { Cell, Farm, FieldId }
 import ./field_names { FieldNames, heir_mark }
 import ./rotation { Influence }
 import ./styles
-import ./totals { Acreage }
+import ./totals { Acreage, Dollars }
 import ./units { Acres, Year, acres_text }
 import ./wording
 
@@ -183,54 +183,80 @@ fn draw_totals(edit frame: Frame, farm: Farm, columns: Columns, top: Int, crop_r
     frame.put(0, top + 1 + crop_rows + row, title, styles.plain)
   }
 
+  width = columns.cell_width - 1
   for column, year in columns.years {
     total = totals.acreage(farm, year)
     var cells = shown.map(id => {
-      acres_run(total.of_crop(id), if year < farm.plan_start { none } else { crops[id].need })
+      acres_run(
+        total.of_crop(id),
+        if year < farm.plan_start { none } else { crops[id].need },
+        width,
+      )
     })
 
     if has_others {
-      cells.push(acres_run(ids[shown.size..].sum(id => total.of_crop(id)), none))
+      cells.push(acres_run(ids[shown.size..].sum(id => total.of_crop(id)), none, width))
     }
 
     cells += [
-      acres_run(total.empty, none),
-      margin_run(farm, total, columns.cell_width),
-      busiest_run(farm, total),
+      acres_run(total.empty, none, width),
+      margin_run(farm, total, width),
+      busiest_run(farm, total, width),
     ]
     for row, cell in cells {
-      text = unicode.truncate(cell.text, columns.cell_width - 1)
       style = Style { ..cell.style, dim: cell.style.dim or year < farm.plan_start }
-      frame.put(columns.x(column) + 1, top + 1 + row, text, style)
+      frame.put(columns.x(column) + 1, top + 1 + row, cell.text, style)
     }
   }
 }
 
-fn acres_run(acres: Acres, need: Acres?) -> Run {
-  text = acres.to_int(:half_even).with_commas()
-  wanted = need
-    else return if acres == 0 { Run { text: "·", style: styles.muted } } else { Run { text } }
-  match totals.standing(acres, wanted) {
-    :short => Run { text: "{text} ▼", style: styles.caution }
-    :close => Run { text, style: styles.good }
-    :over => Run { text: "{text} ▲", style: styles.caution }
+fn acres_run(acres: Acres, need: Acres?, width: Int) -> Run {
+  if acres == 0 and need is none { return Run { text: "·", style: styles.muted } }
+  (mark, style) = match need.map(wanted => totals.standing(acres, wanted)) {
+    none => ("", styles.plain)
+    some(:short) => (" ▼", styles.caution)
+    some(:close) => ("", styles.good)
+    some(:over) => (" ▲", styles.caution)
   }
-}
 
-// An amount that's too wide for its cell is given in thousands.
-fn margin_run(farm: Farm, total: Acreage, cell_width: Int) -> Run {
-  margin = total.margin(farm)
-  whole = totals.dollars_text(margin)
   Run {
-    text: if whole.size < cell_width {
-      whole
-    } else {
-      "{totals.dollars_text(margin.div(1000, :half_even))}k"
-    },
+    text: round_to_fit(
+      acres.units,
+      width,
+      (figure, letter) => "{figure.with_commas()}{letter}{mark}",
+    ),
+    style,
   }
 }
 
-fn busiest_run(farm: Farm, total: Acreage) -> Run {
+fn margin_run(farm: Farm, total: Acreage, width: Int) -> Run {
+  Run {
+    text: round_to_fit(total.margin(farm).units, width, (figure, letter) => {
+      "{totals.dollars_text(Dollars(figure))}{letter}"
+    }),
+  }
+}
+
+fn busiest_run(farm: Farm, total: Acreage, width: Int) -> Run {
   busiest = total.busiest_weeks(farm).first() else return Run { text: "·", style: styles.muted }
-  Run { text: "w{busiest.week} {busiest.acres.to_int(:half_even)}" }
+  Run {
+    text: round_to_fit(
+      busiest.acres.units,
+      width,
+      (figure, letter) => "w{busiest.week} {figure}{letter}",
+    ),
+  }
+}
+
+// Words an amount as a whole number, or if that's too wide, in thousands, or millions, and so on.
+fn round_to_fit(hundredths: Int, width: Int, word: fn(Int, Str) -> Text) -> Text {
+  for power, letter in ["", "k", "M", "B", "T", "Q"] {
+    // Each try starts from the exact amount, so that nothing is rounded twice.
+    figure =
+      hundredths.mul_div(1, 100 * 1000.pow(power), :half_even) else panic("dividing can't overflow")
+    text = word(figure, letter)
+    if unicode.display_width(text) <= width { return text }
+  }
+
+  panic("no amount has more than two digits of quadrillions, and a cell has room for those")
 }
