@@ -56,6 +56,9 @@ pub type App {
 }
 
 pub fn App.new(take farm: Farm, this_year: PlanStart, take saved: Farm? = none) -> App {
+  // A farm with two sizes never opens without a warning, and no other farm opens with one.
+  claim (result.notice is some(:warning(_))) == any year: Year { (old farm).changes_size_in(year) }
+
   farm.catch_up(this_year)
   App { field: farm.listed_fields().first(), year: farm.plan_start, this_year, farm, saved }
 }

@@ -4,6 +4,11 @@ part of farm
 // The size of the farm in that season, in hundredths of an acre.
 pub spec fn Farm.size_in(self, year: Year) -> Int { size_of(@fields, year) }
 
+// The farm has more acres or fewer than in the year before.
+pub spec fn Farm.changes_size_in(self, year: Year) -> Bool {
+  year > 1 and @size_in(year) != @size_in(year - 1)
+}
+
 spec fn size_of(fields: Fields, year: Year) -> Int {
   fields.values().sum(field => if field.exists_in(year) { field.acres.units } else { 0 })
 }
