@@ -6,9 +6,7 @@ SPEC.md is a short brief. These are the readings that were chosen, for the owner
 - **Whose waiting period counts when two crops of one family differ?** That of the crop being planted. If canola stays away 3 years and mustard 2, canola needs 3 clear years after either, and mustard needs 2.
 - **May the family break its own rule?** Yes, after a question, and the cell stays marked. History is fact, so it's recorded without one. Offers never break a rule.
 - **Which land goes where when a joined field is split again?** The program has no map, so each part keeps the restrictions of all of it. That can rule out too much, but never too little.
-- **Should correcting one part of a split change the other?** It doesn't, since the program can't tell which figure was wrong. The farm's size then differs before and after the split, and a warning gives both figures. The same goes for a join.
 - **What about land that's bought or given up?** There's no way to say so. A field that you add counts in every year, and removing one erases its history.
-- **Should a file be refused if a part of a split has been deleted from it by hand?** It opens, with no warning, and the farm is smaller from that year on. So does one with an extra part. Refusing them would close the only way to give up land.
 - **Should two people's changes be merged?** They aren't, so the second to save chooses whose changes are lost. A copy that's only being looked at doesn't notice the other's saves.
 - **When is a season sown?** When it's before the plan's first year, or when the family has marked that field's crop as sown.
 - **How close is "close to what the farm needs"?** Within a tenth of a crop's need, which is the same every year.
@@ -22,6 +20,7 @@ SPEC.md is a short brief. These are the readings that were chosen, for the owner
 6. What we enter is still there next time, and nobody's saved work is overwritten without their knowing.
 7. A neighbor that we tick for a joined field is checked before the join too, and outlasts taking it back.
 8. At 80 columns or more, no two fields with different names read the same in the table, and no total is cut off.
+9. A farm with two sizes never opens without a warning.
 
 ## Other rules
 - A season is named after the year of its harvest, and a field has one crop in a season. Fallow is a crop with no harvest.
@@ -38,13 +37,14 @@ SPEC.md is a short brief. These are the readings that were chosen, for the owner
 - A saved farm opens with just the borders that it has. If only its joined field has a neighbor, untick and tick that again to give it to the old fields.
 - A join empties the later seasons in which the two plans differ, and is refused if that would erase a sown crop. The fields needn't be neighbors.
 - Taking back a split or a join empties the plan from that year on, and is refused once the new fields have been sown. The old fields carry on with their own acres and neighbors.
-- Correcting a field's acres changes all of its years, and no field that it was split or joined with. Any change that leaves them no longer adding up warns, once.
+- Correcting a field's acres changes all of its years, and no field that it was split or joined with. Any change that leaves them no longer adding up warns, with both sizes.
+- A farm with two sizes opens unchanged. Each time that it's opened on the screen it has that warning, for the earliest year in which its size changes, until the first key. So does someone else's version when `theirs` or redo brings it in. `--print` doesn't warn.
 - A field's name can't be another's, whatever the capitals, unless one was made from the other. That includes fields that have been split or joined.
 - A field's name is cut so that it can't be that of any other row, on the screen or not, whatever the capitals. The lists of neighbors and of fields to join do the same. A name that's typed with a "↳" gets its row's number, even if it fits, when it could pass for another field's row.
 - A crop's name that's cut short begins with its key, if it would otherwise read like another's.
 - A sheet names the field's neighbors in the plan's first year, or in the nearest year that the field is farmed.
 - A crop that's in any field's history or plan can't be removed.
 - If someone else has saved the file first, nothing is saved until you type `theirs` or `mine`. The two aren't merged. After `theirs`, undo asks before it puts yours back. After `mine`, redo brings theirs back until your next change. Undo lasts until the program ends.
-- A file is refused, and left alone, if it names a crop or a field that doesn't exist, gives two crops one key, has a number out of range, or has fields whose years or history don't match what they were made from. Parts whose acres don't add up are accepted, since a correction can leave them so.
+- A file is refused, and left alone, if it names a crop or a field that doesn't exist, gives two crops one key, has a number out of range, or has fields whose years or history don't match what they were made from. Parts whose acres don't add up are accepted, and so is a split with a part missing or an extra one.
 - A farm that can't be saved on quitting is printed instead, and the exit code is 1.
 - Acres have two decimal places, up to a million for a field or a need. A margin is whole dollars an acre, up to 100,000 either way. A waiting period is at most 99 years.

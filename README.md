@@ -46,6 +46,7 @@ The program has no map. So a neighbor that you tick for a joined field goes to a
 - A field that's made by a split or a join has the history and the neighbors of all the land in it, and no others, except that the parts of a split border each other. Every other field and border stays as it was.
 - Each part of a split has the acres that you asked for, and the later crops. A join keeps the crops that both fields had planned, with their sown marks, and is refused if it would erase one that's sown.
 - A split or a join leaves the farm's size as it was in every year. **That stops at a correction.** Correcting a field's acres changes only that field's years, so if you split 160 acres into 60 and 100 and correct the 60 to 70, the farm is 10 acres larger from the split on.
+- A farm opens with a warning exactly when its size changes from one year to the next, and the earliest such year is found. The warning's words, and that they reach the screen, are only tested.
 - Taking back a split or a join loses no history and no sown crop. If nothing has changed since, the fields get back the acres, history and neighbors that they had, with nothing planned from that year on.
 - Adding or removing a field leaves the others alone, and a new field has no history and no neighbors.
 - Ticking a neighbor reaches those two, the fields made from them, and the fields that they were made from, through any chain of splits and joins, and no others. It adds no border between two fields that both were made from. Taking back a split or a join leaves the borders between the other fields alone.
@@ -71,7 +72,7 @@ The proofs stop at the farm and its numbers. They don't cover which cell or fiel
 - That the search for offers fills the plan and comes close to your needs. It finds a good plan, which may not be the best one, so it can miss a need, or rarely leave a cell empty, where another plan wouldn't. On 300 fields it takes about a second.
 - That the table shows what was proved. Its shading, marks, totals and count of broken rules, and the order in which `!` visits them, are compared with a slow model on generated farms.
 - That no two fields with different names read the same in the table, and that no total is cut off, on generated farms at 80 to 160 columns.
-- That the farm is one size in every year after any run of splits, joins and take-backs, and the warning when a correction, or a take-back after one, changes that.
+- That the farm is one size in every year after any run of splits, joins and take-backs, and the warning when a correction, or a take-back after one, changes that. So is the warning for someone else's version.
 - Which old fields are named when a tick reaches back through a join.
 - The dialogs, the keys, undo and the printed sheets.
 - That a saved farm reads back the same, also after a crash, a power cut or a full disk, or with two people at once.

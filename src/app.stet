@@ -4,8 +4,8 @@ import ./farm { Cell, Farm, FieldId, PlanStart, Refusal }
 import ./offers { Offer, adds_no_clash, keeps_choices }
 import ./rotation
 import ./search
-import ./totals
-import ./units { Acres, FieldAcres, Year, acres_text }
+import ./totals { farm_size }
+import ./units { FieldAcres, Year }
 import ./wording
 
 const no_crops = "There are no crops yet. Press c to add one."
@@ -60,7 +60,8 @@ pub fn App.new(take farm: Farm, this_year: PlanStart, take saved: Farm? = none) 
   claim (result.notice is some(:warning(_))) == any year: Year { (old farm).changes_size_in(year) }
 
   farm.catch_up(this_year)
-  App { field: farm.listed_fields().first(), year: farm.plan_start, this_year, farm, saved }
+  notice: Notice? = opening_warning(farm).map(warning => :warning(warning))
+  App { field: farm.listed_fields().first(), year: farm.plan_start, notice, this_year, farm, saved }
 }
 
 // After a failed save there's no telling what the file holds, even if the change is undone.
@@ -100,16 +101,19 @@ pub fn App.change(edit self, apply: fn(edit Farm) fails Refusal) -> Bool {
 fn size_warning(before: Farm, after: Farm) -> Text? {
   for year in Set.of(after.fields.filter_map((_, field) => field.since)) {
     earlier = Year.of(year - 1) else continue
-    (from, to) = (size_in(after, earlier), size_in(after, year))
-    if from != to and to - from != size_in(before, year) - size_in(before, earlier) {
-      return "The farm has {acres_text(from)} acres in {earlier} and {acres_text(to)} in {year}. Correct the other fields of that split or join too."
+    growth = farm_size(after, year) - farm_size(after, earlier)
+    if growth != 0 and growth != farm_size(before, year) - farm_size(before, earlier) {
+      return wording.two_sizes(after, year)
     }
   }
 
   none
 }
 
-fn size_in(farm: Farm, year: Year) -> Acres { totals.acreage(farm, year).whole() }
+// A file may hold a farm that a correction, or an edit by hand, has left with two sizes.
+fn opening_warning(farm: Farm) -> Text? {
+  totals.first_change_of_size(farm).map(year => wording.two_sizes(farm, year))
+}
 
 // Carries on with the farm as somebody else saved it.
 pub fn App.keep_theirs(edit self, take theirs: Farm) {
@@ -117,7 +121,8 @@ pub fn App.keep_theirs(edit self, take theirs: Farm) {
   theirs.catch_up(@this_year)
   @replace_farm(theirs, is_their_save: true)
   @dialog = none
-  @tell("This is their version. u asks before it replaces that with yours.")
+  news = "This is their version. u asks before it replaces that with yours."
+  if opening_warning(@farm) is some(warning) { @warn("{news}\n{warning}") } else { @tell(news) }
 }
 
 pub fn App.keep_ours(edit self, theirs: Farm) {
@@ -159,6 +164,7 @@ pub fn App.redo(edit self) {
   step = @redo_steps.pop() else return @warn("There's nothing to redo.")
   earlier = @swap_farm(step.farm)
   @undo_steps.push(Step { ..step, farm: earlier })
+  if step.is_their_save and opening_warning(@farm) is some(warning) { @warn(warning) }
 }
 
 // Puts another farm in this one's place, and keeps the cursor inside its table.

@@ -1,4 +1,5 @@
 import ./drawn { Changes, apply, farm_after }
+import ./units { Acres, acres_text }
 
 // In hundredths of an acre, from the year before.
 fn growth_in(farm: Farm, year: Year) -> Int {

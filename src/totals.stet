@@ -95,6 +95,38 @@ pub fn acreage(farm: Farm, year: Year) -> Acreage {
   total
 }
 
+pub fn farm_size(farm: Farm, year: Year) -> Acres {
+  claim result.units == farm.size_in(year)
+
+  acreage(farm, year).whole()
+}
+
+// Returns the earliest year in which the farm isn't the size that it was the year before.
+pub fn first_change_of_size(farm: Farm) -> Year? {
+  claim if result is some(first) { farm.changes_size_in(first) }
+  claim every year: Year {
+    if farm.changes_size_in(year) { result is some(first) and first <= year }
+  }
+
+  years = reshaping_years(farm)
+  years.keys().filter(year => year > 1 and farm_size(farm, year) != farm_size(farm, year - 1)).min()
+}
+
+// Returns the years in which a field begins or ends.
+fn reshaping_years(farm: Farm) -> Set<Year> {
+  claim every year: Year {
+    if farm.changes_size_in(year) { result.has(year) }
+  }
+
+  var years = Set<Year>()
+  for _, field in farm.fields {
+    if field.since is some(year) { years.add(year) }
+    if field.until is some(year) { years.add(year) }
+  }
+
+  years
+}
+
 // Close is within a tenth of the need.
 pub fn standing(acres: Acres, need: Acres) -> Standing {
   claim if need >= 0 {

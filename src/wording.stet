@@ -4,7 +4,7 @@ import ./crops { CropId, Harvest, Rulebook }
 import ./farm { Cell, Farm, FieldId }
 import ./rotation { Objection }
 import ./totals { Dollars, dollars_text }
-import ./units { acres_text }
+import ./units { Year, acres_text }
 
 pub fn field_names(farm: Farm, ids: [FieldId]) -> Text {
   names = ids.map(id => farm.fields[id].name[..])
@@ -46,6 +46,14 @@ pub fn lineage(farm: Farm, id: FieldId) -> List<Text> {
   }
 
   sentences
+}
+
+// Gives the farm's size in that year and in the one before.
+pub fn two_sizes(farm: Farm, year: Year) -> Text {
+  require year > 1
+
+  (from, to) = (totals.farm_size(farm, year - 1), totals.farm_size(farm, year))
+  "The farm has {acres_text(from)} acres in {year - 1} and {acres_text(to)} in {year}. Correct the other fields of that split or join too."
 }
 
 pub fn harvest(weeks: Harvest) -> Text {
