@@ -1,15 +1,7 @@
 # Notes
 
 ## Open questions
-SPEC.md is a short brief. These are the readings that were chosen, for the owner to confirm.
-
-- **Whose waiting period counts when two crops of one family differ?** That of the crop being planted. If canola stays away 3 years and mustard 2, canola needs 3 clear years after either, and mustard needs 2.
-- **May the family break its own rule?** Yes, after a question, and the cell stays marked. History is fact, so it's recorded without one. Offers never break a rule.
-- **Which land goes where when a joined field is split again?** The program has no map, so each part keeps the restrictions of all of it. That can rule out too much, but never too little.
-- **What about land that's bought or given up?** There's no way to say so. A field that you add counts in every year, and removing one erases its history.
-- **Should two people's changes be merged?** They aren't, so the second to save chooses whose changes are lost. A copy that's only being looked at doesn't notice the other's saves.
-- **When is a season sown?** When it's before the plan's first year, or when the family has marked that field's crop as sown.
-- **How close is "close to what the farm needs"?** Within a tenth of a crop's need, which is the same every year.
+- **What comes after "k" and "M" in a rounded total?** "B" for billions, "T" for trillions and "Q" for quadrillions, as is usual for money.
 
 ## What must always hold
 1. If a crop would break one of our rules, it's shaded, and if it wouldn't, it isn't. Waiting periods count the whole family, and the years before the plan.
@@ -24,13 +16,19 @@ SPEC.md is a short brief. These are the readings that were chosen, for the owner
 
 ## Other rules
 - A season is named after the year of its harvest, and a field has one crop in a season. Fallow is a crop with no harvest.
+- A season is sown when it's before the plan's first year, or when the family has marked that field's crop as sown.
 - A year that's over, by UTC, becomes history when the farm is opened, so the plan moves on by itself. `>` moves it on sooner, and `<` moves it back as far as this year.
 - A planned crop becomes history with its year, whether or not it was marked as sown.
+- When two crops of one family have different waiting periods, that of the crop being planted counts. If canola stays away 3 years and mustard 2, canola needs 3 clear years after either, and mustard needs 2.
+- The family may break its own rule, after a question, and the cell stays marked. History is fact, so it's recorded without one.
 - An empty season in history counts toward a waiting period as a clear year.
 - A choice rules out earlier empty cells as well as later ones. Both crops of a broken rule are marked, unless they're history.
 - A crop with no family is put in one that's named after it. Other crops can join that family, and it keeps its name if the crop is renamed. A family's name ignores capitals.
+- A crop is close to what the farm needs when it's within a tenth of its need, which is the same every year.
 - Offers fill as many cells as they can, then come close to the needs, and then favor margin. They don't try to spread the harvest. Any other change withdraws them.
 - A crop's acres are spread evenly over its harvest weeks, which are ISO weeks 1 to 52.
+- There's no way to record land that's bought or given up. A field that you add counts in every year, and removing one erases its history.
+- When a joined field is split again, each part keeps the restrictions of all of its land. That can rule out too much, but never too little.
 - Both parts of a split border each other and all of the old field's neighbors, until those are unticked. A joined field borders all that its sources did.
 - A tick reaches every field that either ticked field was made from, through any chain of splits and joins, and every field that was made from the ticked ones. It doesn't reach the other part of a split, and adds no border between two fields that both ticked ones were made from.
 - An untick reaches the two fields and those that lie wholly within them, as parts do. So the old fields keep a neighbor that's unticked for a part or a joined field, and a joined field keeps one that's unticked for a source.
@@ -44,7 +42,7 @@ SPEC.md is a short brief. These are the readings that were chosen, for the owner
 - A crop's name that's cut short begins with its key, if it would otherwise read like another's.
 - A sheet names the field's neighbors in the plan's first year, or in the nearest year that the field is farmed.
 - A crop that's in any field's history or plan can't be removed.
-- If someone else has saved the file first, nothing is saved until you type `theirs` or `mine`. The two aren't merged. After `theirs`, undo asks before it puts yours back. After `mine`, redo brings theirs back until your next change. Undo lasts until the program ends.
+- If someone else has saved the file first, nothing is saved until you type `theirs` or `mine`. The two aren't merged, and a copy that's only being looked at doesn't notice the other's saves. After `theirs`, undo asks before it puts yours back. After `mine`, redo brings theirs back until your next change. Undo lasts until the program ends.
 - A file is refused, and left alone, if it names a crop or a field that doesn't exist, gives two crops one key, has a number out of range, or has fields whose years or history don't match what they were made from. Parts whose acres don't add up are accepted, and so is a split with a part missing or an extra one.
 - A farm that can't be saved on quitting is printed instead, and the exit code is 1.
 - Acres have two decimal places, up to a million for a field or a need. A margin is whole dollars an acre, up to 100,000 either way. A waiting period is at most 99 years.
