@@ -152,15 +152,14 @@ fn words_of(name: Str, letters: [Span]) -> List<Span> {
 // Returns the position of each letter at which the name first differs from one of the others, from
 // the last such letter back.
 fn first_differences(name: Str, letters: [Span], others: [Str]) -> List<Int> {
-  var alike = others.map(other => other), positions = List<Int>()
-  for at, letter in letters {
-    folded = fold(name[letter.from..letter.to])
-    still_alike = alike.filter_map(rest => rest.strip_prefix(folded))
-    if still_alike.size < alike.size { positions.push(at) }
-    alike = still_alike
+  var folded = "", ends = List<Int>()
+  for letter in letters {
+    folded.add(fold(name[letter.from..letter.to]))
+    ends.push(folded.size)
   }
 
-  positions.reversed()
+  positions = others.map(other => ends.partition_point(end => other.starts_with(folded[..end])))
+  Set.of(positions).keys().filter(at => at < letters.size).sorted().reversed()
 }
 
 // Returns runs of letters that have that one in the middle, from the longest down.

@@ -26,7 +26,8 @@ def crop(number):
 def field(number):
     years = range(START - YEARS_OF_HISTORY, START)
     return {
-        "name": f"Lot {number}",
+        # Too long for the table, and alike until the end, so each has to be told from the rest.
+        "name": f"The old Anderson place, Lot {number}",
         "acres": 40 + number * 37 % 121,
         "seasons": [[year, {"crop": (number + 3 * year) % CROPS}] for year in years],
     }
