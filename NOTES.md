@@ -1,7 +1,7 @@
 # Notes
 
 ## Open questions
-- **What comes after "k" and "M" in a rounded total?** "B" for billions, "T" for trillions and "Q" for quadrillions, as is usual for money.
+- **Should a sheet's history give margins?** It gives only the crops, so it says nothing of what the crops before added either. Those figures are below the table and on the year's page.
 
 ## What must always hold
 1. If a crop would break one of our rules, it's shaded, and if it wouldn't, it isn't. Waiting periods count the whole family, and the years before the plan.
@@ -13,6 +13,9 @@
 7. A neighbor that we tick for a joined field is checked before the join too, and outlasts taking it back.
 8. At 80 columns or more, no two fields with different names read the same in the table, and no total is cut off.
 9. A farm with two sizes never opens without a warning.
+10. A year's margin counts every acre once, with the crop that was before it on that acre.
+11. Splitting a field, or joining two with the same plan, changes no year's margin beyond rounding each field's to the cent.
+12. A crop that would make too long a run on any of the land is shaded, and is never offered.
 
 ## Other rules
 - A season is named after the year of its harvest, and a field has one crop in a season. Fallow is a crop with no harvest.
@@ -25,7 +28,13 @@
 - A choice rules out earlier empty cells as well as later ones. Both crops of a broken rule are marked, unless they're history.
 - A crop with no family is put in one that's named after it. Other crops can join that family, and it keeps its name if the crop is renamed. A family's name ignores capitals.
 - A crop is close to what the farm needs when it's within a tenth of its need, which is the same every year.
-- Offers fill as many cells as they can, then come close to the needs, and then favor margin. They don't try to spread the harvest. Any other change withdraws them.
+- A crop earns its own margin, plus the amount for the crop on that land in the season just before, whether that's history, sown or planned. An empty season adds nothing. Amounts never shade or allow anything, and a removed crop's go with it.
+- In its first season, a part counts the old field's last crop, and a joined field counts each old field's on that field's acres.
+- What the crops before added is shown where it isn't zero, and names the crops that have an amount. It's in whole dollars, or in cents if that would read as $0. The list for choosing a crop does the same for what the selected one would add to the next season, compared with an empty cell.
+- Only the totals and the year's page count the offers that are on show.
+- "Most years in a row" counts that crop alone, not its family. Any other crop, or an empty season, ends a run. A run counts history and later seasons, and goes through splits and joins, on any of the field's land, but not from one part of a split to the other.
+- Each crop of a run that's too long is marked and counted once, unless it's history. The reason gives the longest run through that cell. Setting a limit changes no crop.
+- Offers fill as many cells as they can, and then meet the needs. Within a tenth of a need is close enough, and there margin decides, counting what an offer does to the next season's crop. They don't try to spread the harvest. Any other change withdraws them.
 - A crop's acres are spread evenly over its harvest weeks, which are ISO weeks 1 to 52.
 - There's no way to record land that's bought or given up. A field that you add counts in every year, and removing one erases its history.
 - When a joined field is split again, each part keeps the restrictions of all of its land. That can rule out too much, but never too little.
@@ -44,5 +53,6 @@
 - A crop that's in any field's history or plan can't be removed.
 - If someone else has saved the file first, nothing is saved until you type `theirs` or `mine`. The two aren't merged, and a copy that's only being looked at doesn't notice the other's saves. After `theirs`, undo asks before it puts yours back. After `mine`, redo brings theirs back until your next change. Undo lasts until the program ends.
 - A file is refused, and left alone, if it names a crop or a field that doesn't exist, gives two crops one key, has a number out of range, or has fields whose years or history don't match what they were made from. Parts whose acres don't add up are accepted, and so is a split with a part missing or an extra one.
+- A farm that was saved before there were amounts and limits opens with none.
 - A farm that can't be saved on quitting is printed instead, and the exit code is 1.
-- Acres have two decimal places, up to a million for a field or a need. A margin is whole dollars an acre, up to 100,000 either way. A waiting period is at most 99 years.
+- Acres have two decimal places, up to a million for a field or a need. A margin or an amount is whole dollars an acre, up to 100,000 either way. A waiting period is at most 99 years, and a limit on years in a row is from 1 to 99.
