@@ -15,7 +15,8 @@ pub type Dialog =
   | overrule(Cell, CropId)
   | crop_list(CropId?)
   | edit_crop(CropId?)
-  | rules
+  | rules((CropId, CropId)?)  // With a pair, it opens at that amount.
+  | edit_amount(CropId, CropId)
   | add_field
   | edit_field(FieldId)
   | neighbors(Cell)
@@ -203,7 +204,7 @@ pub fn App.open_picker(edit self, cell: Cell) {
 
 pub fn App.open_rules(edit self) {
   if @farm.rules.crops.is_empty() { return @warn(no_crops) }
-  @dialog = :rules
+  @dialog = :rules(none)
 }
 
 pub fn App.toggle_sown(edit self, cell: Cell) {

@@ -2,7 +2,7 @@
 import unicode
 import ./crops { Crop, CropId, CropKey, Family, Harvest, Rulebook, WaitYears }
 import ./form { Mistake, Question }
-import ./units { Acres, Margin, NeededAcres, Week }
+import ./units { Acres, NeededAcres, Week }
 
 // With no `id`, they're for a new crop.
 pub fn questions(rules: Rulebook, id: CropId?) -> List<Question> {
@@ -34,7 +34,7 @@ fn answers_for(crop: Crop) -> List<Text> {
 }
 
 pub fn crop_from(answers: [Text], rules: Rulebook, id: CropId?) -> Crop {
-  [_, key, family, wait, need, margin, weeks] = answers else panic("there are seven questions")
+  [_, key, family, wait, need, _, weeks] = answers else panic("there are seven questions")
   others = rules.crops.filter_map((other, crop) => if id == other { none } else { some(crop) })
   name = form.name_from(answers, 0, others.map(crop => crop.name))
 
@@ -59,8 +59,7 @@ pub fn crop_from(answers: [Text], rules: Rulebook, id: CropId?) -> Crop {
         message: "Give the acres as a number such as 1200 or 80.5, up to a million.",
       })
     },
-    margin: margin_from(margin)
-      else fail Mistake { question: 5, message: "Give whole dollars, from -100000 to 100000." },
+    margin: form.dollars_from(answers, 5),
     harvest: if weeks.is_empty() {
       none
     } else {
@@ -83,10 +82,6 @@ fn wait_from(text: Str) -> WaitYears? {
 }
 
 fn need_from(text: Str) -> NeededAcres? { NeededAcres.of(try Acres.read(text)) }
-
-fn margin_from(text: Str) -> Margin? {
-  if text.is_empty() { 0 } else { Margin.of(try text.trim_prefix("$").to_int()) }
-}
 
 fn harvest_from(text: Str) -> Harvest? {
   (first, last) = text.cut('-')

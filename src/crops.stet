@@ -34,10 +34,13 @@ pub type Rulebook {
   pub readonly never_follow: Set<(CropId, CropId)> = Set(),
   // A pair counts in either order.
   pub readonly never_beside: Set<(CropId, CropId)> = Set(),
+  // What the later crop of (earlier, later) gains or loses on an acre. A pair that's missing has 0.
+  pub readonly amounts: Map<(CropId, CropId), Margin> = Map(),
 }
   // Otherwise a new crop that was given the id would get the rule.
   claim every pair in @never_follow { @crops.has(pair.0) and @crops.has(pair.1) }
   claim every pair in @never_beside { @crops.has(pair.0) and @crops.has(pair.1) }
+  claim every pair, _ in @amounts { @crops.has(pair.0) and @crops.has(pair.1) }
   // A key plants one crop.
   // allow(slow-guard): a farm has a few dozen crops at most.
   claim every id, crop in @crops {
@@ -99,7 +102,7 @@ pub fn Rulebook.put(edit self, id: CropId, take crop: Crop) {
   @crops[id] = crop
 }
 
-// Its rules go too, since a later crop may be given its id.
+// Its rules and amounts go too, since a later crop may be given its id.
 pub fn Rulebook.remove(edit self, id: CropId) {
   claim not @crops.has(id)
   claim every other: CropId { other == id or @crops.get(other) == (old @crops).get(other) }
@@ -107,12 +110,14 @@ pub fn Rulebook.remove(edit self, id: CropId) {
     if pair.0 != id and pair.1 != id {
       @never_follow.has(pair) == (old @never_follow).has(pair)
         and @never_beside.has(pair) == (old @never_beside).has(pair)
+        and @amounts.get(pair) == (old @amounts).get(pair)
     }
   }
 
   @crops.retain((other, _) => other != id)
   @never_follow.retain(pair => pair.0 != id and pair.1 != id)
   @never_beside.retain(pair => pair.0 != id and pair.1 != id)
+  @amounts.retain((pair, _) => pair.0 != id and pair.1 != id)
 }
 
 pub fn Rulebook.may_follow(self, earlier: CropId, later: CropId) -> Bool {
@@ -153,5 +158,25 @@ pub fn Rulebook.set_may_be_neighbors(edit self, a: CropId, b: CropId, is_allowed
     @never_beside.swap_remove((b, a))
   } else {
     @never_beside.add((a, b))
+  }
+}
+
+pub fn Rulebook.amount(self, earlier: CropId, later: CropId) -> Margin {
+  @amounts.get((earlier, later)) else 0
+}
+
+pub fn Rulebook.set_amount(edit self, earlier: CropId, later: CropId, amount: Margin) {
+  require @crops.has(earlier), @crops.has(later)
+
+  claim @amount(earlier, later) == amount
+  claim identical(self, Rulebook { ..old self, amounts: @amounts })
+  claim every pair: (CropId, CropId) {
+    pair == (earlier, later) or @amounts.get(pair) == (old @amounts).get(pair)
+  }
+
+  if amount == 0 {
+    @amounts.swap_remove((earlier, later))
+  } else {
+    @amounts[(earlier, later)] = amount
   }
 }

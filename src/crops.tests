@@ -30,9 +30,12 @@ test "a new crop doesn't inherit the rules of one that was removed" {
   var rules = two_crops()
   rules.set_may_follow(wheat, peas, false)
   rules.set_may_be_neighbors(peas, wheat, false)
+  rules.set_amount(wheat, peas, 10)
+  rules.set_amount(peas, wheat, 45)
   rules.remove(wheat)
 
   oats = rules.unused_id()
   rules.put(oats, Crop { name: "Oats", key: 'O', family: "cereal" })
   expect rules.may_follow(oats, peas) and rules.may_be_neighbors(oats, peas)
+  expect rules.amount(oats, peas) == 0 and rules.amount(peas, oats) == 0
 }

@@ -12,6 +12,7 @@ pub const left = "\x1b[D"
 pub const escape = "\x1b"
 pub const delete = "\x1b[3~"
 pub const ctrl_r = "\x12"
+pub const erase = "\x15"  // Ctrl-U empties an answer.
 
 pub data Desk { app: App, session: ui.Session }
 

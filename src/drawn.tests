@@ -24,6 +24,7 @@ pub type Change =
   | edit_crop(Pick, Pick, Rate, Week, Week)
   | ban_following(Pick, Pick)
   | ban_neighbors(Pick, Pick)
+  | set_amount(Pick, Pick, Rate)
   | move_on
 
 pub type Changes = List<Change> where it.size <= 30
@@ -66,6 +67,7 @@ pub fn apply(edit farm: Farm, change: Change) {
       }
       :ban_following(a, b) => farm.set_may_follow(crop(a), crop(b), false)
       :ban_neighbors(a, b) => farm.set_may_be_neighbors(crop(a), crop(b), false)
+      :set_amount(a, b, amount) => farm.set_amount(crop(a), crop(b), amount)
       :move_on => farm.move_plan(2028)
     }
   } catch _ {}

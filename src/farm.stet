@@ -1,7 +1,7 @@
 // The farm: its fields, and what each one grows in each season. This is all that's saved.
 import json { Json }
 import ./crops { Crop, CropId, Rulebook }
-import ./units { Acres, FieldAcres, Year }
+import ./units { Acres, FieldAcres, Margin, Year }
 
 part lineage, reshaping, proofs/lineage
 
@@ -217,6 +217,10 @@ pub fn Farm.set_may_follow(edit self, earlier: CropId, later: CropId, is_allowed
 
 pub fn Farm.set_may_be_neighbors(edit self, a: CropId, b: CropId, is_allowed: Bool) {
   @rules.set_may_be_neighbors(a, b, is_allowed)
+}
+
+pub fn Farm.set_amount(edit self, earlier: CropId, later: CropId, amount: Margin) {
+  @rules.set_amount(earlier, later, amount)
 }
 
 // Fields and their borders

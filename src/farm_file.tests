@@ -43,6 +43,7 @@ test "a farm that the first release saved still opens" {
   expect farm.is_sown(at(FieldId(1), 2027))
   expect farm.planting_at(at(FieldId(7), 2030))?.crop == CropId(2)
   expect farm.neighbors_of(at(FieldId(7), 2030)) == [FieldId(5), FieldId(6)]
+  expect farm.rules.amounts.is_empty()
 }
 
 // Returns why that file is refused once each `(good, bad)` is replaced, or "" if it's accepted.
@@ -61,6 +62,24 @@ test "a rule about a crop that doesn't exist is refused" {
   (rule, pair) = (each("never_follow", "never_beside"), each("[1, 3]", "[3, 1]"))
   expect refusal([("\"{rule}\": [[1, 2]", "\"{rule}\": [{pair}")])
     .ends_with("breaks a rule on \"crops\" and \"{rule}\"")
+}
+
+fn refusal_of_amount(entry: Str) -> Text {
+  refusal([(`"never_follow"`, "\"amounts\": [{entry}], \"never_follow\"")])
+}
+
+test "an amount is refused if it's out of range, or for a crop that doesn't exist" {
+  expect refusal_of_amount("[[1, 2], -100000], [[2, 2], 100000]") == ""
+  expect refusal_of_amount(each("[[1, 3], 5]", "[[3, 1], 5]"))
+    .ends_with(`breaks a rule on "crops" and "amounts"`)
+  for entry in [
+    "[[1, 2], 100001]",
+    "[[1, 2], -100001]",
+    "[[1, 2], 4.5]",
+    "[[1, 2], 5], [[1, 2], 6]",
+  ] {
+    expect refusal_of_amount(entry).contains("amounts")
+  }
 }
 
 test "two crops with one key are refused" {

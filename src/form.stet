@@ -4,6 +4,7 @@ import unicode
 import extra/term_ui as ui
 import ./parts
 import ./styles
+import ./units { Margin }
 
 pub data Question { label: Text, answer: Text = "", example: Text = "" }
 
@@ -72,4 +73,15 @@ pub fn name_from(answers: [Text], question: Size, taken: [Text]) -> Text {
   }
 
   name
+}
+
+// Reads whole dollars an acre. A blank is 0.
+pub fn dollars_from(answers: [Text], question: Size) -> Margin {
+  text = answers[question]
+  if text.is_empty() { return 0 }
+  if text.trim_prefix("$").to_int() is some(number) and Margin.of(number) is some(dollars) {
+    return dollars
+  }
+
+  fail Mistake { question, message: "Give whole dollars, from -100000 to 100000." }
 }

@@ -9,7 +9,7 @@ import ./year_summary
 const help_text = """
   Plan                                 Farm
     arrows  move, and left for history   c  crops, waiting periods and needs
-    Enter   choose a crop from a list    r  rules for following, neighbors
+    Enter   choose a crop from a list    r  following, neighbors and amounts
     W, P…   plant a crop by its key      f  add a field
     Delete  empty the cell               i  correct its name or acres
     s       mark it as sown, or not      n  tick its neighbors

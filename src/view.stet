@@ -58,7 +58,8 @@ fn show_dialog(edit app: App, dialog: Dialog) {
     :overrule(cell, crop) => picker.overrule(edit app, cell, crop)
     :crop_list(start) => crop_screens.crop_list(edit app, start)
     :edit_crop(id) => crop_screens.edit_crop(edit app, id)
-    :rules => rule_grid.show(edit app)
+    :rules(start) => rule_grid.show(edit app, start)
+    :edit_amount(earlier, later) => rule_grid.edit_amount(edit app, earlier, later)
     :add_field => field_screens.add_field(edit app)
     :edit_field(id) => field_screens.edit_field(edit app, id)
     :neighbors(cell) => field_screens.neighbors(edit app, cell)

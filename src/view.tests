@@ -86,6 +86,7 @@ const key_choices: List<Text> = [
   "/\r15\r\r",
   "+\r\r",
   "xy",
+  "r\t\t\r-7\r",
   "fLease\r20\r",
   "caFlax\r\r\r2\r\r\r9\r",
 ]

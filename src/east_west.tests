@@ -1,0 +1,30 @@
+// A farm of two fields, for the tests of amounts and of years in a row.
+import ./crops { Crop, CropId }
+import ./farm { Farm, FieldId }
+import ./fixtures { at }
+import ./units { FieldAcres }
+
+pub const wheat = CropId(1)
+pub const peas = CropId(2)
+pub const fallow = CropId(3)
+
+pub const east = FieldId(1)
+pub const west = FieldId(2)
+
+// East had peas in 2026, and West had wheat. The plan begins in 2027, and has no rules to keep.
+pub fn east_and_west() -> Farm {
+  var farm = Farm.new(2027)
+  _ = farm.add_crop(Crop { name: "Wheat", key: 'W', family: "wheat", margin: 200 })
+  _ = farm.add_crop(Crop { name: "Peas", key: 'P', family: "peas", margin: 120 })
+  _ = farm.add_crop(Crop { name: "Fallow", key: 'F', family: "fallow", margin: -40 })
+  farm.set_amount(peas, wheat, 45)
+  farm.set_amount(fallow, wheat, 60)
+  farm.set_amount(wheat, wheat, -40)
+
+  for (name, acres, crop) in [("East", 100, peas), ("West", 60, wheat)] {
+    field = farm.add_field(name, FieldAcres(acres))
+    farm.plant(at(field, 2026), crop) catch _ { panic("a new field is empty") }
+  }
+
+  farm
+}
