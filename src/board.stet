@@ -5,6 +5,7 @@ import ./app { App }
 import ./crops { CropId }
 import ./farm { Cell, Farm, FieldId }
 import ./field_names { FieldNames, heir_mark }
+import ./margins
 import ./rotation { Influence }
 import ./styles
 import ./totals { Acreage, Dollars }
@@ -200,7 +201,7 @@ fn draw_totals(edit frame: Frame, farm: Farm, columns: Columns, top: Int, crop_r
 
     cells += [
       acres_run(total.empty, none, width),
-      margin_run(farm, total, width),
+      margin_run(farm, year, width),
       busiest_run(farm, total, width),
     ]
     for row, cell in cells {
@@ -229,9 +230,10 @@ fn acres_run(acres: Acres, need: Acres?, width: Int) -> Run {
   }
 }
 
-fn margin_run(farm: Farm, total: Acreage, width: Int) -> Run {
+fn margin_run(farm: Farm, year: Year, width: Int) -> Run {
+  margin = margins.year_earnings(farm, year).margin()
   Run {
-    text: round_to_fit(total.margin(farm).units, width, (figure, letter) => {
+    text: round_to_fit(margin.units, width, (figure, letter) => {
       "{totals.dollars_text(Dollars(figure))}{letter}"
     }),
   }

@@ -27,7 +27,7 @@ fn cell_text(crop: Crop, column: Size) -> Text {
     2 => crop.family
     3 => crop.wait.with_noun("year", "years")
     4 => if crop.need is some(acres) { acres_text(acres) } else { "any" }
-    5 => totals.dollars_text(totals.margin_of(crop, 1))
+    5 => totals.dollars_text(Dollars(crop.margin))
     else => if crop.harvest is some(weeks) { wording.harvest(weeks) } else { "none" }
   }
 }

@@ -78,3 +78,13 @@ pub fn farm_after(changes: [Change]) -> Farm {
   for change in changes { apply(edit farm, change) }
   farm
 }
+
+// The small farm, with a crop in each field from 2025 to 2030 and an amount for each pair of crops.
+pub data Planted { crops: [Pick; 18], amounts: [Rate; 25] }
+
+pub fn Planted.farm(self) -> Farm {
+  var farm = small_farm()
+  for index, amount in @amounts { farm.set_amount(crop(index / 5), crop(index % 5), amount) }
+  for index, kind in @crops { apply(edit farm, :plant(index / 6, 2025 + index % 6, kind)) }
+  farm
+}

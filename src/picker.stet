@@ -35,7 +35,7 @@ fn outlook(farm: Farm, cell: Cell, crop: CropId) -> Text {
     ""
   }
 
-  "{wording.margin(farm, cell.field, crop).pad_start(10)}   makes {acres} acres{need}"
+  "{wording.margin(farm, cell, crop).pad_start(10)}   makes {acres} acres{need}"
 }
 
 pub fn pick_crop(edit app: App, cell: Cell) {

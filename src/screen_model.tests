@@ -1,10 +1,12 @@
 // Compares the screen with a slow model, on generated farms. The model reads only what's stored,
 // and calls none of the program's helpers.
+import big { Integer }
 import ./crops { Crop, CropId, Harvest }
 import ./desk { Desk }
-import ./drawn { Changes, farm_after }
+import ./drawn { Changes, Planted, farm_after }
 import ./farm { Cell, Farm, Field, FieldId }
 import ./fixtures { at }
+import ./margins
 import ./totals
 import ./units { Acres, FieldAcres, Margin, Week, Year }
 
@@ -148,15 +150,64 @@ fn weekly_work(farm: Farm, grown: Map<CropId, Int>) -> List<Int> {
   work
 }
 
+// The amount for an acre of that field, as a fraction. In its first season that's the mean of its
+// sources', by their acres.
+fn amount_on(farm: Farm, id: FieldId, year: Year, crop: CropId) -> (Integer, Integer) {
+  field = farm.fields[id]
+  if field.since != year {
+    before = field.seasons.get(year - 1)?.crop
+    amount = if before is some(earlier) {
+      farm.rules.amounts.get((earlier, crop)) else 0
+    } else {
+      0
+    }
+
+    return (Integer.from_int(amount), Integer.from_int(1))
+  }
+
+  var top = Integer.from_int(0), bottom = Integer.from_int(1)
+  for source in field.sources {
+    (their_top, their_bottom) = amount_on(farm, source, year, crop)
+    top = top.mul(their_bottom).add(their_top.mul(bottom).mul_int(farm.fields[source].acres.units))
+    bottom = bottom.mul(their_bottom)
+  }
+
+  (top, bottom.mul_int(field.sources.sum(source => farm.fields[source].acres.units)))
+}
+
+fn cents_from(farm: Farm, id: FieldId, year: Year, crop: CropId) -> Int {
+  (top, bottom) = amount_on(farm, id, year, crop)
+  exact =
+    top.add(bottom.mul_int(farm.rules.crops[crop].margin)).mul_int(farm.fields[id].acres.units)
+  exact.div_rounded(bottom, :half_even)?.to_int() else panic("a margin fits in an Int")
+}
+
+test "each field's margin counts the crops before, to the cent" (start: Planted, changes: Changes) {
+  var farm = start.farm()
+  for change in changes { drawn.apply(edit farm, change) }
+  screen = wide_desk(farm).press("")
+  for year in 2025..=2030 {
+    var total = 0
+    for id, field in farm.fields {
+      planting = field.seasons.get(year) else continue
+      cents = cents_from(farm, id, year, planting.crop)
+      expect margins.earnings(farm, at(id, year), planting.crop).margin().units == cents
+      total += cents
+    }
+
+    expect total_in(screen, "Margin", year) == "${rounded(total).with_commas()}".replace("$-", "-$")
+  }
+}
+
 test "each year's totals are those of its fields" (changes: Changes) {
   farm = farm_after(changes)
   screen = wide_desk(farm).press("")
   for year in 2025..=2031 {
     var grown = Map<CropId, Int>(), empty = 0, cents = 0
-    for _, field in farm.fields {
+    for id, field in farm.fields {
       if field.seasons.get(year) is some(planting) {
         grown.get_or_insert(planting.crop, 0) += field.acres.units
-        cents += field.acres.units * farm.rules.crops[planting.crop].margin
+        cents += cents_from(farm, id, year, planting.crop)
       } else if is_farmed(field, year) {
         empty += field.acres.units
       }

@@ -1,5 +1,5 @@
-// What one year's choices add up to: acreage, expected margin and harvest work.
-import ./crops { Crop, CropId, Harvest }
+// What one year's choices add up to: acreage and harvest work. Its margin is in margins.stet.
+import ./crops { CropId, Harvest }
 import ./farm { Farm, Field }
 import ./units { Acres, Week, Year, weeks_in_year }
 
@@ -18,31 +18,6 @@ spec fn area_growing(fields: [Field], year: Year, crop: CropId) -> Int {
   fields.sum(field => if field.seasons.get(year)?.crop == crop { field.acres.units } else { 0 })
 }
 
-// The margin on that many hundredths of an acre.
-spec fn cents_from(farm: Farm, id: CropId, area: Int) -> Int {
-  opaque
-  if farm.rules.crops.get(id) is some(crop) { area * crop.margin } else { 0 }
-}
-
-proof fn margin_adds_up(farm: Farm, id: CropId, a: Int, b: Int) {
-  claim cents_from(farm, id, a + b) == cents_from(farm, id, a) + cents_from(farm, id, b)
-  claim cents_from(farm, id, 0) == 0
-}
-
-// In cents, added up field by field.
-spec fn fields_margin(farm: Farm, fields: [Field], year: Year) -> Int {
-  fields.sum(field => if field.seasons.get(year) is some(planting) {
-    cents_from(farm, planting.crop, field.acres.units)
-  } else {
-    0
-  })
-}
-
-// In cents, added up crop by crop.
-spec fn crops_margin(farm: Farm, by_crop: Map<CropId, Acres>) -> Int {
-  by_crop.entry_list().sum(entry => cents_from(farm, entry.key, entry.value.units))
-}
-
 pub fn Acreage.of_crop(self, crop: CropId) -> Acres { @by_crop.get(crop) else 0 }
 
 pub fn Acreage.whole(self) -> Acres { @by_crop.values().sum() + @empty }
@@ -54,8 +29,6 @@ pub fn acreage(farm: Farm, year: Year) -> Acreage {
     result.of_crop(crop).units == area_growing(farm.fields.values(), year, crop)
   }
 
-  claim crops_margin(farm, result.by_crop) == fields_margin(farm, farm.fields.values(), year)
-
   spec fields = farm.fields.values()
   var total = Acreage {}
   for at in 0..farm.fields.size {
@@ -65,28 +38,9 @@ pub fn acreage(farm: Farm, year: Year) -> Acreage {
       total.of_crop(crop).units == area_growing(fields[..at], year, crop)
     }
 
-    invariant crops_margin(farm, total.by_crop) == fields_margin(farm, fields[..at], year)
-
     field = farm.fields.value_at(at)
-    prove fields_margin(farm, fields[..at + 1], year)
-      == fields_margin(farm, fields[..at], year)
-        + if field.seasons.get(year) is some(planting) {
-          cents_from(farm, planting.crop, field.acres.units)
-        } else {
-          0
-        }
-
     if field.seasons.get(year) is some(planting) {
-      spec before = total
       total.by_crop.get_or_insert(planting.crop, 0) += field.acres
-      proof margin_adds_up(
-        farm,
-        planting.crop,
-        before.of_crop(planting.crop).units,
-        field.acres.units,
-      )
-      prove crops_margin(farm, total.by_crop)
-        == crops_margin(farm, before.by_crop) + cents_from(farm, planting.crop, field.acres.units)
     } else if field.exists_in(year) {
       total.empty += field.acres
     }
@@ -136,14 +90,6 @@ pub fn standing(acres: Acres, need: Acres) -> Standing {
   claim if need >= 0 and result is not :close { (result is :short) == (acres < need) }
 
   if acres * 10 < need * 9 { :short } else if acres * 10 > need * 11 { :over } else { :close }
-}
-
-pub fn margin_of(crop: Crop, acres: Acres) -> Dollars { Dollars.units(acres.units * crop.margin) }
-
-pub fn Acreage.margin(self, farm: Farm) -> Dollars {
-  claim result.units == crops_margin(farm, @by_crop)
-
-  @by_crop.map((id, acres) => margin_of(farm.rules.crops[id], acres)).sum()
 }
 
 // A crop's even share of a week's harvest, in hundredths of an acre, rounded down or up.

@@ -1,5 +1,6 @@
 import ./drawn { Changes, farm_after }
 import ./fixtures { at, barley, canola, creek, north, peas, small_farm, south, wheat }
+import ./margins
 
 test "a year's acreage, margin and harvest follow its choices" {
   var farm = small_farm()
@@ -9,11 +10,11 @@ test "a year's acreage, margin and harvest follow its choices" {
 
   total = acreage(farm, 2027)
   expect total.of_crop(wheat) == 100 and total.of_crop(canola) == 0 and total.empty == 40
-  expect total.margin(farm) == 26_000
+  expect margins.year_earnings(farm, 2027).margin() == 26_000
   expect total.busiest_weeks(farm)
     == [HarvestWeek { week: 31, acres: 110 }, HarvestWeek { week: 30, acres: 50 }]
 
-  expect acreage(farm, 2028).margin(farm) == -400
+  expect margins.year_earnings(farm, 2028).margin() == -400
   expect acreage(farm, 2028).busiest_weeks(farm).is_empty()
 }
 

@@ -2,6 +2,7 @@
 import unicode
 import ./crops { CropId, Harvest, Rulebook }
 import ./farm { Cell, Farm, FieldId }
+import ./margins
 import ./rotation { Objection }
 import ./totals { Dollars, dollars_text }
 import ./units { Year, acres_text }
@@ -60,8 +61,8 @@ pub fn harvest(weeks: Harvest) -> Text {
   if weeks.first == weeks.last { "week {weeks.first}" } else { "weeks {weeks.first}–{weeks.last}" }
 }
 
-pub fn margin(farm: Farm, field: FieldId, crop: CropId) -> Text {
-  dollars_text(totals.margin_of(farm.rules.crops[crop], farm.fields[field].acres))
+pub fn margin(farm: Farm, cell: Cell, crop: CropId) -> Text {
+  dollars_text(margins.earnings(farm, cell, crop).margin())
 }
 
 pub fn planting(farm: Farm, cell: Cell, id: CropId) -> Text {
@@ -75,7 +76,7 @@ pub fn planting(farm: Farm, cell: Cell, id: CropId) -> Text {
   }
 
   when = if crop.harvest is some(weeks) { " · harvest in {harvest(weeks)}" } else { "" }
-  "{crop.name}, {state} · margin {margin(farm, cell.field, id)}{when}"
+  "{crop.name}, {state} · margin {margin(farm, cell, id)}{when}"
 }
 
 // Gives the rule that the crop breaks in this cell, and the other crop that it breaks it with.

@@ -3,6 +3,7 @@ import time
 import unicode
 import zone
 import ./farm { Farm }
+import ./margins
 import ./totals { Acreage, dollars_text }
 import ./units { Acres, Week, Year, acres_text }
 import ./wording
@@ -12,24 +13,28 @@ const bar_width = 36
 
 pub fn lines(farm: Farm, year: Year) -> List<Text> {
   total = totals.acreage(farm, year)
-  acreage_lines(farm, total) + ["", "Acres to harvest each week"] + harvest_lines(farm, total, year)
+  acreage_lines(farm, total, year)
+    + ["", "Acres to harvest each week"]
+    + harvest_lines(farm, total, year)
 }
 
 fn row(name: Str, acres: Str, margin: Str, need: Str) -> Text {
   "{unicode.fit(name, name_width)}{acres.pad_start(11)}{margin.pad_start(14)}   {need}".trim_end()
 }
 
-fn acreage_lines(farm: Farm, total: Acreage) -> List<Text> {
+fn acreage_lines(farm: Farm, total: Acreage, year: Year) -> List<Text> {
   var rows: List<Text> = [row("Crop", "Acres", "Margin", "Need")]
   for id, crop in farm.rules.crops {
     acres = total.of_crop(id)
     need = if crop.need is some(needed) { comparison(acres, needed) } else { "" }
     name = wording.short_name(farm.rules, id, name_width)
-    rows.push(row(name, acres_text(acres), dollars_text(totals.margin_of(crop, acres)), need))
+    margin = margins.year_earnings(farm, year, only: id).margin()
+    rows.push(row(name, acres_text(acres), dollars_text(margin), need))
   }
 
   if total.empty > 0 { rows.push(row("Empty", acres_text(total.empty), "", "")) }
-  rows.push(row("Whole farm", acres_text(total.whole()), dollars_text(total.margin(farm)), ""))
+  earned = margins.year_earnings(farm, year)
+  rows.push(row("Whole farm", acres_text(total.whole()), dollars_text(earned.margin()), ""))
   rows
 }
 

@@ -1,0 +1,104 @@
+// What a crop earns: its own margin, and the amount for whatever was on its land the season before.
+import big { Integer, Nat }
+import ./crops { CropId }
+import ./farm { Cell, Farm, FieldId }
+import ./totals { Dollars }
+import ./units { Year }
+
+// `added` is the part that comes from the crops before.
+pub data Earnings { own: Dollars = 0, added: Dollars = 0 }
+
+// Each of those cells had `part / whole` of a field's land. The numbers grow with each join in a
+// season, and a margin is rounded only once, so they have no limit.
+pub data Shares { parts: List<(Cell, Nat)>, whole: Nat }
+
+pub fn Earnings.margin(self) -> Dollars { @own + @added }
+
+// Returns how the cell's land was divided in the season before. A field that a split or a join made
+// has its sources' land in proportion to their acres, and they may be new in that season too.
+pub fn land_before(farm: Farm, cell: Cell) -> Shares {
+  var whole = Nat.from_u64(1)
+  year = Year.of(cell.year - 1) else return Shares { parts: [], whole }
+  var parts = Map.of_pairs([(cell.field, whole)])
+  for id in new_shapes(farm, cell) {
+    part = parts.swap_remove(id) else panic("a field comes after those that were made from it")
+    sources = farm.fields[id].sources
+    total = area_of(farm, sources)
+
+    // The whole is cut finer, until this part can be dealt out by the hundredth of an acre.
+    common = part.gcd(total)
+    finer = quotient(total, common)
+    whole = whole.mul(finer)
+    for _, edit other in parts { other = other.mul(finer) }
+
+    for source in sources {
+      edit theirs = parts.get_or_insert(source, Nat.zero())
+      theirs = theirs.add(quotient(part, common).mul(area_of(farm, [source])))
+    }
+  }
+
+  Shares { parts: parts.map((field, part) => (Cell { field, year }, part)), whole }
+}
+
+// Returns the fields of the cell's land that begin in its season, each before its sources.
+fn new_shapes(farm: Farm, cell: Cell) -> List<FieldId> {
+  if farm.fields[cell.field].since != cell.year { return [] }
+  older = farm.fields[cell.field].ancestors.keys().filter(id => farm.fields[id].since == cell.year)
+  [cell.field] + older.sorted_by(id => -farm.fields[id].ancestors.size)
+}
+
+// In hundredths of an acre.
+fn area_of(farm: Farm, ids: [FieldId]) -> Nat {
+  Nat.from_u64(u64(ids.sum(id => farm.fields[id].acres.units)))
+}
+
+fn quotient(number: Nat, divisor: Nat) -> Nat {
+  number.div_rem(divisor)?.quotient else panic("a field has some acres")
+}
+
+fn amount_after(farm: Farm, earlier: Cell, crop: CropId) -> Int {
+  if farm.planting_at(earlier) is some(before) { farm.rules.amount(before.crop, crop) } else { 0 }
+}
+
+// Returns what the crop would earn in that cell, whatever the cell holds now.
+pub fn earnings(farm: Farm, cell: Cell, crop: CropId) -> Earnings {
+  require farm.fields.has(cell.field), farm.rules.crops.has(crop)
+
+  field = farm.fields[cell.field]
+  own = Dollars.units(field.acres.units * farm.rules.crops[crop].margin)
+  year = Year.of(cell.year - 1) else return Earnings { own }
+  added = if field.since == cell.year {
+    first_season_margin(farm, cell, crop) - own
+  } else {
+    Dollars.units(field.acres.units * amount_after(farm, Cell { ..cell, year }, crop))
+  }
+
+  Earnings { own, added }
+}
+
+fn first_season_margin(farm: Farm, cell: Cell, crop: CropId) -> Dollars {
+  land = land_before(farm, cell)
+  var weighted = Integer.from_int(0)
+  for (earlier, part) in land.parts {
+    an_acre = farm.rules.crops[crop].margin + amount_after(farm, earlier, crop)
+    weighted = weighted.add(part.to_integer().mul_int(an_acre))
+  }
+
+  exact = weighted.mul_int(farm.fields[cell.field].acres.units)
+  cents =
+    exact.div_rounded(land.whole.to_integer(), :half_even) else panic("a field has some acres")
+  Dollars.units(cents.to_int() else panic("it's at most $200,000 an acre"))
+}
+
+// Returns what all the fields earn in that year, or with a crop, just those that have it.
+pub fn year_earnings(farm: Farm, year: Year, only: CropId? = none) -> Earnings {
+  var total = Earnings {}
+  for id, field in farm.fields {
+    if field.seasons.get(year) is some(planting) and (only is none or only == planting.crop) {
+      earned = earnings(farm, Cell { field: id, year }, planting.crop)
+      total = Earnings { own: total.own + earned.own, added: total.added + earned.added }
+    }
+  }
+
+  total
+}
