@@ -90,6 +90,27 @@ fn first_season_margin(farm: Farm, cell: Cell, crop: CropId) -> Dollars {
   Dollars.units(cents.to_int() else panic("it's at most $200,000 an acre"))
 }
 
+// Returns the crops on the cell's land in the season before that have an amount for this one.
+pub fn crops_that_add(farm: Farm, cell: Cell, crop: CropId) -> List<CropId> {
+  land = land_before(farm, cell).parts.map(each => each.0).sorted_by(earlier => earlier.field)
+  before = Set.of(land.filter_map(earlier => farm.planting_at(earlier)?.crop))
+  before.keys().filter(earlier => farm.rules.amount(earlier, crop) != 0)
+}
+
+// Returns how much more the next season earns with the crop in this cell than with nothing there.
+// The cell has to be one that can be planted.
+pub fn added_to_next_season(take farm: Farm, cell: Cell, crop: CropId) -> Dollars {
+  next = Year.of(cell.year + 1) else return 0
+  {
+    farm.plant(cell, none)
+    without = year_earnings(farm, next).margin()
+    farm.plant(cell, crop)
+    year_earnings(farm, next).margin() - without
+  } catch _ {
+    panic("the cell can be planted")
+  }
+}
+
 // Returns what all the fields earn in that year, or with a crop, just those that have it.
 pub fn year_earnings(farm: Farm, year: Year, only: CropId? = none) -> Earnings {
   var total = Earnings {}

@@ -1,8 +1,11 @@
 import ./crops { Crop }
+import ./desk { Desk, down, left, right, row }
 import ./drawn { Changes, Hundredths, Pick, Planted, Season }
 import ./east_west { east, east_and_west, fallow, peas, west, wheat }
 import ./fixtures { at }
+import ./sheets
 import ./units { Acres, FieldAcres }
+import ./wording
 
 fn wheat_on_both() -> Farm {
   var farm = east_and_west()
@@ -24,6 +27,48 @@ test "a crop earns the amount for the one just before it, in history too" {
 
   farm.plant(at(west, 2025), fallow)
   expect year_margin(farm, 2026) == 27_600 and year_margin(farm, 2027) == 34_100
+}
+
+test "what the crops before added is below the table, on the sheets and on the year's page" {
+  on_east = "Wheat, planned · margin $24,500 (+$4,500 after Peas)"
+  on_west = "Wheat, planned · margin $9,600 (-$2,400 after Wheat)"
+  var desk = Desk(east_and_west())
+  expect row(desk.press("W"), "Wheat, ") == on_east
+  screen = desk.press("{down}W")
+  expect row(screen, "Wheat, ") == on_west
+  expect row(screen, "Margin").starts_with("Margin $24,000 $34,100 $0")
+  expect sheets.sheet(desk.app.farm, east).has("  2027  {on_east}")
+  expect sheets.sheet(desk.app.farm, west).has("  2027  {on_west}")
+
+  page = desk.press("y")
+  expect row(page, "│ Wheat") == "│ Wheat 160 $34,100 │"
+  expect page.contains("+$2,100 of that margin comes from the crops before.")
+  expect not desk.press(left).contains("the crops before")
+}
+
+test "history says what the crop before it added" {
+  var desk = Desk(east_and_west())
+  _ = desk.press("{down}{left}{left}F")
+  screen = desk.press(right)
+  expect row(screen, "Wheat, ") == "Wheat, grown · margin $15,600 (+$3,600 after Fallow)"
+}
+
+test "a joined field and its parts name each crop before that has an amount, once" {
+  var farm = wheat_on_both()
+  for crop in [peas, fallow] { farm.plant(at(farm.add_field("Lease", 10), 2026), crop) }
+
+  joined = farm.join(at(west, 2027), east, "Big")
+  expect wording.planting(farm, at(joined, 2027), wheat)
+    == "Wheat, planned · margin $34,100 (+$2,100 after Peas and Wheat)"
+
+  (top, bottom) = farm.split(at(joined, 2027), "Top", 50, "Bottom")
+  expect wording.planting(farm, at(top, 2027), wheat).contains("margin $10,656 (+$656 after")
+  expect wording.planting(farm, at(bottom, 2027), wheat).contains("margin $23,444 (+$1,444 after")
+
+  farm.set_amount(fallow, wheat, 0)
+  with_peas = farm.join(at(top, 2027), FieldId(3), "More")
+  with_fallow = farm.join(at(with_peas, 2027), FieldId(4), "Most")
+  expect crops_that_add(farm, at(with_fallow, 2027), wheat) == [peas, wheat]
 }
 
 test "an empty season adds nothing, and nor does the time before the first year" {

@@ -4,6 +4,7 @@ import extra/term_ui as ui
 import ./app { App }
 import ./crops { CropId }
 import ./farm { Cell, Farm }
+import ./margins
 import ./parts
 import ./rotation
 import ./styles
@@ -38,6 +39,13 @@ fn outlook(farm: Farm, cell: Cell, crop: CropId) -> Text {
   "{wording.margin(farm, cell, crop).pad_start(10)}   makes {acres} acres{need}"
 }
 
+// Says what the crop would do for the next season's crops on that land, if anything.
+fn next_season(farm: Farm, cell: Cell, crop: CropId) -> Text? {
+  added = margins.added_to_next_season(farm, cell, crop)
+  if added == 0 { return none }
+  "It would add {totals.gain_text(added)} to {cell.year + 1}, compared with an empty cell."
+}
+
 pub fn pick_crop(edit app: App, cell: Cell) {
   ids = app.farm.rules.crops.keys()
   current = ids.find_where(id => app.farm.planting_at(cell)?.crop == id)
@@ -55,7 +63,8 @@ pub fn pick_crop(edit app: App, cell: Cell) {
         crop_row(app.farm, cell, ids[row])
       })
 
-      ui.column(height: :fixed(3), () => {
+      ui.column(height: :fixed(4), () => {
+        if next_season(app.farm, cell, ids[selected]) is some(effect) { ui.label(effect) }
         ui.text(reasons(app.farm, cell, ids[selected]).join("\n"), style: styles.caution)
       })
 

@@ -1,4 +1,5 @@
 import ./desk { Desk, ctrl_r, delete, down, escape, left, right, row }
+import ./east_west { east, east_and_west }
 import ./fixtures { at, canola, mustard, north, small_farm, south, wheat }
 
 test "a crop's key plants it, and the totals and shading follow at once" {
@@ -76,4 +77,30 @@ test "the plan moves on, and back as far as this year" {
   expect row(desk.press("W>"), "Field ") == "Field acres 2027 2028 2029 2030 2031 2032 2033"
   expect desk.app.farm.is_sown(at(north, 2027))
   expect desk.press("<<").contains("2026 is over") and not desk.app.farm.is_sown(at(north, 2027))
+}
+
+test "the list has each crop's margin after the last, and what it would add to the next" {
+  var desk = Desk(east_and_west())
+  expect row(desk.press("{right}W"), "Wheat, ") == "Wheat, planned · margin $20,000"
+
+  // What the cell holds now makes no difference.
+  screen = desk.press("{left}{each("", "W")}\r")
+  for line in ["W Wheat $24,500", "P Peas $12,000", "F Fallow -$4,000"] {
+    expect screen.words().list().join(" ").contains(line)
+  }
+
+  expect screen.contains("It would add -$4,000 to 2028, compared with an empty cell.")
+  expect desk.press(down).contains("It would add +$4,500 to 2028")
+  expect desk.press(down).contains("It would add +$6,000 to 2028")
+  expect not desk.press("\r{right}\r").contains("It would add")
+}
+
+test "the next season's crops may be on the parts of a split, or on a joined field" {
+  var farm = east_and_west()
+  (small, large) = farm.split(at(east, 2028), "Small", 30, "Large")
+  joined = farm.join(at(small, 2028), east_west.west, "Big")
+  farm.plant(at(joined, 2028), wheat)
+  expect Desk(farm).press("\r{down}").contains("It would add +$1,350 to 2028")
+  farm.plant(at(large, 2028), wheat)
+  expect Desk(farm).press("\r{down}").contains("It would add +$4,500 to 2028")
 }

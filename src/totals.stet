@@ -206,3 +206,14 @@ pub fn dollars_text(amount: Dollars) -> Text {
   whole = amount.to_int(:half_even)
   "{if whole < 0 { "-" } else { "" }}${whole.abs().with_commas()}"
 }
+
+// A gain or a loss, with its sign. It's in whole dollars, or in cents if that would read as none.
+pub fn gain_text(amount: Dollars) -> Text {
+  size: Text = if amount.to_int(:half_even) == 0 {
+    "${amount.abs()}"
+  } else {
+    dollars_text(amount.abs())
+  }
+
+  "{if amount < 0 { "-" } else { "+" }}{size}"
+}

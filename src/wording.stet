@@ -8,7 +8,10 @@ import ./totals { Dollars, dollars_text }
 import ./units { Year, acres_text }
 
 pub fn field_names(farm: Farm, ids: [FieldId]) -> Text {
-  names = ids.map(id => farm.fields[id].name[..])
+  listed(ids.map(id => farm.fields[id].name[..]))
+}
+
+fn listed(names: [Str]) -> Text {
   last = names.last() else return ""
   if names.size == 1 { last } else { "{names[..names.size - 1].join(", ")} and {last}" }
 }
@@ -76,7 +79,14 @@ pub fn planting(farm: Farm, cell: Cell, id: CropId) -> Text {
   }
 
   when = if crop.harvest is some(weeks) { " · harvest in {harvest(weeks)}" } else { "" }
-  "{crop.name}, {state} · margin {margin(farm, cell, id)}{when}"
+  "{crop.name}, {state} · margin {margin(farm, cell, id)}{from_crops_before(farm, cell, id)}{when}"
+}
+
+fn from_crops_before(farm: Farm, cell: Cell, crop: CropId) -> Text {
+  added = margins.earnings(farm, cell, crop).added
+  if added == 0 { return "" }
+  names = margins.crops_that_add(farm, cell, crop).map(id => farm.rules.crops[id].name[..])
+  " ({totals.gain_text(added)} after {listed(names)})"
 }
 
 // Gives the rule that the crop breaks in this cell, and the other crop that it breaks it with.

@@ -35,6 +35,10 @@ fn acreage_lines(farm: Farm, total: Acreage, year: Year) -> List<Text> {
   if total.empty > 0 { rows.push(row("Empty", acres_text(total.empty), "", "")) }
   earned = margins.year_earnings(farm, year)
   rows.push(row("Whole farm", acres_text(total.whole()), dollars_text(earned.margin()), ""))
+  if earned.added != 0 {
+    rows.push("{totals.gain_text(earned.added)} of that margin comes from the crops before.")
+  }
+
   rows
 }
 
