@@ -1,6 +1,6 @@
 // The questions about a crop, and how their answers are read.
 import unicode
-import ./crops { Crop, CropId, CropKey, Family, Harvest, Rulebook, WaitYears }
+import ./crops { Crop, CropId, CropKey, Family, Harvest, Rulebook, RunYears, WaitYears }
 import ./form { Mistake, Question }
 import ./units { Acres, NeededAcres, Week }
 
@@ -18,6 +18,7 @@ pub fn questions(rules: Rulebook, id: CropId?) -> List<Question> {
     Question { label: "Acres needed a year", example: "blank if any amount will do" },
     Question { label: "Margin, $ an acre", example: "blank for 0" },
     Question { label: "Harvest weeks", example: "such as 30-32, or blank for no harvest" },
+    Question { label: "Most years in a row", example: "of this crop alone, or blank for no limit" },
   ]
 
   if id is some(existing) {
@@ -30,11 +31,12 @@ pub fn questions(rules: Rulebook, id: CropId?) -> List<Question> {
 fn answers_for(crop: Crop) -> List<Text> {
   need = if crop.need is some(acres) { acres.text().without_trailing_zeros() } else { "" }
   weeks = if crop.harvest is some(harvest) { "{harvest.first}-{harvest.last}" } else { "" }
-  [crop.name, "{crop.key}", crop.family, "{crop.wait}", need, "{crop.margin}", weeks]
+  run = if crop.max_run is some(years) { "{years}" } else { "" }
+  [crop.name, "{crop.key}", crop.family, "{crop.wait}", need, "{crop.margin}", weeks, run]
 }
 
 pub fn crop_from(answers: [Text], rules: Rulebook, id: CropId?) -> Crop {
-  [_, key, family, wait, need, _, weeks] = answers else panic("there are seven questions")
+  [_, key, family, wait, need, _, weeks, run] = answers else panic("there are eight questions")
   others = rules.crops.filter_map((other, crop) => if id == other { none } else { some(crop) })
   name = form.name_from(answers, 0, others.map(crop => crop.name))
 
@@ -68,6 +70,14 @@ pub fn crop_from(answers: [Text], rules: Rulebook, id: CropId?) -> Crop {
         message: "Give a week from 1 to 52, or two such as 30-32.",
       })
     },
+    max_run: if run.is_empty() {
+      none
+    } else {
+      some(run_from(run) else fail Mistake {
+        question: 7,
+        message: "Give a whole number of years, from 1 to 99, or leave it blank.",
+      })
+    },
     name,
   }
 }
@@ -80,6 +90,8 @@ fn key_from(text: Str) -> CropKey? {
 fn wait_from(text: Str) -> WaitYears? {
   if text.is_empty() { 0 } else { WaitYears.of(try text.to_int()) }
 }
+
+fn run_from(text: Str) -> RunYears? { RunYears.of(try text.to_int()) }
 
 fn need_from(text: Str) -> NeededAcres? { NeededAcres.of(try Acres.read(text)) }
 

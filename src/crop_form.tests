@@ -4,12 +4,12 @@ import ./sample
 fn new_crop(answers: List<Text>) -> Crop { crop_from(answers, small_farm().rules, none) }
 
 test "only a name is needed" {
-  expect new_crop(["flax", "", "", "", "", "", ""])
+  expect new_crop(["flax", "", "", "", "", "", "", ""])
     == Crop { name: "flax", key: 'F', family: "flax" }
 }
 
 test "a family is the same however it's capitalized" {
-  expect new_crop(["Radish", "r", "BRASSICA", "2", "80.5", "$90", "51 - 2"]) == Crop {
+  expect new_crop(["Radish", "r", "BRASSICA", "2", "80.5", "$90", "51 - 2", "99"]) == Crop {
     name: "Radish",
     key: 'R',
     family: "brassica",
@@ -17,6 +17,7 @@ test "a family is the same however it's capitalized" {
     need: 80.5,
     margin: 90,
     harvest: Harvest { first: 51, last: 2 },
+    max_run: 99,
   }
 }
 
@@ -40,9 +41,12 @@ test "a bad answer is refused at its own question" {
     (6, "0"),
     (6, "30-53"),
     (6, "30-"),
+    (7, "0"),
+    (7, "100"),
+    (7, "1.5"),
   )
 
-  var answers: List<Text> = ["Flax", "", "", "", "", "", ""]
+  var answers: List<Text> = ["Flax", "", "", "", "", "", "", ""]
   answers[question] = answer
   expect new_crop(answers) fails mistake and mistake.question == question
 }

@@ -15,9 +15,10 @@ const crop_columns = [
   ui.TableColumn { title: "Crop" },
   ui.TableColumn { title: "Family" },
   ui.TableColumn { title: "Away", width: :fixed(8) },
+  ui.TableColumn { title: "In a row", width: :fixed(8) },
   ui.TableColumn { title: "Need", width: :fixed(9) },
   ui.TableColumn { title: "An acre", width: :fixed(9) },
-  ui.TableColumn { title: "Harvest", width: :fixed(12) },
+  ui.TableColumn { title: "Harvest", width: :fixed(11) },
 ]
 
 fn cell_text(crop: Crop, column: Size) -> Text {
@@ -26,10 +27,15 @@ fn cell_text(crop: Crop, column: Size) -> Text {
     1 => crop.name
     2 => crop.family
     3 => crop.wait.with_noun("year", "years")
-    4 => if crop.need is some(acres) { acres_text(acres) } else { "any" }
-    5 => totals.dollars_text(Dollars(crop.margin))
+    4 => run_limit(crop)
+    5 => if crop.need is some(acres) { acres_text(acres) } else { "any" }
+    6 => totals.dollars_text(Dollars(crop.margin))
     else => if crop.harvest is some(weeks) { wording.harvest(weeks) } else { "none" }
   }
+}
+
+fn run_limit(crop: Crop) -> Text {
+  if crop.max_run is some(years) { years.with_noun("year", "years") } else { "no limit" }
 }
 
 // It opens at the crop `start`.
@@ -49,6 +55,11 @@ pub fn crop_list(edit app: App, start: CropId?) {
           ui.label(cell_text(rules.crops[ids[row]], column), style: styles.of_crop(rules, ids[row]))
         },
       )
+
+      // The columns have no room for the limit's whole title, or for a long name.
+      if ids.get(selected) is some(id) {
+        ui.label("{rules.crops[id].name} · Most years in a row: {run_limit(rules.crops[id])}")
+      }
 
       parts.hint("a add  Enter edit  Delete remove  Esc close")
       if ui.is_pressed(:char('a')) { app.dialog = :edit_crop(none) }

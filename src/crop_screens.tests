@@ -1,31 +1,31 @@
-import ./desk { Desk, delete, down, escape, row }
+import ./desk { Desk, delete, down, erase, escape, row }
 import ./fixtures { canola, small_farm, wheat }
 
 test "a new crop can be planted by its key" {
   var desk = Desk(small_farm())
-  expect desk.press("caFlax\r\r\r4\r30\r95\r35\r").contains("week 35")
+  expect desk.press("caFlax\r\r\r4\r30\r95\r35\r\r").contains("week 35")
   _ = desk.press(escape)
   expect row(desk.press("F"), "North") == "North 100 · Flax WBCMP░ WBCMP░ WBCMP░ WBCMP░ WBCMPF"
 }
 
 test "a mistake keeps the form open at that line" {
   var desk = Desk(small_farm())
-  expect desk.press("caChickpeas" + "\r".repeat(7))
+  expect desk.press("caChickpeas" + "\r".repeat(8))
     .contains("Canola has the key C. Choose another.")
   expect desk.session.focused_name() == "Key" and desk.app.farm == small_farm()
-  _ = desk.press("K" + "\r".repeat(6))
+  _ = desk.press("K" + "\r".repeat(7))
   expect desk.app.farm.rules.with_key('K') is not none
 }
 
 test "a crop can't be edited to have another's key" {
   var desk = Desk(small_farm())
-  expect desk.press("c\r\r\x7fP" + "\r".repeat(6)).contains("Peas has the key P. Choose another.")
+  expect desk.press("c\r\r\x7fP" + "\r".repeat(7)).contains("Peas has the key P. Choose another.")
   expect desk.app.farm == small_farm()
 }
 
 test "a longer waiting period shades more at once" {
   var desk = Desk(small_farm())
-  _ = desk.press("Cc{down}{down}\r{down}{down}{down}\x7f4\r\r\r\r{escape}")
+  _ = desk.press("Cc{down}{down}\r{down}{down}{down}\x7f4\r\r\r\r\r{escape}")
   expect desk.app.farm.rules.crops[canola].wait == 4
   expect row(desk.press(""), "North").ends_with("WB░MP WB░MP WBCMP")
 }
@@ -35,4 +35,26 @@ test "a crop is removed only if no field has it" {
   expect desk.press("Wc{delete}").contains("so it has to stay")
   _ = desk.press(down + delete.repeat(4))
   expect desk.app.farm.rules.crops.keys() == [wheat]
+}
+
+const to_wheats_limit = "c\r{down.repeat(7)}"
+
+test "a limit on years in a row is set, listed, taken off and undone" {
+  var desk = Desk(small_farm())
+  screen = desk.press("o{to_wheats_limit}2\r")
+  expect screen.contains("Wheat · Most years in a row: 2 years")
+  expect screen.words().list().join(" ").contains("W Wheat cereal 0 years 2 years 100 $200")
+  expect desk.app.proposal is none
+
+  expect desk.press("\r{down.repeat(7)}{erase}\r").contains("Most years in a row: no limit")
+  expect desk.app.farm == small_farm()
+  _ = desk.press("{escape}")
+  _ = desk.press("u")
+  expect desk.app.farm.rules.crops[wheat].max_run == 2
+}
+
+test "a limit that isn't from 1 to 99 is refused" {
+  var desk = Desk(small_farm())
+  expect desk.press("{to_wheats_limit}{each("0", "100")}\r").contains("years, from 1 to 99")
+  expect desk.app.farm == small_farm()
 }

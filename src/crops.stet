@@ -13,6 +13,8 @@ pub type Family = Text where it == unicode.name_key(it), "must be in small lette
 
 pub type WaitYears = Int where 0 <= it <= 99
 
+pub type RunYears = Int where 1 <= it <= 99
+
 // Both weeks are included. If `last` is the lower, the harvest runs over the new year.
 pub data Harvest { first: Week, last: Week }
 
@@ -26,6 +28,8 @@ pub data Crop {
   need: NeededAcres? = none,
   margin: Margin = 0,
   harvest: Harvest? = none,
+  // The most years in a row that this crop may be on any land, or none if there's no limit.
+  max_run: RunYears? = none,
 }
 
 pub type Rulebook {

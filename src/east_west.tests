@@ -1,5 +1,5 @@
 // A farm of two fields, for the tests of amounts and of years in a row.
-import ./crops { Crop, CropId }
+import ./crops { Crop, CropId, RunYears }
 import ./farm { Farm, FieldId }
 import ./fixtures { at }
 import ./units { FieldAcres }
@@ -27,4 +27,8 @@ pub fn east_and_west() -> Farm {
   }
 
   farm
+}
+
+pub fn limit(edit farm: Farm, crop: CropId, years: RunYears?) {
+  farm.replace_crop(crop, Crop { ..farm.rules.crops[crop], max_run: years })
 }

@@ -43,7 +43,7 @@ test "a farm that the first release saved still opens" {
   expect farm.is_sown(at(FieldId(1), 2027))
   expect farm.planting_at(at(FieldId(7), 2030))?.crop == CropId(2)
   expect farm.neighbors_of(at(FieldId(7), 2030)) == [FieldId(5), FieldId(6)]
-  expect farm.rules.amounts.is_empty()
+  expect farm.rules.amounts.is_empty() and farm.rules.crops.all((_, crop) => crop.max_run is none)
 }
 
 // Returns why that file is refused once each `(good, bad)` is replaced, or "" if it's accepted.
@@ -80,6 +80,11 @@ test "an amount is refused if it's out of range, or for a crop that doesn't exis
   ] {
     expect refusal_of_amount(entry).contains("amounts")
   }
+}
+
+test "a limit on years in a row is refused unless it's from 1 to 99" {
+  (years, is_fair) = each((0, false), (1, true), (99, true), (100, false))
+  expect refusal([(`"wait": 3`, "\"wait\": 3, \"max_run\": {years}")]).is_empty() == is_fair
 }
 
 test "two crops with one key are refused" {

@@ -6,7 +6,7 @@ const clear_line = "\x15"
 
 test "a farm is entered from nothing" {
   var desk = Desk(Farm.new(2027))
-  _ = desk.press("caOats\r\r\r2\r\r\r\r{escape}")
+  _ = desk.press("caOats\r\r\r2\r\r\r\r\r{escape}")
   screen = desk.press("fHome\r80.5\r{left}O")
   expect row(screen, "Home") == "Home 80.5 Oats ░ ░ O O O O"
 }

@@ -87,7 +87,7 @@ test "no amount is cut off, however many crops there are" {
 
 test "a removed crop's amounts go with it" {
   var desk = Desk(east_and_west())
-  _ = desk.press("c{down}{down}{delete}aOats" + "\r".repeat(7) + escape)
+  _ = desk.press("c{down}{down}{delete}aOats" + "\r".repeat(8) + escape)
   screen = desk.press("r\t\t")
   expect row(screen, "│ O Oats") == "│ O Oats · · · │"
   expect row(screen, "│ P Peas") == "│ P Peas +45 · · │"

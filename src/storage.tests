@@ -53,6 +53,22 @@ test "a change is saved within a second, and outlasts a kill" {
   })
 }
 
+test "an amount and a limit on years in a row are there next time" {
+  with_farm_file(() => {
+    first = open()
+    press(first, "r\t\t\r-40\r", "Wheat loses $40")
+    press(first, escape, "q quit")
+    press(first, "c\r{down.repeat(7)}2\r", "Most years in a row: 2 years")
+    press(first, escape, "q quit")
+    quit(first)
+
+    second = open()
+    press(second, "r\t\t", "Wheat loses $40")
+    press(second, escape, "q quit")
+    press(second, "c", "Most years in a row: 2 years")
+  })
+}
+
 test "a change that has been saved outlasts a power cut" {
   with_farm_file(() => {
     press(open(), "W", "Wheat, planned")

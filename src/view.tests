@@ -88,7 +88,7 @@ const key_choices: List<Text> = [
   "xy",
   "r\t\t\r-7\r",
   "fLease\r20\r",
-  "caFlax\r\r\r2\r\r\r9\r",
+  "caFlax\r\r\r2\r\r\r9\r2\r",
 ]
 
 test "whatever is typed, the farm can be saved, printed and undone" (choices: List<u8>) {
