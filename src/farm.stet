@@ -15,6 +15,9 @@ pub type FieldId = distinct Int
 // One field in one season.
 pub data Cell { field: FieldId, year: Year }
 
+// Back a season, or on by one.
+pub type Way = Int where it == -1 or it == 1
+
 pub data Planting { crop: CropId, is_sown: Bool = false }
 
 // A split or a join ends the old fields and begins new ones. The old ones keep their seasons, which
@@ -320,6 +323,16 @@ pub fn Farm.holds_land_of(self, id: FieldId, older: FieldId) -> Bool {
 // way are never farmed at the same time.
 pub fn Farm.is_same_land(self, a: FieldId, b: FieldId) -> Bool {
   @holds_land_of(a, b) or @holds_land_of(b, a)
+}
+
+// Returns the cells that have any of this one's land in the season before, or the one after.
+pub fn Farm.adjoining(self, cell: Cell, way: Way) -> List<Cell> {
+  year = Year.of(cell.year + way) else return []
+  if not @has_cell(cell) { return [] }
+  if @has_cell(Cell { ..cell, year }) { return [Cell { ..cell, year }] }
+  @fields.keys()
+    .filter(id => @fields[id].exists_in(year) and @is_same_land(cell.field, id))
+    .map(field => Cell { field, year })
 }
 
 // Returns whether all the land of `id` came from `whole`, as a part's does. A field that was joined
