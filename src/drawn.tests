@@ -9,6 +9,7 @@ pub type Pick = Int where 0 <= it <= 4
 pub type Season = Year where 2025 <= it <= 2030
 pub type Hundredths = Int where 1 <= it <= 9999
 pub type Rate = Int where -999 <= it <= 999
+pub type Limit = Int where 1 <= it <= 4
 
 pub type Change =
   | plant(Pick, Season, Pick)
@@ -25,6 +26,7 @@ pub type Change =
   | ban_following(Pick, Pick)
   | ban_neighbors(Pick, Pick)
   | set_amount(Pick, Pick, Rate)
+  | set_limit(Pick, Limit?)
   | move_on
 
 pub type Changes = List<Change> where it.size <= 30
@@ -68,6 +70,8 @@ pub fn apply(edit farm: Farm, change: Change) {
       :ban_following(a, b) => farm.set_may_follow(crop(a), crop(b), false)
       :ban_neighbors(a, b) => farm.set_may_be_neighbors(crop(a), crop(b), false)
       :set_amount(a, b, amount) => farm.set_amount(crop(a), crop(b), amount)
+      :set_limit(kind, max_run) =>
+        farm.replace_crop(crop(kind), Crop { ..farm.rules.crops[crop(kind)], max_run })
       :move_on => farm.move_plan(2028)
     }
   } catch _ {}
@@ -86,5 +90,40 @@ pub fn Planted.farm(self) -> Farm {
   var farm = small_farm()
   for index, amount in @amounts { farm.set_amount(crop(index / 5), crop(index % 5), amount) }
   for index, kind in @crops { apply(edit farm, :plant(index / 6, 2025 + index % 6, kind)) }
+  farm
+}
+
+type Reshaping = split(Pick, Season) | join(Pick, Pick, Season)
+type Reshapings = List<Reshaping> where it.size <= 8
+
+// A farm with long runs. Wheat and barley have limits and no other rules, and after the splits and
+// joins, `crops` is dealt out to the cells from 2024 to 2034.
+pub data Wheatland { limits: [Limit; 2], reshapings: Reshapings, crops: [Pick; 37] }
+
+pub fn Wheatland.farm(self) -> Farm {
+  var farm = small_farm()
+  for kind, max_run in @limits {
+    farm.replace_crop(crop(kind), Crop { ..farm.rules.crops[crop(kind)], wait: 0, max_run })
+  }
+
+  for reshaping in @reshapings {
+    apply(edit farm, match reshaping {
+      :split(pick, year) => :split(pick, year, 1500)
+      :join(a, b, year) => :join(a, b, year)
+    })
+  }
+
+  for row, id in farm.fields.keys() {
+    for year in 2024..=2034 {
+      kind: CropId? = match @crops[(11 * row + year) % @crops.size] {
+        0 | 1 => none
+        2 => crop(1)
+        else => crop(0)
+      }
+
+      farm.plant(at(id, year), kind) catch _ { continue }
+    }
+  }
+
   farm
 }

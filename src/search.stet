@@ -8,6 +8,7 @@ import random { Rng }
 import ./crops { CropId, Rulebook }
 import ./farm { Cell, Farm, plan_years }
 import ./offers { Offer }
+import ./plots { Plots }
 import ./rotation { Influence }
 import ./totals
 import ./units { Acres }
@@ -45,6 +46,7 @@ type Slot {
 
 type Search {
   slots: List<Slot>,
+  plots: Plots,  // A slot's plot has the same number.
   needs: List<F64?>,
   margins: List<F64>,  // As a share of the largest.
   // By the years from another slot to this one, then this crop, then the other.
@@ -126,6 +128,7 @@ fn Search.new(farm: Farm, take slots: List<Slot>) -> Search {
     acres: planted.map(total => crops.map((id, _) => to_float(total.of_crop(id)))),
     farm_acres: to_float(planted[0].whole()),
     field_acres: slots.sum(slot => slot.acres) / F64(slots.size),
+    plots: Plots(farm, slots.map(slot => slot.cell)),
     slots,
   }
 }
@@ -150,7 +153,7 @@ fn Search.clashes_with(self, slot: Slot, crop: Size, link: Size) -> Bool {
 
 fn Search.clash_count(self, at: Size, crop: Size) -> Int {
   slot = @slots[at]
-  slot.linked.count(link => @clashes_with(slot, crop, link))
+  slot.linked.count(link => @clashes_with(slot, crop, link)) + @plots.overruns(at, crop)
 }
 
 // Adds acres of a crop to a slot's year, or takes them away, and returns the change in cost.
@@ -173,6 +176,7 @@ fn Search.set(edit self, at: Size, crop: Size?) -> F64 {
   }
 
   @slots[at].crop = crop
+  @plots.set(at, crop)
   change
 }
 
@@ -274,14 +278,27 @@ fn Search.place(edit self, waiting: [Size], edit repair: Repair) -> Bool {
   for crop in slot.candidates {
     if repair.tries_left == 0 { break }
     repair.tries_left -= 1
-    in_the_way = slot.linked.filter(link => @clashes_with(slot, crop, link))
+    var in_the_way = slot.linked.filter(link => @clashes_with(slot, crop, link))
     if in_the_way.any(link => repair.placed.has(link)) { continue }
+
+    // Any offer of the crop on this land may be the one to end a run, and the rest can come back.
+    if @plots.overruns(at, crop) > 0 {
+      for link in slot.linked {
+        if @slots[link].year != slot.year
+            and @slots[link].crop == crop
+            and not repair.placed.has(link) {
+          in_the_way.push_unique(link)
+        }
+      }
+    }
 
     had = in_the_way.map(link => (link, @slots[link].crop))
     for link in in_the_way { _ = @set(link, none) }
     _ = @set(at, crop)
     repair.placed.push(at)
-    if @place(waiting[1..] + in_the_way, edit repair) { return true }
+    if @plots.overruns(at, crop) == 0 and @place(waiting[1..] + in_the_way, edit repair) {
+      return true
+    }
 
     _ = repair.placed.pop()
     _ = @set(at, none)

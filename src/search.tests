@@ -1,5 +1,7 @@
 import ./crops { Crop }
+import ./drawn { Wheatland }
 import ./fixtures { at, canola, creek, mustard, north, peas, small_farm, south, wheat }
+import ./runs
 import ./sample { sample_farm }
 import ./units { FieldAcres, NeededAcres }
 
@@ -159,4 +161,24 @@ test "where a small farm has a full plan, the offers fill it" (needs: Needs, lot
   }
 
   expect offers.open_cells(with_offers_taken(farm, 200)).is_empty()
+}
+
+test "no offer is part of a run that's too long" (start: Wheatland) {
+  offered = find_offers(start.farm(), 20)
+  var farm = start.farm()
+  offers.take_offers(edit farm, offered)
+  for offer in offered { expect runs.long_run(farm, offer.cell, offer.crop) is none }
+}
+
+test "offers are changed to end a run, where that fills the plan" {
+  // Barley stays away two years, and only barley can come before the wheat of 2033 to 2035.
+  var farm = Farm.new(2027)
+  _ = farm.add_crop(Crop { name: "Wheat", key: 'W', family: "wheat", margin: 200, max_run: 3 })
+  barley = farm.add_crop(Crop { name: "Barley", key: 'B', family: "barley", wait: 2 })
+  field = farm.add_field("Only", 10)
+  for year in [2026, 2033, 2034, 2035] { farm.plant(at(field, year), wheat) }
+
+  // With no effort there's no annealing, so it's the repair that has to find this.
+  offered = find_offers(farm, each(0, 200)).map(offer => offer.crop)
+  expect offered.size == 6 and offered[5] == barley and offered.count(crop => crop == barley) == 2
 }

@@ -1,0 +1,86 @@
+// The search's picture of what comes before and after each cell on its land. It keeps the length of
+// each run up to date, so that trying a crop looks only at the seasons beside it.
+import arrays
+import ./farm { Cell, Farm, Way }
+import ./runs
+
+// The season before is side 0, and the one after is side 1.
+const ways: [Way; 2] = [-1, 1]
+
+// Crops are numbered by their position in the rulebook.
+type Plot {
+  crop: Size?,
+  sides: [List<Size>; 2],
+  // On each side, the seasons in a row that have its crop. It's kept only for a crop with a limit.
+  runs: [Int; 2],
+}
+
+pub type Plots { plots: List<Plot>, limits: List<Int?> }
+
+// The first plots are the `open` cells. The rest are those that are planted, in the plan or in the
+// season at either end of it.
+pub fn Plots.new(farm: Farm, open: [Cell]) -> Plots {
+  var cells = Set.of(open)
+  for field, details in farm.fields {
+    for year, _ in details.seasons {
+      if farm.plan_start - 1 <= year <= farm.plan_end() + 1 { cells.add(Cell { field, year }) }
+    }
+  }
+
+  crops = farm.rules.crops
+  Plots {
+    limits: crops.map((_, crop) => crop.max_run.map(years => Int(years))),
+    plots: cells.map(cell => {
+      crop = farm.planting_at(cell)?.crop
+      Plot {
+        crop: if crop is some(id) { crops.position(id) } else { none },
+        sides: arrays.map(
+          ways,
+          way => farm.adjoining(cell, way).filter_map(next => cells.position(next)),
+        ),
+        runs: arrays.map(ways, way => if crop is some(id) {
+          runs.years_beside(farm, cell, id, way)
+        } else {
+          0
+        }),
+      }
+    }),
+  }
+}
+
+fn Plots.years_beside(self, at: Size, crop: Size, side: Size) -> Int {
+  var years = 0
+  for next in @plots[at].sides[side] {
+    if @plots[next].crop == crop { years = max(years, 1 + @plots[next].runs[side]) }
+  }
+
+  years
+}
+
+// Returns how many stretches of one year more than its limit the crop would complete in this plot.
+pub fn Plots.overruns(self, at: Size, crop: Size) -> Int {
+  limit = @limits[crop] else return 0
+  (before, after) = (@years_beside(at, crop, 0), @years_beside(at, crop, 1))
+  max(min(before, limit) + 1 + min(after, limit) - limit, 0)
+}
+
+pub fn Plots.set(edit self, at: Size, crop: Size?) {
+  had = replace(edit @plots[at].crop, crop)
+  for side in 0..2 {
+    if had is some(was) and @limits[was] is not none { @pass_on(at, was, side) }
+    if crop is some(now) and @limits[now] is not none {
+      @plots[at].runs[side] = @years_beside(at, now, side)
+      @pass_on(at, now, side)
+    }
+  }
+}
+
+// Counts again for the plots with that crop that have this one on that side, and so on.
+fn Plots.pass_on(edit self, at: Size, crop: Size, side: Size) {
+  for index in 0..@plots[at].sides[1 - side].size {
+    next = @plots[at].sides[1 - side][index]
+    if @plots[next].crop != crop { continue }
+    years = @years_beside(next, crop, side)
+    if replace(edit @plots[next].runs[side], years) != years { @pass_on(next, crop, side) }
+  }
+}
