@@ -7,6 +7,7 @@ import ./farm { Cell, Farm, FieldId }
 import ./field_names { FieldNames, heir_mark }
 import ./margins
 import ./rotation { Influence }
+import ./runs
 import ./styles
 import ./totals { Acreage, Dollars }
 import ./units { Acres, Year, acres_text }
@@ -162,6 +163,7 @@ fn is_ruled_out_by_cursor(app: App, cell: Cell, crop: CropId) -> Bool {
   relation = rotation.relation(app.farm, cell, cursor) else return false
   other = Influence { cell: cursor, crop: chosen.crop, relation }
   rotation.broken_rule(app.farm.rules, cell, crop, other) is not none
+    or (relation is :same_land and runs.is_in_long_run(app.farm, cell, crop, cursor))
 }
 
 fn draw_totals(edit frame: Frame, farm: Farm, columns: Columns, top: Int, crop_rows: Int) {

@@ -1,6 +1,7 @@
 // Checks a crop in a cell against the family's rules, and everything else that's planted.
 import ./crops { CropId, Rulebook }
 import ./farm { Cell, Farm, FieldId }
+import ./runs { Span }
 
 pub type Rule = waiting_period | succession | neighbors
 
@@ -11,7 +12,10 @@ pub type Relation = same_land | next_door
 pub data Influence { cell: Cell, crop: CropId, relation: Relation }
 
 // A rule that would be broken, and the other crop that it would be broken with.
-pub data Objection { rule: Rule, cell: Cell, crop: CropId }
+pub data Clash { rule: Rule, cell: Cell, crop: CropId }
+
+// A reason not to grow a crop in a cell.
+pub type Objection = clash(Clash) | long_run(Span)
 
 // The rules as SPEC.md words them, for the claims.
 
@@ -148,17 +152,19 @@ pub fn objections(farm: Farm, cell: Cell, crop: CropId) -> List<Objection> {
 
   claim result.is_empty() == fits(farm, cell, crop)
   claim every objection in result {
-    farm.planting_at(objection.cell)?.crop == objection.crop
-      and clashes(farm, cell, crop, objection.cell, objection.crop)
+    if objection is :clash(other) {
+      farm.planting_at(other.cell)?.crop == other.crop
+        and clashes(farm, cell, crop, other.cell, other.crop)
+    }
   }
 
-  influences(farm, cell).filter_map(other => {
-    Objection {
-      rule: try broken_rule(farm.rules, cell, crop, other),
-      cell: other.cell,
-      crop: other.crop,
-    }
+  var found = influences(farm, cell).filter_map(other => {
+    rule = try broken_rule(farm.rules, cell, crop, other)
+    Objection.clash(Clash { rule, cell: other.cell, crop: other.crop })
   })
+
+  if runs.long_run(farm, cell, crop) is some(span) { found.push(:long_run(span)) }
+  found
 }
 
 // Returns the crops that would break a rule in this cell, which the table shades.
@@ -176,6 +182,7 @@ fn breaks_any_rule(farm: Farm, cell: Cell, crop: CropId, others: [Influence]) ->
   claim result == not fits(farm, cell, crop)
 
   others.any(other => broken_rule(farm.rules, cell, crop, other) is not none)
+    or runs.long_run(farm, cell, crop) is not none
 }
 
 // The cell isn't history, and its crop breaks a rule.

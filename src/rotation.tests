@@ -1,3 +1,4 @@
+import ./east_west
 import ./fixtures { at, barley, canola, creek, mustard, north, peas, small_farm, south, wheat }
 import ./units { Acres, FieldAcres, Year }
 
@@ -9,7 +10,7 @@ test "a waiting period counts the whole family, and the years before the plan" {
   expect ruled_out(farm, at(creek, 2029)) == [canola]
   expect ruled_out(farm, at(creek, 2030)).is_empty()
   expect objections(farm, at(creek, 2029), canola)
-    == [Objection { rule: :waiting_period, cell: at(creek, 2026), crop: mustard }]
+    == [:clash(Clash { rule: :waiting_period, cell: at(creek, 2026), crop: mustard })]
 }
 
 test "a crop with no waiting period may follow itself, and still holds off its family" {
@@ -22,7 +23,8 @@ test "a later choice rules out earlier ones too" {
   var farm = small_farm()
   farm.plant(at(creek, 2030), peas)
   expect ruled_out(farm, at(creek, 2029)) == [canola, peas]
-  expect objections(farm, at(creek, 2029), canola).map(found => found.rule) == [:succession]
+  expect objections(farm, at(creek, 2029), canola)
+    == [:clash(Clash { rule: :succession, cell: at(creek, 2030), crop: peas })]
   expect ruled_out(farm, at(creek, 2028)) == [peas]
 }
 
@@ -80,8 +82,16 @@ type Step = plant(Choice, Season, Choice) | split(Choice, Season) | join(Choice,
 const model_families = ["", "cereal", "cereal", "brassica", "brassica", "legume"]
 const model_waits = [0, 0, 1, 3, 2, 2]
 
+// With wheat in that year, the strip would have it three years running.
+fn Ground.has_three_wheats(self, strip: Int, year: Int) -> Bool {
+  [(-2, -1), (-1, 1), (1, 2)].any(((a, b)) => {
+    @grown.get((strip, year + a)) == 1 and @grown.get((strip, year + b)) == 1
+  })
+}
+
 fn Ground.forbids(self, cell: Cell, crop: Int) -> Bool {
   ours = @strips[cell.field]
+  if crop == 1 and ours.any(strip => @has_three_wheats(strip, cell.year)) { return true }
   @grown.any(((strip, year), other) => {
     (first, second) = if year < cell.year { (other, crop) } else { (crop, other) }
     gap = (year - cell.year).abs()
@@ -133,14 +143,19 @@ fn take_step(edit farm: Farm, edit ground: Ground, step: Step) {
   }
 }
 
-test "whatever the ground itself forbids is shaded" (steps: List<Step>) {
+test "whatever the ground itself forbids is shaded" (steps: List<Step>, wheat_first: Bool) {
   var farm = small_farm(), has_split = false
+  east_west.limit(edit farm, wheat, 2)
   var ground = Ground {
     strips: Map.of_pairs([
       (north, List.filled_by(10, i => i)),
       (south, List.filled_by(6, i => 10 + i)),
       (creek, List.filled_by(4, i => 20 + i)),
     ]),
+  }
+
+  if wheat_first {
+    for year in [2025, 2027, 2028, 2030] { take_step(edit farm, edit ground, :plant(1, year, 0)) }
   }
 
   for step in steps {

@@ -35,3 +35,18 @@ pub fn long_run(farm: Farm, cell: Cell, crop: CropId) -> Span? {
   if before + 1 + after <= limit { return none }
   Span { first: cell.year - before, last: cell.year + after }
 }
+
+// Returns whether `other` has the crop, and is in a run that the crop would make too long in
+// `cell`.
+pub fn is_in_long_run(farm: Farm, cell: Cell, crop: CropId, other: Cell) -> Bool {
+  require farm.rules.crops.has(crop), other.year != cell.year
+
+  limit = farm.rules.crops[crop].max_run else return false
+  way: Way = if other.year < cell.year { -1 } else { 1 }
+  apart = (other.year - cell.year).abs()
+  var reached = Set.of([cell])
+  for _ in 0..apart { reached = next_with_crop(farm, reached, crop, way) }
+  reached.has(other)
+    and years_beside(farm, cell, crop, -way) + 1 + apart + years_beside(farm, other, crop, way)
+      > limit
+}

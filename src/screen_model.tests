@@ -3,7 +3,7 @@
 import big { Integer }
 import ./crops { Crop, CropId, Harvest }
 import ./desk { Desk }
-import ./drawn { Changes, Planted, farm_after }
+import ./drawn { Changes, Planted, Wheatland, farm_after }
 import ./farm { Cell, Farm, Field, FieldId }
 import ./fixtures { at }
 import ./margins
@@ -24,7 +24,26 @@ fn comes_too_soon(farm: Farm, earlier: CropId, later: CropId, years: Int) -> Boo
     or (years == 1 and farm.rules.never_follow.has((earlier, later)))
 }
 
+// The most seasons in a row that have the crop on that land, going back from the cell or on from
+// it.
+fn run_from(farm: Farm, cell: Cell, crop: CropId, way: Int) -> Int {
+  var longest = 0
+  for id, field in farm.fields {
+    (earlier, later) = if way < 0 { (id, cell.field) } else { (cell.field, id) }
+    if field.seasons.get(cell.year + way)?.crop == crop and is_made_from(farm, later, earlier) {
+      longest = max(longest, 1 + run_from(farm, at(id, cell.year + way), crop, way))
+    }
+  }
+
+  longest
+}
+
 fn is_forbidden(farm: Farm, cell: Cell, crop: CropId) -> Bool {
+  if farm.rules.crops[crop].max_run is some(limit)
+      and run_from(farm, cell, crop, -1) + 1 + run_from(farm, cell, crop, 1) > limit {
+    return true
+  }
+
   farm.fields.any((id, field) => field.seasons.any((year, other) => {
     if year < cell.year {
       is_made_from(farm, cell.field, id)
@@ -90,7 +109,15 @@ fn total_in(screen: Str, title: Str, year: Int) -> Text {
 }
 
 test "each cell is shaded and marked as the rules say" (changes: Changes) {
-  farm = farm_after(changes)
+  check_cells(farm_after(changes))
+}
+
+test "each run that's too long is shaded, marked and counted" (start: Wheatland) {
+  check_cells(start.farm())
+  check_count(start.farm())
+}
+
+fn check_cells(farm: Farm) {
   screen = wide_desk(farm).press("")
   for row, id in farm.listed_fields() {
     for year in farm.plan_start..farm.plan_start + 6 {
@@ -100,10 +127,13 @@ test "each cell is shaded and marked as the rules say" (changes: Changes) {
 }
 
 test "the title counts the crops that break a rule, and ! visits each in turn" (changes: Changes) {
-  farm = farm_after(changes)
+  check_count(farm_after(changes))
+}
+
+fn check_count(farm: Farm) {
   var broken = List<Cell>()
   for id in farm.listed_fields() {
-    for year in farm.plan_start..=2030 {
+    for year in farm.plan_start..=2034 {
       if farm.fields[id].seasons.get(year) is some(planting)
           and is_forbidden(farm, at(id, year), planting.crop) {
         broken.push(at(id, year))

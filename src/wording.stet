@@ -1,9 +1,10 @@
 // The sentences that describe the farm, on the screen and on paper.
 import unicode
-import ./crops { CropId, Harvest, Rulebook }
+import ./crops { Crop, CropId, Harvest, Rulebook }
 import ./farm { Cell, Farm, FieldId }
 import ./margins
-import ./rotation { Objection }
+import ./rotation { Clash, Objection }
+import ./runs { Span }
 import ./totals { Dollars, dollars_text }
 import ./units { Year, acres_text }
 
@@ -89,8 +90,20 @@ fn from_crops_before(farm: Farm, cell: Cell, crop: CropId) -> Text {
   " ({totals.gain_text(added)} after {listed(names)})"
 }
 
-// Gives the rule that the crop breaks in this cell, and the other crop that it breaks it with.
+// Gives the rule that the crop breaks in this cell, and the other crop or the run that breaks it.
 pub fn objection(farm: Farm, cell: Cell, crop: CropId, found: Objection) -> Text {
+  match found {
+    :clash(other) => clash(farm, cell, crop, other)
+    :long_run(span) => long_run(farm.rules.crops[crop], span)
+  }
+}
+
+fn long_run(crop: Crop, span: Span) -> Text {
+  limit = crop.max_run else panic("only a crop with a limit has too long a run")
+  "{crop.name} may run {limit.with_noun("year", "years")} in a row: this run is from {span.first} to {span.last}."
+}
+
+fn clash(farm: Farm, cell: Cell, crop: CropId, found: Clash) -> Text {
   (ours, theirs) = (farm.rules.crops[crop], farm.rules.crops[found.crop])
   (earlier, later) = if found.cell.year < cell.year { (theirs, ours) } else { (ours, theirs) }
   rule = match found.rule {
