@@ -1,7 +1,7 @@
 // A made-up wheat farm, for trying the program.
 import ./crops { Crop, CropId, Harvest }
 import ./farm { Cell, Farm, FieldId, PlanStart }
-import ./units { FieldAcres }
+import ./units { FieldAcres, Margin }
 
 const sample_crops = [
   Crop {
@@ -11,6 +11,7 @@ const sample_crops = [
     need: 440,
     margin: 210,
     harvest: Harvest { first: 29, last: 32 },
+    max_run: 2,
   },
   Crop {
     name: "Barley",
@@ -57,6 +58,17 @@ const sample_crops = [
   Crop { name: "Fallow", key: 'F', family: "fallow", wait: 1, margin: -40 },
 ]
 
+// Each is the earlier crop's key, the later one's, and what that gains on an acre.
+const sample_amounts: List<(Char, Char, Margin)> = [
+  ('P', 'W', 45),
+  ('L', 'W', 35),
+  ('C', 'W', 25),
+  ('M', 'W', 20),
+  ('F', 'W', 60),
+  ('W', 'W', -40),
+  ('W', 'B', -20),
+]
+
 // Each has its crops' keys, from three years before the plan. One that's in the plan is sown.
 const sample_fields: List<(Text, FieldAcres, Text)> = [
   ("Home", 160, "WPWC"),
@@ -85,6 +97,10 @@ pub fn sample_farm(plan_start: PlanStart) -> Farm {
 
   for (a, b) in [('C', 'M'), ('P', 'L')] {
     farm.set_may_be_neighbors(crop_id(farm, a), crop_id(farm, b), false)
+  }
+
+  for (earlier, later, amount) in sample_amounts {
+    farm.set_amount(crop_id(farm, earlier), crop_id(farm, later), amount)
   }
 
   for (name, acres, keys) in sample_fields {
