@@ -10,13 +10,13 @@ pub data Earnings { own: Dollars = 0, added: Dollars = 0 }
 
 // Each of those cells had `part / whole` of a field's land. The numbers grow with each join in a
 // season, and a margin is rounded only once, so they have no limit.
-pub data Shares { parts: List<(Cell, Nat)>, whole: Nat }
+type Shares { parts: List<(Cell, Nat)>, whole: Nat }
 
 pub fn Earnings.margin(self) -> Dollars { @own + @added }
 
 // Returns how the cell's land was divided in the season before. A field that a split or a join made
 // has its sources' land in proportion to their acres, and they may be new in that season too.
-pub fn land_before(farm: Farm, cell: Cell) -> Shares {
+fn land_before(farm: Farm, cell: Cell) -> Shares {
   var whole = Nat.from_u64(1)
   year = Year.of(cell.year - 1) else return Shares { parts: [], whole }
   var parts = Map.of_pairs([(cell.field, whole)])
@@ -38,6 +38,19 @@ pub fn land_before(farm: Farm, cell: Cell) -> Shares {
   }
 
   Shares { parts: parts.map((field, part) => (Cell { field, year }, part)), whole }
+}
+
+// Returns each of those shares to the nearest hundredth of an acre, which is enough for the search.
+pub fn areas_before(farm: Farm, cell: Cell) -> List<(Cell, Int)> {
+  land = land_before(farm, cell)
+  area = farm.fields[cell.field].acres.units
+  land.parts.map(((earlier, part)) => (earlier, land.over_whole(part.to_integer().mul_int(area))))
+}
+
+fn Shares.over_whole(self, weighted: Integer) -> Int {
+  rounded =
+    weighted.div_rounded(@whole.to_integer(), :half_even) else panic("a field has some acres")
+  rounded.to_int() else panic("a field's acres and its margin are limited")
 }
 
 // Returns the fields of the cell's land that begin in its season, each before its sources.
@@ -84,10 +97,7 @@ fn first_season_margin(farm: Farm, cell: Cell, crop: CropId) -> Dollars {
     weighted = weighted.add(part.to_integer().mul_int(an_acre))
   }
 
-  exact = weighted.mul_int(farm.fields[cell.field].acres.units)
-  cents =
-    exact.div_rounded(land.whole.to_integer(), :half_even) else panic("a field has some acres")
-  Dollars.units(cents.to_int() else panic("it's at most $200,000 an acre"))
+  Dollars.units(land.over_whole(weighted.mul_int(farm.fields[cell.field].acres.units)))
 }
 
 // Returns the crops on the cell's land in the season before that have an amount for this one.

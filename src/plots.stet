@@ -1,21 +1,30 @@
-// The search's picture of what comes before and after each cell on its land. It keeps the length of
-// each run up to date, so that trying a crop looks only at the seasons beside it.
+// The search's picture of what comes before and after each cell on its land, for runs and amounts.
+// It keeps each run's length up to date, so that trying a crop looks only at the seasons beside it.
 import arrays
 import ./farm { Cell, Farm, Way }
+import ./margins
 import ./runs
+import ./units { Margin }
 
 // The season before is side 0, and the one after is side 1.
 const ways: [Way; 2] = [-1, 1]
 
+// Another plot, and the hundredths of an acre that it shares with this one.
+type Link { plot: Size, area: Int }
+
 // Crops are numbered by their position in the rulebook.
 type Plot {
-  crop: Size?,
-  sides: [List<Size>; 2],
+  crop: Size? = none,
+  sides: [List<Link>; 2] = [[], []],
   // On each side, the seasons in a row that have its crop. It's kept only for a crop with a limit.
-  runs: [Int; 2],
+  runs: [Int; 2] = [0, 0],
 }
 
-pub type Plots { plots: List<Plot>, limits: List<Int?> }
+pub type Plots {
+  plots: List<Plot>,
+  limits: List<Int?>,
+  amounts: List<List<Margin>>,  // By the earlier crop, then the later.
+}
 
 // The first plots are the `open` cells. The rest are those that are planted, in the plan or in the
 // season at either end of it.
@@ -28,30 +37,48 @@ pub fn Plots.new(farm: Farm, open: [Cell]) -> Plots {
   }
 
   crops = farm.rules.crops
-  Plots {
-    limits: crops.map((_, crop) => crop.max_run.map(years => Int(years))),
-    plots: cells.map(cell => {
-      crop = farm.planting_at(cell)?.crop
-      Plot {
-        crop: if crop is some(id) { crops.position(id) } else { none },
-        sides: arrays.map(
-          ways,
-          way => farm.adjoining(cell, way).filter_map(next => cells.position(next)),
-        ),
-        runs: arrays.map(ways, way => if crop is some(id) {
-          runs.years_beside(farm, cell, id, way)
-        } else {
-          0
-        }),
-      }
-    }),
+  var plots = cells.map(cell => {
+    crop = farm.planting_at(cell)?.crop else return Plot {}
+    Plot {
+      crop: crops.position(crop),
+      runs: arrays.map(ways, way => runs.years_beside(farm, cell, crop, way)),
+    }
+  })
+
+  for later, cell in cells.keys() {
+    for (before, area) in margins.areas_before(farm, cell) {
+      earlier = cells.position(before) else continue
+      plots[later].sides[0].push(Link { plot: earlier, area })
+      plots[earlier].sides[1].push(Link { plot: later, area })
+    }
   }
+
+  Plots {
+    plots,
+    limits: crops.map((_, crop) => crop.max_run.map(years => Int(years))),
+    amounts: crops.map((earlier, _) => crops.map((later, _) => farm.rules.amount(earlier, later))),
+  }
+}
+
+// Returns the cents that the crop gains in this plot from the season before, and adds to the next.
+pub fn Plots.added(self, at: Size, crop: Size) -> Int {
+  var cents = 0
+  for link in @plots[at].sides[0] {
+    if @plots[link.plot].crop is some(earlier) { cents += link.area * @amounts[earlier][crop] }
+  }
+
+  for link in @plots[at].sides[1] {
+    if @plots[link.plot].crop is some(later) { cents += link.area * @amounts[crop][later] }
+  }
+
+  cents
 }
 
 fn Plots.years_beside(self, at: Size, crop: Size, side: Size) -> Int {
   var years = 0
-  for next in @plots[at].sides[side] {
-    if @plots[next].crop == crop { years = max(years, 1 + @plots[next].runs[side]) }
+  for link in @plots[at].sides[side] {
+    next = @plots[link.plot]
+    if next.crop == crop { years = max(years, 1 + next.runs[side]) }
   }
 
   years
@@ -78,7 +105,7 @@ pub fn Plots.set(edit self, at: Size, crop: Size?) {
 // Counts again for the plots with that crop that have this one on that side, and so on.
 fn Plots.pass_on(edit self, at: Size, crop: Size, side: Size) {
   for index in 0..@plots[at].sides[1 - side].size {
-    next = @plots[at].sides[1 - side][index]
+    next = @plots[at].sides[1 - side][index].plot
     if @plots[next].crop != crop { continue }
     years = @years_beside(next, crop, side)
     if replace(edit @plots[next].runs[side], years) != years { @pass_on(next, crop, side) }

@@ -89,7 +89,7 @@ pub fn broken_rule(rules: Rulebook, cell: Cell, crop: CropId, other: Influence) 
 }
 
 // Returns the fields that share land with this one, or border it.
-fn related_fields(farm: Farm, field: FieldId) -> List<FieldId> {
+pub fn related_fields(farm: Farm, field: FieldId) -> List<FieldId> {
   farm.fields.keys().filter(other => {
     farm.holds_land_of(field, other)
       or farm.holds_land_of(other, field)

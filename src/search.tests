@@ -1,9 +1,11 @@
 import ./crops { Crop }
 import ./drawn { Wheatland }
+import ./east_west { east_and_west, west }
 import ./fixtures { at, canola, creek, mustard, north, peas, small_farm, south, wheat }
+import ./margins
 import ./runs
 import ./sample { sample_farm }
-import ./units { FieldAcres, NeededAcres }
+import ./units { Acres, FieldAcres, NeededAcres }
 
 fn with_offers_taken(take farm: Farm, effort: Size) -> Farm {
   offers.take_offers(edit farm, find_offers(farm, effort))
@@ -27,10 +29,13 @@ fn misses(farm: Farm) -> List<(Text, Int, Acres)> {
 }
 
 // An exhaustive search showed that such a plan exists.
-test "the sample farm gets a full plan that's close to its needs" {
+test "the sample farm gets a full plan that's close to its needs, with a good margin" {
   farm = with_offers_taken(sample_farm(2027), steps_for_each_cell)
   for year in 2027..=2032 { expect totals.acreage(farm, year).empty == 0 }
-  expect misses(farm) == []
+  expect misses(farm) == [] and rotation.clashing_cells(farm).is_empty()
+
+  // The best that's known is $1,139,300.
+  expect plan_margin(farm) >= 1_125_000
 }
 
 test "it finds the one kind of rotation that meets every need" {
@@ -97,19 +102,84 @@ test "every offer can be taken, and a cell is left empty only if nothing fits" (
   }
 }
 
+// Through the season after the plan, which the last offers can add to.
+fn plan_margin(farm: Farm) -> totals.Dollars {
+  List.filled_by(7, year => margins.year_earnings(farm, farm.plan_start + year).margin()).sum()
+}
+
 // An earlier search offered a fallow where mustard fitted.
-test "among the crops with no need, no offer could simply be changed for a better margin" {
+test "no offer for the sample could simply be changed for a better margin, with the needs still met" {
   offered = find_offers(sample_farm(2027))
   var farm = sample_farm(2027)
   offers.take_offers(edit farm, offered)
   for offer in offered {
-    crop = farm.rules.crops[offer.crop]
-    for id, other in farm.rules.crops {
-      if crop.need is none and other.need is none and other.margin > crop.margin {
+    for id, _ in farm.rules.crops {
+      var other = copy farm
+      other.plant(offer.cell, id)
+      if plan_margin(other) > plan_margin(farm) and misses(other).is_empty() {
         expect rotation.ruled_out(farm, offer.cell).has(id)
       }
     }
   }
+}
+
+test "an offer counts what it does to a crop that was entered, after the needs and the limit" {
+  var farm = east_and_west()
+  farm.plant(at(west, 2028), wheat)
+  farm.set_sown(at(west, 2028), true)
+  offered = find_offers(farm, 500)
+  expect offered.has(Offer { cell: at(west, 2027), crop: east_west.peas })
+
+  farm.replace_crop(wheat, Crop { ..farm.rules.crops[wheat], need: 60 })
+  expect find_offers(farm, 500).has(Offer { cell: at(west, 2027), crop: wheat })
+  east_west.limit(edit farm, wheat, 2)
+  expect find_offers(farm, 500).has(Offer { cell: at(west, 2027), crop: east_west.peas })
+}
+
+test "within a tenth of a need margin decides, and beyond it no margin is enough" {
+  (acres, gets_more) = each((FieldAcres(10), true), (FieldAcres(10.01), false))
+  var farm = Farm.new(2027)
+  margin = each(1, 100_000)
+  rich = farm.add_crop(Crop { name: "Beets", key: 'B', family: "beet", need: 100, margin })
+  _ = farm.add_crop(Crop { name: "Oats", key: 'O', family: "cereal" })
+  _ = farm.add_field("Large", 100)
+  _ = farm.add_field("Small", acres)
+  filled = with_offers_taken(farm, 200)
+  for year in 2027..=2032 {
+    expect totals.acreage(filled, year).of_crop(rich) == if gets_more { 110 } else { 100 }
+  }
+}
+
+// Returns the best margin of any full plan that keeps the rules and meets the needs.
+fn best_margin(farm: Farm, open: [Cell]) -> totals.Dollars? {
+  cell = open.first() else return if misses(farm).is_empty() { plan_margin(farm) } else { none }
+  ruled_out = rotation.ruled_out(farm, cell)
+  farm.rules.crops.keys()
+    .filter(crop => not ruled_out.has(crop))
+    .filter_map(crop => {
+      var tried = copy farm
+      tried.plant(cell, crop) catch _ { panic("the cell is open") }
+      best_margin(tried, open[1..])
+    })
+    .max()
+}
+
+test "for a few cells around a split and a join, the offers are the best plan that there is" {
+  var rng = random.new(u64(each(0..30))), farm = east_and_west()
+  (top, bottom) = farm.split(at(east_west.east, 2028), "Top", 35, "Bottom")
+  joined = farm.join(at(top, 2029), west, "Big")
+  ids = farm.rules.crops.keys()
+  for earlier in ids {
+    for later in ids { farm.set_amount(earlier, later, rng.below(400) - 200) }
+    east_west.limit(edit farm, earlier, 1 + rng.below(4))
+  }
+
+  for field in [joined, bottom] {
+    for year in 2030..=2033 { farm.plant(at(field, year), ids[rng.below(3)]) }
+  }
+
+  best = best_margin(farm, offers.open_cells(farm)) else panic("these farms can be filled")
+  expect plan_margin(with_offers_taken(farm, 500)) == best
 }
 
 // Each of the crops stays away until the others have had their turn.

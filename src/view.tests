@@ -1,5 +1,6 @@
 import json
 import ./desk { Desk, ctrl_r, delete, down, escape, left, right, row, up }
+import ./east_west { east_and_west, west }
 import ./fixtures { at, barley, canola, creek, mustard, north, peas, small_farm, south, wheat }
 import ./offers
 import ./sheets
@@ -29,6 +30,18 @@ test "one offer is taken, and then the rest, around what's sown and chosen" {
   expect farm.planting_at(at(north, 2027))?.crop == barley and farm.is_sown(at(north, 2027))
   expect farm.planting_at(at(south, 2027))?.crop == mustard
   expect desk.press("o").contains("The plan has no empty cells.")
+}
+
+test "the totals count what the offers on show do for a crop that's sown" {
+  var farm = east_and_west()
+  farm.remove_field(east_west.east)
+  farm.plant(at(west, 2028), wheat)
+  farm.set_sown(at(west, 2028), true)
+  var desk = Desk(farm)
+  screen = desk.press("o")
+  expect row(screen, "West").starts_with("West 60 Wheat ?Peas •Wheat")
+  expect row(screen, "Margin").starts_with("Margin $12,000 $7,200 $14,700")
+  expect desk.press("{right}y").contains("+$2,700 of that margin")
 }
 
 test "any other change withdraws the offers" {
