@@ -1,7 +1,7 @@
 // The state of the interface, and what the user can do to it. It knows nothing about the screen.
 import ./crops { CropId }
 import ./farm { Cell, Farm, FieldId, PlanStart, Refusal }
-import ./offers { Offer, adds_no_clash, keeps_choices }
+import ./offers { Offer, adds_no_clash, adds_no_long_run, keeps_choices }
 import ./rotation
 import ./search
 import ./totals { farm_size }
@@ -257,6 +257,7 @@ pub fn App.toggle_offers(edit self) {
 
 pub fn App.take_offer(edit self, cell: Cell) {
   claim keeps_choices(old @farm, @farm) and adds_no_clash(old @farm, @farm)
+  claim adds_no_long_run(old @farm, @farm)
   claim @farm.differs_only_in_seasons(old @farm)
 
   offer = @offer_at(cell) else return @warn("There's no offer for this cell.")
@@ -268,6 +269,7 @@ pub fn App.take_offer(edit self, cell: Cell) {
 
 pub fn App.take_every_offer(edit self) {
   claim keeps_choices(old @farm, @farm) and adds_no_clash(old @farm, @farm)
+  claim adds_no_long_run(old @farm, @farm)
   claim @farm.differs_only_in_seasons(old @farm)
 
   proposal = @proposal.take() else return @warn("Press o for offers first.")
@@ -277,6 +279,7 @@ pub fn App.take_every_offer(edit self) {
 
 fn with_offers(take farm: Farm, taken: [Offer]) -> Farm {
   claim keeps_choices(old farm, result) and adds_no_clash(old farm, result)
+  claim adds_no_long_run(old farm, result)
   claim result.differs_only_in_seasons(old farm)
 
   offers.take_offers(edit farm, taken) catch _ { panic("the search's offers all fit together") }

@@ -327,7 +327,10 @@ pub fn Farm.is_same_land(self, a: FieldId, b: FieldId) -> Bool {
 
 // Returns the cells that have any of this one's land in the season before, or the one after.
 pub fn Farm.adjoining(self, cell: Cell, way: Way) -> List<Cell> {
+  claim every next: Cell { result.has(next) == @adjoins(cell, next, way) }
+
   year = Year.of(cell.year + way) else return []
+  proof ancestors_end_first(@fields)
   if not @has_cell(cell) { return [] }
   if @has_cell(Cell { ..cell, year }) { return [Cell { ..cell, year }] }
   @fields.keys()

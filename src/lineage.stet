@@ -93,3 +93,12 @@ pub spec fn Farm.touches(self, a: FieldId, b: FieldId) -> Bool { has_border(@bor
 spec fn has_border(borders: Borders, a: FieldId, b: FieldId) -> Bool {
   a != b and (borders.has((a, b)) or borders.has((b, a)))
 }
+
+// Both are farmed, on some of the same land, and `next` is that many seasons after `cell`.
+pub spec fn Farm.adjoins(self, cell: Cell, next: Cell, seasons: Int) -> Bool {
+  opaque
+  next.year == cell.year + seasons
+    and @has_cell(cell)
+    and @has_cell(next)
+    and (@comes_from(cell.field, next.field) or @comes_from(next.field, cell.field))
+}

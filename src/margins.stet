@@ -12,7 +12,11 @@ pub data Earnings { own: Dollars = 0, added: Dollars = 0 }
 // season, and a margin is rounded only once, so they have no limit.
 type Shares { parts: List<(Cell, Nat)>, whole: Nat }
 
-pub fn Earnings.margin(self) -> Dollars { @own + @added }
+pub fn Earnings.margin(self) -> Dollars {
+  claim result.units == @own.units + @added.units
+
+  @own + @added
+}
 
 // Returns how the cell's land was divided in the season before. A field that a split or a join made
 // has its sources' land in proportion to their acres, and they may be new in that season too.
@@ -69,6 +73,14 @@ fn quotient(number: Nat, divisor: Nat) -> Nat {
   number.div_rem(divisor)?.quotient else panic("a field has some acres")
 }
 
+// In cents: the field's acres, times the amount for what it had in the season before.
+spec fn added_on_own_land(farm: Farm, cell: Cell, crop: CropId) -> Int {
+  field = farm.fields.get(cell.field) else return 0
+  if cell.year == 1 { return 0 }
+  before = field.seasons.get(cell.year - 1) else return 0
+  field.acres.units * (farm.rules.amounts.get((before.crop, crop)) else 0)
+}
+
 fn amount_after(farm: Farm, earlier: Cell, crop: CropId) -> Int {
   if farm.planting_at(earlier) is some(before) { farm.rules.amount(before.crop, crop) } else { 0 }
 }
@@ -76,6 +88,11 @@ fn amount_after(farm: Farm, earlier: Cell, crop: CropId) -> Int {
 // Returns what the crop would earn in that cell, whatever the cell holds now.
 pub fn earnings(farm: Farm, cell: Cell, crop: CropId) -> Earnings {
   require farm.fields.has(cell.field), farm.rules.crops.has(crop)
+
+  claim result.own.units == farm.fields[cell.field].acres.units * farm.rules.crops[crop].margin
+  claim if farm.fields[cell.field].since != cell.year {
+    result.added.units == added_on_own_land(farm, cell, crop)
+  }
 
   field = farm.fields[cell.field]
   own = Dollars.units(field.acres.units * farm.rules.crops[crop].margin)
@@ -121,15 +138,31 @@ pub fn added_to_next_season(take farm: Farm, cell: Cell, crop: CropId) -> Dollar
   }
 }
 
-// Returns what all the fields earn in that year, or with a crop, just those that have it.
-pub fn year_earnings(farm: Farm, year: Year, only: CropId? = none) -> Earnings {
-  var total = Earnings {}
-  for id, field in farm.fields {
-    if field.seasons.get(year) is some(planting) and (only is none or only == planting.crop) {
-      earned = earnings(farm, Cell { field: id, year }, planting.crop)
-      total = Earnings { own: total.own + earned.own, added: total.added + earned.added }
-    }
+// What the field earns in that year, or with a crop, what it earns if that's the one that it has.
+fn field_earnings(farm: Farm, id: FieldId, year: Year, only: CropId?) -> Earnings {
+  claim if farm.fields.get(id)?.seasons.get(year) is some(grown)
+      and (only else grown.crop) == grown.crop {
+    result == earnings(farm, Cell { field: id, year }, grown.crop)
+  } else {
+    result.own == 0 and result.added == 0
   }
 
-  total
+  cell = Cell { field: id, year }
+  planting = farm.planting_at(cell) else return Earnings {}
+  if only is none or only == planting.crop {
+    earnings(farm, cell, planting.crop)
+  } else {
+    Earnings {}
+  }
+}
+
+// Returns what all the fields earn in that year, or with a crop, just those that have it.
+pub fn year_earnings(farm: Farm, year: Year, only: CropId? = none) -> Earnings {
+  // Each field is counted once.
+  spec ids = farm.fields.keys()
+  claim result.own.units == ids.sum(id => field_earnings(farm, id, year, only).own.units)
+  claim result.added.units == ids.sum(id => field_earnings(farm, id, year, only).added.units)
+
+  earned = farm.fields.keys().map(id => field_earnings(farm, id, year, only))
+  Earnings { own: earned.sum(each => each.own), added: earned.sum(each => each.added) }
 }

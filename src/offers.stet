@@ -3,6 +3,7 @@
 import ./crops { CropId }
 import ./farm { Cell, Farm }
 import ./rotation { clashes, fits }
+import ./runs { is_too_long }
 
 pub data Offer { cell: Cell, crop: CropId }
 
@@ -28,6 +29,22 @@ pub spec fn adds_no_clash(before: Farm, after: Farm) -> Bool {
       }
     }
   }
+}
+
+// If a crop runs too long on any land, the family had planted every season of that run.
+pub spec fn adds_no_long_run(before: Farm, after: Farm) -> Bool {
+  opaque
+  every run: List<Cell> {
+    every crop: CropId {
+      if is_too_long(before, run, crop) and grows_throughout(after, run, crop) {
+        grows_throughout(before, run, crop)
+      }
+    }
+  }
+}
+
+spec fn grows_throughout(farm: Farm, run: [Cell], crop: CropId) -> Bool {
+  every cell in run { farm.planting_at(cell)?.crop == crop }
 }
 
 // Returns whether this is an empty cell of the plan, which is the only kind that gets an offer.
@@ -57,6 +74,7 @@ pub fn take_offer(edit farm: Farm, offer: Offer) {
   claim if succeeds { farm.planting_at(offer.cell)?.crop == offer.crop }
   claim keeps_choices(old farm, farm)
   claim adds_no_clash(old farm, farm)
+  claim adds_no_long_run(old farm, farm)
   claim farm.differs_only_in_seasons(old farm)
 
   if not is_open(farm, offer.cell)
@@ -65,6 +83,7 @@ pub fn take_offer(edit farm: Farm, offer: Offer) {
   }
 
   farm.plant(offer.cell, offer.crop) catch _ { panic("an open cell can be planted") }
+  proof one_offer_adds_no_long_run(old farm, farm, offer)
 }
 
 // If one doesn't fit, those before it stay.
@@ -75,6 +94,7 @@ pub fn take_offers(edit farm: Farm, offers: [Offer]) {
 
   claim keeps_choices(old farm, farm)
   claim adds_no_clash(old farm, farm)
+  claim adds_no_long_run(old farm, farm)
   claim farm.differs_only_in_seasons(old farm)
 
   for at, offer in offers {
@@ -84,7 +104,49 @@ pub fn take_offers(edit farm: Farm, offers: [Offer]) {
     // What each offer keeps, the whole run of them does.
     invariant keeps_choices(old farm, farm)
     invariant adds_no_clash(old farm, farm)
+    invariant adds_no_long_run(old farm, farm)
 
     take_offer(edit farm, offer)
+  }
+}
+
+proof fn one_offer_adds_no_long_run(before: Farm, after: Farm, offer: Offer) {
+  require not runs.overruns(before, offer.cell, offer.crop)
+  require after.planting_at(offer.cell)?.crop == offer.crop
+  require every cell: Cell {
+    cell == offer.cell or after.planting_at(cell) == before.planting_at(cell)
+  }
+
+  claim adds_no_long_run(before, after)
+
+  prove every run: List<Cell> {
+    every crop: CropId {
+      if is_too_long(before, run, crop) and grows_throughout(after, run, crop) {
+        not run.has(offer.cell)
+      }
+    }
+  } by {
+    if run.find(offer.cell) is some(gap) { runs.no_long_run_is_missed(before, run, gap, crop) }
+  }
+}
+
+// So what holds of each offer holds of several.
+proof fn long_runs_carry_over(first: Farm, second: Farm, third: Farm) {
+  about adds_no_long_run(first, second), adds_no_long_run(second, third)
+
+  claim if second.differs_only_in_seasons(first)
+      and adds_no_long_run(first, second)
+      and adds_no_long_run(second, third) {
+    adds_no_long_run(first, third)
+  } by {
+    prove every a: Cell {
+      every b: Cell { first.adjoins(a, b, 1) == second.adjoins(a, b, 1) }
+    }
+
+    prove every run: List<Cell> {
+      every crop: CropId {
+        is_too_long(first, run, crop) == is_too_long(second, run, crop)
+      }
+    }
   }
 }

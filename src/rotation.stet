@@ -1,7 +1,7 @@
 // Checks a crop in a cell against the family's rules, and everything else that's planted.
 import ./crops { CropId, Rulebook }
 import ./farm { Cell, Farm, FieldId }
-import ./runs { Span }
+import ./runs { Span, overruns }
 
 pub type Rule = waiting_period | succession | neighbors
 
@@ -47,7 +47,7 @@ pub spec fn clashes(farm: Farm, a: Cell, crop_a: CropId, b: Cell, crop_b: CropId
 
 // The crop in that cell would break no rule with anything that's planted, in any year.
 pub spec fn fits(farm: Farm, cell: Cell, crop: CropId) -> Bool {
-  every other: Cell {
+  not overruns(farm, cell, crop) and every other: Cell {
     if farm.planting_at(other) is some(planting) {
       not clashes(farm, cell, crop, other, planting.crop)
     }
@@ -152,9 +152,10 @@ pub fn objections(farm: Farm, cell: Cell, crop: CropId) -> List<Objection> {
 
   claim result.is_empty() == fits(farm, cell, crop)
   claim every objection in result {
-    if objection is :clash(other) {
-      farm.planting_at(other.cell)?.crop == other.crop
+    match objection {
+      :clash(other) => farm.planting_at(other.cell)?.crop == other.crop
         and clashes(farm, cell, crop, other.cell, other.crop)
+      :long_run(_) => overruns(farm, cell, crop)
     }
   }
 

@@ -184,6 +184,19 @@ proof fn all_ancestors_have_ended(fields: Fields) {
   }
 }
 
+// So no two fields with land in common are farmed in the same season.
+proof fn ancestors_end_first(fields: Fields) {
+  require remembers_all_land(fields), remembers_no_other_land(fields), begins_as_sources_end(fields)
+
+  claim every id, field in fields {
+    every older in field.ancestors {
+      fields[older].until is some(end) and field.since is some(first) and end <= first
+    }
+  } by {
+    ancestors_have_ended(fields, id, older)
+  }
+}
+
 proof fn sources_have_fewer_ancestors(fields: Fields, id: FieldId) {
   require remembers_all_land(fields), remembers_no_other_land(fields), fields.has(id)
 
