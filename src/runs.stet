@@ -56,8 +56,6 @@ pub fn years_beside(farm: Farm, cell: Cell, crop: CropId, way: Way) -> Int {
 
   var years = 0, reached = Set.of([cell])
   loop {
-    invariant years >= 0
-    invariant not reached.is_empty()
     invariant every fewer in 0..years { goes_on(farm, cell, crop, way, fewer) }
     invariant every total: Int {
       if total >= years {
@@ -144,11 +142,7 @@ proof fn run_goes_back(farm: Farm, run: [Cell], at: Int, crop: CropId, years: In
 
   claim goes_on(farm, run[at], crop, -1, years)
 
-  if years > 0 {
-    prove farm.adjoins(run[at - 1], run[at], 1)
-    prove farm.adjoins(run[at], run[at - 1], -1)
-    run_goes_back(farm, run, at - 1, crop, years - 1)
-  }
+  if years > 0 { run_goes_back(farm, run, at - 1, crop, years - 1) }
 }
 
 proof fn run_goes_forward(farm: Farm, run: [Cell], at: Int, crop: CropId, years: Int) {
@@ -158,10 +152,7 @@ proof fn run_goes_forward(farm: Farm, run: [Cell], at: Int, crop: CropId, years:
 
   claim goes_on(farm, run[at], crop, 1, years)
 
-  if years > 0 {
-    prove farm.adjoins(run[at], run[at + 1], 1)
-    run_goes_forward(farm, run, at + 1, crop, years - 1)
-  }
+  if years > 0 { run_goes_forward(farm, run, at + 1, crop, years - 1) }
 }
 
 // Why following all the land at once finds the longest run.
@@ -174,8 +165,6 @@ proof fn goes_on_for_none(farm: Farm, cells: Set<Cell>, crop: CropId, way: Way) 
   require not cells.is_empty()
 
   claim any_goes_on(farm, cells, crop, way, 0)
-
-  prove goes_on(farm, cells.keys()[0], crop, way, 0)
 }
 
 proof fn goes_on_by_a_season(
