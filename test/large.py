@@ -20,6 +20,7 @@ def crop(number):
         "need": 1500,
         "margin": 50 + 10 * number,
         "harvest": {"first": 25 + number, "last": 28 + number},
+        "max_run": 1 + number % 3,
     }
 
 
@@ -41,6 +42,11 @@ with open("farm.json", "w") as file:
                 "crops": [[number, crop(number)] for number in range(CROPS)],
                 "never_follow": [[number, (number + 5) % CROPS] for number in range(CROPS)],
                 "never_beside": [[number, (number + 1) % CROPS] for number in range(CROPS)],
+                "amounts": [
+                    [[earlier, later], (7 * earlier + 13 * later) % 81 - 40]
+                    for earlier in range(CROPS)
+                    for later in range(CROPS)
+                ],
             },
             "fields": [[number, field(number)] for number in range(FIELDS)],
             "borders": [
@@ -60,6 +66,10 @@ with Program("farm.json", columns=160, rows=60) as program:
         ("take them", "e", f"Took {6 * FIELDS:,}"),
         ("move in a full plan", "\x1b[B", "Lot 2 in"),
         ("check the rules", "!", "breaks none"),
+        ("list the crops", "\r", "would add"),
+        ("close the list", "\r", "q quit"),
+        ("show the year", "y", "crops before."),
+        ("close the year", "\x1b", "q quit"),
     ]:
         print(f"{step}: {program.press(keys, expected):.2f} s")
     program.quit()
