@@ -53,6 +53,6 @@
 - A crop that's in any field's history or plan can't be removed.
 - If someone else has saved the file first, nothing is saved until you type `theirs` or `mine`. The two aren't merged, and a copy that's only being looked at doesn't notice the other's saves. After `theirs`, undo asks before it puts yours back. After `mine`, redo brings theirs back until your next change. Undo lasts until the program ends.
 - A file is refused, and left alone, if it names a crop or a field that doesn't exist, gives two crops one key, has a number out of range, or has fields whose years or history don't match what they were made from. Parts whose acres don't add up are accepted, and so is a split with a part missing or an extra one.
-- A farm that was saved before there were amounts and limits opens with none.
+- A farm that was saved before there were amounts and limits opens with none. A file is refused if it has either out of range, or an amount for a crop that doesn't exist.
 - A farm that can't be saved on quitting is printed instead, and the exit code is 1.
 - Acres have two decimal places, up to a million for a field or a need. A margin or an amount is whole dollars an acre, up to 100,000 either way. A waiting period is at most 99 years, and a limit on years in a row is from 1 to 99.

@@ -12,6 +12,13 @@ A field's name that doesn't fit is cut, with `…` for what's left out. If its s
 
 A total that doesn't fit is rounded to whole thousands (`k`), or if need be to millions (`M`), billions (`B`), trillions (`T`) or quadrillions (`Q`), with ties to even. `y` shows the full figures.
 
+## What one crop does to the next
+The third grid of the rules (`r`, then Tab twice) has the dollars an acre that a crop gains or loses after another, or after itself. Every margin counts the amount for the crop on that land in the season just before, as in `margin $24,500 (+$4,500 after Peas)`. The list for choosing a crop says what the selected one would add to the next season.
+
+In its first season, a part counts the old field's last crop, and a joined field counts each old field's on that field's acres. **The program has no map, so it can't always trace the acres,** as after a correction, or a join and a split in one season. It then shares them in proportion to the old fields' acres, which may not be how they lie. Each field's margin is rounded to the cent, with ties to even, so a split or a join can change that year's margin by a cent.
+
+A crop's form (`c`) has "Most years in a row". A crop that would make a longer run on any of a field's land is ruled out, like one that breaks any other rule.
+
 ## Running it
 Build it with `stet build`, which writes tmp/main. It's laid out for a terminal of 80 by 24 or larger.
 
@@ -37,10 +44,11 @@ The program has no map. So a neighbor that you tick for a joined field goes to a
 
 ## What's proved
 **The rules**
-- A crop is ruled out of a cell exactly when it would break a waiting period, a rule about following or a rule about neighbors. That counts its whole family, every recorded year, and the fields that this one was split or joined from.
+- A crop is ruled out of a cell exactly when it would break a waiting period, a rule about following, a rule about neighbors or its limit on years in a row. That counts every recorded year, the fields that this one was split or joined from or into, and for a waiting period its whole family. So amounts shade nothing.
+- A crop that would fill the last gap in too long a run is ruled out, whichever way the run goes through splits and joins.
 - The count of broken rules has each crop that breaks one, once, and no other. It leaves out history. `!` goes to such a crop if there is one, and to a different one if there's another.
 - Planting is refused in a season of the plan that's marked as sown, and never adds or removes a crop's mark.
-- Showing offers changes nothing. Taking them never changes a season that's sown or a crop that you entered, and never breaks a rule.
+- Showing offers changes nothing. Taking them never changes a season that's sown or a crop that you entered, and never breaks a rule. Any run that's too long afterward is one that you had planted in full.
 
 **The land**
 - A field that's made by a split or a join has the history and the neighbors of all the land in it, and no others, except that the parts of a split border each other. Every other field and border stays as it was.
@@ -55,7 +63,8 @@ The program has no map. So a neighbor that you tick for a joined field goes to a
 - No change leaves a planting, a rule or a border that names something missing, a field that's made from itself, or one that ends with nothing made from it.
 
 **The totals**
-- A year's acreage counts every acre once, under the crop that's on it, and its margin is the sum of its fields' margins. A crop is close to its need exactly when it's within a tenth.
+- A year's acreage counts every acre once, under the crop that's on it. A crop is close to its need exactly when it's within a tenth.
+- A year's margin is the sum of its fields' margins. A field's is its acres times the crop's own margin, plus what the crops before added, which is its acres times the amount for its crop of the season before. What they add in a field's first season after a split or a join is only tested.
 - Each acre that has a harvest is counted in its crop's weeks, spread evenly to a hundredth of an acre. No week has more than the one that's called busiest.
 
 **Saving**
@@ -69,7 +78,8 @@ The proofs stop at the farm and its numbers. They don't cover which cell or fiel
 - A file is checked as it's read, against the rules that the proofs rely on. NOTES.md says what's refused.
 
 ## What's only tested
-- That the search for offers fills the plan and comes close to your needs. It finds a good plan, which may not be the best one, so it can miss a need, or rarely leave a cell empty, where another plan wouldn't. On 300 fields it takes about a second.
+- That the search for offers fills the plan and comes close to your needs, and then earns a good margin. It finds a good plan, which may not be the best one, so it can earn less, miss a need, or rarely leave a cell empty, where another plan wouldn't. On 300 fields it takes a second or two.
+- That a field's first season counts each acre once, with the crop that was before it, and that a split, or a join of two fields with one plan, changes no year's margin by more than a cent. So is what the list says that a crop would add to the next season.
 - That the table shows what was proved. Its shading, marks, totals and count of broken rules, and the order in which `!` visits them, are compared with a slow model on generated farms.
 - That no two fields with different names read the same in the table, and that no total is cut off, on generated farms at 80 to 160 columns.
 - That the farm is one size in every year after any run of splits, joins and take-backs, and the warning when a correction, or a take-back after one, changes that. So is the warning for someone else's version.
