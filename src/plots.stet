@@ -1,18 +1,15 @@
 // The search's picture of what comes before and after each cell on its land, for runs and amounts.
 // It keeps each run's length up to date, so that trying a crop looks only at the seasons beside it.
-import arrays
-import ./farm { Cell, Farm, Way }
+import ./farm { Cell, Farm }
 import ./margins
 import ./runs
 import ./units { Margin }
 
-// The season before is side 0, and the one after is side 1.
-const ways: [Way; 2] = [-1, 1]
-
 // Another plot, and the hundredths of an acre that it shares with this one.
 type Link { plot: Size, area: Int }
 
-// Crops are numbered by their position in the rulebook.
+// Crops are numbered by their position in the rulebook. The season before is side 0, and the one
+// after is side 1.
 type Plot {
   crop: Size? = none,
   sides: [List<Link>; 2] = [[], []],
@@ -41,7 +38,7 @@ pub fn Plots.new(farm: Farm, open: [Cell]) -> Plots {
     crop = farm.planting_at(cell)?.crop else return Plot {}
     Plot {
       crop: crops.position(crop),
-      runs: arrays.map(ways, way => runs.years_beside(farm, cell, crop, way)),
+      runs: [runs.years_beside(farm, cell, crop, -1), runs.years_beside(farm, cell, crop, 1)],
     }
   })
 

@@ -6,7 +6,6 @@
 // good plan to another. Whatever still clashes at the end is taken out, and other offers are then
 // changed to make room in the gaps that this leaves. A plan replaces the best so far only if it's
 // better by those aims, in that order, so margin is never bought with a need or an empty cell.
-import arrays
 import random { Rng }
 import ./crops { CropId, Rulebook }
 import ./farm { Cell, Farm, plan_years }
@@ -163,10 +162,10 @@ fn open_slots(farm: Farm) -> List<Slot> {
       cell = slots[at].cell
       slots[at].linked =
         near.filter(other => rotation.relation(farm, cell, slots[other].cell) is not none)
-      slots[at].beside = arrays.map(
-        [-1, 1],
-        way => ours.first_where(other => slots[other].cell.year == cell.year + way),
-      )
+      slots[at].beside = [
+        ours.first_where(other => slots[other].cell.year == cell.year - 1),
+        ours.first_where(other => slots[other].cell.year == cell.year + 1),
+      ]
     }
   }
 
