@@ -1,7 +1,7 @@
 # Notes
 
 ## Open questions
-- **Should a sheet's history give margins?** It gives only the crops, so it says nothing of what the crops before added either. Those figures are below the table and on the year's page.
+- **What should become of an offer that a change to another cell rules out?** The ticket doesn't say. Taking it would break rule 4, and showing it could break rule 12, so it's withdrawn and its cell is left empty.
 
 ## What must always hold
 1. If a crop would break one of our rules, it's shaded, and if it wouldn't, it isn't. Waiting periods count the whole family, and the years before the plan.
@@ -16,6 +16,8 @@
 10. A year's margin counts every acre once, with the crop that was before it on that acre.
 11. Splitting a field, or joining two with the same plan, changes no year's margin beyond rounding each field's to the cent.
 12. A crop that would make too long a run on any of the land is shaded, and is never offered.
+13. Changing a cell never adds an offer, or turns one into another crop.
+14. The totals count just what we've entered and the offers that we can see.
 
 ## Other rules
 - A season is named after the year of its harvest, and a field has one crop in a season. Fallow is a crop with no harvest.
@@ -34,7 +36,11 @@
 - Only the totals and the year's page count the offers that are on show.
 - "Most years in a row" counts that crop alone, not its family. Any other crop, or an empty season, ends a run. A run counts history and later seasons, and goes through splits and joins, on any of the field's land, but not from one part of a split to the other.
 - Each crop of a run that's too long is marked and counted once, unless it's history. The reason gives the longest run through that cell. Setting a limit changes no crop.
-- Offers fill as many cells as they can, and then meet the needs. Within a tenth of a need is close enough, and there margin decides, counting what an offer does to the next season's crop. They don't try to spread the harvest. Any other change withdraws them.
+- Offers fill as many cells as they can, and then meet the needs. Within a tenth of a need is close enough, and there margin decides, counting what an offer does to the next season's crop. They don't try to spread the harvest.
+- Planting, emptying or marking a cell, in the plan or in history, withdraws only that cell's offer and those that would now break a rule. A message counts the latter. They don't come back if the cell is changed again.
+- Where offers would make too long a run with what's entered, the earlier years' stay for as long as they fit.
+- Turning an offer down isn't remembered, so the next search may make it again. It leaves undo and redo as they were.
+- Undo, redo and any other change to the farm, except taking an offer, withdraw all the offers. A change that's refused or canceled withdraws none.
 - A crop's acres are spread evenly over its harvest weeks, which are ISO weeks 1 to 52.
 - There's no way to record land that's bought or given up. A field that you add counts in every year, and removing one erases its history.
 - When a joined field is split again, each part keeps the restrictions of all of its land. That can rule out too much, but never too little.
@@ -49,6 +55,7 @@
 - A field's name can't be another's, whatever the capitals, unless one was made from the other. That includes fields that have been split or joined.
 - A field's name is cut so that it can't be that of any other row, on the screen or not, whatever the capitals. The lists of neighbors and of fields to join do the same. A name that's typed with a "↳" gets its row's number, even if it fits, when it could pass for another field's row.
 - A crop's name that's cut short begins with its key, if it would otherwise read like another's.
+- A sheet's history gives only the crops, with no margins.
 - A sheet names the field's neighbors in the plan's first year, or in the nearest year that the field is farmed.
 - A crop that's in any field's history or plan can't be removed.
 - If someone else has saved the file first, nothing is saved until you type `theirs` or `mine`. The two aren't merged, and a copy that's only being looked at doesn't notice the other's saves. After `theirs`, undo asks before it puts yours back. After `mine`, redo brings theirs back until your next change. Undo lasts until the program ends.
