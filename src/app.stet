@@ -45,8 +45,9 @@ pub type App {
   // asked about. A save replaces nothing else.
   pub readonly saved: Farm?,
   pub readonly field: FieldId?,  // The cursor's row. It's none only if there are no fields.
-  pub readonly year: Year,  // The cursor's column.
-  pub readonly proposal: Proposal? = none,  // Any other change to the farm withdraws it.
+  pub readonly year: Year,       // The cursor's column.
+  // A change to one cell leaves the offers that still fit. Any other change withdraws them all.
+  pub readonly proposal: Proposal? = none,
   pub dialog: Dialog? = none,
   pub notice: Notice? = none,
   pub save_problem: Text? = none,  // Why the last save failed, until one succeeds.
@@ -192,8 +193,24 @@ pub fn App.choose(edit self, cell: Cell, crop: CropId) {
   }
 }
 
+// With no crop it empties the cell. If that had only an offer, the offer goes and the farm is as it
+// was, so there's nothing to save or undo.
 pub fn App.plant(edit self, cell: Cell, crop: CropId?) {
-  _ = @change((edit farm) => farm.plant(cell, crop))
+  @change_cell(cell, (edit farm) => farm.plant(cell, crop))
+}
+
+// The other cells keep their offers, except those that would now break a rule.
+fn App.change_cell(edit self, cell: Cell, apply: fn(edit Farm) fails Refusal) {
+  others = @shown_offers().filter(offer => offer.cell != cell)
+  if not @change(apply) { return }
+  @proposal = none
+  if others.is_empty() { return }
+
+  var outcome = copy @farm
+  kept = offers.take_fitting(edit outcome, others)
+  if not kept.is_empty() {
+    @proposal = Proposal { offers: kept, outcome: Frozen.of(outcome) }
+  }
 }
 
 pub fn App.open_picker(edit self, cell: Cell) {
@@ -208,7 +225,7 @@ pub fn App.open_rules(edit self) {
 }
 
 pub fn App.toggle_sown(edit self, cell: Cell) {
-  _ = @change((edit farm) => farm.set_sown(cell, not farm.is_sown(cell)))
+  @change_cell(cell, (edit farm) => farm.set_sown(cell, not farm.is_sown(cell)))
 }
 
 pub fn App.go_to(edit self, cell: Cell) { (@field, @year) = (cell.field, cell.year) }
@@ -224,6 +241,10 @@ pub fn App.move_plan(edit self, years: Int) {
   if start < @this_year { return @warn("{start} is over, so it stays history.") }
   _ = @change((edit farm) => farm.move_plan(start))
   @tell("The plan now begins in {start}. The seasons before that count as sown.")
+}
+
+pub fn App.shown_offers(self) -> [Offer] {
+  if @proposal is some(proposal) { proposal.offers } else { [] }
 }
 
 pub fn App.offer_at(self, cell: Cell) -> Offer? {

@@ -1,4 +1,4 @@
-// A farm of two fields, for the tests of amounts and of years in a row.
+// A farm of two fields, for the tests of amounts, of years in a row and of the offers on show.
 import ./crops { Crop, CropId, RunYears }
 import ./farm { Farm, FieldId }
 import ./fixtures { at }
@@ -26,6 +26,16 @@ pub fn east_and_west() -> Farm {
     farm.plant(at(field, 2026), crop) catch _ { panic("a new field is empty") }
   }
 
+  farm
+}
+
+// The same, but peas stay away 3 years and only wheat after peas has an amount. So every cell is
+// offered wheat.
+pub fn wheat_country() -> Farm {
+  var farm = east_and_west()
+  farm.replace_crop(peas, Crop { ..farm.rules.crops[peas], wait: 3 })
+  farm.set_amount(fallow, wheat, 0)
+  farm.set_amount(wheat, wheat, 0)
   farm
 }
 

@@ -110,6 +110,17 @@ pub fn take_offers(edit farm: Farm, offers: [Offer]) {
   }
 }
 
+// Takes each offer that fits with the farm and the ones taken before it, and returns those.
+pub fn take_fitting(edit farm: Farm, offers: [Offer]) -> List<Offer> {
+  var taken = List<Offer>()
+  for offer in offers {
+    take_offer(edit farm, offer) catch _ { continue }
+    taken.push(offer)
+  }
+
+  taken
+}
+
 proof fn one_offer_adds_no_long_run(before: Farm, after: Farm, offer: Offer) {
   require not runs.overruns(before, offer.cell, offer.crop)
   require after.planting_at(offer.cell)?.crop == offer.crop

@@ -4,7 +4,8 @@ import server/scenarios {
   HostProcess, becomes_true, power_loss, read_file, run_command, set_disk_fault, start_command,
   wait, write_file,
 }
-import ./desk { Desk, ctrl_r, delete, down, escape, right }
+import ./desk { Desk, ctrl_r, delete, down, escape, right, row }
+import ./east_west
 import ./fixtures { at, north, peas, small_farm, south, wheat }
 import ./main
 import ./crops
@@ -66,6 +67,22 @@ test "an amount and a limit on years in a row are there next time" {
     press(second, "r\t\t", "Wheat loses $40")
     press(second, escape, "q quit")
     press(second, "c", "Most years in a row: 2 years")
+  })
+}
+
+test "a crop that's planted among offers is there next time, and the offers aren't" {
+  with_farm_file(() => {
+    farm = east_west.wheat_country()
+    write_file("farm.json", encode(farm))
+    first = start_command("farm.json", has_terminal: true)
+    press(first, "o{down}{right}{right}P", "Peas, planned")
+    expect screen_of(first).count("?Wheat") == 11
+    quit(first)
+
+    second = start_command("farm.json", has_terminal: true)
+    press(second, "", "q quit")
+    expect row(screen_of(second), "East") == "East 100 Peas W░F W░F W░F WPF WPF WPF"
+    expect row(screen_of(second), "West") == "West 60 Wheat W░F W░F Peas W░F W░F W░F"
   })
 }
 

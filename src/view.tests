@@ -44,9 +44,11 @@ test "the totals count what the offers on show do for a crop that's sown" {
   expect desk.press("{right}y").contains("+$2,700 of that margin")
 }
 
-test "any other change withdraws the offers" {
+test "any change that isn't to a cell withdraws the offers" {
   var desk = Desk(small_farm())
-  expect desk.press("Wo" + each("P", "u", ">") + "e").contains("Press o for offers first.")
+  keys = each("u", ctrl_r, ">", "fLease\r20\r", "i\r7\r", "xy", "{down}/\r15\r\r", "{down}+\r\r")
+  expect desk.press("WsuoW").contains("The totals count the offers.")
+  expect desk.press(keys + "e").contains("Press o for offers first.")
 }
 
 test "it says how many cells it couldn't fill" {

@@ -1,0 +1,118 @@
+// What becomes of the offers on show when a cell is changed.
+import ./desk { Desk, ctrl_r, delete, down, erase, escape, left, right, row }
+import ./east_west { east, wheat_country }
+import ./farm { Farm }
+import ./fixtures { at }
+
+const backspace = "\x7f"
+const to_west_2029 = "{down}{right}{right}"
+
+fn desk_with_offers(farm: Farm = wheat_country()) -> Desk {
+  var desk = Desk(farm)
+  desk.app.mark_saved()
+  expect desk.press("o").count("?Wheat") == 12
+  desk
+}
+
+test "every cell of the farm that these tests start from is offered wheat" {
+  expect row(desk_with_offers().press(""), "Margin")
+    == "Margin $24,000 $36,500 $32,000 $32,000 $32,000 $32,000 $32,000"
+}
+
+test "a crop takes the place of its cell's offer, and the rest are totaled and taken" {
+  var desk = desk_with_offers()
+  screen = desk.press("{to_west_2029}P")
+  margins = "Margin $24,000 $36,500 $32,000 $27,200 $34,700 $32,000 $32,000"
+  expect row(screen, "West") == "West 60 Wheat ?Wheat ?Wheat Peas ?Wheat ?Wheat ?Wheat"
+  expect screen.count("?Wheat") == 11 and row(screen, "Margin") == margins
+
+  page = desk.press("{right}y")
+  expect page.contains("2030, with the offers")
+  expect page.contains("+$2,700 of that margin comes from the crops before.")
+  _ = desk.press(escape)
+
+  taken = desk.press("e")
+  expect taken.contains("Took 11 offers.") and row(taken, "Margin") == margins
+  undone = desk.press("u")
+  expect row(undone, "East") == "East 100 Peas W░F W░F W░F WPF WPF WPF"
+  expect row(undone, "West") == "West 60 Wheat W░F W░F Peas W░F W░F W░F"
+}
+
+test "choosing from the list, marking and emptying leave the other offers, and add none" {
+  var desk = desk_with_offers()
+  _ = desk.press("\r")
+  expect row(desk.press("{down}{down}\r"), "Margin").starts_with("Margin $24,000 $8,000 ")
+  sown = desk.press("s")
+  expect row(sown, "East").starts_with("East 100 Peas •Fallow ") and sown.count("?Wheat") == 11
+
+  emptied = desk.press("s{delete}")
+  expect row(emptied, "East").starts_with("East 100 Peas W░F ") and emptied.count("?Wheat") == 11
+  expect row(emptied, "Empty") == "Empty · 100 · · · · ·"
+  expect row(emptied, "Margin").starts_with("Margin $24,000 $12,000 ")
+  expect desk.press("oo").count("?Wheat") == 12
+}
+
+test "turning an offer down leaves nothing to save, undo or take" {
+  var desk = desk_with_offers()
+  screen = desk.press(right.repeat(3) + each(delete, backspace))
+  expect row(screen, "East") == "East 100 Peas ?Wheat ?Wheat ?Wheat WPF ?Wheat ?Wheat"
+  expect row(screen, "Empty") == "Empty · · · · 100 · ·"
+  expect row(screen, "Margin") == "Margin $24,000 $36,500 $32,000 $32,000 $12,000 $32,000 $32,000"
+  expect desk.app.farm == wheat_country() and not desk.app.needs_saving()
+  expect desk.press("a").contains("There's no offer for this cell.")
+  expect desk.press("u").contains("There's nothing to undo.")
+  expect desk.press("e").contains("Took 11 offers.")
+  expect desk.app.farm.planting_at(at(east, 2030)) is none
+}
+
+test "turning an offer down leaves a change to redo" {
+  var desk = Desk(wheat_country())
+  expect row(desk.press("Fuo{delete}{ctrl_r}"), "East").starts_with("East 100 Peas Fallow W░F")
+}
+
+test "a change to history leaves the offers, and counts in their margins" {
+  screen = desk_with_offers().press("{down}{left}P")
+  expect screen.count("?Wheat") == 12
+  expect row(screen, "Margin").starts_with("Margin $19,200 $39,200 ")
+}
+
+test "the offers stay whether or not a rule is overruled" {
+  var desk = desk_with_offers()
+  expect desk.press("{right}P").contains("Peas is ruled out here")
+  expect desk.press(escape).count("?Wheat") == 12
+  _ = desk.press("P")
+  screen = desk.press("y")
+  expect row(screen, "East").starts_with("East 100 Peas ?Wheat !Peas ")
+  expect screen.count("?Wheat") == 11
+  expect row(screen, "Margin").starts_with("Margin $24,000 $36,500 $24,000 $36,500 ")
+}
+
+test "a change that's refused leaves the offers" {
+  var desk = desk_with_offers()
+  unplanted = desk.press("s")
+  expect unplanted.contains("no crop here to mark") and unplanted.count("?Wheat") == 12
+  sown = desk.press("Fs" + each("W", delete))
+  expect sown.contains("That's already sown.") and sown.count("?Wheat") == 11
+}
+
+test "undo, a split, an amount and moving the plan on each withdraw every offer" {
+  var desk = desk_with_offers()
+  expect desk.press("{to_west_2029}Pu").count("?Wheat") == 0 and desk.app.farm == wheat_country()
+
+  desk.app.go_to(at(east, 2030))
+  expect desk.press("o").count("?Wheat") == 12
+  _ = desk.press(each("/\r40\r\r", "r\t\t{down}\r{erase}50\r", ">"))
+  expect desk.app.farm != wheat_country() and desk.app.proposal is none
+}
+
+test "once no offer is left, it's as if they were hidden" {
+  var desk = desk_with_offers()
+  but_the_last = "a{right}".repeat(6) + down + "a{left}".repeat(5)
+  expect desk.press(but_the_last).contains("The totals count the offers.")
+  screen = desk.press(each("F", delete))
+  expect screen.contains("o offers") and not screen.contains("The totals count the offers.")
+  page = desk.press("y")
+  expect page.contains("Whole farm") and not page.contains("with the offers")
+  _ = desk.press(escape)
+  expect desk.press("e").contains("Press o for offers first.")
+}
