@@ -208,6 +208,11 @@ fn App.change_cell(edit self, cell: Cell, apply: fn(edit Farm) fails Refusal) {
 
   var outcome = copy @farm
   kept = offers.take_fitting(edit outcome, others)
+  lost = others.size - kept.size
+  if lost > 0 {
+    @warn("Withdrew {lost.with_noun("offer", "offers")} that would now break a rule.")
+  }
+
   if not kept.is_empty() {
     @proposal = Proposal { offers: kept, outcome: Frozen.of(outcome) }
   }

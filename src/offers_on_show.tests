@@ -1,8 +1,10 @@
 // What becomes of the offers on show when a cell is changed.
+import ./crops { Crop }
 import ./desk { Desk, ctrl_r, delete, down, erase, escape, left, right, row }
-import ./east_west { east, wheat_country }
+import ./east_west { east, fallow, limit, peas, west, wheat, wheat_country }
 import ./farm { Farm }
 import ./fixtures { at }
+import ./rotation
 
 const backspace = "\x7f"
 const to_west_2029 = "{down}{right}{right}"
@@ -114,5 +116,60 @@ test "once no offer is left, it's as if they were hidden" {
   page = desk.press("y")
   expect page.contains("Whole farm") and not page.contains("with the offers")
   _ = desk.press(escape)
+  expect desk.press("e").contains("Press o for offers first.")
+}
+
+// An offer that a change rules out
+
+test "an offer that may not be beside the new crop, or follow it, is withdrawn for good" {
+  var farm = wheat_country()
+  farm.add_border(east, west)
+  farm.set_may_be_neighbors(wheat, fallow, false)
+  farm.set_may_follow(fallow, wheat, false)
+  var desk = desk_with_offers(farm)
+  screen = desk.press("{to_west_2029}F")
+  expect screen.contains("Withdrew 2 offers that would now break a rule.")
+  expect row(screen, "East") == "East 100 Peas ?Wheat ?Wheat ░░F ?Wheat ?Wheat ?Wheat"
+  expect row(screen, "West") == "West 60 Wheat ?Wheat ?Wheat Fallow ░PF ?Wheat ?Wheat"
+  expect row(screen, "Empty") == "Empty · · · 100 60 · ·"
+
+  emptied = desk.press(delete)
+  expect emptied.count("?Wheat") == 9 and not emptied.contains("Withdrew")
+  expect desk.press("e").contains("Took 9 offers.")
+}
+
+test "a crop in history withdraws the offers within its family's waiting period" {
+  var farm = wheat_country()
+  farm.remove_field(east)
+  farm.replace_crop(peas, Crop { ..farm.rules.crops[peas], margin: 900 })
+  var desk = Desk(farm)
+  expect row(desk.press("o"), "West") == "West 60 Wheat ?Peas ?Wheat ?Wheat ?Wheat ?Peas ?Wheat"
+  screen = desk.press("{left}P")
+  expect row(screen, "West") == "West 60 Peas W░F ?Wheat ?Wheat ?Wheat ?Peas ?Wheat"
+  expect screen.contains("Withdrew 1 offer that would now break a rule.")
+}
+
+// Each of the other offers would fit by itself.
+test "offers that would make too long a run with the new crop lose their later year" {
+  var farm = wheat_country()
+  farm.remove_field(east)
+  limit(edit farm, wheat, 3)
+  farm.plant(at(west, 2026), none)
+  farm.plant(at(west, 2029), fallow)
+  var desk = Desk(farm)
+  expect row(desk.press("o"), "West") == "West 60 · ?Wheat ?Wheat Fallow ?Wheat ?Wheat ?Wheat"
+  screen = desk.press("{right}{right}W")
+  expect row(screen, "West") == "West 60 · ?Wheat ?Wheat Wheat WPF ?Wheat ?Wheat"
+  expect desk.press("e").contains("Took 4 offers.")
+  expect rotation.clashing_cells(desk.app.farm).is_empty()
+}
+
+test "a change that rules out the last offer leaves them hidden" {
+  var farm = wheat_country()
+  farm.set_may_follow(fallow, wheat, false)
+  var desk = desk_with_offers(farm)
+  _ = desk.press("{delete}{right}".repeat(6) + down + "{left}{delete}".repeat(5))
+  desk.app.go_to(at(west, 2031))
+  expect desk.press("F").contains("Withdrew 1 offer ")
   expect desk.press("e").contains("Press o for offers first.")
 }
