@@ -2,11 +2,12 @@
 // and calls none of the program's helpers.
 import big { Integer }
 import ./crops { Crop, CropId, Harvest }
-import ./desk { Desk }
-import ./drawn { Changes, Planted, Wheatland, farm_after }
+import ./desk { Desk, delete }
+import ./drawn { Changes, Pick, Planted, Season, Wheatland, farm_after }
 import ./farm { Cell, Farm, Field, FieldId }
 import ./fixtures { at }
 import ./margins
+import ./offers { Offer }
 import ./totals
 import ./units { Acres, FieldAcres, Margin, Week, Year }
 
@@ -117,11 +118,17 @@ test "each run that's too long is shaded, marked and counted" (start: Wheatland)
   check_count(start.farm())
 }
 
-fn check_cells(farm: Farm) {
-  screen = wide_desk(farm).press("")
+fn check_cells(farm: Farm) { check_cells_on(wide_desk(farm).press(""), farm, []) }
+
+fn check_cells_on(screen: Str, farm: Farm, shown: [Offer]) {
   for row, id in farm.listed_fields() {
     for year in farm.plan_start..farm.plan_start + 6 {
-      expect text_under(screen, screen.lines()[2 + row], year) == expected_cell(farm, at(id, year))
+      expected: Text = match shown.first_where(offer => offer.cell == at(id, year)) {
+        some(offer) => "?{farm.rules.crops[offer.crop].name}"
+        none => expected_cell(farm, at(id, year))
+      }
+
+      expect text_under(screen, screen.lines()[2 + row], year) == expected
     }
   }
 }
@@ -231,7 +238,10 @@ test "each field's margin counts the crops before, to the cent" (start: Planted,
 
 test "each year's totals are those of its fields" (changes: Changes) {
   farm = farm_after(changes)
-  screen = wide_desk(farm).press("")
+  check_totals(wide_desk(farm).press(""), farm)
+}
+
+fn check_totals(screen: Str, farm: Farm) {
   for year in 2025..=2031 {
     var grown = Map<CropId, Int>(), empty = 0, cents = 0
     for id, field in farm.fields {
@@ -277,6 +287,79 @@ test "each year's totals are those of its fields" (changes: Changes) {
         .map(each => (Int(each.week), each.acres.units))
       == List.filled_by(53, week => (week, work[week])).filter(each => each.1 > 0)
   }
+}
+
+type CellKey = plant(Pick) | plant_wheat | empty | mark | take_offer
+type CellKeys = List<(Pick, Season, CellKey)> where it.size <= 8
+
+test "changing cells leaves just the offers that still fit, and the totals count those" (
+  changes: Changes,
+  keys: CellKeys,
+) {
+  check_offers(farm_after(changes), keys)
+}
+
+// Wheat earns the most and nothing is needed, so the offers have runs that are as long as allowed.
+test "changing cells leaves no offer in too long a run" (start: Wheatland, keys: CellKeys) {
+  var farm = start.farm()
+  for id in farm.rules.crops.keys() {
+    crop = farm.rules.crops[id]
+    farm.replace_crop(id, Crop {
+      ..crop,
+      need: none,
+      margin: if crop.key == 'W' { 900 } else { 0 },
+    })
+  }
+
+  for id in farm.fields.keys() {
+    for year in 2027..=2031 {
+      farm.plant(at(id, year), none) catch _ { continue }
+    }
+  }
+
+  check_offers(farm, keys)
+}
+
+fn check_offers(farm: Farm, keys: CellKeys) {
+  var desk = wide_desk(farm)
+  _ = desk.press("o")
+  var shown = desk.app.shown_offers().sorted_by(offer => offer.cell.year), outcome = copy farm
+  for offer in shown { outcome.plant(offer.cell, offer.crop) }
+  rows = farm.listed_fields()
+  for (pick, year, key) in keys {
+    cell = at(rows[(rows.size - 1 - pick).floor_mod(rows.size)], year)
+    desk.app.go_to(cell)
+    var screen = desk.press(match key {
+      :plant(kind) => ["W", "B", "C", "M", "P"][kind]
+      :plant_wheat => "W"
+      :empty => delete
+      :mark => "s"
+      :take_offer => "a"
+    })
+
+    if desk.app.dialog is some(:overrule(_, _)) { screen = desk.press("y") }
+    entered = desk.app.farm
+    outcome = copy entered
+    var kept = List<Offer>()
+    for offer in shown {
+      if entered.fields[offer.cell.field].seasons.has(offer.cell.year)
+          or (key is :empty and offer.cell == cell)
+          or is_forbidden(outcome, offer.cell, offer.crop) {
+        continue
+      }
+
+      outcome.plant(offer.cell, offer.crop)
+      kept.push(offer)
+    }
+
+    shown = kept
+    check_cells_on(screen, entered, shown)
+    check_totals(screen, outcome)
+  }
+
+  expect desk.press("e").contains(if shown.is_empty() { "Press o" } else { "Took {shown.size} " })
+  expect desk.app.farm == outcome
+  expect not shown.any(offer => is_forbidden(outcome, offer.cell, offer.crop))
 }
 
 // Returns the first that fits of the whole figure, its thousands, its millions and so on. In
