@@ -19,6 +19,13 @@ In its first season, a part counts the old field's last crop, and a joined field
 
 A crop's form (`c`) has "Most years in a row". A crop that would make a longer run on any of a field's land is ruled out, like one that breaks any other rule.
 
+## Going through the offers
+`o` offers a crop for the plan's empty cells. The other offers stay on show while you plant a crop, empty a cell or mark a crop as sown or not, in the plan or in history. What you plant takes the place of that cell's offer. **An offer that would now break a rule is withdrawn,** and a message says how many were. There's no new search, so a cell that you empty gets no offer. To get fresh ones, press `o` twice.
+
+Delete or Backspace on a cell that has only an offer turns it down. That changes nothing in the farm, so there's nothing to save or undo.
+
+The totals and the year's page count what you've entered and the offers that are still on show, and `a` and `e` take those. Undo, redo and every other change to the farm withdraw all the offers. Offers aren't saved.
+
 ## Running it
 Build it with `stet build`, which writes tmp/main. It's laid out for a terminal of 80 by 24 or larger.
 
@@ -33,7 +40,7 @@ Each change is saved as you make it. `?` lists all the keys, and these are the m
 | `c`, `r`, `f`, `n` | Enter the crops, the rules, a field and its neighbors |
 | Arrows | Move. Go left of the plan to enter history |
 | Enter, or a crop's letter | Choose a crop. The list says why one is ruled out |
-| `s`, Delete, `u` | Mark a crop as sown, empty a cell, undo |
+| `s`, Delete, `u` | Mark a crop as sown, empty a cell or turn its offer down, undo |
 | `o`, `a`, `e` | Show offers, take this one, take every one |
 | `/`, `+` | Split or join the field from this year on |
 | `y` | The year's totals, with a chart of its harvest weeks |

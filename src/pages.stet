@@ -11,19 +11,20 @@ const help_text = """
     arrows  move, and left for history   c  crops, waiting periods and needs
     Enter   choose a crop from a list    r  following, neighbors and amounts
     W, P…   plant a crop by its key      f  add a field
-    Delete  empty the cell               i  correct its name or acres
-    s       mark it as sown, or not      n  tick its neighbors
-    o       show offers, or hide them    /  split it from this year on
-    a, e    take this offer, every one   +  join it to another
-    !       go to the next broken rule   x  remove it, or take back / or +
-    >, <    move the plan on or back
-    u       undo, and Ctrl-R redoes    Read
-    q       quit (it's always saved)     y  this year's totals and harvest
-                                         p  this field's history and plan
+    Delete  empty the cell, or turn      i  correct its name or acres
+            its offer down               n  tick its neighbors
+    s       mark it as sown, or not      /  split it from this year on
+    o       show offers, or hide them    +  join it to another
+    a, e    take this offer, every one   x  remove it, or take back / or +
+    !       go to the next broken rule
+    >, <    move the plan on or back   Read
+    u       undo, and Ctrl-R redoes      y  this year's totals and harvest
+    q       quit (it's always saved)     p  this field's history and plan
   In the table
     WB░░P  an empty cell's choices, shaded where a crop is ruled out
     • sown   ? an offer   ! breaks a rule   ▼▲ over a tenth off the need
     w31 240  the busiest harvest week, and its acres
+    Changing a cell keeps the offers that still fit. o twice gets fresh ones
   """
 
 // Lines that scroll if there are too many, above a line of keys.

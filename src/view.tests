@@ -63,6 +63,12 @@ test "a new farm says how to begin, and ? lists the keys" {
   expect desk.press("?").contains("the busiest harvest week")
 }
 
+test "the list of keys says what changing a cell does to the offers" {
+  screen = Desk(small_farm()).press("?")
+  expect screen.contains("empty the cell, or turn") and screen.contains("its offer down")
+  expect screen.contains("Changing a cell keeps the offers that still fit. o twice gets fresh ones")
+}
+
 // Single keys, and some runs of them that get through a whole dialog.
 const key_choices: List<Text> = [
   up,

@@ -63,7 +63,10 @@ with Program("farm.json", columns=160, rows=60) as program:
         ("open", "", "Lot 0 in"),
         ("move", "\x1b[B", "Lot 1 in"),
         ("find offers", "o", "offers."),
-        ("take them", "e", f"Took {6 * FIELDS:,}"),
+        ("take one", "a", ", planned"),
+        ("mark it, and keep the offers", "s", ", sown"),
+        ("turn the next one down", "\x1b[C\x1b[3~", " ok "),
+        ("take the rest", "e", f"Took {6 * FIELDS - 2:,}"),
         ("move in a full plan", "\x1b[B", "Lot 2 in"),
         ("check the rules", "!", "breaks none"),
         ("list the crops", "\r", "would add"),
@@ -77,4 +80,5 @@ with Program("farm.json", columns=160, rows=60) as program:
 start = time.monotonic()
 sheets = subprocess.check_output([os.environ["PROGRAM"], "farm.json", "--print"], text=True)
 print(f"print: {time.monotonic() - start:.2f} s")
-assert sheets.count(", planned") == 6 * FIELDS and "!" not in sheets
+assert sheets.count(", planned") == 6 * FIELDS - 2 and sheets.count(", sown") == 1
+assert "!" not in sheets
