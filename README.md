@@ -56,6 +56,8 @@ The program has no map. So a neighbor that you tick for a joined field goes to a
 - The count of broken rules has each crop that breaks one, once, and no other. It leaves out history. `!` goes to such a crop if there is one, and to a different one if there's another.
 - Planting is refused in a season of the plan that's marked as sown, and never adds or removes a crop's mark.
 - Showing offers changes nothing. Taking them never changes a season that's sown or a crop that you entered, and never breaks a rule. Any run that's too long afterward is one that you had planted in full.
+- No offer on show breaks a rule, with what you've entered or with the other offers.
+- Changing a cell never adds an offer, or turns one into another crop. Another cell's offer goes only if it no longer fits with what you've entered and the offers that stay.
 
 **The land**
 - A field that's made by a split or a join has the history and the neighbors of all the land in it, and no others, except that the parts of a split border each other. Every other field and border stays as it was.
@@ -70,6 +72,7 @@ The program has no map. So a neighbor that you tick for a joined field goes to a
 - No change leaves a planting, a rule or a border that names something missing, a field that's made from itself, or one that ends with nothing made from it.
 
 **The totals**
+- The plan that's totaled has just what you've entered and the offers that are on show. That the table and the year's page give that plan's totals is only tested.
 - A year's acreage counts every acre once, under the crop that's on it. A crop is close to its need exactly when it's within a tenth.
 - A year's margin is the sum of its fields' margins. A field's is its acres times the crop's own margin, plus what the crops before added, which is its acres times the amount for its crop of the season before. What they add in a field's first season after a split or a join is only tested.
 - Each acre that has a harvest is counted in its crop's weeks, spread evenly to a hundredth of an acre. No week has more than the one that's called busiest.
@@ -80,7 +83,7 @@ The program has no map. So a neighbor that you tick for a joined field goes to a
 The proofs stop at the farm and its numbers. They don't cover which cell or field a key acts on, or how an answer is rounded and drawn. None says that the program can't panic.
 
 ## What's checked as it runs
-- Each offer is checked against the rules as it's taken, since the search isn't trusted.
+- Each offer is checked against the rules before it's shown, after each change to a cell and as it's taken, since the search isn't trusted.
 - A crop's key is checked against the other crops' when it's added or edited.
 - A file is checked as it's read, against the rules that the proofs rely on. NOTES.md says what's refused.
 
@@ -88,6 +91,7 @@ The proofs stop at the farm and its numbers. They don't cover which cell or fiel
 - That the search for offers fills the plan and comes close to your needs, and then earns a good margin. It finds a good plan, which may not be the best one, so it can earn less, miss a need, or rarely leave a cell empty, where another plan wouldn't. On 300 fields it takes a second or two.
 - That a field's first season counts each acre once, with the crop that was before it, and that a split, or a join of two fields with one plan, changes no year's margin by more than a cent. So is what the list says that a crop would add to the next season.
 - That the table shows what was proved. Its shading, marks, totals and count of broken rules, and the order in which `!` visits them, are compared with a slow model on generated farms.
+- That turning an offer down leaves nothing to save or undo, and that undo, redo and other changes withdraw every offer. The offers that stay after a change to a cell, and their totals, are compared with the slow model too.
 - That no two fields with different names read the same in the table, and that no total is cut off, on generated farms at 80 to 160 columns.
 - That the farm is one size in every year after any run of splits, joins and take-backs, and the warning when a correction, or a take-back after one, changes that. So is the warning for someone else's version.
 - Which old fields are named when a tick reaches back through a join.

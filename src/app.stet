@@ -1,7 +1,7 @@
 // The state of the interface, and what the user can do to it. It knows nothing about the screen.
 import ./crops { CropId }
 import ./farm { Cell, Farm, FieldId, PlanStart, Refusal }
-import ./offers { Offer, adds_no_clash, adds_no_long_run, keeps_choices }
+import ./offers { Offer, adds_just, adds_no_clash, adds_no_long_run, can_take, keeps_choices }
 import ./rotation
 import ./search
 import ./totals { farm_size }
@@ -56,6 +56,13 @@ pub type App {
   undo_steps: List<Step> = [],
   redo_steps: List<Step> = [],
 }
+  claim if @proposal is some(shown) { not shown.offers.is_empty() }
+  // What's totaled is just what has been entered and the offers that are on show.
+  claim if @proposal is some(shown) { adds_just(@farm, shown.offers, shown.outcome) }
+  // No offer on show breaks a rule, with what has been entered or with the other offers.
+  claim if @proposal is some(shown) {
+    adds_no_clash(@farm, shown.outcome) and adds_no_long_run(@farm, shown.outcome)
+  }
 
 pub fn App.new(take farm: Farm, this_year: PlanStart, take saved: Farm? = none) -> App {
   // A farm with two sizes never opens without a warning, and no other farm opens with one.
@@ -87,6 +94,8 @@ pub fn App.warn(edit self, message: Str) { @notice = :warning(message) }
 
 // Makes a change as one step of undo, or else says why it was refused. Returns whether it was made.
 pub fn App.change(edit self, apply: fn(edit Farm) fails Refusal) -> Bool {
+  claim result or identical(@proposal, old @proposal)
+
   var draft = copy @farm
   apply(edit draft) catch refusal {
     @warn(refusal.message)
@@ -180,8 +189,18 @@ fn App.swap_farm(edit self, take farm: Farm) -> Frozen<Farm> {
   Frozen.of(before)
 }
 
+// No offer is new or has another crop. One that has gone was for that cell, or can't be put back.
+spec fn App.only_loses_offers(self, before: App, cell: Cell) -> Bool {
+  (every offer in @shown_offers() { before.shown_offers().has(offer) })
+    and every offer in before.shown_offers() {
+      @shown_offers().has(offer) or offer.cell == cell or not can_take(@totaled_farm(), offer)
+    }
+}
+
 // Plants a crop, but asks first if that would break a rule. History is fact, so it's just recorded.
 pub fn App.choose(edit self, cell: Cell, crop: CropId) {
+  claim @only_loses_offers(old self, cell)
+
   @dialog = none
   if @farm.has_cell(cell)
       and not @farm.is_sown(cell)
@@ -196,11 +215,15 @@ pub fn App.choose(edit self, cell: Cell, crop: CropId) {
 // With no crop it empties the cell. If that had only an offer, the offer goes and the farm is as it
 // was, so there's nothing to save or undo.
 pub fn App.plant(edit self, cell: Cell, crop: CropId?) {
+  claim @only_loses_offers(old self, cell)
+
   @change_cell(cell, (edit farm) => farm.plant(cell, crop))
 }
 
 // The other cells keep their offers, except those that would now break a rule.
 fn App.change_cell(edit self, cell: Cell, apply: fn(edit Farm) fails Refusal) {
+  claim @only_loses_offers(old self, cell)
+
   others = @shown_offers().filter(offer => offer.cell != cell)
   if not @change(apply) { return }
   @proposal = none
@@ -230,6 +253,8 @@ pub fn App.open_rules(edit self) {
 }
 
 pub fn App.toggle_sown(edit self, cell: Cell) {
+  claim @only_loses_offers(old self, cell)
+
   @change_cell(cell, (edit farm) => farm.set_sown(cell, not farm.is_sown(cell)))
 }
 
@@ -253,12 +278,18 @@ pub fn App.shown_offers(self) -> [Offer] {
 }
 
 pub fn App.offer_at(self, cell: Cell) -> Offer? {
+  claim every offer: Offer {
+    (result == offer) == (@shown_offers().has(offer) and offer.cell == cell)
+  }
+
   proposal = try @proposal
   proposal.offers.first_where(offer => offer.cell == cell)
 }
 
 // The totals count the offers that are on show.
 pub fn App.totaled_farm(self) -> read Farm {
+  claim adds_just(@farm, @shown_offers(), result)
+
   if @proposal is some(proposal) { proposal.outcome } else { @farm }
 }
 
@@ -290,6 +321,7 @@ pub fn App.take_offer(edit self, cell: Cell) {
   var rest = @proposal.take() else panic("an offer is part of a proposal")
   rest.offers.retain(other => other != offer)
   @replace_farm(with_offers(@farm, [offer]))
+  proof offers.the_rest_add_no_long_run(old @farm, @farm, rest.outcome)
   if not rest.offers.is_empty() { @proposal = rest }
 }
 
@@ -306,7 +338,7 @@ pub fn App.take_every_offer(edit self) {
 fn with_offers(take farm: Farm, taken: [Offer]) -> Farm {
   claim keeps_choices(old farm, result) and adds_no_clash(old farm, result)
   claim adds_no_long_run(old farm, result)
-  claim result.differs_only_in_seasons(old farm)
+  claim adds_just(old farm, taken, result)
 
   offers.take_offers(edit farm, taken) catch _ { panic("the search's offers all fit together") }
   farm
