@@ -192,10 +192,6 @@ proof fn planting_shortens_no_run(
 
   if years > 0 {
     prove every next: Cell {
-      before.adjoins(cell, next, way) == after.adjoins(cell, next, way)
-    }
-
-    prove every next: Cell {
       if goes_on(before, next, crop, way, years - 1) { goes_on(after, next, crop, way, years - 1) }
     } by {
       planting_shortens_no_run(before, after, next, crop, way, years - 1)
