@@ -51,30 +51,33 @@ The program has no map. So a neighbor that you tick for a joined field goes to a
 
 ## What's proved
 **The rules**
-- A crop is ruled out of a cell exactly when it would break a waiting period, a rule about following, a rule about neighbors or its limit on years in a row. That counts every recorded year, the fields that this one was split or joined from or into, and for a waiting period its whole family. So amounts shade nothing.
-- A crop that would fill the last gap in too long a run is ruled out, whichever way the run goes through splits and joins.
-- The count of broken rules has each crop that breaks one, once, and no other. It leaves out history. `!` goes to such a crop if there is one, and to a different one if there's another.
-- Planting is refused in a season of the plan that's marked as sown, and never adds or removes a crop's mark.
-- Showing offers changes nothing. Taking them never changes a season that's sown or a crop that you entered, and never breaks a rule. Any run that's too long afterward is one that you had planted in full.
+- A crop is ruled out of a cell exactly when it would break a waiting period, a rule about following, a rule about neighbors or its limit on years in a row. What it would earn plays no part.
+- That counts the crops that you've entered, in every year, and the fields that this one was split or joined from or into. A waiting period counts the crop's whole family. A year that you left empty counts as clear.
+- A crop that would complete too long a run is ruled out, even where the run goes through splits and joins.
+- Each crop that breaks a rule is counted once, unless it's history, and no other crop is counted. `!` goes to such a crop if there is one, and to a different one if there's another.
+- Planting is refused in a season of the plan that's marked as sown, and never adds or removes that mark.
+- Showing offers changes nothing in the farm. Taking them never changes a season that's sown or a crop that you entered, and never breaks a rule. That `a` and `e` plant the very offers that you see is only tested.
 - No offer on show breaks a rule, with what you've entered or with the other offers.
 - Changing a cell never adds an offer, or turns one into another crop. Another cell's offer goes only if it no longer fits with what you've entered and the offers that stay.
 
 **The land**
-- A field that's made by a split or a join has the history and the neighbors of all the land in it, and no others, except that the parts of a split border each other. Every other field and border stays as it was.
-- Each part of a split has the acres that you asked for, and the later crops. A join keeps the crops that both fields had planned, with their sown marks, and is refused if it would erase one that's sown.
+- A field that's made by a split or a join gets all the history and neighbors of the fields that it was made from, and no others, except that the parts of a split border each other. Every other field and border stays as it was.
+- **That can rule out too much, since each part gets those of the whole old field.** If you join two fields and split them again, each part is restricted by what grew on both.
+- Each part of a split has the acres that you asked for, and the old field's crops from that year on. A join keeps a season's crop, with its sown mark, if both fields had it, and otherwise empties that season. It's refused if that would erase a sown crop.
 - A split or a join leaves the farm's size as it was in every year. **That stops at a correction.** Correcting a field's acres changes only that field's years, so if you split 160 acres into 60 and 100 and correct the 60 to 70, the farm is 10 acres larger from the split on.
-- A farm opens with a warning exactly when its size changes from one year to the next, and the earliest such year is found. The warning's words, and that they reach the screen, are only tested.
-- Taking back a split or a join loses no history and no sown crop. If nothing has changed since, the fields get back the acres, history and neighbors that they had, with nothing planned from that year on.
+- A farm opens with a warning exactly when its size changes from one year to the next, and the earliest such year is found. The warning's words, and that they reach the screen, are only tested. `--print` doesn't warn.
+- Taking back a split or a join loses no history and no sown crop, but empties that land's plan from that year on. If nothing has changed since, the old fields get back the acres, history and neighbors that they had.
 - Adding or removing a field leaves the others alone, and a new field has no history and no neighbors.
-- Ticking a neighbor reaches those two, the fields made from them, and the fields that they were made from, through any chain of splits and joins, and no others. It adds no border between two fields that both were made from. Taking back a split or a join leaves the borders between the other fields alone.
-- Unticking reaches those two and their parts. How much further it goes through a chain of splits and joins, and that it stops there, is only tested.
+- Ticking two fields as neighbors does the same for the fields that each was made from or into, through any chain of splits and joins, and for no others. If both were made from the same old fields, those don't become each other's neighbors.
+- Unticking two fields does the same for their parts. Which other fields it reaches, through a chain of splits and joins, is only tested.
+- Taking back a split or a join leaves the borders between the other fields alone.
 - A field's neighbors in a season are the ones that it borders, while both are farmed.
 - No change leaves a planting, a rule or a border that names something missing, a field that's made from itself, or one that ends with nothing made from it.
 
 **The totals**
-- The plan that's totaled has just what you've entered and the offers that are on show. That the table and the year's page give that plan's totals is only tested.
+- The totals are worked out from just what you've entered and the offers that are on show. That the table and the year's page show those totals is only tested.
 - A year's acreage counts every acre once, under the crop that's on it. A crop is close to its need exactly when it's within a tenth.
-- A year's margin is the sum of its fields' margins. A field's is its acres times the crop's own margin, plus what the crops before added, which is its acres times the amount for its crop of the season before. What they add in a field's first season after a split or a join is only tested.
+- A year's margin is the sum of its fields' margins. Each acre earns its crop's own margin, plus what that crop gains or loses after the field's crop of the season before. In the first season after a split or a join, that gain or loss is only tested.
 - Each acre that has a harvest is counted in its crop's weeks, spread evenly to a hundredth of an acre. No week has more than the one that's called busiest.
 
 **Saving**
