@@ -29,11 +29,11 @@ pub fn east_and_west() -> Farm {
   farm
 }
 
-// The same, but peas stay away 3 years and only wheat after peas has an amount. So every cell is
-// offered wheat.
+// The same, but peas are legumes that stay away 3 years, and only wheat after peas has an amount.
+// So every cell is offered wheat.
 pub fn wheat_country() -> Farm {
   var farm = east_and_west()
-  farm.replace_crop(peas, Crop { ..farm.rules.crops[peas], wait: 3 })
+  farm.replace_crop(peas, Crop { ..farm.rules.crops[peas], family: "legume", wait: 3 })
   farm.set_amount(fallow, wheat, 0)
   farm.set_amount(wheat, wheat, 0)
   farm

@@ -481,3 +481,79 @@ test "someone else's version has the warning when it comes on the screen with tw
     press(program, each("theirs\r", "mine\r{ctrl_r}"), "200 acres in 2028 and 210 in 2029")
   })
 }
+
+// Showing a sheet, writing the sheets and quitting, after someone else has saved
+
+const someone_saved = "Someone else has saved"
+
+fn with_two_copies(scene: fn(HostProcess, HostProcess)) {
+  with_farm_file(() => {
+    write_file("farm.json", encode(east_west.wheat_country()))
+    first = start_command("farm.json", has_terminal: true)
+    second = start_command("farm.json", has_terminal: true)
+    press(first, "", "q quit")
+    press(second, "", "q quit")
+    scene(first, second)
+  })
+}
+
+fn press_and_wait(program: HostProcess, keys: Str) -> Text {
+  program.type_text(keys)
+  wait(1s)
+  screen_of(program)
+}
+
+test "p and w bring in someone else's save, and work when they're pressed again" {
+  with_two_copies((a, b) => {
+    write_file("field-sheets.txt", "earlier sheets")
+    _ = press_and_wait(a, "W")
+    after_p = press_and_wait(b, "p")
+    expect after_p.contains(someone_saved) and not after_p.contains("History and plan")
+    expect row(after_p, "East").starts_with("East 100 Peas Wheat ")
+    expect row(after_p, "Margin").starts_with("Margin $24,000 $24,500 ")
+    press(b, "p", "2027  Wheat, planned · margin $24,500")
+
+    _ = press_and_wait(a, "{down}F")
+    after_w = press_and_wait(b, "w")
+    expect after_w.contains(someone_saved) and read_file("field-sheets.txt") == "earlier sheets"
+    expect row(after_w, "West").starts_with("West 60 Wheat Fallow ")
+    expect row(after_w, "Margin").starts_with("Margin $24,000 $22,100 ")
+
+    press(b, "pw", "Wrote field-sheets.txt")
+    written = read_file("field-sheets.txt") else panic("they were written")
+    expect written.contains("2027  Wheat, planned") and written.contains("2027  Fallow, planned")
+  })
+}
+
+test "q says that my save was replaced, and then I can quit or put mine back" {
+  with_two_copies((a, b) => {
+    _ = press_and_wait(a, "W")
+    mine = saved_farm()
+    press(b, "{down}F", "Someone else saved first")
+    _ = press_and_wait(b, "mine\r")
+    theirs = saved_farm()
+    expect saved_crop(east_west.east) is none and saved_crop(east_west.west) == east_west.fallow
+
+    screen = press_and_wait(a, "q")
+    expect screen.contains(someone_saved) and screen.contains("u can put yours back")
+    expect row(screen, "East").starts_with("East 100 Peas W░F ")
+    expect row(screen, "West").starts_with("West 60 Wheat Fallow ")
+    if each(true, false) {
+      quit(a)
+      expect saved_farm() == theirs
+    } else {
+      expect press_and_wait(a, "u").contains("Undo what someone else saved?")
+      expect saved_farm() == theirs
+      _ = press_and_wait(a, "y")
+      expect saved_farm() == mine and saved_crop(east_west.east) == east_west.wheat
+    }
+  })
+}
+
+test "p, w and q work at the first press after a change of my own" {
+  with_two_copies((a, _) => {
+    a.type_text("Wpwq")
+    expect a.wait_for_exit(5s) == 0 and saved_crop(east_west.east) == east_west.wheat
+    expect read_file("field-sheets.txt")?.contains("2027  Wheat, planned") == true
+  })
+}
