@@ -9,6 +9,7 @@ import ./east_west
 import ./fixtures { at, north, peas, small_farm, south, wheat }
 import ./main
 import ./crops
+import ./sheets
 
 with scenarios
 
@@ -556,4 +557,76 @@ test "p, w and q work at the first press after a change of my own" {
     expect a.wait_for_exit(5s) == 0 and saved_crop(east_west.east) == east_west.wheat
     expect read_file("field-sheets.txt")?.contains("2027  Wheat, planned") == true
   })
+}
+
+type Answer = theirs | mine
+type Sowing = wheat | fallow | nothing
+
+// `print` is p on the table, and w on a sheet. The answer is given only if the question is asked.
+type Turn = plant(Sowing, Answer) | print | quit
+type Turns = List<(Bool, Turn)> where it.size <= 10
+
+table Sowing.key(self) -> Str {
+  :wheat   => "W"
+  :fallow  => "F"
+  :nothing => delete
+}
+
+fn Sowing.farm(self) -> Farm {
+  var desk = Desk(east_west.wheat_country())
+  _ = desk.press(@key())
+  desk.app.farm
+}
+
+// One of the two people, and what their copy should have on East in 2027.
+type Person { program: HostProcess, has: Sowing = :nothing, is_on_sheet: Bool = false }
+
+test "whatever two people do, p, w and q go by the saved farm or say that it's new" (turns: Turns) {
+  with_two_copies((a, b) => {
+    var people = [Person { program: a }, Person { program: b }], saved = Sowing.nothing
+    for (is_first, turn) in turns {
+      edit person = people[if is_first { 0 } else { 1 }]
+      is_behind = person.has != saved
+      was_on_sheet = replace(edit person.is_on_sheet, false)
+      if was_on_sheet and turn is not :print { _ = press_and_wait(person.program, escape) }
+
+      if turn is :plant(sowing, answer) {
+        is_asked = is_behind and sowing != person.has and sowing != saved
+        expect press_and_wait(person.program, sowing.key()).contains("saved first") == is_asked
+        if is_asked { _ = press_and_wait(person.program, "{answer.name}\r") }
+        if sowing != person.has {
+          if not is_asked or answer is :mine { saved = sowing }
+          person.has = saved
+        }
+      } else {
+        write_file("field-sheets.txt", "earlier sheets")
+        key = if turn is :quit { "q" } else if was_on_sheet { "w" } else { "p" }
+        screen = press_and_wait(person.program, key)
+        check_outcome(person.program, key, screen, saved.farm(), is_behind)
+        person.has = saved
+        person.is_on_sheet = key == "p" and not is_behind
+        if person.program.exit_code() is not none {
+          person.program = start_command("farm.json", has_terminal: true)
+          press(person.program, "", "q quit")
+        }
+      }
+
+      expect saved_farm() == saved.farm()
+    }
+  })
+}
+
+// The key did its work on the saved farm, or else did nothing but bring that in and say so.
+fn check_outcome(program: HostProcess, key: Str, screen: Str, saved: Farm, is_behind: Bool) {
+  done = if is_behind { "" } else { key }
+  expect screen.contains(someone_saved) == is_behind
+  expect program.exit_code() == if done == "q" { some(0) } else { none }
+  expect read_file("field-sheets.txt")
+    == if done == "w" { sheets.all_sheets(saved) } else { "earlier sheets" }
+  expect screen.contains("History and plan") == (done == "p")
+  if done == "p" {
+    expect sheets.sheet(saved, east_west.east).all(line => screen.contains(line))
+  } else if done != "q" {
+    expect row(screen, "East") == row(Desk(saved).press(""), "East")
+  }
 }
