@@ -18,6 +18,7 @@
 12. A crop that would make too long a run on any of the land is shaded, and is never offered.
 13. Changing a cell never adds an offer, or turns one into another crop.
 14. The totals count just what we've entered and the offers that we can see.
+15. `p`, `w` and `q` never pass over someone else's save without telling us.
 
 ## Other rules
 - A season is named after the year of its harvest, and a field has one crop in a season. Fallow is a crop with no harvest.
@@ -51,14 +52,15 @@
 - A join empties the later seasons in which the two plans differ, and is refused if that would erase a sown crop. The fields needn't be neighbors.
 - Taking back a split or a join empties the plan from that year on, and is refused once the new fields have been sown. The old fields carry on with their own acres and neighbors.
 - Correcting a field's acres changes all of its years, and no field that it was split or joined with. Any change that leaves them no longer adding up warns, with both sizes.
-- A farm with two sizes opens unchanged. Each time that it's opened on the screen it has that warning, for the earliest year in which its size changes, until the first key. So does someone else's version when `theirs` or redo brings it in. `--print` doesn't warn.
+- A farm with two sizes opens unchanged. Each time that it's opened on the screen it has that warning, for the earliest year in which its size changes, until the first key. So does someone else's version when `theirs`, `p`, `w`, `q` or redo brings it in. `--print` doesn't warn.
 - A field's name can't be another's, whatever the capitals, unless one was made from the other. That includes fields that have been split or joined.
 - A field's name is cut so that it can't be that of any other row, on the screen or not, whatever the capitals. The lists of neighbors and of fields to join do the same. A name that's typed with a "↳" gets its row's number, even if it fits, when it could pass for another field's row.
 - A crop's name that's cut short begins with its key, if it would otherwise read like another's.
 - A sheet's history gives only the crops, with no margins.
 - A sheet names the field's neighbors in the plan's first year, or in the nearest year that the field is farmed.
 - A crop that's in any field's history or plan can't be removed.
-- If someone else has saved the file first, nothing is saved until you type `theirs` or `mine`. The two aren't merged, and a copy that's only being looked at doesn't notice the other's saves. After `theirs`, undo asks before it puts yours back. After `mine`, redo brings theirs back until your next change. Undo lasts until the program ends.
+- If someone else has saved the file first, nothing is saved until you type `theirs` or `mine`. The two aren't merged. After `theirs`, undo asks before it puts yours back. After `mine`, redo brings theirs back until your next change. Undo lasts until the program ends.
+- A save by someone else that holds the same farm as this copy's, or as it last read or saved, isn't mentioned. `p`, `w` or `q` isn't carried out after the question that it brings up, so press it again.
 - A file is refused, and left alone, if it names a crop or a field that doesn't exist, gives two crops one key, has a number out of range, or has fields whose years or history don't match what they were made from. Parts whose acres don't add up are accepted, and so is a split with a part missing or an extra one.
 - A farm that was saved before there were amounts and limits opens with none. A file is refused if it has either out of range, or an amount for a crop that doesn't exist.
 - A farm that can't be saved on quitting is printed instead, and the exit code is 1.

@@ -30,6 +30,9 @@ pub type Dialog =
   | saved_elsewhere(Frozen<Farm>)  // It has their version.
   | undo_their_save
 
+// These would mislead if someone else has saved, so main looks at the file before it does one.
+pub type Request = show_sheet | write_sheets | quit
+
 // A line that's shown until the next key.
 pub type Notice = news(Text) | warning(Text)
 
@@ -51,7 +54,7 @@ pub type App {
   pub dialog: Dialog? = none,
   pub notice: Notice? = none,
   pub save_problem: Text? = none,  // Why the last save failed, until one succeeds.
-  pub wants_sheets: Bool = false,  // The user has just asked for the sheets to be written.
+  pub request: Request? = none,    // What the user has just asked for.
   this_year: PlanStart,
   undo_steps: List<Step> = [],
   redo_steps: List<Step> = [],
@@ -127,13 +130,25 @@ fn opening_warning(farm: Farm) -> Text? {
 }
 
 // Carries on with the farm as somebody else saved it.
-pub fn App.keep_theirs(edit self, take theirs: Farm) {
+fn App.bring_in(edit self, take theirs: Farm, news: Str) {
   @saved = theirs
   theirs.catch_up(@this_year)
   @replace_farm(theirs, is_their_save: true)
   @dialog = none
-  news = "This is their version. u asks before it replaces that with yours."
   if opening_warning(@farm) is some(warning) { @warn("{news}\n{warning}") } else { @tell(news) }
+}
+
+// Their save has been found in place of a request. It asks if there's a change of ours to lose.
+pub fn App.meet_their_save(edit self, take theirs: Farm) {
+  if @needs_saving() {
+    @dialog = :saved_elsewhere(Frozen.of(theirs))
+  } else {
+    @bring_in(theirs, "Someone else has saved. This is their version, and u can put yours back.")
+  }
+}
+
+pub fn App.keep_theirs(edit self, take theirs: Farm) {
+  @bring_in(theirs, "This is their version. u asks before it replaces that with yours.")
 }
 
 pub fn App.keep_ours(edit self, theirs: Farm) {
@@ -245,6 +260,10 @@ pub fn App.open_picker(edit self, cell: Cell) {
   if @farm.rules.crops.is_empty() { return @warn(no_crops) }
   @farm.check_changeable(cell) catch refusal { return @warn(refusal.message) }
   @dialog = :pick_crop(cell)
+}
+
+pub fn App.open_sheet(edit self) {
+  if @field is some(id) { @dialog = :field_sheet(id) }
 }
 
 pub fn App.open_rules(edit self) {

@@ -21,7 +21,12 @@ pub fn Desk.new(farm: Farm, size: (Int, Int) = (80, 24)) -> Desk {
 }
 
 pub fn Desk.frame(edit self) -> Frame {
-  @session.render((edit provider) => with ui.View = edit provider { view.show(edit @app) })
+  @session.render((edit provider) => with ui.View = edit provider {
+    view.show(edit @app)
+
+    // There's no file here, so nobody else can have saved.
+    if @app.request.take() is some(:show_sheet) { @app.open_sheet() }
+  })
 }
 
 // Types the keys, and returns the text on the screen.

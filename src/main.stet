@@ -8,7 +8,7 @@ import screen_io { ScreenIo }
 import terminal
 import time
 import extra/term_ui as ui
-import ./app { App }
+import ./app { App, Request }
 import ./farm { Farm, PlanStart }
 import ./sample
 import ./sheets
@@ -77,13 +77,25 @@ fn write_sheets(farm_path: Path, edit app: App) {
   }
 }
 
+fn carry_out(path: Path, edit app: App, request: Request) {
+  if storage.saved_elsewhere(path, app.farm, app.saved) is some(theirs) {
+    return app.meet_their_save(theirs)
+  }
+
+  match request {
+    :show_sheet => app.open_sheet()
+    :write_sheets => write_sheets(path, edit app)
+    :quit => ui.quit()
+  }
+}
+
 // Takes over the terminal, runs the view until it ends, and then puts the terminal back.
 fn run_on_screen(path: Path, edit app: App) -> ui.Ending {
   options = ui.Options { uses_mouse: false, uses_alt: false }
   (ending, received) = terminal.full_screen(time_to_stop, screen => with ScreenIo = screen.io() {
     ui.run(edit app, options, (edit draft, edit provider) => with ui.View = edit provider {
       view.show(edit draft)
-      if replace(edit draft.wants_sheets, false) { write_sheets(path, edit draft) }
+      if draft.request.take() is some(request) { carry_out(path, edit draft, request) }
       autosave(path, edit draft)
     })
   })

@@ -45,7 +45,7 @@ fn page(edit app: App, title: Str, lines: [Text], keys: Str, handlers: fn(edit A
 pub fn field_sheet(edit app: App, id: FieldId) {
   keys = "w write every field's to {sheets.file_name}  "
   page(edit app, "History and plan", sheets.sheet(app.farm, id), keys, (edit current) => {
-    if ui.is_pressed(:char('w')) { (current.wants_sheets, current.dialog) = (true, none) }
+    if ui.is_pressed(:char('w')) { (current.request, current.dialog) = (:write_sheets, none) }
   })
 }
 

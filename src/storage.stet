@@ -17,6 +17,17 @@ pub fn load(path: Path) -> Farm? {
   json.decode_saved<Farm>(contents)
 }
 
+// Returns the farm in the file, if it's someone else's. A file that's missing or can't be read has
+// no farm to bring in, and is left for the next save to deal with.
+pub fn saved_elsewhere(path: Path, ours: Farm, seen: Farm?) -> Farm? {
+  found = try (load(path) catch _ { none })
+  if is_someone_elses(found, ours, seen) { found } else { none }
+}
+
+fn is_someone_elses(found: Farm, ours: Farm, seen: Farm?) -> Bool {
+  seen != found and found != ours
+}
+
 // `seen` is the version that may be replaced.
 pub fn save(path: Path, farm: Farm, seen: Farm?) {
   claim never uses files except [io.update]
@@ -36,7 +47,7 @@ fn replacement(contents: [u8]?, ours: Farm, seen: Farm?) -> List<u8> {
 
   if contents is some(saved) {
     theirs = json.decode_saved<Farm>(saved)
-    if seen != theirs and theirs != ours { fail ChangedElsewhere { theirs } }
+    if is_someone_elses(theirs, ours, seen) { fail ChangedElsewhere { theirs } }
   }
 
   encode(ours).into_bytes()

@@ -1,10 +1,10 @@
 // These scenes run the real main on a simulated machine, in March 2027.
 import extra/tui
 import server/scenarios {
-  HostProcess, becomes_true, power_loss, read_file, run_command, set_disk_fault, start_command,
-  wait, write_file,
+  HostProcess, becomes_true, power_loss, read_file, remove_file, run_command, set_disk_fault,
+  start_command, wait, write_file,
 }
-import ./desk { Desk, ctrl_r, delete, down, escape, right, row }
+import ./desk { Desk, ctrl_r, delete, down, erase, escape, right, row }
 import ./east_west
 import ./fixtures { at, north, peas, small_farm, south, wheat }
 import ./main
@@ -116,7 +116,7 @@ test "quitting doesn't overwrite what someone else saved" {
     var theirs = small_farm()
     theirs.plant(at(south, 2027), peas)
     write_file("farm.json", encode(theirs))
-    program.type_text("Wq")
+    program.type_text("W\x03")
     expect program.wait_for_exit(5s) == 1 and saved_farm() == theirs
     expect program.terminal_output().contains("printed above: the file was changed elsewhere")
   })
@@ -478,8 +478,9 @@ test "someone else's version has the warning when it comes on the screen with tw
     (east, _) = theirs.split(at(south, 2029), "East", 20, "West")
     theirs.correct_field(east, "East", 30)
     write_file("farm.json", encode(theirs))
-    press(program, "W", "Someone else saved first")
-    press(program, each("theirs\r", "mine\r{ctrl_r}"), "200 acres in 2028 and 210 in 2029")
+    (keys, answer) = each(("W", "theirs\r"), ("W", "mine\r{ctrl_r}"), ("", "p"), ("", "q"))
+    if keys != "" { press(program, keys, "Someone else saved first") }
+    press(program, answer, "200 acres in 2028 and 210 in 2029")
   })
 }
 
@@ -556,6 +557,51 @@ test "p, w and q work at the first press after a change of my own" {
     a.type_text("Wpwq")
     expect a.wait_for_exit(5s) == 0 and saved_crop(east_west.east) == east_west.wheat
     expect read_file("field-sheets.txt")?.contains("2027  Wheat, planned") == true
+  })
+}
+
+test "p, w and q ask the question when a change of mine isn't saved yet" {
+  with_farm_file(() => {
+    program = open()
+    write_file("farm.json", encode(their_farm()))
+    expect press_and_wait(program, each("Wp", "Wpw", "Wq")).contains("Someone else saved first")
+    expect program.exit_code() is none and saved_farm() == their_farm()
+    expect read_file("field-sheets.txt") is none
+
+    _ = press_and_wait(program, "{erase}mine\r")
+    expect saved_crop(north) == wheat
+    quit(program)
+  })
+}
+
+test "p, w and q work at once if the saved farm is missing, unreadable or only laid out anew" {
+  with_farm_file(() => {
+    program = open()
+    contents: Text? = each(none, some("shopping list"), some(json.encode(small_farm())))
+    if contents is some(text) { write_file("farm.json", text) } else { remove_file("farm.json") }
+    press(program, "pw", "Wrote field-sheets.txt")
+    quit(program)
+    expect read_file("farm.json") == contents
+  })
+}
+
+test "Ctrl-C doesn't look for someone else's save" {
+  with_farm_file(() => {
+    program = open()
+    write_file("farm.json", encode(their_farm()))
+    program.type_text("\x03")
+    expect program.wait_for_exit(5s) == 130 and saved_farm() == their_farm()
+  })
+}
+
+test "p brings in someone else's save even if my farm has no fields yet" {
+  with_farm_file(() => {
+    write_file("farm.json", encode(Farm.new(2027)))
+    program = start_command("farm.json", has_terminal: true)
+    press(program, "p", "no fields yet")
+    write_file("farm.json", encode(their_farm()))
+    press(program, "p", someone_saved)
+    press(program, "p", "North, 100 acres")
   })
 }
 

@@ -47,7 +47,8 @@ pub fn show(edit app: App) {
   if ui.is_pressed(:char('<')) { app.move_plan(-1) }
   if ui.is_pressed(:char('u')) { app.undo() }
   if ui.is_pressed(:char('r'), mods: :ctrl) { app.redo() }
-  if ui.is_pressed(:char('q')) { ui.quit() }
+  if ui.is_pressed(:char('p')) { app.request = :show_sheet }
+  if ui.is_pressed(:char('q')) { app.request = :quit }
 
   if app.dialog is some(dialog) { show_dialog(edit app, dialog) }
 }
@@ -156,7 +157,6 @@ fn cell_keys(edit app: App, cell: Cell) {
   if ui.is_pressed(:char('!')) { app.go_to_next_clash(cell) }
   picker.crop_shortcuts(edit app, cell)
 
-  if ui.is_pressed(:char('p')) { app.dialog = :field_sheet(cell.field) }
   if ui.is_pressed(:char('i')) { app.dialog = :edit_field(cell.field) }
   if ui.is_pressed(:char('n')) { app.open_neighbors(cell) }
   if ui.is_pressed(:char('/')) { app.open_reshaping(cell, :split(cell)) }
