@@ -1,4 +1,5 @@
 import ./desk { Desk, delete, down, erase, escape, row }
+import ./east_west { wheat_country }
 import ./fixtures { canola, small_farm, wheat }
 
 test "a new crop can be planted by its key" {
@@ -57,4 +58,18 @@ test "a limit that isn't from 1 to 99 is refused" {
   var desk = Desk(small_farm())
   expect desk.press("{to_wheats_limit}{each("0", "100")}\r").contains("years, from 1 to 99")
   expect desk.app.farm == small_farm()
+}
+
+test "the empty Family line says what a blank does, and saving names the family" {
+  var desk = Desk(wheat_country())
+  expect row(desk.press("caLentils\r\r"), "│ Family")
+    == "│ Family blank for its own, or type: wheat, legume, fallow │"
+  expect desk.press("\r3\r\r\r\r\r").contains(`Lentils is in the family "lentils".`)
+  expect row(desk.press(escape), "East").starts_with("East 100 Peas W░FL ")
+}
+
+test "a family that's typed gets no message, and shades the new crop" {
+  var desk = Desk(wheat_country())
+  expect not desk.press("caLentils\r\rlegume\r3\r\r\r\r\r").contains("in the family")
+  expect row(desk.press(escape), "East").starts_with("East 100 Peas W░F░ ")
 }
