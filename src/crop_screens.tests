@@ -1,5 +1,6 @@
-import ./desk { Desk, delete, down, erase, escape, row }
+import ./desk { Desk, delete, down, erase, escape, row, up }
 import ./east_west { wheat_country }
+import ./farm { Farm }
 import ./fixtures { canola, small_farm, wheat }
 
 test "a new crop can be planted by its key" {
@@ -72,4 +73,32 @@ test "a family that's typed gets no message, and shades the new crop" {
   var desk = Desk(wheat_country())
   expect not desk.press("caLentils\r\rlegume\r3\r\r\r\r\r").contains("in the family")
   expect row(desk.press(escape), "East").starts_with("East 100 Peas W░F░ ")
+}
+
+type Word = wheat | legume | lentils | pulse
+type Words = List<Word> where 1 <= it.size <= 3
+
+test "no empty line reads like an answer, and a crop's family is typed or else announced" (
+  families: Words,
+  name: Word,
+  typed: Word?,
+  is_new: Bool,
+) {
+  var farm = Farm.new(2027)
+  for at, family in families {
+    _ = farm.add_crop(Crop { name: "Crop {at}", key: ['1', '2', '3'][at], family: family.name })
+  }
+
+  var desk = Desk(farm)
+  _ = desk.press(if is_new { "ca" } else { "c\r" })
+  empty = desk.press("{erase}{name.name}\r" + "{erase}{down}".repeat(6) + erase)
+  for question in crop_form.questions(farm.rules, none)[1..] {
+    expect row(empty, "│ {question.label}").contains("blank")
+  }
+
+  screen = desk.press("{up.repeat(5)}{typed?.name else each("", " ")}" + "\r".repeat(6))
+  crop = desk.app.farm.rules.crops.values().first_where(each => each.name == name.name)
+    else panic("it was saved")
+  expect crop.family == (typed else name).name
+  expect screen.contains("is in the family \"{crop.family}\"") == (typed is none)
 }
