@@ -29,7 +29,7 @@
 - The family may break its own rule, after a question, and the cell stays marked. History is fact, so it's recorded without one.
 - An empty season in history counts toward a waiting period as a clear year.
 - A choice rules out earlier empty cells as well as later ones. Both crops of a broken rule are marked, unless they're history.
-- A crop with no family is put in one that's named after it. Other crops can join that family, and it keeps its name if the crop is renamed. A family's name ignores capitals.
+- A crop with no family is put in one that's named after it, and saving its form says so. Other crops can join that family, and it keeps its name if the crop is renamed. A family's name ignores capitals.
 - A crop is close to what the farm needs when it's within a tenth of its need, which is the same every year.
 - A crop earns its own margin, plus the amount for the crop on that land in the season just before, whether that's history, sown or planned. An empty season adds nothing. Amounts never shade or allow anything, and a removed crop's go with it.
 - In its first season, a part counts the old field's last crop, and a joined field counts each old field's on that field's acres.

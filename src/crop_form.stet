@@ -12,7 +12,11 @@ pub fn questions(rules: Rulebook, id: CropId?) -> List<Question> {
     Question { label: "Key", example: "a capital or a digit, or blank for its initial" },
     Question {
       label: "Family",
-      example: if families.is_empty() { "such as cereal" } else { families.join(", ") },
+      example: if families.is_empty() {
+        "such as cereal"
+      } else {
+        "blank for its own, or type: {families.join(", ")}"
+      },
     },
     Question { label: "Years to stay away", example: "after any of its family, or blank for 0" },
     Question { label: "Acres needed a year", example: "blank if any amount will do" },
@@ -81,6 +85,8 @@ pub fn crop_from(answers: [Text], rules: Rulebook, id: CropId?) -> Crop {
     name,
   }
 }
+
+pub fn leaves_family_blank(answers: [Text]) -> Bool { answers[2].is_empty() }
 
 fn key_from(text: Str) -> CropKey? {
   [char] = text.char_list() else return none

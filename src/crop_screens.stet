@@ -89,6 +89,10 @@ pub fn edit_crop(edit app: App, id: CropId?) {
         shown = farm.add_crop(crop)
       }
     })
+
+    if crop_form.leaves_family_blank(answers) {
+      app.tell("{crop.name} is in the family \"{crop.family}\".")
+    }
   })
 
   if is_finished { app.dialog = :crop_list(shown) }
