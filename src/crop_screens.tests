@@ -2,6 +2,7 @@ import ./desk { Desk, delete, down, erase, escape, row, up }
 import ./east_west { wheat_country }
 import ./farm { Farm }
 import ./fixtures { canola, small_farm, wheat }
+import ./sample
 
 test "a new crop can be planted by its key" {
   var desk = Desk(small_farm())
@@ -73,6 +74,14 @@ test "a family that's typed gets no message, and shades the new crop" {
   var desk = Desk(wheat_country())
   expect not desk.press("caLentils\r\rlegume\r3\r\r\r\r\r").contains("in the family")
   expect row(desk.press(escape), "East").starts_with("East 100 Peas W░F░ ")
+}
+
+test "families that don't fit on the empty line go on below it" {
+  var desk = Desk(sample.sample_farm(2027))
+  screen = desk.press("caLupins\rU\r")
+  expect row(screen, "│ Family") == "│ Family blank for its own, or type: cereal, brassica, │"
+  expect row(screen, "│  ") == "│ legume, fallow │"
+  expect not desk.press("l").contains("legume, fallow")
 }
 
 type Word = wheat | legume | lentils | pulse

@@ -2,9 +2,13 @@
 import bytes { Bytes, encode_to, try_decode }
 import unicode
 import extra/term_ui as ui
+import unicode/wrapping
 import ./parts
 import ./styles
 import ./units { Margin }
+
+const label_width = 24
+const answer_width = 52  // What's left inside the dialog.
 
 pub data Question { label: Text, answer: Text = "", example: Text = "" }
 
@@ -43,10 +47,19 @@ fn inputs(questions: [Question], edit answers: List<Text>) -> Bool {
   var is_submitted = false
   ui.column(
     () => for position, question in questions {
+      example = wrapping.at_spaces(
+        question.example,
+        F64(answer_width),
+        word => F64(unicode.display_width(word)),
+      )
       ui.row(() => {
         style = if ui.has_focus(question.label) { styles.heading } else { styles.plain }
-        ui.label(question.label, style: style, width: :fixed(24))
-        if ui.text_input(question.label, edit answers[position], placeholder: question.example) {
+        ui.label(question.label, style: style, width: :fixed(label_width))
+        if ui.text_input(
+          question.label,
+          edit answers[position],
+          placeholder: example.first() else "",
+        ) {
           if questions.get(position + 1) is some(next) {
             ui.focus(next.label)
           } else {
@@ -54,6 +67,11 @@ fn inputs(questions: [Question], edit answers: List<Text>) -> Bool {
           }
         }
       })
+
+      // An input would cut a long example short, with no sign that there's more.
+      if example.size > 1 and answers[position].is_empty() {
+        ui.label(" ".repeat(label_width) + example[1..].join(" "), style: styles.muted)
+      }
     }
   )
 
