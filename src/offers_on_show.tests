@@ -1,10 +1,11 @@
 // What becomes of the offers on show when a cell is changed.
 import ./crops { Crop }
-import ./desk { Desk, ctrl_r, delete, down, erase, escape, left, right, row }
+import ./desk { Desk, ctrl_r, delete, down, erase, escape, left, right, row, up }
 import ./east_west { east, fallow, limit, peas, west, wheat, wheat_country }
 import ./farm { Farm }
 import ./fixtures { at }
 import ./rotation
+import ./sample
 
 const backspace = "\x7f"
 const to_west_2029 = "{down}{right}{right}"
@@ -172,4 +173,39 @@ test "a change that rules out the last offer leaves them hidden" {
   desk.app.go_to(at(west, 2031))
   expect desk.press("F").contains("Withdrew 1 offer ")
   expect desk.press("e").contains("Press o for offers first.")
+}
+
+// The acres in the list of crops
+
+test "the list's acres count the offers on show, and its margins and rules don't" {
+  var farm = wheat_country()
+  farm.replace_crop(wheat, Crop { ..farm.rules.crops[wheat], need: 160 })
+  var desk = desk_with_offers(farm)
+  list = desk.press("{right}{right}\r")
+  expect row(list, "│ W ") == "│ W Wheat $20,000 makes 160 acres of 160 needed │"
+  expect row(list, "│ F ") == "│ F Fallow -$4,000 makes 100 acres │"
+  expect row(list, "│ P ").contains("ruled out")
+
+  _ = desk.press(escape)
+  expect desk.press(each("{down}{delete}{up}", "o") + "\r")
+    .contains("makes 100 acres of 160 needed")
+}
+
+test "the list's acres leave out an offer that the choice would withdraw" {
+  var farm = wheat_country()
+  farm.add_border(east, west)
+  farm.set_may_be_neighbors(wheat, wheat, false)
+  var desk = Desk(farm)
+  expect row(desk.press("o"), "East").starts_with("East 100 Peas ?Wheat ")
+  expect row(desk.press("{down}\r"), "│ W ") == "│ W Wheat $12,000 makes 60 acres │"
+  screen = desk.press("W")
+  expect screen.contains("Withdrew 1 offer")
+    and row(screen, "East").starts_with("East 100 Peas ░░F ")
+  expect row(screen, "Wheat  ").starts_with("Wheat 60 60 ")
+}
+
+test "on the sample, the list promises the total that the table then shows" {
+  var desk = Desk(sample.sample_farm(2027))
+  expect row(desk.press("o{down}{down}\r"), "│ W ").contains("makes 540 acres of 440 needed")
+  expect row(desk.press("W"), "Wheat  ").contains(" 540 ▲ ")
 }
