@@ -1,11 +1,14 @@
 // What becomes of the offers on show when a cell is changed.
 import ./crops { Crop }
 import ./desk { Desk, ctrl_r, delete, down, erase, escape, left, right, row, up }
+import ./drawn { Changes, Pick, Season, farm_after }
 import ./east_west { east, fallow, limit, peas, west, wheat, wheat_country }
 import ./farm { Farm }
 import ./fixtures { at }
 import ./rotation
 import ./sample
+import ./totals
+import ./units { acres_text }
 
 const backspace = "\x7f"
 const to_west_2029 = "{down}{right}{right}"
@@ -208,4 +211,39 @@ test "on the sample, the list promises the total that the table then shows" {
   var desk = Desk(sample.sample_farm(2027))
   expect row(desk.press("o{down}{down}\r"), "│ W ").contains("makes 540 acres of 440 needed")
   expect row(desk.press("W"), "Wheat  ").contains(" 540 ▲ ")
+}
+
+type Visits = List<(Pick, Season, Pick)> where 1 <= it.size <= 3
+
+// Each visit tries every crop in a cell, and then plants one, even against a rule.
+test "the acres that the list promises for a crop are the total that choosing it gives" (
+  changes: Changes,
+  is_kept_apart: [Bool; 5],
+  visits: Visits,
+) {
+  var farm = farm_after(changes)
+  ids = farm.rules.crops.keys()
+  for kind, id in ids {
+    if is_kept_apart[kind] { farm.set_may_be_neighbors(id, id, false) }
+  }
+
+  var desk = Desk(farm)
+  _ = desk.press("o")
+  for (pick, year, kind) in visits {
+    cell = at(drawn.field(farm, pick), year)
+    farm.check_changeable(cell) catch _ { continue }
+    desk.app.go_to(cell)
+    list = desk.press("\r")
+    for id, crop in farm.rules.crops {
+      var chosen = copy desk.app
+      chosen.choose(cell, id)
+      line = row(list, "│ {crop.key} {crop.name}")
+      if line.contains("ruled out") { continue }
+      total = totals.acreage(chosen.totaled_farm(), year).of_crop(id)
+      expect line.contains("makes {acres_text(total)} acres")
+    }
+
+    _ = desk.press(escape)
+    desk.app.plant(cell, ids[kind])
+  }
 }
