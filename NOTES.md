@@ -19,6 +19,7 @@
 13. Changing a cell never adds an offer, or turns one into another crop.
 14. The totals count just what we've entered and the offers that we can see.
 15. `p`, `w` and `q` never pass over someone else's save without telling us.
+16. The acres that the list promises for a crop are the total that we get by choosing it.
 
 ## Other rules
 - A season is named after the year of its harvest, and a field has one crop in a season. Fallow is a crop with no harvest.
@@ -34,7 +35,7 @@
 - A crop earns its own margin, plus the amount for the crop on that land in the season just before, whether that's history, sown or planned. An empty season adds nothing. Amounts never shade or allow anything, and a removed crop's go with it.
 - In its first season, a part counts the old field's last crop, and a joined field counts each old field's on that field's acres.
 - What the crops before added is shown where it isn't zero, and names the crops that have an amount. It's in whole dollars, or in cents if that would read as $0. The list for choosing a crop does the same for what the selected one would add to the next season, compared with an empty cell.
-- Only the totals and the year's page count the offers that are on show.
+- Only the totals, the year's page and the acres in the list of crops count the offers that are on show.
 - "Most years in a row" counts that crop alone, not its family. Any other crop, or an empty season, ends a run. A run counts history and later seasons, and goes through splits and joins, on any of the field's land, but not from one part of a split to the other.
 - Each crop of a run that's too long is marked and counted once, unless it's history. The reason gives the longest run through that cell. Setting a limit changes no crop.
 - Offers fill as many cells as they can, and then meet the needs. Within a tenth of a need is close enough, and there margin decides, counting what an offer does to the next season's crop. They don't try to spread the harvest.

@@ -24,7 +24,7 @@ A crop's form (`c`) has "Most years in a row". A crop that would make a longer r
 
 Delete or Backspace on a cell that has only an offer turns it down. That changes nothing in the farm, so there's nothing to save or undo.
 
-The totals and the year's page count what you've entered and the offers that are still on show, and `a` and `e` take those. Undo, redo and every other change to the farm withdraw all the offers. Offers aren't saved.
+The totals and the year's page count what you've entered and the offers that are still on show, and `a` and `e` take those. In the list for choosing a crop, each crop's acres are what its total for that year will be once you've chosen it, with the offers that would stay. The list's margins, and what it rules out, go by what you've entered. Undo, redo and every other change to the farm withdraw all the offers. Offers aren't saved.
 
 ## Running it
 Build it with `stet build`, which writes tmp/main. It's laid out for a terminal of 80 by 24 or larger.

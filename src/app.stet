@@ -5,7 +5,7 @@ import ./offers { Offer, adds_just, adds_no_clash, adds_no_long_run, can_take, k
 import ./rotation
 import ./search
 import ./totals { farm_size }
-import ./units { FieldAcres, Year }
+import ./units { Acres, FieldAcres, Year }
 import ./wording
 
 const no_crops = "There are no crops yet. Press c to add one."
@@ -254,6 +254,18 @@ fn App.change_cell(edit self, cell: Cell, apply: fn(edit Farm) fails Refusal) {
   if not kept.is_empty() {
     @proposal = Proposal { offers: kept, outcome: Frozen.of(outcome) }
   }
+}
+
+// Returns the crop's total for the cell's year, as it will be once the crop is planted there. The
+// cell has to be one that can be planted.
+pub fn App.total_with(self, cell: Cell, crop: CropId) -> Acres {
+  var outcome = copy @farm
+  outcome.plant(cell, crop) catch _ { panic("the cell can be planted") }
+
+  // The offers all fit each other, so these stay or go whatever becomes of the rest.
+  counted = @shown_offers().filter(offer => offer.cell.year == cell.year and offer.crop == crop)
+  _ = offers.take_fitting(edit outcome, counted)
+  totals.acreage(outcome, cell.year).of_crop(crop)
 }
 
 pub fn App.open_picker(edit self, cell: Cell) {

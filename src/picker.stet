@@ -26,17 +26,15 @@ fn reasons(farm: Farm, cell: Cell, crop: CropId) -> List<Text> {
 }
 
 // Says what the year would have of this crop, and what the field would earn.
-fn outlook(farm: Farm, cell: Cell, crop: CropId) -> Text {
-  is_there = farm.planting_at(cell)?.crop == crop
-  added = if is_there { 0 } else { farm.fields[cell.field].acres }
-  acres = acres_text(totals.acreage(farm, cell.year).of_crop(crop) + added)
-  need = if farm.rules.crops[crop].need is some(needed) {
+fn outlook(app: App, cell: Cell, crop: CropId) -> Text {
+  acres = acres_text(app.total_with(cell, crop))
+  need = if app.farm.rules.crops[crop].need is some(needed) {
     " of {acres_text(needed)} needed"
   } else {
     ""
   }
 
-  "{wording.margin(farm, cell, crop).pad_start(10)}   makes {acres} acres{need}"
+  "{wording.margin(app.farm, cell, crop).pad_start(10)}   makes {acres} acres{need}"
 }
 
 // Says what the crop would do for the next season's crops on that land, if anything.
@@ -60,7 +58,7 @@ pub fn pick_crop(edit app: App, cell: Cell) {
     gap: 1,
     () => parts.with_position(current, (edit selected) => {
       selected = ui.list("crops", ids.size, selected, height: :fixed(min(ids.size, 12)), row => {
-        crop_row(app.farm, cell, ids[row])
+        crop_row(app, cell, ids[row])
       })
 
       ui.column(height: :fixed(4), () => {
@@ -76,11 +74,12 @@ pub fn pick_crop(edit app: App, cell: Cell) {
   )
 }
 
-fn crop_row(farm: Farm, cell: Cell, id: CropId) {
+fn crop_row(app: App, cell: Cell, id: CropId) {
+  farm = app.farm
   crop = farm.rules.crops[id]
   name = unicode.fit(crop.name, 18)
   if reasons(farm, cell, id).is_empty() {
-    ui.label("{crop.key} {name}{outlook(farm, cell, id)}", style: styles.of_crop(farm.rules, id))
+    ui.label("{crop.key} {name}{outlook(app, cell, id)}", style: styles.of_crop(farm.rules, id))
   } else {
     ui.label("{crop.key} {name}{styles.shade_mark.repeat(10)}   ruled out", style: styles.muted)
   }

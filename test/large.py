@@ -66,6 +66,8 @@ with Program("farm.json", columns=160, rows=60) as program:
         ("take one", "a", ", planned"),
         ("mark it, and keep the offers", "s", ", sown"),
         ("turn the next one down", "\x1b[C\x1b[3~", " ok "),
+        ("list the crops among the offers", "\r", "makes"),
+        ("leave the list", "\x1b", "o hide them"),
         ("take the rest", "e", f"Took {6 * FIELDS - 2:,}"),
         ("move in a full plan", "\x1b[B", "Lot 2 in"),
         ("check the rules", "!", "breaks none"),
