@@ -1,7 +1,8 @@
+import json
 import ./crops { Crop }
-import ./desk { Desk, down, left, right, row }
+import ./desk { Desk, down, erase, escape, left, right, row }
 import ./drawn { Changes, Hundredths, Pick, Planted, Season }
-import ./east_west { east, east_and_west, fallow, peas, west, wheat }
+import ./east_west { east, east_and_west, fallow, peas, west, wheat, wheat_country }
 import ./fixtures { at }
 import ./sheets
 import ./units { Acres, FieldAcres }
@@ -184,4 +185,68 @@ test "however it's reshaped, a farm that's all in one crop earns it once after e
     + before.by_crop.map((crop, acres) => acres.units * farm.rules.amount(crop, wheat)).sum()
   rounded = farm.fields.count((_, field) => field.since == year)
   expect 2 * (year_margin(farm, year).units - expected).abs() <= rounded
+}
+
+// Several joins in one season
+
+// East is entered as 10 acres by mistake, and North has 40, with wheat in 2026.
+fn misentered() -> Farm {
+  var farm = wheat_country()
+  farm.correct_field(east, "East", 10)
+  farm.plant(at(farm.add_field("North", 40), 2026), wheat)
+  farm
+}
+
+fn Desk.correct(edit self, name: Str, acres: Int) -> Text {
+  id = @app.farm.listed_fields().first_where(each => @app.farm.fields[each].name == name)
+    else panic("{name} has a row")
+  @app.go_to(at(id, 2027))
+  @press("i\r{erase}{acres}\r")
+}
+
+test "three joined fields share the crops before by the acres that their rows show now" {
+  var desk = Desk(misentered())
+  _ = desk.press("+\r\r+\r{erase}Big\rW")
+  screen = desk.correct("East", 100)
+  expect screen.contains("The farm has 200 acres in 2026 and 110 in 2027.")
+  expect row(screen, "Margin").starts_with("Margin $32,000 $24,475 ")
+
+  right_margin = "margin $44,500 (+$4,500 after Peas)"
+  table = desk.correct("Big", 200)
+  expect table.contains(right_margin)
+    and row(table, "Margin").starts_with("Margin $32,000 $44,500 ")
+  expect row(desk.press("y"), "│ Wheat") == "│ Wheat 200 $44,500 │"
+  _ = desk.press(escape)
+  expect desk.press("p").contains(right_margin)
+}
+
+test "so do four" {
+  var farm = misentered()
+  farm.plant(at(farm.add_field("South", 50), 2026), peas)
+  var desk = Desk(farm)
+  _ = desk.press("+\r\r+\r\r+\r{erase}Big\rW")
+  _ = desk.correct("East", 100)
+  expect desk.correct("Big", 250).contains("margin $56,750 (+$6,750 after Peas)")
+}
+
+// The field between the two joins has no row, and still has the 70 acres that it was made with.
+const saved_after_corrections = `
+  {"plan_start": 2027,
+  "rules": {
+    "crops": [
+      [1, {"name": "Wheat", "key": "W", "family": "wheat", "margin": 200}],
+      [2, {"name": "Peas", "key": "P", "family": "legume", "wait": 3, "margin": 120}]],
+    "amounts": [[[2, 1], 45]]},
+  "fields": [
+    [1, {"name": "East", "acres": 100, "until": 2027, "seasons": [[2026, {"crop": 2}]]}],
+    [2, {"name": "West", "acres": 60, "until": 2027, "seasons": [[2026, {"crop": 1}]]}],
+    [3, {"name": "North", "acres": 40, "until": 2027, "seasons": [[2026, {"crop": 1}]]}],
+    [4, {"name": "East+West", "acres": 70, "since": 2027, "until": 2027, "sources": [1, 2],
+      "ancestors": [1, 2]}],
+    [5, {"name": "Big", "acres": 200, "since": 2027, "sources": [4, 3], "ancestors": [4, 3, 1, 2],
+      "seasons": [[2027, {"crop": 1}]]}]]}
+  `
+
+test "a farm that was saved after those corrections opens with the right margin" {
+  expect year_margin(json.decode_saved<Farm>(saved_after_corrections), 2027) == 44_500
 }
