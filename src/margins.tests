@@ -250,3 +250,55 @@ const saved_after_corrections = `
 test "a farm that was saved after those corrections opens with the right margin" {
   expect year_margin(json.decode_saved<Farm>(saved_after_corrections), 2027) == 44_500
 }
+
+type JoinYear = Year where 2027 <= it <= 2028
+type Joining = join(Pick, Pick, JoinYear) | correct(Pick, Hundredths)
+type Joinings = List<Joining> where it.size <= 10
+
+// Five fields, each with its own crop in 2026 and with the first crop in 2027 and 2028.
+fn five_fields(start: Planted, areas: [Hundredths; 5]) -> Farm {
+  var farm = start.farm()
+  for _ in 0..2 { drawn.apply(edit farm, :add_field(1)) }
+  for pick, area in areas {
+    drawn.apply(edit farm, :correct(pick, area))
+    drawn.apply(edit farm, :plant(pick, 2026, pick))
+  }
+
+  for year in 2027..=2028 { drawn.apply(edit farm, :plant_everywhere(year, 0)) }
+  farm
+}
+
+// It joins two of the fields that are still farmed, or corrects any that has a row.
+fn apply_joining(edit farm: Farm, step: Joining) {
+  match step {
+    :join(a, b, year) => {
+      ids = farm.fields.keys().filter(id => farm.is_last_shape(at(id, 2028))).reversed()
+      _ = farm.join(at(ids[a % ids.size], year), ids[b % ids.size], "C") catch _ { return }
+    }
+    :correct(pick, area) => {
+      ids = farm.listed_fields().reversed()
+      farm.correct_field(ids[pick % ids.size], "D", FieldAcres(Acres.units(area)))
+    }
+  }
+}
+
+test "once every row is right, joined fields earn what they would if entered right at first" (
+  start: Planted,
+  entered: [Hundredths; 5],
+  true_areas: [Hundredths; 5],
+  steps: Joinings,
+) {
+  var corrected = five_fields(start, entered), ideal = five_fields(start, true_areas)
+  for step in steps {
+    apply_joining(edit corrected, step)
+    if step is :join(_, _, _) { apply_joining(edit ideal, step) }
+  }
+
+  for id in ideal.listed_fields() { corrected.correct_field(id, "D", ideal.fields[id].acres) }
+  for id in ideal.listed_fields() {
+    for year in 2027..=2028 {
+      if not ideal.has_cell(at(id, year)) { continue }
+      expect earnings(corrected, at(id, year), wheat) == earnings(ideal, at(id, year), wheat)
+    }
+  }
+}
