@@ -1,7 +1,7 @@
 # Notes
 
 ## Open questions
-- **What should become of an offer that a change to another cell rules out?** The ticket doesn't say. Taking it would break rule 4, and showing it could break rule 12, so it's withdrawn and its cell is left empty.
+- **May a join change a year's margin while the acres are still being corrected?** Join East to West, correct East but not the joined field, and join that to North in the same season. Sharing the crops before by the old fields' rows, as the ticket asks, would change the margin at that join, which rule 11 forbids. So the margin stays as it was until the next correction, and goes by the rows from then on. If two such fields' errors cancel out as they're joined, no correction is to come, so there rules 10 and 17 win, and the join does change the margin.
 
 ## What must always hold
 1. If a crop would break one of our rules, it's shaded, and if it wouldn't, it isn't. Waiting periods count the whole family, and the years before the plan.
@@ -20,6 +20,7 @@
 14. The totals count just what we've entered and the offers that we can see.
 15. `p`, `w` and `q` never pass over someone else's save without telling us.
 16. The acres that the list promises for a crop are the total that we get by choosing it.
+17. Once every row's acres are right, fields that were only joined earn what they would have if we'd entered them right at first.
 
 ## Other rules
 - A season is named after the year of its harvest, and a field has one crop in a season. Fallow is a crop with no harvest.
@@ -33,7 +34,7 @@
 - A crop with no family is put in one that's named after it, and saving its form says so. Other crops can join that family, and it keeps its name if the crop is renamed. A family's name ignores capitals.
 - A crop is close to what the farm needs when it's within a tenth of its need, which is the same every year.
 - A crop earns its own margin, plus the amount for the crop on that land in the season just before, whether that's history, sown or planned. An empty season adds nothing. Amounts never shade or allow anything, and a removed crop's go with it.
-- In its first season, a part counts the old field's last crop, and a joined field counts each old field's on that field's acres.
+- In its first season, a part counts the old field's last crop, and a joined field counts each old field's on the acres that its row shows now, however many were joined in that season. A part that's joined in the season of its split has no row, and counts with the acres that it had then.
 - What the crops before added is shown where it isn't zero, and names the crops that have an amount. It's in whole dollars, or in cents if that would read as $0. The list for choosing a crop does the same for what the selected one would add to the next season, compared with an empty cell.
 - Only the totals, the year's page and the acres in the list of crops count the offers that are on show.
 - "Most years in a row" counts that crop alone, not its family. Any other crop, or an empty season, ends a run. A run counts history and later seasons, and goes through splits and joins, on any of the field's land, but not from one part of a split to the other.

@@ -15,7 +15,7 @@ A total that doesn't fit is rounded to whole thousands (`k`), or if need be to m
 ## What one crop does to the next
 The third grid of the rules (`r`, then Tab twice) has the dollars an acre that a crop gains or loses after another, or after itself. Every margin counts the amount for the crop on that land in the season just before, as in `margin $24,500 (+$4,500 after Peas)`. The list for choosing a crop says what the selected one would add to the next season.
 
-In its first season, a part counts the old field's last crop, and a joined field counts each old field's on that field's acres. **The program has no map, so it can't always trace the acres,** as after a correction, or a join and a split in one season. It then shares them in proportion to the old fields' acres, which may not be how they lie. Each field's margin is rounded to the cent, with ties to even, so a split or a join can change that year's margin by a cent.
+In its first season, a part counts the old field's last crop, and a joined field counts each old field's on the acres that its row shows now, however many were joined in that season. **The program has no map, so it can't always trace the acres,** as while a correction leaves them not adding up, or after a join and a split in one season. It then shares them in proportion to the old fields' acres, which may not be how they lie. If you join a field again in the season that it was joined, while its acres don't add up, the margin stays as it was until your next correction to those fields. Each field's margin is rounded to the cent, with ties to even, so a split or a join can change that year's margin by a cent.
 
 A crop's form (`c`) has "Most years in a row". A crop that would make a longer run on any of a field's land is ruled out, like one that breaks any other rule.
 

@@ -20,6 +20,9 @@ pub type Way = Int where it == -1 or it == 1
 
 pub data Planting { crop: CropId, is_sown: Bool = false }
 
+// How many more acres a joined field has than the old fields that it was made from.
+pub type Gap = Acres where it != 0
+
 // A split or a join ends the old fields and begins new ones. The old ones keep their seasons, which
 // the new ones reach through `ancestors`.
 pub data Field {
@@ -30,6 +33,7 @@ pub data Field {
   sources: List<FieldId> = [],  // The fields that this one was made from.
   ancestors: Set<FieldId> = Set(),  // Its sources, their sources, and so on.
   seasons: Map<Year, Planting> = Map(),
+  gap_when_joined: Gap? = none,  // For a field that didn't add up even as it was made.
 }
 
 pub type Farm {

@@ -1,6 +1,6 @@
 import json
 import ./crops { Crop }
-import ./desk { Desk, down, erase, escape, left, right, row }
+import ./desk { Desk, down, erase, escape, left, right, row, up }
 import ./drawn { Changes, Hundredths, Pick, Planted, Season }
 import ./east_west { east, east_and_west, fallow, peas, west, wheat, wheat_country }
 import ./fixtures { at }
@@ -251,6 +251,32 @@ test "a farm that was saved after those corrections opens with the right margin"
   expect year_margin(json.decode_saved<Farm>(saved_after_corrections), 2027) == 44_500
 }
 
+test "joining a field that doesn't add up changes no margin, until the next correction" {
+  var desk = Desk(misentered())
+  _ = desk.press("W{down}W{down}W{up}{up}+\r\r")
+  _ = desk.correct("East", 100)
+  expect year_margin(desk.app.farm, 2027) == 23_968.75
+  _ = desk.press("{down}{down}+\r{erase}Big\r")
+  reopened = json.decode_saved<Farm>(json.encode(desk.app.farm))
+  expect year_margin(desk.app.farm, 2027) == 23_968.75 and year_margin(reopened, 2027) == 23_968.75
+
+  expect desk.correct("Big", 120).contains("margin $26,700 (+$2,700 after Peas)")
+  expect desk.correct("Big", 200).contains("margin $44,500 (+$4,500 after Peas)")
+}
+
+// Rules 10 and 11 can't both hold here. Every row is right, so no correction is to come.
+test "two fields whose errors cancel out are joined with each acre counted once" {
+  var farm = misentered()
+  farm.correct_field(east, "East", 100)
+  south = farm.add_field("South", 50)
+  first = farm.join(at(east, 2027), west, "First")
+  second = farm.join(at(south, 2027), FieldId(3), "Second")
+  farm.correct_field(first, "First", 170)
+  farm.correct_field(second, "Second", 80)
+  big = farm.join(at(first, 2027), second, "Big")
+  expect wheat_margin(farm, big) == 54_500
+}
+
 type JoinYear = Year where 2027 <= it <= 2028
 type Joining = join(Pick, Pick, JoinYear) | correct(Pick, Hundredths)
 type Joinings = List<Joining> where it.size <= 10
@@ -299,6 +325,33 @@ test "once every row is right, joined fields earn what they would if entered rig
     for year in 2027..=2028 {
       if not ideal.has_cell(at(id, year)) { continue }
       expect earnings(corrected, at(id, year), wheat) == earnings(ideal, at(id, year), wheat)
+    }
+  }
+}
+
+// In hundredths of an acre, beyond those of the fields that were joined into it in that year.
+fn excess(farm: Farm, id: FieldId, year: Year) -> Int {
+  field = farm.fields[id]
+  if field.since != year { return 0 }
+  field.acres.units
+    - field.sources.sum(source => farm.fields[source].acres.units - excess(farm, source, year))
+}
+
+test "among corrections, a join changes no year's margin, unless it makes two errors cancel out" (
+  start: Planted,
+  entered: [Hundredths; 5],
+  steps: Joinings,
+) {
+  var farm = five_fields(start, entered)
+  for step in steps {
+    before = copy farm
+    apply_joining(edit farm, step)
+    :join(_, _, year) = step else continue
+    joined = farm.fields.keys().first_where(id => not before.fields.has(id)) else continue
+    errors = farm.fields[joined].sources.map(id => excess(farm, id, year))
+    if errors[0] != 0 and errors.sum() == 0 { continue }
+    for each_year in 2027..=2028 {
+      expect (year_margin(farm, each_year) - year_margin(before, each_year)).abs().units <= 1
     }
   }
 }

@@ -187,8 +187,16 @@ fn weekly_work(farm: Farm, grown: Map<CropId, Int>) -> List<Int> {
   work
 }
 
-// The amount for an acre of that field, as a fraction. In its first season that's the mean of its
-// sources', by their acres.
+// However many fields were joined in that season, to make this one.
+fn joined_in(farm: Farm, id: FieldId, year: Year) -> List<FieldId> {
+  field = farm.fields[id]
+  if field.since != year or field.sources.size == 1 { return [id] }
+  field.sources.flat_map(source => joined_in(farm, source, year))
+}
+
+// The amount for an acre of that field, as a fraction. In its first season that's the mean of the
+// old fields', by their acres. For a part, or a joined field that's out by just as much as when it
+// was made, those are its sources.
 fn amount_on(farm: Farm, id: FieldId, year: Year, crop: CropId) -> (Integer, Integer) {
   field = farm.fields[id]
   if field.since != year {
@@ -202,14 +210,22 @@ fn amount_on(farm: Farm, id: FieldId, year: Year, crop: CropId) -> (Integer, Int
     return (Integer.from_int(amount), Integer.from_int(1))
   }
 
+  rows = joined_in(farm, id, year)
+  gap = field.acres.units - rows.sum(each => farm.fields[each].acres.units)
+  sources = if field.sources.size == 1 or field.gap_when_joined?.units == gap {
+    field.sources
+  } else {
+    rows
+  }
+
   var top = Integer.from_int(0), bottom = Integer.from_int(1)
-  for source in field.sources {
+  for source in sources {
     (their_top, their_bottom) = amount_on(farm, source, year, crop)
     top = top.mul(their_bottom).add(their_top.mul(bottom).mul_int(farm.fields[source].acres.units))
     bottom = bottom.mul(their_bottom)
   }
 
-  (top, bottom.mul_int(field.sources.sum(source => farm.fields[source].acres.units)))
+  (top, bottom.mul_int(sources.sum(source => farm.fields[source].acres.units)))
 }
 
 fn cents_from(farm: Farm, id: FieldId, year: Year, crop: CropId) -> Int {
