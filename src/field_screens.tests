@@ -1,4 +1,5 @@
-import ./desk { Desk, down, escape, left, right, row, up }
+import ./desk { Desk, ctrl_r, down, escape, left, right, row, up }
+import ./east_west { wheat_country }
 import ./fixtures { creek, north, small_farm }
 import ./sample { sample_farm }
 
@@ -84,6 +85,24 @@ test "a correction says so if a joined field no longer adds up, and not for any 
   expect desk.press("i\r{clear_line}160.5\r").contains("200 acres in 2027 and 200.5 in 2028")
   _ = desk.press("{down}i\r{clear_line}45\r")
   expect desk.app.farm.fields[creek].acres == 45 and desk.app.notice is none
+}
+
+test "undo and redo say so if they leave the farm with two sizes" {
+  warning = "The farm has 160 acres in 2026 and 170 in 2027."
+  var desk = Desk(wheat_country())
+  _ = desk.press("/\r40\r\ri\r{clear_line}50\r{down}i\r{clear_line}50\r")
+  undone = desk.press("u")
+  expect undone.contains("Undone. Ctrl-R redoes it.") and undone.contains(warning)
+
+  one_size = desk.press("u")
+  expect not one_size.contains("The farm has")
+  expect row(one_size, "Empty") == "Empty · 160 160 160 160 160 160"
+  expect desk.press(ctrl_r).contains(warning)
+  expect not desk.press(ctrl_r).contains("The farm has")
+
+  expect desk.press("uW").contains("Wheat, planned")
+  _ = desk.press("u")
+  expect desk.app.notice == :news("Undone. Ctrl-R redoes it.")
 }
 
 test "taking back a split says so if the farm no longer adds up" {
