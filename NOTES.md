@@ -54,6 +54,7 @@
 - A join empties the later seasons in which the two plans differ, and is refused if that would erase a sown crop. The fields needn't be neighbors.
 - Taking back a split or a join empties the plan from that year on, and is refused once the new fields have been sown. The old fields carry on with their own acres and neighbors.
 - Correcting a field's acres changes all of its years, and no field that it was split or joined with. Any change that leaves them no longer adding up warns, with both sizes.
+- An undo or a redo warns too, if it changes any year's size and leaves two sizes, even by taking away a field that was added. It names a year that it put out, or else the earliest that's out. The answer `mine` isn't an undo.
 - A farm with two sizes opens unchanged. Each time that it's opened on the screen it has that warning, for the earliest year in which its size changes, until the first key. So does someone else's version when `theirs`, `p`, `w`, `q` or redo brings it in. `--print` doesn't warn.
 - A field's name can't be another's, whatever the capitals, unless one was made from the other. That includes fields that have been split or joined.
 - A field's name is cut so that it can't be that of any other row, on the screen or not, whatever the capitals. The lists of neighbors and of fields to join do the same. A name that's typed with a "↳" gets its row's number, even if it fits, when it could pass for another field's row.

@@ -9,6 +9,7 @@ import ./units { Acres, FieldAcres, Year }
 import ./wording
 
 const no_crops = "There are no crops yet. Press c to add one."
+const ours_is_back = "Your version replaces theirs. Ctrl-R brings theirs back."
 
 pub type Dialog =
   | pick_crop(Cell)
@@ -95,6 +96,10 @@ pub fn App.tell(edit self, message: Str) { @notice = :news(message) }
 
 pub fn App.warn(edit self, message: Str) { @notice = :warning(message) }
 
+fn App.tell_and_warn(edit self, news: Str, warning: Text?) {
+  if warning is some(text) { @warn("{news}\n{text}") } else { @tell(news) }
+}
+
 // Makes a change as one step of undo, or else says why it was refused. Returns whether it was made.
 pub fn App.change(edit self, apply: fn(edit Farm) fails Refusal) -> Bool {
   claim result or identical(@proposal, old @proposal)
@@ -129,13 +134,19 @@ fn opening_warning(farm: Farm) -> Text? {
   totals.first_change_of_size(farm).map(year => wording.two_sizes(farm, year))
 }
 
+// For an undo or a redo. It names the year that the step put out, or else the earliest that's out.
+fn step_warning(before: Farm, after: Farm) -> Text? {
+  if not totals.differ_in_size(before, after) { return none }
+  size_warning(before, after) else opening_warning(after)
+}
+
 // Carries on with the farm as somebody else saved it.
 fn App.bring_in(edit self, take theirs: Farm, news: Str) {
   @saved = theirs
   theirs.catch_up(@this_year)
   @replace_farm(theirs, is_their_save: true)
   @dialog = none
-  if opening_warning(@farm) is some(warning) { @warn("{news}\n{warning}") } else { @tell(news) }
+  @tell_and_warn(news, opening_warning(@farm))
 }
 
 // Their save has been found in place of a request. It asks if there's a change of ours to lose.
@@ -153,7 +164,8 @@ pub fn App.keep_theirs(edit self, take theirs: Farm) {
 
 pub fn App.keep_ours(edit self, theirs: Farm) {
   @keep_theirs(theirs)
-  @undo_their_save()
+  _ = @step_back()  // The farm on the screen is as it was, so there's nothing new to warn of.
+  @tell(ours_is_back)
 }
 
 fn App.replace_farm(edit self, take farm: Farm, is_their_save: Bool = false) {
@@ -170,27 +182,30 @@ pub fn App.undo(edit self) {
   if step.is_their_save {
     @dialog = :undo_their_save
   } else {
-    @step_back()
-    @tell("Undone. Ctrl-R redoes it.")
+    warning = @step_back()
+    @tell_and_warn("Undone. Ctrl-R redoes it.", warning)
   }
 }
 
 pub fn App.undo_their_save(edit self) {
-  @step_back()
-  @tell("Your version replaces theirs. Ctrl-R brings theirs back.")
+  warning = @step_back()
+  @tell_and_warn(ours_is_back, warning)
 }
 
-fn App.step_back(edit self) {
+// Returns the step's warning, if it has one.
+fn App.step_back(edit self) -> Text? {
   step = @undo_steps.pop() else panic("there's a step to undo")
   later = @swap_farm(step.farm)
   @redo_steps.push(Step { ..step, farm: later })
+  step_warning(later, @farm)
 }
 
 pub fn App.redo(edit self) {
   step = @redo_steps.pop() else return @warn("There's nothing to redo.")
   earlier = @swap_farm(step.farm)
   @undo_steps.push(Step { ..step, farm: earlier })
-  if step.is_their_save and opening_warning(@farm) is some(warning) { @warn(warning) }
+  warning = if step.is_their_save { opening_warning(@farm) } else { step_warning(earlier, @farm) }
+  if warning is some(text) { @warn(text) }
 }
 
 // Puts another farm in this one's place, and keeps the cursor inside its table.

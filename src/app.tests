@@ -72,6 +72,19 @@ fn size_of(farm: Farm, year: Year) -> Acres {
   })
 }
 
+test "an undo names the year that it put out, or else the earliest that's out" {
+  var app =
+    App.new(farm_after([:split(2, 2028, 4000), :correct(0, 100), :split(3, 2030, 2000)]), 2027)
+  for area in [100, 4000] {
+    _ = app.change((edit farm) => apply(edit farm, :correct(0, area)))
+  }
+
+  app.undo()
+  expect app.notice is some(:warning(text)) and text.contains("141 acres in 2029 and 102 in 2030")
+  app.undo()
+  expect app.notice is some(:warning(text)) and text.contains("200 acres in 2027 and 141 in 2028")
+}
+
 // It starts with a split in 2028, and one in 2030.
 test "undo and redo warn exactly when they change a year's size and leave two" (moves: Moves) {
   var app = App.new(farm_after([:split(2, 2028, 4000), :split(3, 2030, 2000)]), 2027)

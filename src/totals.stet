@@ -66,6 +66,13 @@ pub fn first_change_of_size(farm: Farm) -> Year? {
   years.keys().filter(year => year > 1 and farm_size(farm, year) != farm_size(farm, year - 1)).min()
 }
 
+// Returns whether the two farms have different sizes in any year.
+pub fn differ_in_size(a: Farm, b: Farm) -> Bool {
+  var years = reshaping_years(a).union(reshaping_years(b))
+  years.add(1)
+  years.any(year => farm_size(a, year) != farm_size(b, year))
+}
+
 // Returns the years in which a field begins or ends.
 fn reshaping_years(farm: Farm) -> Set<Year> {
   claim every year: Year {
