@@ -87,6 +87,7 @@ If someone else has saved a different farm since your copy last read or saved it
 
 **Saving**
 - The check before a save passes exactly when the file is missing, holds the farm that was last seen there, or already holds yours. That each save gives that check the file and what was last seen is only tested. So is that you're asked before someone else's save is replaced.
+- `p` opens a sheet, `w` writes the sheets and `q` quits only just after a look at the file has found no farm but yours or the one that was last seen there, or none that it could read. That the look is given the right file and farms is only tested. So is that their version is then brought in, and that you're told.
 
 The proofs stop at the farm and its numbers. They don't cover which cell or field a key acts on, or how an answer is rounded and drawn. None says that the program can't panic.
 
@@ -97,11 +98,13 @@ The proofs stop at the farm and its numbers. They don't cover which cell or fiel
 
 ## What's only tested
 - That the search for offers fills the plan and comes close to your needs, and then earns a good margin. It finds a good plan, which may not be the best one, so it can earn less, miss a need, or rarely leave a cell empty, where another plan wouldn't. On 300 fields it takes a second or two.
-- That a field's first season counts each acre once, with the crop that was before it, and that a split, or a join of two fields with one plan, changes no year's margin by more than a cent. So is what the list says that a crop would add to the next season.
+- That a field's first season counts each acre once, with the crop that was before it, and that a split, or a join of two fields with one plan, changes no year's margin by more than a cent. NOTES.md has the one exception, for two corrections that cancel out. Also only tested is what the list says that a crop would add to the next season.
+- That once every row's acres are right, fields that were only joined earn what they would have if they'd been entered right at first.
+- That the acres that the list gives for a crop are the total that choosing it makes.
 - That the table shows what was proved. Its shading, marks, totals and count of broken rules, and the order in which `!` visits them, are compared with a slow model on generated farms.
 - That turning an offer down leaves nothing to save or undo, and that undo, redo and other changes withdraw every offer. The offers that stay after a change to a cell, and their totals, are compared with the slow model too.
 - That no two fields with different names read the same in the table, and that no total is cut off, on generated farms at 80 to 160 columns.
-- That the farm is one size in every year after any run of splits, joins and take-backs, and the warning when a correction, or a take-back after one, changes that. So is the warning for someone else's version.
+- That the farm is one size in every year after any run of splits, joins and take-backs, and the warning when a correction, or a take-back after one, changes that. So is the warning for someone else's version, and for an undo or a redo that changes a year's size and leaves two.
 - Which old fields are named when a tick reaches back through a join.
 - The dialogs, the keys, undo and the printed sheets.
 - That a saved farm reads back the same, also after a crash, a power cut or a full disk, or with two people at once.

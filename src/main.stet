@@ -18,6 +18,11 @@ import ./view
 // So no later command can get around the check for someone else's save.
 claim never uses files except [files.read, storage.save, write_sheets]
 
+// Each request is carried out only just after a look at the file has found nobody else's save.
+claim before App.open_sheet(_) inside carry_out { storage.saved_elsewhere returned none }
+claim before write_sheets(_, _) inside carry_out { storage.saved_elsewhere returned none }
+claim before ui.quit() inside carry_out { storage.saved_elsewhere returned none }
+
 // Plans six years of crops for the farm in FILE, and creates that file if it's new.
 data Options {
   file: cli.File,

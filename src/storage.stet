@@ -20,6 +20,12 @@ pub fn load(path: Path) -> Farm? {
 // Returns the farm in the file, if it's someone else's. A file that's missing or can't be read has
 // no farm to bring in, and is left for the next save to deal with.
 pub fn saved_elsewhere(path: Path, ours: Farm, seen: Farm?) -> Farm? {
+  // It reads the file, and passes over only a farm that this program has seen or has itself.
+  claim load called
+  claim every load(_) returned held {
+    (result is not none) == (held is some(theirs) and seen != theirs and theirs != ours)
+  }
+
   found = try (load(path) catch _ { none })
   if is_someone_elses(found, ours, seen) { found } else { none }
 }

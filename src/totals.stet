@@ -68,9 +68,27 @@ pub fn first_change_of_size(farm: Farm) -> Year? {
 
 // Returns whether the two farms have different sizes in any year.
 pub fn differ_in_size(a: Farm, b: Farm) -> Bool {
+  claim result == any year: Year { a.size_in(year) != b.size_in(year) }
+
   var years = reshaping_years(a).union(reshaping_years(b))
   years.add(1)
-  years.any(year => farm_size(a, year) != farm_size(b, year))
+  if years.any(year => farm_size(a, year) != farm_size(b, year)) { return true }
+  prove every year: Year { a.size_in(year) == b.size_in(year) } by { sizes_stay_equal(a, b, year) }
+  false
+}
+
+proof fn sizes_stay_equal(a: Farm, b: Farm, last: Year) {
+  require every year: Year {
+    if year == 1 or a.changes_size_in(year) or b.changes_size_in(year) {
+      a.size_in(year) == b.size_in(year)
+    }
+  }
+
+  decreases last
+
+  claim a.size_in(last) == b.size_in(last)
+
+  if last > 1 { sizes_stay_equal(a, b, last - 1) }
 }
 
 // Returns the years in which a field begins or ends.
