@@ -75,6 +75,10 @@ with Program("farm.json", columns=160, rows=60) as program:
         ("close the list", "\r", "q quit"),
         ("show the year", "y", "crops before."),
         ("close the year", "\x1b", "q quit"),
+        ("show a sheet", "p", "History and plan"),
+        ("write the sheets", "w", "Wrote"),
+        ("undo", "u", "Undone"),
+        ("redo", "\x12", ", planned"),
     ]:
         print(f"{step}: {program.press(keys, expected):.2f} s")
     program.quit()
