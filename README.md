@@ -50,7 +50,7 @@ Each change is saved as you make it. `?` lists all the keys, and these are the m
 The program has no map. So a neighbor that you tick for a joined field goes to all the old fields that it was made from, and **that can rule out too much** in the years before the join. A message names them. Go to one of those years, and untick it for any old field that doesn't touch it.
 
 ## When two people have the farm open
-If someone else has saved a different farm since your copy last read or saved it, `p`, `w` and `q` don't show, write or quit. They return to the table, bring in that version and say so, and `u` can put yours back, after a question. Pressed again, they work as usual. If you have a change that isn't saved yet, you're asked to type `theirs` or `mine` instead. The two are never merged.
+If someone else has saved a different farm since your copy last read or saved it, `p`, `w` and `q` don't show, write or quit. They return to the table, bring in that version and say so, and `u` can put yours back, after a question. Pressed again, they work as usual (`w` is on the sheet, so press `p` first). If you have a change that isn't saved yet, you're asked to type `theirs` or `mine` instead. The two are never merged.
 
 **Only those three keys and a save look at the file,** so the table, the year's page and a sheet that's already open can be out of date. Ctrl-C and a closed terminal end the program without telling you of someone else's save. If the saved farm is missing or can't be read, `p`, `w` and `q` go ahead with the farm on your screen. However the program ends, it tries to save a change that isn't saved yet. If it can't, or someone else has saved first, it prints your farm instead, and exits with 1.
 
