@@ -264,7 +264,7 @@ test "joining a field that doesn't add up changes no margin, until the next corr
   expect desk.correct("Big", 200).contains("margin $44,500 (+$4,500 after Peas)")
 }
 
-// Rules 10 and 11 can't both hold here. Every row is right, so no correction is to come.
+// This is the exception to rule 11 in NOTES.md. Every row is right, so no correction is to come.
 test "two fields whose errors cancel out are joined with each acre counted once" {
   var farm = misentered()
   farm.correct_field(east, "East", 100)
