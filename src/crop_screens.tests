@@ -1,7 +1,6 @@
 import ./desk { Desk, delete, down, erase, escape, row, up }
-import ./east_west { wheat_country }
 import ./farm { Farm }
-import ./fixtures { canola, small_farm, wheat }
+import ./fixtures { canola, small_farm, two_field_farm, wheat }
 import ./sample
 
 test "a new crop can be planted by its key" {
@@ -63,7 +62,7 @@ test "a limit that isn't from 1 to 99 is refused" {
 }
 
 test "the empty Family line says what a blank does, and saving names the family" {
-  var desk = Desk(wheat_country())
+  var desk = Desk(two_field_farm())
   expect row(desk.press("caLentils\r\r"), "│ Family")
     == "│ Family blank for its own, or type: wheat, legume, fallow │"
   expect desk.press("\r3\r\r\r\r\r").contains(`Lentils is in the family "lentils".`)
@@ -71,7 +70,7 @@ test "the empty Family line says what a blank does, and saving names the family"
 }
 
 test "a family that's typed gets no message, and shades the new crop" {
-  var desk = Desk(wheat_country())
+  var desk = Desk(two_field_farm())
   expect not desk.press("caLentils\r\rlegume\r3\r\r\r\r\r").contains("in the family")
   expect row(desk.press(escape), "East").starts_with("East 100 Peas W░F░ ")
 }

@@ -1,5 +1,4 @@
-const wheat = CropId(1)
-const peas = CropId(2)
+import ./fixtures { peas, wheat }
 
 fn two_crops() -> Rulebook {
   var rules = Rulebook.new()

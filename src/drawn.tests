@@ -1,7 +1,7 @@
 // Farms for generated tests, each made by a run of the changes that a family can make.
 import ./crops { Crop, CropId, Harvest, WaitYears }
 import ./farm { Farm, FieldId }
-import ./fixtures { at, small_farm }
+import ./fixtures { at, small_farm, small_farm_crops }
 import ./units { Acres, FieldAcres, Week, Year }
 
 // There are few of each, so that two changes often meet.
@@ -31,7 +31,7 @@ pub type Change =
 
 pub type Changes = List<Change> where it.size <= 30
 
-fn crop(pick: Pick) -> CropId { CropId(pick + 1) }
+fn crop(pick: Pick) -> CropId { small_farm_crops[pick] }
 
 fn acres(amount: Hundredths) -> FieldAcres { FieldAcres(Acres.units(amount)) }
 

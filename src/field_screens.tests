@@ -1,6 +1,5 @@
 import ./desk { Desk, ctrl_r, down, escape, left, right, row, up }
-import ./east_west { wheat_country }
-import ./fixtures { creek, north, small_farm }
+import ./fixtures { creek, north, small_farm, two_field_farm }
 import ./sample { sample_farm }
 
 const clear_line = "\x15"
@@ -89,7 +88,7 @@ test "a correction says so if a joined field no longer adds up, and not for any 
 
 test "undo and redo say so if they leave the farm with two sizes" {
   warning = "The farm has 160 acres in 2026 and 170 in 2027."
-  var desk = Desk(wheat_country())
+  var desk = Desk(two_field_farm())
   _ = desk.press("/\r40\r\ri\r{clear_line}50\r{down}i\r{clear_line}50\r")
   undone = desk.press("u")
   expect undone.contains("Undone. Ctrl-R redoes it.") and undone.contains(warning)

@@ -1,13 +1,25 @@
-// A small farm for the tests to start from.
-import ./crops { Crop, CropId, Harvest }
+// The farms that the tests start from. A crop has the same id on each farm that grows it.
+import ./crops { Crop, CropId, Harvest, RunYears, WaitYears }
 import ./farm { Cell, Farm, FieldId }
-import ./units { Year }
+import ./units { FieldAcres, Year }
 
 pub const wheat = CropId(1)
-pub const barley = CropId(2)
-pub const canola = CropId(3)
-pub const mustard = CropId(4)
-pub const peas = CropId(5)
+pub const peas = CropId(2)
+pub const fallow = CropId(3)
+pub const barley = CropId(4)
+pub const canola = CropId(5)
+pub const mustard = CropId(6)
+
+pub fn at(field: FieldId, year: Year) -> Cell { Cell { field, year } }
+
+pub fn limit(edit farm: Farm, crop: CropId, years: RunYears?) {
+  farm.replace_crop(crop, Crop { ..farm.rules.crops[crop], max_run: years })
+}
+
+// The small farm
+
+// In the order that the table shows them.
+pub const small_farm_crops = [wheat, barley, canola, mustard, peas]
 
 pub const north = FieldId(1)
 pub const south = FieldId(2)
@@ -16,7 +28,7 @@ pub const creek = FieldId(3)
 // North borders South, and Creek is by itself. Nothing is planted, and the plan begins in 2027.
 pub fn small_farm() -> Farm {
   var farm = Farm.new(2027)
-  for crop in [
+  for position, crop in [
     Crop {
       name: "Wheat",
       key: 'W',
@@ -37,7 +49,7 @@ pub fn small_farm() -> Farm {
     Crop { name: "Mustard", key: 'M', family: "brassica", wait: 2, margin: 150 },
     Crop { name: "Peas", key: 'P', family: "legume", wait: 2, need: 60, margin: -10 },
   ] {
-    _ = farm.add_crop(crop)
+    farm.replace_crop(small_farm_crops[position], crop)
   }
 
   farm.set_may_follow(canola, peas, false)
@@ -50,4 +62,39 @@ pub fn small_farm() -> Farm {
   farm
 }
 
-pub fn at(field: FieldId, year: Year) -> Cell { Cell { field, year } }
+// The farms of two fields
+
+pub const east = FieldId(1)
+pub const west = FieldId(2)
+
+// East has 100 acres and had peas in 2026, and West has 60 and had wheat. Wheat gains $45 after
+// peas, and the plan begins in 2027.
+fn east_and_west(peas_wait: WaitYears) -> Farm {
+  var farm = Farm.new(2027)
+  for (id, crop) in [
+    (wheat, Crop { name: "Wheat", key: 'W', family: "wheat", margin: 200 }),
+    (peas, Crop { name: "Peas", key: 'P', family: "legume", wait: peas_wait, margin: 120 }),
+    (fallow, Crop { name: "Fallow", key: 'F', family: "fallow", margin: -40 }),
+  ] {
+    farm.replace_crop(id, crop)
+  }
+
+  farm.set_amount(peas, wheat, 45)
+  for (name, acres, crop) in [("East", 100, peas), ("West", 60, wheat)] {
+    field = farm.add_field(name, FieldAcres(acres))
+    farm.plant(at(field, 2026), crop) catch _ { panic("a new field is empty") }
+  }
+
+  farm
+}
+
+// Its only rule is that peas stay away 3 years. So every cell is offered wheat.
+pub fn two_field_farm() -> Farm { east_and_west(peas_wait: 3) }
+
+// It has no rules to keep, and wheat has an amount after each crop.
+pub fn farm_with_amounts() -> Farm {
+  var farm = east_and_west(peas_wait: 0)
+  farm.set_amount(fallow, wheat, 60)
+  farm.set_amount(wheat, wheat, -40)
+  farm
+}

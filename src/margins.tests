@@ -2,14 +2,13 @@ import json
 import ./crops { Crop }
 import ./desk { Desk, down, erase, escape, left, right, row, up }
 import ./drawn { Changes, Hundredths, Pick, Planted, Season }
-import ./east_west { east, east_and_west, fallow, peas, west, wheat, wheat_country }
-import ./fixtures { at }
+import ./fixtures { at, east, fallow, farm_with_amounts, peas, two_field_farm, west, wheat }
 import ./sheets
 import ./units { Acres, FieldAcres }
 import ./wording
 
 fn wheat_on_both() -> Farm {
-  var farm = east_and_west()
+  var farm = farm_with_amounts()
   for field in [east, west] { farm.plant(at(field, 2027), wheat) }
   farm
 }
@@ -33,7 +32,7 @@ test "a crop earns the amount for the one just before it, in history too" {
 test "what the crops before added is below the table, on the sheets and on the year's page" {
   on_east = "Wheat, planned · margin $24,500 (+$4,500 after Peas)"
   on_west = "Wheat, planned · margin $9,600 (-$2,400 after Wheat)"
-  var desk = Desk(east_and_west())
+  var desk = Desk(farm_with_amounts())
   expect row(desk.press("W"), "Wheat, ") == on_east
   screen = desk.press("{down}W")
   expect row(screen, "Wheat, ") == on_west
@@ -48,7 +47,7 @@ test "what the crops before added is below the table, on the sheets and on the y
 }
 
 test "history says what the crop before it added" {
-  var desk = Desk(east_and_west())
+  var desk = Desk(farm_with_amounts())
   _ = desk.press("{down}{left}{left}F")
   screen = desk.press(right)
   expect row(screen, "Wheat, ") == "Wheat, grown · margin $15,600 (+$3,600 after Fallow)"
@@ -73,7 +72,7 @@ test "a joined field and its parts name each crop before that has an amount, onc
 }
 
 test "an empty season adds nothing, and nor does the time before the first year" {
-  expect earnings(east_and_west(), at(east, each(1, 2028)), wheat) == Earnings { own: 20_000 }
+  expect earnings(farm_with_amounts(), at(east, each(1, 2028)), wheat) == Earnings { own: 20_000 }
 }
 
 test "a part counts the old field's last crop, and then its own" {
@@ -191,7 +190,7 @@ test "however it's reshaped, a farm that's all in one crop earns it once after e
 
 // East is entered as 10 acres by mistake, and North has 40, with wheat in 2026.
 fn misentered() -> Farm {
-  var farm = wheat_country()
+  var farm = two_field_farm()
   farm.correct_field(east, "East", 10)
   farm.plant(at(farm.add_field("North", 40), 2026), wheat)
   farm

@@ -24,9 +24,7 @@ test "an offer is taken only for an empty cell of the plan" {
 test "offers that break a rule with each other aren't both taken" {
   var farm = small_farm()
   second = Offer { cell: at(south, 2027), crop: mustard }
-  expect take_offers(edit farm, [
-    Offer { cell: at(north, 2027), crop: canola },
-    second,
-  ]) fails UnfitOffer { offer: Offer { crop: CropId(4), .. } }
+  expect take_offers(edit farm, [Offer { cell: at(north, 2027), crop: canola }, second]) fails unfit
+    and unfit.offer == second
   expect farm.planting_at(second.cell) is none
 }

@@ -2,9 +2,8 @@
 import ./crops { Crop }
 import ./desk { Desk, ctrl_r, delete, down, erase, escape, left, right, row, up }
 import ./drawn { Changes, Pick, Season, farm_after }
-import ./east_west { east, fallow, limit, peas, west, wheat, wheat_country }
 import ./farm { Farm }
-import ./fixtures { at }
+import ./fixtures { at, east, fallow, limit, peas, two_field_farm, west, wheat }
 import ./rotation
 import ./sample
 import ./totals
@@ -13,7 +12,7 @@ import ./units { acres_text }
 const backspace = "\x7f"
 const to_west_2029 = "{down}{right}{right}"
 
-fn desk_with_offers(farm: Farm = wheat_country()) -> Desk {
+fn desk_with_offers(farm: Farm = two_field_farm()) -> Desk {
   var desk = Desk(farm)
   desk.app.mark_saved()
   expect desk.press("o").count("?Wheat") == 12
@@ -64,7 +63,7 @@ test "turning an offer down leaves nothing to save, undo or take" {
   expect row(screen, "East") == "East 100 Peas ?Wheat ?Wheat ?Wheat WPF ?Wheat ?Wheat"
   expect row(screen, "Empty") == "Empty · · · · 100 · ·"
   expect row(screen, "Margin") == "Margin $24,000 $36,500 $32,000 $32,000 $12,000 $32,000 $32,000"
-  expect desk.app.farm == wheat_country() and not desk.app.needs_saving()
+  expect desk.app.farm == two_field_farm() and not desk.app.needs_saving()
   expect desk.press("a").contains("There's no offer for this cell.")
   expect desk.press("u").contains("There's nothing to undo.")
   expect desk.press("e").contains("Took 11 offers.")
@@ -72,7 +71,7 @@ test "turning an offer down leaves nothing to save, undo or take" {
 }
 
 test "turning an offer down leaves a change to redo" {
-  var desk = Desk(wheat_country())
+  var desk = Desk(two_field_farm())
   expect row(desk.press("Fuo{delete}{ctrl_r}"), "East").starts_with("East 100 Peas Fallow W░F")
 }
 
@@ -103,12 +102,12 @@ test "a change that's refused leaves the offers" {
 
 test "undo, a split, an amount and moving the plan on each withdraw every offer" {
   var desk = desk_with_offers()
-  expect desk.press("{to_west_2029}Pu").count("?Wheat") == 0 and desk.app.farm == wheat_country()
+  expect desk.press("{to_west_2029}Pu").count("?Wheat") == 0 and desk.app.farm == two_field_farm()
 
   desk.app.go_to(at(east, 2030))
   expect desk.press("o").count("?Wheat") == 12
   _ = desk.press(each("/\r40\r\r", "r\t\t{down}\r{erase}50\r", ">"))
-  expect desk.app.farm != wheat_country() and desk.app.proposal is none
+  expect desk.app.farm != two_field_farm() and desk.app.proposal is none
 }
 
 test "once no offer is left, it's as if they were hidden" {
@@ -126,7 +125,7 @@ test "once no offer is left, it's as if they were hidden" {
 // An offer that a change rules out
 
 test "an offer that may not be beside the new crop, or follow it, is withdrawn for good" {
-  var farm = wheat_country()
+  var farm = two_field_farm()
   farm.add_border(east, west)
   farm.set_may_be_neighbors(wheat, fallow, false)
   farm.set_may_follow(fallow, wheat, false)
@@ -143,7 +142,7 @@ test "an offer that may not be beside the new crop, or follow it, is withdrawn f
 }
 
 test "a crop in history withdraws the offers within its family's waiting period" {
-  var farm = wheat_country()
+  var farm = two_field_farm()
   farm.remove_field(east)
   farm.replace_crop(peas, Crop { ..farm.rules.crops[peas], margin: 900 })
   var desk = Desk(farm)
@@ -155,7 +154,7 @@ test "a crop in history withdraws the offers within its family's waiting period"
 
 // Each of the other offers would fit by itself.
 test "offers that would make too long a run with the new crop lose their later year" {
-  var farm = wheat_country()
+  var farm = two_field_farm()
   farm.remove_field(east)
   limit(edit farm, wheat, 3)
   farm.plant(at(west, 2026), none)
@@ -169,7 +168,7 @@ test "offers that would make too long a run with the new crop lose their later y
 }
 
 test "a change that rules out the last offer leaves them hidden" {
-  var farm = wheat_country()
+  var farm = two_field_farm()
   farm.set_may_follow(fallow, wheat, false)
   var desk = desk_with_offers(farm)
   _ = desk.press("{delete}{right}".repeat(6) + down + "{left}{delete}".repeat(5))
@@ -181,7 +180,7 @@ test "a change that rules out the last offer leaves them hidden" {
 // The acres in the list of crops
 
 test "the list's acres count the offers on show, and its margins and rules don't" {
-  var farm = wheat_country()
+  var farm = two_field_farm()
   farm.replace_crop(wheat, Crop { ..farm.rules.crops[wheat], need: 160 })
   var desk = desk_with_offers(farm)
   list = desk.press("{right}{right}\r")
@@ -195,7 +194,7 @@ test "the list's acres count the offers on show, and its margins and rules don't
 }
 
 test "the list's acres leave out an offer that the choice would withdraw" {
-  var farm = wheat_country()
+  var farm = two_field_farm()
   farm.add_border(east, west)
   farm.set_may_be_neighbors(wheat, wheat, false)
   var desk = Desk(farm)

@@ -1,6 +1,7 @@
 import ./desk { Desk, ctrl_r, delete, down, escape, left, right, row }
-import ./east_west { east, east_and_west }
-import ./fixtures { at, canola, mustard, north, small_farm, south, wheat }
+import ./fixtures {
+  at, canola, east, farm_with_amounts, mustard, north, small_farm, south, west, wheat,
+}
 
 test "a crop's key plants it, and the totals and shading follow at once" {
   screen = Desk(small_farm()).press("C")
@@ -80,7 +81,7 @@ test "the plan moves on, and back as far as this year" {
 }
 
 test "the list has each crop's margin after the last, and what it would add to the next" {
-  var desk = Desk(east_and_west())
+  var desk = Desk(farm_with_amounts())
   expect row(desk.press("{right}W"), "Wheat, ") == "Wheat, planned · margin $20,000"
 
   // What the cell holds now makes no difference.
@@ -96,9 +97,9 @@ test "the list has each crop's margin after the last, and what it would add to t
 }
 
 test "the next season's crops may be on the parts of a split, or on a joined field" {
-  var farm = east_and_west()
+  var farm = farm_with_amounts()
   (small, large) = farm.split(at(east, 2028), "Small", 30, "Large")
-  joined = farm.join(at(small, 2028), east_west.west, "Big")
+  joined = farm.join(at(small, 2028), west, "Big")
   farm.plant(at(joined, 2028), wheat)
   expect Desk(farm).press("\r{down}").contains("It would add +$1,350 to 2028")
   farm.plant(at(large, 2028), wheat)

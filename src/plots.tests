@@ -1,5 +1,5 @@
-import ./crops { CropId }
 import ./drawn { Pick, Wheatland }
+import ./fixtures { small_farm_crops }
 import ./offers
 
 type Tries = List<(u8, Pick)> where it.size <= 40
@@ -21,13 +21,13 @@ test "the runs that it keeps are those of the farm, after any crops are tried" (
     }
 
     plots.set(choice % cells.size, crop)
-    farm.plant(cells[choice % cells.size], crop.map(position => CropId(position + 1)))
+    farm.plant(cells[choice % cells.size], crop.map(position => small_farm_crops[position]))
   }
 
   for at, cell in cells {
     for crop in 0..2 {
       expect (plots.overruns(at, crop) > 0)
-        == (runs.long_run(farm, cell, CropId(crop + 1)) is not none)
+        == (runs.long_run(farm, cell, small_farm_crops[crop]) is not none)
     }
   }
 }

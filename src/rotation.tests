@@ -1,5 +1,7 @@
-import ./east_west
-import ./fixtures { at, barley, canola, creek, mustard, north, peas, small_farm, south, wheat }
+import ./fixtures {
+  at, barley, canola, creek, limit, mustard, north, peas, small_farm, small_farm_crops, south,
+  wheat,
+}
 import ./units { Acres, FieldAcres, Year }
 
 test "a waiting period counts the whole family, and the years before the plan" {
@@ -78,7 +80,7 @@ type Choice = Int where 0 <= it <= 4
 type Season = Year where 2024 <= it <= 2030
 type Step = plant(Choice, Season, Choice) | split(Choice, Season) | join(Choice, Choice, Season)
 
-// The fixture's crops, by number: wheat, barley, canola, mustard and peas.
+// The small farm's crops, numbered from 1: wheat, barley, canola, mustard and peas.
 const model_families = ["", "cereal", "cereal", "brassica", "brassica", "legume"]
 const model_waits = [0, 0, 1, 3, 2, 2]
 
@@ -116,7 +118,7 @@ fn take_step(edit farm: Farm, edit ground: Ground, step: Step) {
   match step {
     :plant(choice, year, crop) => {
       field = field_in(farm, year, choice)
-      farm.plant(at(field, year), CropId(crop + 1))
+      farm.plant(at(field, year), small_farm_crops[crop])
       for strip in ground.strips[field] { ground.grown[(strip, year)] = crop + 1 }
     }
     :split(choice, year) => {
@@ -145,7 +147,7 @@ fn take_step(edit farm: Farm, edit ground: Ground, step: Step) {
 
 test "whatever the ground itself forbids is shaded" (steps: List<Step>, wheat_first: Bool) {
   var farm = small_farm(), has_split = false
-  east_west.limit(edit farm, wheat, 2)
+  limit(edit farm, wheat, 2)
   var ground = Ground {
     strips: Map.of_pairs([
       (north, List.filled_by(10, i => i)),
@@ -171,7 +173,7 @@ test "whatever the ground itself forbids is shaded" (steps: List<Step>, wheat_fi
       for crop in 1..=5 {
         // The program has no map, so after a split it may shade more than the ground does.
         if ground.forbids(cell, crop) or not has_split {
-          expect shaded.has(CropId(crop)) == ground.forbids(cell, crop)
+          expect shaded.has(small_farm_crops[crop - 1]) == ground.forbids(cell, crop)
         }
       }
     }

@@ -1,9 +1,8 @@
 import extra/term_ui as ui
 import ./crops { Crop }
 import ./desk { Desk, delete, down, erase, escape, right, row }
-import ./east_west { east_and_west }
 import ./farm { Farm }
-import ./fixtures { barley, small_farm, wheat }
+import ./fixtures { barley, farm_with_amounts, small_farm, wheat }
 import ./sample { sample_farm }
 
 test "forbidding a succession shades the next year" {
@@ -34,33 +33,33 @@ test "there are no rules without crops" {
 const edit_wheat_after_peas = "r\t\t{down}\r{erase}"
 
 test "the third grid has the amounts, and Tab goes round to the first" {
-  var desk = Desk(east_and_west())
+  var desk = Desk(farm_with_amounts())
   screen = desk.press("r\t\t ")
   expect screen.contains("Wheat loses $40 an acre after Wheat.")
   expect ["W Wheat", "P Peas", "F Fallow"].map(name => row(screen, "│ {name}"))
     == ["│ W Wheat -40 · · │", "│ P Peas +45 · · │", "│ F Fallow +60 · · │"]
   expect desk.press("\t\r").contains("Wheat may follow Wheat.")
-  expect desk.app.farm == east_and_west()
+  expect desk.app.farm == farm_with_amounts()
 }
 
 test "an amount that isn't whole dollars up to 100,000 is refused" {
-  var desk = Desk(east_and_west())
+  var desk = Desk(farm_with_amounts())
   screen = desk.press("{edit_wheat_after_peas}{each("4.5", "100001", "-100001", "some")}\r")
   expect screen.contains("Give whole dollars, from -100000 to 100000.")
   expect desk.press(escape).contains("Wheat gains $45 an acre after Peas.")
-  expect desk.app.farm == east_and_west()
+  expect desk.app.farm == farm_with_amounts()
 }
 
 test "the largest loss is shown in full, shades nothing, and can be undone" {
-  var desk = Desk(east_and_west())
+  var desk = Desk(farm_with_amounts())
   expect row(desk.press("{edit_wheat_after_peas}-100000\r"), "│ P Peas") == "│ P Peas -100000 · · │"
   expect not desk.press(escape).contains("░")
   _ = desk.press("u")
-  expect desk.app.farm == east_and_west()
+  expect desk.app.farm == farm_with_amounts()
 }
 
 test "a blank amount is 0, and withdraws the offers" {
-  var desk = Desk(east_and_west())
+  var desk = Desk(farm_with_amounts())
   expect desk.press("o{edit_wheat_after_peas}\r").contains("Wheat earns its own margin after Peas.")
   expect desk.app.proposal is none and desk.app.farm.rules.amounts.size == 2
 }
@@ -86,7 +85,7 @@ test "no amount is cut off, however many crops there are" {
 }
 
 test "a removed crop's amounts go with it" {
-  var desk = Desk(east_and_west())
+  var desk = Desk(farm_with_amounts())
   _ = desk.press("c{down}{down}{delete}aOats" + "\r".repeat(8) + escape)
   screen = desk.press("r\t\t")
   expect row(screen, "│ O Oats") == "│ O Oats · · · │"

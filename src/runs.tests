@@ -1,14 +1,13 @@
 import ./crops { Crop }
 import ./desk { Desk, delete, down, escape, left, right, row, up }
-import ./east_west { east, east_and_west, limit, peas, west, wheat }
-import ./fixtures { at }
+import ./fixtures { at, east, farm_with_amounts, limit, peas, west, wheat }
 import ./offers { Offer, UnfitOffer }
 import ./sheets
 import ./styles
 
 // West had wheat in 2026.
 fn two_years_at_most() -> Farm {
-  var farm = east_and_west()
+  var farm = farm_with_amounts()
   limit(edit farm, wheat, 2)
   farm
 }

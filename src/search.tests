@@ -1,7 +1,9 @@
 import ./crops { Crop }
 import ./drawn { Wheatland }
-import ./east_west { east_and_west, west }
-import ./fixtures { at, canola, creek, mustard, north, peas, small_farm, south, wheat }
+import ./fixtures {
+  at, barley, canola, creek, east, farm_with_amounts, limit, mustard, north, peas, small_farm,
+  small_farm_crops, south, west, wheat,
+}
 import ./margins
 import ./runs
 import ./sample { sample_farm }
@@ -45,7 +47,7 @@ test "it finds the one kind of rotation that meets every need" {
   }
 
   for name in ["A", "B", "C", "D"] { _ = farm.add_field(name, 50) }
-  farm.plant(at(north, 2032), wheat)
+  farm.plant(at(farm.fields.key_at(0), 2032), farm.rules.crops.key_at(0))
   expect misses(with_offers_taken(farm, 2000)).is_empty()
 }
 
@@ -81,9 +83,11 @@ test "every offer can be taken, and a cell is left empty only if nothing fits" (
     ids = farm.fields.keys().last_items(5).map(id => id)
     {
       match step {
-        :plant(field, year, crop) => farm.plant(at(ids[field % ids.size], year), CropId(crop + 1))
-        :ban_following(a, b) => farm.set_may_follow(CropId(a + 1), CropId(b + 1), false)
-        :ban_neighbors(a, b) => farm.set_may_be_neighbors(CropId(a + 1), CropId(b + 1), false)
+        :plant(field, year, crop) =>
+          farm.plant(at(ids[field % ids.size], year), small_farm_crops[crop])
+        :ban_following(a, b) => farm.set_may_follow(small_farm_crops[a], small_farm_crops[b], false)
+        :ban_neighbors(a, b) =>
+          farm.set_may_be_neighbors(small_farm_crops[a], small_farm_crops[b], false)
         :split(field, year) => _ = farm.split(at(ids[field % ids.size], year), "A", 15, "B")
         :join(a, b, year) => _ = farm.join(at(ids[a % ids.size], year), ids[b % ids.size], "C")
       }
@@ -124,16 +128,16 @@ test "no offer for the sample could simply be changed for a better margin, with 
 }
 
 test "an offer counts what it does to a crop that was entered, after the needs and the limit" {
-  var farm = east_and_west()
+  var farm = farm_with_amounts()
   farm.plant(at(west, 2028), wheat)
   farm.set_sown(at(west, 2028), true)
   offered = find_offers(farm, 500)
-  expect offered.has(Offer { cell: at(west, 2027), crop: east_west.peas })
+  expect offered.has(Offer { cell: at(west, 2027), crop: peas })
 
   farm.replace_crop(wheat, Crop { ..farm.rules.crops[wheat], need: 60 })
   expect find_offers(farm, 500).has(Offer { cell: at(west, 2027), crop: wheat })
-  east_west.limit(edit farm, wheat, 2)
-  expect find_offers(farm, 500).has(Offer { cell: at(west, 2027), crop: east_west.peas })
+  limit(edit farm, wheat, 2)
+  expect find_offers(farm, 500).has(Offer { cell: at(west, 2027), crop: peas })
 }
 
 test "within a tenth of a need margin decides, and beyond it no margin is enough" {
@@ -165,13 +169,13 @@ fn best_margin(farm: Farm, open: [Cell]) -> totals.Dollars? {
 }
 
 test "for a few cells around a split and a join, the offers are the best plan that there is" {
-  var rng = random.new(u64(each(0..30))), farm = east_and_west()
-  (top, bottom) = farm.split(at(east_west.east, 2028), "Top", 35, "Bottom")
+  var rng = random.new(u64(each(0..30))), farm = farm_with_amounts()
+  (top, bottom) = farm.split(at(east, 2028), "Top", 35, "Bottom")
   joined = farm.join(at(top, 2029), west, "Big")
   ids = farm.rules.crops.keys()
   for earlier in ids {
     for later in ids { farm.set_amount(earlier, later, rng.below(400) - 200) }
-    east_west.limit(edit farm, earlier, 1 + rng.below(4))
+    limit(edit farm, earlier, 1 + rng.below(4))
   }
 
   for field in [joined, bottom] {
@@ -243,8 +247,15 @@ test "no offer is part of a run that's too long" (start: Wheatland) {
 test "offers are changed to end a run, where that fills the plan" {
   // Barley stays away two years, and only barley can come before the wheat of 2033 to 2035.
   var farm = Farm.new(2027)
-  _ = farm.add_crop(Crop { name: "Wheat", key: 'W', family: "wheat", margin: 200, max_run: 3 })
-  barley = farm.add_crop(Crop { name: "Barley", key: 'B', family: "barley", wait: 2 })
+  farm.replace_crop(wheat, Crop {
+    name: "Wheat",
+    key: 'W',
+    family: "wheat",
+    margin: 200,
+    max_run: 3,
+  })
+
+  farm.replace_crop(barley, Crop { name: "Barley", key: 'B', family: "barley", wait: 2 })
   field = farm.add_field("Only", 10)
   for year in [2026, 2033, 2034, 2035] { farm.plant(at(field, year), wheat) }
 

@@ -5,8 +5,7 @@ import server/scenarios {
   start_command, wait, write_file,
 }
 import ./desk { Desk, ctrl_r, delete, down, erase, escape, right, row }
-import ./east_west
-import ./fixtures { at, north, peas, small_farm, south, wheat }
+import ./fixtures { at, fallow, north, peas, small_farm, south, two_field_farm, wheat }
 import ./main
 import ./crops
 import ./sheets
@@ -73,7 +72,7 @@ test "an amount and a limit on years in a row are there next time" {
 
 test "a crop that's planted among offers is there next time, and the offers aren't" {
   with_farm_file(() => {
-    farm = east_west.wheat_country()
+    farm = two_field_farm()
     write_file("farm.json", encode(farm))
     first = start_command("farm.json", has_terminal: true)
     press(first, "o{down}{right}{right}P", "Peas, planned")
@@ -354,7 +353,7 @@ test "a damaged file is refused and left alone" {
     farm.plant(at(north, 2027), peas)
     _ = farm.split(at(north, 2028), "East", 30, "West")
     (good, bad) = each(
-      (`"crop":5`, `"crop":6`),
+      (`"crop":2`, `"crop":7`),
       (`"until":2028`, `"until":2027`),
       (`"ancestors":[1]`, `"ancestors":[]`),
       (`"acres":30.00`, `"acres":0`),
@@ -490,7 +489,7 @@ const someone_saved = "Someone else has saved"
 
 fn with_two_copies(scene: fn(HostProcess, HostProcess)) {
   with_farm_file(() => {
-    write_file("farm.json", encode(east_west.wheat_country()))
+    write_file("farm.json", encode(two_field_farm()))
     first = start_command("farm.json", has_terminal: true)
     second = start_command("farm.json", has_terminal: true)
     press(first, "", "q quit")
@@ -534,7 +533,7 @@ test "q says that my save was replaced, and then I can quit or put mine back" {
     press(b, "{down}F", "Someone else saved first")
     _ = press_and_wait(b, "mine\r")
     theirs = saved_farm()
-    expect saved_crop(east_west.east) is none and saved_crop(east_west.west) == east_west.fallow
+    expect saved_crop(fixtures.east) is none and saved_crop(fixtures.west) == fallow
 
     screen = press_and_wait(a, "q")
     expect screen.contains(someone_saved) and screen.contains("u can put yours back")
@@ -547,7 +546,7 @@ test "q says that my save was replaced, and then I can quit or put mine back" {
       expect press_and_wait(a, "u").contains("Undo what someone else saved?")
       expect saved_farm() == theirs
       _ = press_and_wait(a, "y")
-      expect saved_farm() == mine and saved_crop(east_west.east) == east_west.wheat
+      expect saved_farm() == mine and saved_crop(fixtures.east) == wheat
     }
   })
 }
@@ -555,7 +554,7 @@ test "q says that my save was replaced, and then I can quit or put mine back" {
 test "p, w and q work at the first press after a change of my own" {
   with_two_copies((a, _) => {
     a.type_text("Wpwq")
-    expect a.wait_for_exit(5s) == 0 and saved_crop(east_west.east) == east_west.wheat
+    expect a.wait_for_exit(5s) == 0 and saved_crop(fixtures.east) == wheat
     expect read_file("field-sheets.txt")?.contains("2027  Wheat, planned") == true
   })
 }
@@ -619,7 +618,7 @@ table Sowing.key(self) -> Str {
 }
 
 fn Sowing.farm(self) -> Farm {
-  var desk = Desk(east_west.wheat_country())
+  var desk = Desk(two_field_farm())
   _ = desk.press(@key())
   desk.app.farm
 }
@@ -671,7 +670,7 @@ fn check_outcome(program: HostProcess, key: Str, screen: Str, saved: Farm, is_be
     == if done == "w" { sheets.all_sheets(saved) } else { "earlier sheets" }
   expect screen.contains("History and plan") == (done == "p")
   if done == "p" {
-    expect sheets.sheet(saved, east_west.east).all(line => screen.contains(line))
+    expect sheets.sheet(saved, fixtures.east).all(line => screen.contains(line))
   } else if done != "q" {
     expect row(screen, "East") == row(Desk(saved).press(""), "East")
   }

@@ -1,7 +1,9 @@
 import json
 import ./desk { Desk, ctrl_r, delete, down, escape, left, right, row, up }
-import ./east_west { east_and_west, west }
-import ./fixtures { at, barley, canola, creek, mustard, north, peas, small_farm, south, wheat }
+import ./fixtures {
+  at, barley, canola, creek, east, farm_with_amounts, mustard, north, peas, small_farm, south, west,
+  wheat,
+}
 import ./offers
 import ./sheets
 import ./storage
@@ -33,8 +35,8 @@ test "one offer is taken, and then the rest, around what's sown and chosen" {
 }
 
 test "the totals count what the offers on show do for a crop that's sown" {
-  var farm = east_and_west()
-  farm.remove_field(east_west.east)
+  var farm = farm_with_amounts()
+  farm.remove_field(east)
   farm.plant(at(west, 2028), wheat)
   farm.set_sown(at(west, 2028), true)
   var desk = Desk(farm)
