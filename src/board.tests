@@ -1,7 +1,10 @@
 import extra/term_ui as ui
 import ./crops { Crop, Harvest }
 import ./desk { Desk, down, left, right, row }
-import ./fixtures { at, barley, canola, creek, mustard, north, small_farm, south, wheat }
+import ./fixtures {
+  add_lots, add_trials, at, barley, canola, east, mustard, north, small_farm, south, two_field_farm,
+  wheat,
+}
 import ./sample { sample_farm }
 import ./units { FieldAcres, Margin, NeededAcres, Week }
 
@@ -39,7 +42,7 @@ test "both crops of a clash are marked" {
 test "the table scrolls back into history, and down a long list" {
   var farm = planted_farm()
   farm.plant(at(north, 2020), mustard)
-  for number in 4..=40 { _ = farm.add_field("Lot {number}", 10) }
+  add_lots(edit farm, 40)
 
   var desk = Desk(farm)
   expect row(desk.press(left.repeat(7)), "Field ").starts_with("Field 1/40 acres 2020 2021")
@@ -60,11 +63,19 @@ test "a split field hands over to its parts" {
 
 test "a cell counts its choices when there are too many crops to show" {
   var farm = planted_farm()
-  for key in "1234567".chars {
-    _ = farm.add_crop(Crop { name: "Trial", key, family: "trial" })
-  }
-
+  add_trials(edit farm, 7)
   expect row(Desk(farm).press(""), "North").contains("•Wheat 9 ok ░░ 11 ok ░░ 12 ok")
+}
+
+test "at 80 columns an empty cell shows eight crops, and only counts nine" {
+  var five = two_field_farm(), six = two_field_farm()
+  add_trials(edit five, 5)
+  expect row(Desk(five).press(""), "East").starts_with("East 100 Peas W░F12345 ")
+
+  add_trials(edit six, 6)
+  screen = Desk(six).press("")
+  expect row(screen, "East").starts_with("East 100 Peas 8 ok ░░ ")
+  expect row(screen, "West").starts_with("West 60 Wheat 9 ok 9 ok ")
 }
 
 test "it draws at any size" {
@@ -86,6 +97,35 @@ test "a long list of fields leaves room for the crops that have a need" {
   screen = Desk(farm).press("")
   expect row(screen, "Peas").starts_with("Peas 150 140 0 ▼")
   expect row(screen, "Other crops").starts_with("Other crops 160 ·")
+}
+
+test "the row for the other crops has no mark, though the year's page says that they're short" {
+  var farm = two_field_farm()
+  add_trials(edit farm, 5)
+  add_lots(edit farm, 12)
+  for id, crop in copy farm.rules.crops { farm.replace_crop(id, Crop { ..crop, need: 50 }) }
+
+  var desk = Desk(farm)
+  screen = desk.press("")
+  names = farm.rules.crops.map((_, crop) => crop.name)
+  for name in names[..6] { expect row(screen, "{name} ").ends_with(" 0 ▼".repeat(6)) }
+  expect row(screen, "Other crops") == "Other crops · · · · · · ·"
+
+  page = desk.press("y")
+  for name in names {
+    expect row(page, "│ {name} ") == "│ {name} 0 $0 50: 50 short │"
+  }
+}
+
+test "acreage is shown in whole acres, but its mark goes by the exact figure" {
+  var farm = two_field_farm()
+  farm.correct_field(east, "East", 89.6)
+  farm.replace_crop(wheat, Crop { ..farm.rules.crops[wheat], need: 100 })
+  var desk = Desk(farm)
+  screen = desk.press("W")
+  expect row(screen, "Wheat  ").starts_with("Wheat 100 60 90 ▼ ")
+  expect row(screen, "Margin").starts_with("Margin $22,752 $21,952 ")
+  expect row(desk.press("y"), "│ Wheat") == "│ Wheat 89.6 $21,952 100: 10.4 short │"
 }
 
 test "winter wheat and winter barley don't look the same in the table" {
@@ -128,7 +168,7 @@ test "two crops never read the same, however much of a name they share" (
 test "the heading gives the cursor's whole place in a long list" {
   var farm = small_farm()
   count = each(40, 400)
-  for number in 4..=count { _ = farm.add_field("Lot {number}", 10) }
+  add_lots(edit farm, count)
   var desk = Desk(farm)
   desk.app.move_cursor(each(0, 8, 9, 98, 99), 0)
   place = farm.listed_fields().find_where(id => desk.app.field == id) else panic("it's on a field")

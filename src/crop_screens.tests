@@ -1,7 +1,8 @@
 import ./desk { Desk, delete, down, erase, escape, row, up }
 import ./farm { Farm }
-import ./fixtures { canola, small_farm, two_field_farm, wheat }
+import ./fixtures { canola, east, small_farm, two_field_farm, wheat }
 import ./sample
+import ./year_summary
 
 test "a new crop can be planted by its key" {
   var desk = Desk(small_farm())
@@ -109,4 +110,18 @@ test "no empty line reads like an answer, and a crop's family is typed or else a
     else panic("it was saved")
   expect crop.family == (typed else name).name
   expect screen.contains("is in the family \"{crop.family}\"") == (typed is none)
+}
+
+test "harvest weeks that are typed backward run over the new year" {
+  var farm = two_field_farm()
+  farm.correct_field(east, "East", 102)
+  var desk = Desk(farm)
+  _ = desk.press("c\r{down.repeat(6)}32-30\r\r{escape}")
+  screen = desk.press("W")
+  expect row(screen, "Wheat, planned").ends_with("harvest in weeks 32–30")
+  expect row(screen, "Busiest") == "Busiest week w1 1 w1 2 · · · · ·"
+
+  weeks = year_summary.lines(desk.app.farm, 2027).filter(line => line.starts_with("Week "))
+  expect weeks.size == 51 and not weeks.any(line => line.starts_with("Week 31"))
+  expect weeks.all(line => line.ends_with("█ 2, busiest"))
 }

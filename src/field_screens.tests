@@ -1,5 +1,5 @@
 import ./desk { Desk, ctrl_r, down, escape, left, right, row, up }
-import ./fixtures { creek, north, small_farm, two_field_farm }
+import ./fixtures { add_lots, creek, east, north, small_farm, two_field_farm }
 import ./sample { sample_farm }
 
 const clear_line = "\x15"
@@ -169,4 +169,42 @@ test "the cursor stays in the table as fields are removed and put back" {
   expect desk.app.cursor() is none
   _ = desk.press("uuu")
   expect desk.app.farm == small_farm() and desk.app.field == creek
+}
+
+// The rows of the list of fields that's open, without the frame or the scroll bar.
+fn listed(screen: Str) -> List<Text> {
+  screen.lines()
+    .filter(line => line.starts_with("│") and line.contains(" acres"))
+    .map(line => Text(line.replace("│", "").replace("┃", "").words().list().join(" ")))
+}
+
+test "the lists of fields show 12 rows, and the one for a join has the neighbors first" {
+  var farm = two_field_farm()
+  add_lots(edit farm, 25)
+  farm.add_border(east, FieldId(20))
+  var desk = Desk(farm)
+  partners = listed(desk.press("+"))
+  expect partners[..2] == ["Lot 20 10 acres, next door", "West 60 acres"]
+  expect partners[2..] == List.filled_by(10, offset => "Lot {3 + offset} 10 acres")
+
+  _ = desk.press(escape)
+  expect listed(desk.press("n{down.repeat(30)} ")) == List.filled_by(12, offset => {
+    mark = if 14 + offset is 20 | 25 { "[x]" } else { "[ ]" }
+    "{mark} Lot {14 + offset} 10 acres"
+  })
+
+  expect row(desk.press("\r"), "East in") == "East in 2027 · 100 acres · next to Lot 20 and Lot 25"
+  expect desk.app.dialog is none
+}
+
+test "a field is removed only after a yes, and the last one has nothing to join" {
+  var desk = Desk(two_field_farm())
+  expect desk.press("x").contains("Remove East?")
+  expect not desk.press("n").contains("Remove East?")
+  expect desk.app.dialog is none and desk.app.farm == two_field_farm()
+
+  screen = desk.press("xy+")
+  expect screen.contains("Join West") and screen.contains("There's no other field to join.")
+  only_west = copy desk.app.farm
+  expect desk.press("\r") == screen and desk.app.farm == only_west
 }

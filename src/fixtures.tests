@@ -16,6 +16,18 @@ pub fn limit(edit farm: Farm, crop: CropId, years: RunYears?) {
   farm.replace_crop(crop, Crop { ..farm.rules.crops[crop], max_run: years })
 }
 
+// Adds empty fields of 10 acres, each named for its row, until the farm has that many rows.
+pub fn add_lots(edit farm: Farm, last_row: Int) {
+  for row in farm.fields.size + 1..=last_row { _ = farm.add_field("Lot {row}", 10) }
+}
+
+// Adds up to nine crops with no waiting period or margin, from "Trial 1" with the key 1 on.
+pub fn add_trials(edit farm: Farm, count: Size) {
+  for key in "123456789".char_list()[..count] {
+    _ = farm.add_crop(Crop { name: "Trial {key}", key, family: "trial" })
+  }
+}
+
 // The small farm
 
 // In the order that the table shows them.

@@ -228,6 +228,25 @@ test "so do four" {
   expect desk.correct("Big", 250).contains("margin $56,750 (+$6,750 after Peas)")
 }
 
+test "a part that's joined in the season of its split has no row, and keeps the acres that it had" {
+  var desk = Desk(two_field_farm())
+  _ = desk.press("W{down}W{up}/\r70\r\r")
+  joined = desk.press("{down}+{down}\r{erase}Big\r")
+  expect joined.contains("margin $19,350 (+$1,350 after Peas)")
+  expect row(joined, "Margin").starts_with("Margin $24,000 $36,500 ")
+
+  _ = desk.correct("Big", 100)
+  _ = desk.correct("East 1", 60)
+  expect desk.app.notice is none
+  corrected = desk.press(down.repeat(2))
+  expect corrected.contains("margin $21,500 (+$1,500 after Peas)")
+  expect row(corrected, "Margin").starts_with("Margin $24,000 $36,200 ")
+
+  expect not corrected.contains("↳ East 2")
+  expect desk.press("p").contains("Joined from East 2 and West in 2027.")
+  expect not sheets.all_sheets(desk.app.farm).contains("East 2, ")
+}
+
 // The field between the two joins has no row, and still has the 70 acres that it was made with.
 const saved_after_corrections = `
   {"plan_start": 2027,

@@ -1,8 +1,7 @@
 import extra/term_ui as ui
-import ./crops { Crop }
 import ./desk { Desk, delete, down, erase, escape, right, row }
 import ./farm { Farm }
-import ./fixtures { barley, farm_with_amounts, small_farm, wheat }
+import ./fixtures { add_trials, barley, farm_with_amounts, small_farm, wheat }
 import ./sample { sample_farm }
 
 test "forbidding a succession shades the next year" {
@@ -66,10 +65,7 @@ test "a blank amount is 0, and withdraws the offers" {
 
 test "no amount is cut off, however many crops there are" {
   var farm = sample_farm(2027)
-  for key in "1234567".chars {
-    _ = farm.add_crop(Crop { name: "Trial", key, family: "trial" })
-  }
-
+  add_trials(edit farm, 7)
   ids = farm.rules.crops.keys()
   for earlier in ids {
     for position, later in ids { farm.set_amount(earlier, later, position - 100_000) }

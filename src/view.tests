@@ -1,8 +1,10 @@
 import json
-import ./desk { Desk, ctrl_r, delete, down, escape, left, right, row, up }
+import ./desk {
+  Desk, ctrl_r, delete, down, end, escape, home, left, page_down, page_up, right, row, up,
+}
 import ./fixtures {
-  at, barley, canola, creek, east, farm_with_amounts, mustard, north, peas, small_farm, south, west,
-  wheat,
+  add_lots, at, barley, canola, creek, east, farm_with_amounts, mustard, north, peas, small_farm,
+  south, two_field_farm, west, wheat,
 }
 import ./offers
 import ./sheets
@@ -69,6 +71,25 @@ test "the list of keys says what changing a cell does to the offers" {
   screen = Desk(small_farm()).press("?")
   expect screen.contains("empty the cell, or turn") and screen.contains("its offer down")
   expect screen.contains("Changing a cell keeps the offers that still fit. o twice gets fresh ones")
+}
+
+test "Page Up and Page Down move ten rows, and Home and End go to the ends of the plan" {
+  var farm = two_field_farm()
+  add_lots(edit farm, 25)
+  var desk = Desk(farm)
+  for (keys, place) in [
+    (page_down, "Lot 11 in 2027"),
+    (page_down, "Lot 21 in 2027"),
+    (page_down, "Lot 25 in 2027"),
+    (page_up, "Lot 15 in 2027"),
+    (end, "Lot 15 in 2032"),
+    (home, "Lot 15 in 2027"),
+    (left, "Lot 15 in 2026"),
+    (left, "Lot 15 in 2025"),
+    (home, "Lot 15 in 2027"),
+  ] {
+    expect desk.press(keys).contains("\n{place} · 10 acres")
+  }
 }
 
 // Single keys, and some runs of them that get through a whole dialog.
