@@ -4,7 +4,8 @@ import ./farm { Cell, Farm, FieldId, PlanStart, Refusal }
 import ./offers { Offer, adds_just, adds_no_clash, adds_no_long_run, can_take, keeps_choices }
 import ./rotation
 import ./search
-import ./totals { farm_size }
+import ./size_warnings
+import ./totals
 import ./units { Acres, FieldAcres, Year }
 import ./wording
 
@@ -73,7 +74,7 @@ pub fn App.new(take farm: Farm, this_year: PlanStart, take saved: Farm? = none) 
   claim (result.notice is some(:warning(_))) == any year: Year { (old farm).changes_size_in(year) }
 
   farm.catch_up(this_year)
-  notice: Notice? = opening_warning(farm).map(warning => :warning(warning))
+  notice: Notice? = size_warnings.earliest_year_out(farm).map(warning => :warning(warning))
   App { field: farm.listed_fields().first(), year: farm.plan_start, notice, this_year, farm, saved }
 }
 
@@ -110,34 +111,9 @@ pub fn App.change(edit self, apply: fn(edit Farm) fails Refusal) -> Bool {
     return false
   }
 
-  if size_warning(@farm, draft) is some(warning) { @warn(warning) }
+  if size_warnings.year_newly_out(@farm, draft) is some(warning) { @warn(warning) }
   if draft != @farm { @replace_farm(draft) }
   true
-}
-
-// A correction doesn't reach the fields that one was split or joined with, so it can leave the farm
-// with two sizes. So can taking back a split or a join that has been corrected.
-fn size_warning(before: Farm, after: Farm) -> Text? {
-  for year in Set.of(after.fields.filter_map((_, field) => field.since)) {
-    earlier = Year.of(year - 1) else continue
-    growth = farm_size(after, year) - farm_size(after, earlier)
-    if growth != 0 and growth != farm_size(before, year) - farm_size(before, earlier) {
-      return wording.two_sizes(after, year)
-    }
-  }
-
-  none
-}
-
-// A file may hold a farm that a correction, or an edit by hand, has left with two sizes.
-fn opening_warning(farm: Farm) -> Text? {
-  totals.first_change_of_size(farm).map(year => wording.two_sizes(farm, year))
-}
-
-// For an undo or a redo. It names the year that the step put out, or else the earliest that's out.
-fn step_warning(before: Farm, after: Farm) -> Text? {
-  if not totals.differ_in_size(before, after) { return none }
-  size_warning(before, after) else opening_warning(after)
 }
 
 // Carries on with the farm as somebody else saved it.
@@ -146,7 +122,7 @@ fn App.bring_in(edit self, take theirs: Farm, news: Str) {
   theirs.catch_up(@this_year)
   @replace_farm(theirs, is_their_save: true)
   @dialog = none
-  @tell_and_warn(news, opening_warning(@farm))
+  @tell_and_warn(news, size_warnings.earliest_year_out(@farm))
 }
 
 // Their save has been found in place of a request. It asks if there's a change of ours to lose.
@@ -197,14 +173,19 @@ fn App.step_back(edit self) -> Text? {
   step = @undo_steps.pop() else panic("there's a step to undo")
   later = @swap_farm(step.farm)
   @redo_steps.push(Step { ..step, farm: later })
-  step_warning(later, @farm)
+  size_warnings.any_year_out_if_resized(later, @farm)
 }
 
 pub fn App.redo(edit self) {
   step = @redo_steps.pop() else return @warn("There's nothing to redo.")
   earlier = @swap_farm(step.farm)
   @undo_steps.push(Step { ..step, farm: earlier })
-  warning = if step.is_their_save { opening_warning(@farm) } else { step_warning(earlier, @farm) }
+  warning = if step.is_their_save {
+    size_warnings.earliest_year_out(@farm)
+  } else {
+    size_warnings.any_year_out_if_resized(earlier, @farm)
+  }
+
   if warning is some(text) { @warn(text) }
 }
 
