@@ -13,25 +13,35 @@ pub fn App.meet_their_save(edit self, take theirs: Farm) {
   if @needs_saving() {
     @dialog = :saved_elsewhere(Frozen.of(theirs))
   } else {
-    @bring_in(theirs, "Someone else has saved. This is their version, and u can put yours back.")
+    @bring_in_and_tell(
+      theirs,
+      "Someone else has saved. This is their version, and u can put yours back.",
+    )
   }
 }
 
 pub fn App.keep_theirs(edit self, take theirs: Farm) {
-  @bring_in(theirs, "This is their version. u asks before it replaces that with yours.")
+  @bring_in_and_tell(theirs, "This is their version. u asks before it replaces that with yours.")
 }
 
+// Their version is brought in and then undone. So it counts as seen, which lets the next save
+// replace it, and it's the step that redo brings back. The farm on the screen ends as it began, so
+// there's no new size to warn of.
 pub fn App.keep_ours(edit self, theirs: Farm) {
-  @keep_theirs(theirs)
-  _ = @step_back()  // The farm on the screen is as it was, so there's nothing new to warn of.
+  @bring_in(theirs)
+  _ = @step_back()
   @tell(ours_is_back)
 }
 
+fn App.bring_in_and_tell(edit self, take theirs: Farm, news: Str) {
+  @bring_in(theirs)
+  @tell_and_warn(news, size_warnings.earliest_year_out(@farm))
+}
+
 // Carries on with the farm as somebody else saved it.
-fn App.bring_in(edit self, take theirs: Farm, news: Str) {
+fn App.bring_in(edit self, take theirs: Farm) {
   @saved = theirs
   theirs.catch_up(@this_year)
   @replace_farm(theirs, is_their_save: true)
   @dialog = none
-  @tell_and_warn(news, size_warnings.earliest_year_out(@farm))
 }

@@ -33,22 +33,23 @@ pub fn App.undo(edit self) {
   if step.is_their_save {
     @dialog = :undo_their_save
   } else {
-    warning = @step_back()
-    @tell_and_warn("Undone. Ctrl-R redoes it.", warning)
+    @undo_and_tell("Undone. Ctrl-R redoes it.")
   }
 }
 
-pub fn App.undo_their_save(edit self) {
-  warning = @step_back()
-  @tell_and_warn(ours_is_back, warning)
+pub fn App.undo_their_save(edit self) { @undo_and_tell(ours_is_back) }
+
+fn App.undo_and_tell(edit self, news: Str) {
+  later = @step_back()
+  @tell_and_warn(news, size_warnings.any_year_out_if_resized(later, @farm))
 }
 
-// Returns the step's warning, if it has one.
-fn App.step_back(edit self) -> Text? {
+// Returns the farm that it has stepped back from.
+fn App.step_back(edit self) -> Frozen<Farm> {
   step = @undo_steps.pop() else panic("there's a step to undo")
   later = @swap_farm(step.farm)
   @redo_steps.push(Step { ..step, farm: later })
-  size_warnings.any_year_out_if_resized(later, @farm)
+  later
 }
 
 pub fn App.redo(edit self) {
