@@ -44,35 +44,46 @@ pub fn App.toggle_sown(edit self, cell: Cell) {
   @change_cell(cell, (edit farm) => farm.set_sown(cell, not farm.is_sown(cell)))
 }
 
-// The other cells keep their offers, except those that would now break a rule.
 fn App.change_cell(edit self, cell: Cell, apply: fn(edit Farm) fails Refusal) {
   claim @only_loses_offers(old self, cell)
 
-  others = @shown_offers().filter(offer => offer.cell != cell)
+  shown = copy @shown_offers()
   if not @change(apply) { return }
   @proposal = none
-  if others.is_empty() { return }
+  if shown.is_empty() { return }
 
-  var outcome = copy @farm
-  kept = offers.take_fitting(edit outcome, others)
-  lost = others.size - kept.size
+  kept = offers_that_stay(@farm, cell, shown)
+  lost = shown.count(offer => offer.cell != cell) - kept.offers.size
   if lost > 0 {
     @warn("Withdrew {lost.with_noun("offer", "offers")} that would now break a rule.")
   }
 
-  if not kept.is_empty() {
-    @proposal = Proposal { offers: kept, outcome: Frozen.of(outcome) }
+  if not kept.offers.is_empty() { @proposal = kept }
+}
+
+// Once a cell has changed, its own offer goes, and so do any that would now break a rule.
+fn offers_that_stay(take changed: Farm, cell: Cell, shown: [Offer]) -> Proposal {
+  claim every offer in result.offers { shown.has(offer) }
+  claim every offer in shown {
+    result.offers.has(offer) or offer.cell == cell or not can_take(result.outcome, offer)
   }
+
+  claim adds_just(old changed, result.offers, result.outcome)
+  claim if result.offers.is_empty() { identical(result.outcome, old changed) }
+  claim adds_no_clash(old changed, result.outcome) and adds_no_long_run(old changed, result.outcome)
+
+  kept = offers.take_fitting(edit changed, shown.filter(offer => offer.cell != cell))
+  Proposal { offers: kept, outcome: Frozen.of(changed) }
 }
 
 // Returns the crop's total for the cell's year, as it will be once the crop is planted there. The
 // cell has to be one that can be planted.
 pub fn App.total_with(self, cell: Cell, crop: CropId) -> Acres {
-  var outcome = copy @farm
-  outcome.plant(cell, crop) catch _ { panic("the cell can be planted") }
+  var changed = copy @farm
+  changed.plant(cell, crop) catch _ { panic("the cell can be planted") }
 
-  // The offers all fit each other, so these stay or go whatever becomes of the rest.
+  // Trying every offer would be slow. They all fit each other, so the ones that count toward this
+  // total stay or go whatever becomes of the rest.
   counted = @shown_offers().filter(offer => offer.cell.year == cell.year and offer.crop == crop)
-  _ = offers.take_fitting(edit outcome, counted)
-  totals.acreage(outcome, cell.year).of_crop(crop)
+  totals.acreage(offers_that_stay(changed, cell, counted).outcome, cell.year).of_crop(crop)
 }
