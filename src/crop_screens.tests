@@ -1,4 +1,4 @@
-import ./desk { Desk, delete, down, erase, escape, row, up }
+import ./desk { Desk, backspace, delete, down, erase, escape, row, up }
 import ./farm { Farm }
 import ./fixtures { canola, east, small_farm, two_field_farm, wheat }
 import ./sample
@@ -22,13 +22,14 @@ test "a mistake keeps the form open at that line" {
 
 test "a crop can't be edited to have another's key" {
   var desk = Desk(small_farm())
-  expect desk.press("c\r\r\x7fP" + "\r".repeat(7)).contains("Peas has the key P. Choose another.")
+  expect desk.press("c\r\r{backspace}P" + "\r".repeat(7))
+    .contains("Peas has the key P. Choose another.")
   expect desk.app.farm == small_farm()
 }
 
 test "a longer waiting period shades more at once" {
   var desk = Desk(small_farm())
-  _ = desk.press("Cc{down}{down}\r{down}{down}{down}\x7f4\r\r\r\r\r{escape}")
+  _ = desk.press("Cc{down}{down}\r{down}{down}{down}{backspace}4\r\r\r\r\r{escape}")
   expect desk.app.farm.rules.crops[canola].wait == 4
   expect row(desk.press(""), "North").ends_with("WB░MP WB░MP WBCMP")
 }

@@ -15,6 +15,7 @@ pub const home = "\x1b[H"
 pub const end = "\x1b[F"
 pub const escape = "\x1b"
 pub const delete = "\x1b[3~"
+pub const backspace = "\x7f"
 pub const ctrl_r = "\x12"
 pub const erase = "\x15"  // Ctrl-U empties an answer.
 

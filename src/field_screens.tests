@@ -1,8 +1,6 @@
-import ./desk { Desk, ctrl_r, down, escape, left, right, row, up }
+import ./desk { Desk, ctrl_r, down, erase, escape, left, right, row, up }
 import ./fixtures { add_lots, creek, east, north, small_farm, two_field_farm }
 import ./sample { sample_farm }
-
-const clear_line = "\x15"
 
 test "a farm is entered from nothing" {
   var desk = Desk(Farm.new(2027))
@@ -14,7 +12,7 @@ test "a farm is entered from nothing" {
 test "a field needs a name of its own, and some acres" {
   var desk = Desk(small_farm())
   expect desk.press("fnorth\r10\r").contains("The name north is taken.")
-  expect desk.press(" 40\r{clear_line}" + each("", "0", "-3", "1,5", "1000001") + "\r")
+  expect desk.press(" 40\r{erase}" + each("", "0", "-3", "1,5", "1000001") + "\r")
     .contains("Give the acres")
   expect desk.app.farm == small_farm()
 }
@@ -35,9 +33,9 @@ test "no two fields that are farmed in one season have one name" (namings: Namin
   for naming in namings {
     _ = desk.press(match naming {
       :add(name) => "f{name.name}\r10\r"
-      :rename(name) => "i{clear_line}{name.name}\r\r"
-      :split(first, rest) => "/{clear_line}{first.name}\r1\r{clear_line}{rest.name}\r"
-      :join(name) => "+\r{clear_line}{name.name}\r"
+      :rename(name) => "i{erase}{name.name}\r\r"
+      :split(first, rest) => "/{erase}{first.name}\r1\r{erase}{rest.name}\r"
+      :join(name) => "+\r{erase}{name.name}\r"
       :remove => "xy"
       :next => down
       :previous => up
@@ -58,38 +56,37 @@ test "a part may have the old field's name, and a field may keep a name that ano
   var farm = small_farm()
   farm.correct_field(creek, "South", 40)
   var desk = Desk(farm)
-  _ = desk.press("{right}/{clear_line}North\r25\r\r")
+  _ = desk.press("{right}/{erase}North\r25\r\r")
   expect row(desk.press(""), "↳ North ").starts_with("↳ North 25")
-  _ = desk.press("{down}{down}{down}i\r{clear_line}45\r")
+  _ = desk.press("{down}{down}{down}i\r{erase}45\r")
   expect desk.app.farm.fields[creek].acres == 45
 }
 
 test "a field is corrected" {
-  expect row(Desk(small_farm()).press("i 40\r{clear_line}40\r"), "North")
-    .starts_with("North 40 40 ·")
+  expect row(Desk(small_farm()).press("i 40\r{erase}40\r"), "North").starts_with("North 40 40 ·")
 }
 
 test "a correction says so if the parts of a split no longer add up" {
   var desk = Desk(sample_farm(2027))
   _ = desk.press("{right}/\r60\r\r")
-  expect desk.press("i\r{clear_line}70\r").contains("1,000 acres in 2027 and 1,010 in 2028")
-  _ = desk.press("{down}i\r{clear_line}90\r")
+  expect desk.press("i\r{erase}70\r").contains("1,000 acres in 2027 and 1,010 in 2028")
+  _ = desk.press("{down}i\r{erase}90\r")
   expect desk.app.notice is none
-  expect desk.press("{up}{up}i\r{clear_line}150\r").contains("990 acres in 2027 and 1,000 in 2028")
+  expect desk.press("{up}{up}i\r{erase}150\r").contains("990 acres in 2027 and 1,000 in 2028")
 }
 
 test "a correction says so if a joined field no longer adds up, and not for any other field" {
   var desk = Desk(small_farm())
   _ = desk.press("{right}+\r\r")
-  expect desk.press("i\r{clear_line}160.5\r").contains("200 acres in 2027 and 200.5 in 2028")
-  _ = desk.press("{down}i\r{clear_line}45\r")
+  expect desk.press("i\r{erase}160.5\r").contains("200 acres in 2027 and 200.5 in 2028")
+  _ = desk.press("{down}i\r{erase}45\r")
   expect desk.app.farm.fields[creek].acres == 45 and desk.app.notice is none
 }
 
 test "undo and redo say so if they leave the farm with two sizes" {
   warning = "The farm has 160 acres in 2026 and 170 in 2027."
   var desk = Desk(two_field_farm())
-  _ = desk.press("/\r40\r\ri\r{clear_line}50\r{down}i\r{clear_line}50\r")
+  _ = desk.press("/\r40\r\ri\r{erase}50\r{down}i\r{erase}50\r")
   undone = desk.press("u")
   expect undone.contains("Undone. Ctrl-R redoes it.") and undone.contains(warning)
 
@@ -107,7 +104,7 @@ test "undo and redo say so if they leave the farm with two sizes" {
 test "taking back a split says so if the farm no longer adds up" {
   var desk = Desk(small_farm())
   _ = desk.press("{right}/\r40\r\r{down}/\r20\r\r")
-  _ = desk.press("i\r{clear_line}30\r{up}{up}i\r{clear_line}110\r")
+  _ = desk.press("i\r{erase}30\r{up}{up}i\r{erase}110\r")
   expect desk.app.notice is none
   expect desk.press("{down}{down}xy").contains("210 acres in 2027 and 200 in 2028")
 }
@@ -135,7 +132,7 @@ test "a neighbor that's unticked for a field doesn't count for its parts" {
 test "both parts of a split are shaded by the old field's crop" {
   var desk = Desk(small_farm())
   expect desk.press("C{right}/\r100\r\r").contains("has to be smaller")
-  screen = desk.press("{clear_line}25\r\r")
+  screen = desk.press("{erase}25\r\r")
   expect row(screen, "↳ North 1") == "↳ North 1 25 WB░░░ WB░░P WB░MP WBCMP WBCMP"
   expect row(screen, "↳ North 2") == "↳ North 2 75 WB░░░ WB░░P WB░MP WBCMP WBCMP"
   expect desk.press(left).contains("Split from North in 2028.")

@@ -1,6 +1,6 @@
 // What becomes of the offers on show when a cell is changed.
 import ./crops { Crop }
-import ./desk { Desk, ctrl_r, delete, down, erase, escape, left, right, row, up }
+import ./desk { Desk, backspace, ctrl_r, delete, down, erase, escape, left, right, row, up }
 import ./drawn { Changes, Pick, Season, farm_after }
 import ./farm { Farm }
 import ./fixtures { at, east, fallow, limit, peas, two_field_farm, west, wheat }
@@ -9,7 +9,6 @@ import ./sample
 import ./totals
 import ./units { acres_text }
 
-const backspace = "\x7f"
 const to_west_2029 = "{down}{right}{right}"
 
 fn desk_with_offers(farm: Farm = two_field_farm()) -> Desk {

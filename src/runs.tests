@@ -1,5 +1,5 @@
 import ./crops { Crop }
-import ./desk { Desk, delete, down, escape, left, right, row, up }
+import ./desk { Desk, backspace, delete, down, escape, left, right, row, up }
 import ./fixtures { at, east, farm_with_amounts, limit, peas, west, wheat }
 import ./offers { Offer, UnfitOffer }
 import ./sheets
@@ -83,7 +83,7 @@ test "a run that's too long is shaded, may be overruled, and is then marked" {
   expect marked.contains("2 crops break a rule") and marked.contains(reason)
   expect sheets.sheet(desk.app.farm, west).count(line => line.ends_with("! {reason}")) == 2
 
-  _ = desk.press("c\r{down.repeat(7)}\x7f3\r")
+  _ = desk.press("c\r{down.repeat(7)}{backspace}3\r")
   raised = desk.press(escape)
   expect row(raised, "West").starts_with("West 60 Wheat Wheat Wheat ░PF WPF")
   expect not raised.contains("a rule")

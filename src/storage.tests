@@ -1,51 +1,20 @@
-// These scenes run the real main on a simulated machine, in March 2027.
-import extra/tui
 import server/scenarios {
-  HostProcess, becomes_true, power_loss, read_file, remove_file, run_command, set_disk_fault,
-  start_command, wait, write_file,
+  HostProcess, becomes_true, power_loss, read_file, remove_file, run_command, set_disk_fault, wait,
+  write_file,
 }
 import ./desk { Desk, ctrl_r, delete, down, erase, escape, right, row }
 import ./fixtures { at, fallow, north, peas, small_farm, south, two_field_farm, wheat }
-import ./main
+import ./machine {
+  EverydayKeys, everyday_keys, open, press, press_and_wait, quit, saved_crop, saved_farm, screen_of,
+  with_farm_file, write_farm,
+}
 import ./crops
 import ./sheets
 
 with scenarios
 
-fn with_farm_file(scene: fn()) {
-  scenarios.run(main.main, autostart: false, () => {
-    write_file("farm.json", encode(small_farm()))
-    scene()
-  })
-}
-
-fn screen_of(program: HostProcess) -> Text {
-  var pane = tui.Pane.new(80, 24, 0)
-  _ = pane.push(program.terminal_output().bytes)
-  pane.frame(0).text()
-}
-
-fn press(program: HostProcess, keys: Str, expected: Str) {
-  program.type_text(keys)
-  expect becomes_true(5s, () => screen_of(program).contains(expected))
-}
-
-fn open() -> HostProcess {
-  program = start_command("farm.json", has_terminal: true)
-  press(program, "", "North")
-  program
-}
-
-fn saved_farm() -> Farm {
-  json.decode_saved<Farm>(read_file("farm.json") else panic("the file is there"))
-}
-
-fn saved_crop(field: farm.FieldId) -> crops.CropId? {
-  saved_farm().planting_at(at(field, 2027))?.crop
-}
-
 test "a change is saved within a second, and outlasts a kill" {
-  with_farm_file(() => {
+  with_farm_file(small_farm(), () => {
     program = open()
     press(program, "W", "Wheat, planned")
     wait(1s)
@@ -55,7 +24,7 @@ test "a change is saved within a second, and outlasts a kill" {
 }
 
 test "an amount and a limit on years in a row are there next time" {
-  with_farm_file(() => {
+  with_farm_file(small_farm(), () => {
     first = open()
     press(first, "r\t\t\r-40\r", "Wheat loses $40")
     press(first, escape, "q quit")
@@ -71,23 +40,20 @@ test "an amount and a limit on years in a row are there next time" {
 }
 
 test "a crop that's planted among offers is there next time, and the offers aren't" {
-  with_farm_file(() => {
-    farm = two_field_farm()
-    write_file("farm.json", encode(farm))
-    first = start_command("farm.json", has_terminal: true)
+  with_farm_file(two_field_farm(), () => {
+    first = open()
     press(first, "o{down}{right}{right}P", "Peas, planned")
     expect screen_of(first).count("?Wheat") == 11
     quit(first)
 
-    second = start_command("farm.json", has_terminal: true)
-    press(second, "", "q quit")
+    second = open()
     expect row(screen_of(second), "East") == "East 100 Peas W░F W░F W░F WPF WPF WPF"
     expect row(screen_of(second), "West") == "West 60 Wheat W░F W░F Peas W░F W░F W░F"
   })
 }
 
 test "a change that has been saved outlasts a power cut" {
-  with_farm_file(() => {
+  with_farm_file(small_farm(), () => {
     press(open(), "W", "Wheat, planned")
     wait(1s)
     power_loss()
@@ -96,7 +62,7 @@ test "a change that has been saved outlasts a power cut" {
 }
 
 test "a crash or a failing disk during a save leaves the old farm or the new one" {
-  with_farm_file(() => {
+  with_farm_file(small_farm(), () => {
     program = open()
     simulate(() => {
       program.type_text("W")
@@ -110,11 +76,11 @@ test "a crash or a failing disk during a save leaves the old farm or the new one
 }
 
 test "quitting doesn't overwrite what someone else saved" {
-  with_farm_file(() => {
+  with_farm_file(small_farm(), () => {
     program = open()
     var theirs = small_farm()
     theirs.plant(at(south, 2027), peas)
-    write_file("farm.json", encode(theirs))
+    write_farm(theirs)
     program.type_text("W\x03")
     expect program.wait_for_exit(5s) == 1 and saved_farm() == theirs
     expect program.terminal_output().contains("printed above: the file was changed elsewhere")
@@ -122,7 +88,7 @@ test "quitting doesn't overwrite what someone else saved" {
 }
 
 test "a change just before quitting is saved" {
-  with_farm_file(() => {
+  with_farm_file(small_farm(), () => {
     program = open()
     program.type_text("W" + each("q", "\x03"))
     _ = program.wait_for_exit(5s)
@@ -131,7 +97,7 @@ test "a change just before quitting is saved" {
 }
 
 test "when two people change the farm at once, the second to save is told" {
-  with_farm_file(() => {
+  with_farm_file(small_farm(), () => {
     (first, second) = (open(), open())
     first.type_text("W")
     second.type_text("{down}P")
@@ -153,7 +119,7 @@ test "when two people change the farm at once, the second to save is told" {
 // Someone else plants peas on South. This program hasn't seen that when it plants wheat on North.
 fn open_and_save_second() -> HostProcess {
   program = open()
-  write_file("farm.json", encode(their_farm()))
+  write_farm(their_farm())
   press(program, "W", "Someone else saved first")
   program
 }
@@ -165,7 +131,7 @@ fn their_farm() -> Farm {
 }
 
 test "the news that someone else saved first outlasts the next key" {
-  with_farm_file(() => {
+  with_farm_file(small_farm(), () => {
     program = open_and_save_second()
     program.type_text(right)
     wait(1s)
@@ -174,9 +140,9 @@ test "the news that someone else saved first outlasts the next key" {
 }
 
 test "the rest of a name that was being typed doesn't overwrite what someone else saved" {
-  with_farm_file(() => {
+  with_farm_file(small_farm(), () => {
     program = open()
-    write_file("farm.json", encode(their_farm()))
+    write_farm(their_farm())
     press(program, "WfSo", "Someone else saved first")
     program.type_text("uth")
     wait(1s)
@@ -185,7 +151,7 @@ test "the rest of a name that was being typed doesn't overwrite what someone els
 }
 
 test "one undo too many doesn't overwrite what someone else saved" {
-  with_farm_file(() => {
+  with_farm_file(small_farm(), () => {
     program = open_and_save_second()
     press(program, "theirs\r{right}B", "Barley, planned")
     press(program, "uu", "Undo what someone else saved?")
@@ -195,7 +161,7 @@ test "one undo too many doesn't overwrite what someone else saved" {
 }
 
 test "their save is replaced when the user says so, and redo brings it back" {
-  with_farm_file(() => {
+  with_farm_file(small_farm(), () => {
     program = open_and_save_second()
     press(program, each("Mine\r", "stray\rmine\r", "theirs\ruy"), "Your version replaces theirs")
     wait(1s)
@@ -208,11 +174,11 @@ test "their save is replaced when the user says so, and redo brings it back" {
 }
 
 test "a save that's made while the question is up gets a question of its own" {
-  with_farm_file(() => {
+  with_farm_file(small_farm(), () => {
     program = open_and_save_second()
     var later = their_farm()
     later.plant(at(south, 2028), wheat)
-    write_file("farm.json", encode(later))
+    write_farm(later)
     program.type_text("mine\r")
     wait(1s)
     expect saved_farm() == later and screen_of(program).contains("Someone else saved first")
@@ -220,7 +186,7 @@ test "a save that's made while the question is up gets a question of its own" {
 }
 
 test "leaving without an answer keeps their version, and prints ours" {
-  with_farm_file(() => {
+  with_farm_file(small_farm(), () => {
     program = open_and_save_second()
     program.type_text("\x03")
     expect program.wait_for_exit(5s) == 1 and saved_farm() == their_farm()
@@ -228,26 +194,8 @@ test "leaving without an answer keeps their version, and prints ours" {
   })
 }
 
-// None of these leaves North's row, or says that someone else's work may be replaced.
-const everyday_keys: List<Text> = [
-  "u",
-  ctrl_r,
-  right,
-  delete,
-  escape,
-  "\r",
-  " ",
-  "B",
-  "s",
-  "o",
-  "e",
-]
-
-type EverydayKey = Int where 0 <= it < everyday_keys.size
-type EverydayKeys = List<EverydayKey> where it.size <= 12
-
 test "no everyday key hides someone else's save, or overwrites it" (keys: EverydayKeys) {
-  with_farm_file(() => {
+  with_farm_file(small_farm(), () => {
     program = open_and_save_second()
     for key in keys {
       program.type_text(everyday_keys[key])
@@ -259,7 +207,7 @@ test "no everyday key hides someone else's save, or overwrites it" (keys: Everyd
 }
 
 test "no everyday key overwrites someone else's save once it's been seen" (keys: EverydayKeys) {
-  with_farm_file(() => {
+  with_farm_file(small_farm(), () => {
     program = open_and_save_second()
     press(program, "theirs\r", "This is their version")
     for key in keys {
@@ -271,7 +219,7 @@ test "no everyday key overwrites someone else's save once it's been seen" (keys:
 }
 
 test "work goes on while the disk is full, and is saved once it isn't" {
-  with_farm_file(() => {
+  with_farm_file(small_farm(), () => {
     program = open()
     set_disk_fault(:full)
     press(program, "W", "Not saved")
@@ -283,7 +231,7 @@ test "work goes on while the disk is full, and is saved once it isn't" {
 }
 
 test "work that can't be saved is printed at the end" {
-  with_farm_file(() => {
+  with_farm_file(small_farm(), () => {
     program = open()
     write_file("farm.json", "shopping list")
     press(program, "W", "Not saved")
@@ -294,7 +242,7 @@ test "work that can't be saved is printed at the end" {
 }
 
 test "undoing a change that couldn't be saved takes the alarm down once the disk has room" {
-  with_farm_file(() => {
+  with_farm_file(small_farm(), () => {
     program = open()
     set_disk_fault(:full)
     press(program, "W", "Not saved")
@@ -306,7 +254,7 @@ test "undoing a change that couldn't be saved takes the alarm down once the disk
 }
 
 test "a farm whose file was spoiled is printed at the end, even after an undo" {
-  with_farm_file(() => {
+  with_farm_file(small_farm(), () => {
     program = open()
     write_file("farm.json", "shopping list")
     press(program, "W", "Not saved")
@@ -318,7 +266,7 @@ test "a farm whose file was spoiled is printed at the end, even after an undo" {
 test "after a failed save, the alarm and the exit code say if the file is behind" (
   keys: EverydayKeys,
 ) {
-  with_farm_file(() => {
+  with_farm_file(small_farm(), () => {
     program = open()
     if each(true, false) { set_disk_fault(:full) } else { write_file("farm.json", "shopping list") }
     press(program, "W", "Not saved")
@@ -341,14 +289,13 @@ test "after a failed save, the alarm and the exit code say if the file is behind
 }
 
 test "the years that have passed since the last save are history" {
-  with_farm_file(() => {
-    write_file("farm.json", encode(small_farm()).replace("2027", "2024"))
-    press(open(), "", "2027–2032")
-  })
+  var farm = small_farm()
+  farm.move_plan(2024)
+  with_farm_file(farm, () => { press(open(), "", "2027–2032") })
 }
 
 test "a damaged file is refused and left alone" {
-  with_farm_file(() => {
+  with_farm_file(small_farm(), () => {
     var farm = small_farm()
     farm.plant(at(north, 2027), peas)
     _ = farm.split(at(north, 2028), "East", 30, "West")
@@ -371,14 +318,14 @@ test "a damaged file is refused and left alone" {
 }
 
 test "the sample never replaces a real farm" {
-  with_farm_file(() => {
+  with_farm_file(small_farm(), () => {
     expect run_command("farm.json --sample", has_terminal: true).exit_code == 1
     expect saved_farm() == small_farm()
   })
 }
 
 test "the sheets are printed, or written from the table, and the farm is left alone" {
-  with_farm_file(() => {
+  with_farm_file(small_farm(), () => {
     printed = run_command("farm.json --print")
     expect printed.exit_code == 0 and printed.stdout.count("\nPlan\n") == 3
     expect run_command("missing.json --print").exit_code == 1
@@ -391,56 +338,46 @@ test "the sheets are printed, or written from the table, and the farm is left al
 }
 
 test "the sheets never replace the farm's own file" {
-  with_farm_file(() => {
+  with_farm_file(small_farm(), () => {
     write_file("field-sheets.txt", encode(small_farm()))
-    program = start_command("field-sheets.txt", has_terminal: true)
+    program = open("field-sheets.txt")
     press(program, "pw", "Not written")
     expect read_file("field-sheets.txt") == encode(small_farm())
   })
 }
 
-fn open_sample(arguments: Str) -> HostProcess {
-  program = start_command(arguments, has_terminal: true)
-  press(program, "", "Long Strip")
-  program
-}
-
-fn quit(program: HostProcess) {
-  program.type_text("q")
-  expect program.wait_for_exit(5s) == 0
-}
-
 // The cursor is left on Long Strip 1, which has 20 of the 60 acres from 2028.
 fn split_long_strip() -> HostProcess {
-  program = open_sample("sample.json --sample")
+  program = open("sample.json --sample")
   press(program, "{down}{down}{down}{right}/\r20\r\r", "Long Strip 1 in 2028")
   program
 }
 
-const correct_to_30 = "i\r\x1530\r"
+const correct_to_30 = "i\r{erase}30\r"
 
 test "a split that doesn't add up is mentioned at each opening, until it's corrected" {
-  with_farm_file(() => {
+  with_farm_file(small_farm(), () => {
     warning = "The farm has 1,000 acres in 2027 and 1,010 in 2028. Correct the other fields"
     first = split_long_strip()
     press(first, correct_to_30, warning)
     quit(first)
 
-    second = open_sample("sample.json")
+    second = open("sample.json")
     wait(1s)
     expect screen_of(second).contains(warning)
     quit(second)
 
-    third = open_sample("sample.json")
+    third = open("sample.json")
     expect screen_of(third).contains(warning)
     press(third, "{down.repeat(5)}{correct_to_30}", "Long Strip 2 in 2027 · 30 acres")
     quit(third)
-    expect not screen_of(open_sample("sample.json")).contains("The farm has")
+    screen = screen_of(open("sample.json"))
+    expect screen.contains("Long Strip") and not screen.contains("The farm has")
   })
 }
 
 test "a farm with one part of a split deleted by hand opens with a warning, and is left alone" {
-  with_farm_file(() => {
+  with_farm_file(small_farm(), () => {
     quit(split_long_strip())
     saved = read_file("sample.json") else panic("it was saved")
     farm = json.decode_saved<Farm>(saved)
@@ -452,7 +389,7 @@ test "a farm with one part of a split deleted by hand opens with a warning, and 
     edited = json.encode(FarmFile { plan_start: 2027, rules: farm.rules, fields, borders })
     write_file("sample.json", edited)
 
-    program = open_sample("sample.json")
+    program = open("sample.json")
     expect screen_of(program).contains("The farm has 1,000 acres in 2027 and 960 in 2028.")
     wait(1s)
     quit(program)
@@ -471,12 +408,12 @@ data FarmFile {
 FarmFile is json.Json
 
 test "someone else's version has the warning when it comes on the screen with two sizes" {
-  with_farm_file(() => {
+  with_farm_file(small_farm(), () => {
     program = open()
     var theirs = small_farm()
     (east, _) = theirs.split(at(south, 2029), "East", 20, "West")
     theirs.correct_field(east, "East", 30)
-    write_file("farm.json", encode(theirs))
+    write_farm(theirs)
     (keys, answer) = each(("W", "theirs\r"), ("W", "mine\r{ctrl_r}"), ("", "p"), ("", "q"))
     if keys != "" { press(program, keys, "Someone else saved first") }
     press(program, answer, "200 acres in 2028 and 210 in 2029")
@@ -488,20 +425,7 @@ test "someone else's version has the warning when it comes on the screen with tw
 const someone_saved = "Someone else has saved"
 
 fn with_two_copies(scene: fn(HostProcess, HostProcess)) {
-  with_farm_file(() => {
-    write_file("farm.json", encode(two_field_farm()))
-    first = start_command("farm.json", has_terminal: true)
-    second = start_command("farm.json", has_terminal: true)
-    press(first, "", "q quit")
-    press(second, "", "q quit")
-    scene(first, second)
-  })
-}
-
-fn press_and_wait(program: HostProcess, keys: Str) -> Text {
-  program.type_text(keys)
-  wait(1s)
-  screen_of(program)
+  with_farm_file(two_field_farm(), () => { scene(open(), open()) })
 }
 
 test "p and w bring in someone else's save, and work when they're pressed again" {
@@ -560,9 +484,9 @@ test "p, w and q work at the first press after a change of my own" {
 }
 
 test "p, w and q ask the question when a change of mine isn't saved yet" {
-  with_farm_file(() => {
+  with_farm_file(small_farm(), () => {
     program = open()
-    write_file("farm.json", encode(their_farm()))
+    write_farm(their_farm())
     expect press_and_wait(program, each("Wp", "Wpw", "Wq")).contains("Someone else saved first")
     expect program.exit_code() is none and saved_farm() == their_farm()
     expect read_file("field-sheets.txt") is none
@@ -574,7 +498,7 @@ test "p, w and q ask the question when a change of mine isn't saved yet" {
 }
 
 test "p, w and q work at once if the saved farm is missing, unreadable or only laid out anew" {
-  with_farm_file(() => {
+  with_farm_file(small_farm(), () => {
     program = open()
     contents: Text? = each(none, some("shopping list"), some(json.encode(small_farm())))
     if contents is some(text) { write_file("farm.json", text) } else { remove_file("farm.json") }
@@ -585,20 +509,19 @@ test "p, w and q work at once if the saved farm is missing, unreadable or only l
 }
 
 test "Ctrl-C doesn't look for someone else's save" {
-  with_farm_file(() => {
+  with_farm_file(small_farm(), () => {
     program = open()
-    write_file("farm.json", encode(their_farm()))
+    write_farm(their_farm())
     program.type_text("\x03")
     expect program.wait_for_exit(5s) == 130 and saved_farm() == their_farm()
   })
 }
 
 test "p brings in someone else's save even if my farm has no fields yet" {
-  with_farm_file(() => {
-    write_file("farm.json", encode(Farm.new(2027)))
-    program = start_command("farm.json", has_terminal: true)
-    press(program, "p", "no fields yet")
-    write_file("farm.json", encode(their_farm()))
+  with_farm_file(Farm.new(2027), () => {
+    program = open()
+    expect press_and_wait(program, "p").contains("no fields yet")
+    write_farm(their_farm())
     press(program, "p", someone_saved)
     press(program, "p", "North, 100 acres")
   })
@@ -650,10 +573,7 @@ test "whatever two people do, p, w and q go by the saved farm or say that it's n
         check_outcome(person.program, key, screen, saved.farm(), is_behind)
         person.has = saved
         person.is_on_sheet = key == "p" and not is_behind
-        if person.program.exit_code() is not none {
-          person.program = start_command("farm.json", has_terminal: true)
-          press(person.program, "", "q quit")
-        }
+        if person.program.exit_code() is not none { person.program = open() }
       }
 
       expect saved_farm() == saved.farm()
