@@ -1,4 +1,4 @@
-import ./fixtures { small_farm, wheat }
+import ./fixtures { small_farm }
 import ./sample
 
 fn new_crop(answers: List<Text>) -> Crop { crop_from(answers, small_farm().rules, none) }

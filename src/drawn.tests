@@ -1,5 +1,5 @@
 // Farms for generated tests, each made by a run of the changes that a family can make.
-import ./crops { Crop, CropId, Harvest, WaitYears }
+import ./crops { Crop, CropId, Harvest }
 import ./farm { Farm, FieldId }
 import ./fixtures { at, small_farm, small_farm_crops }
 import ./units { Acres, FieldAcres, Week, Year }

@@ -1,7 +1,5 @@
 import ./desk { Desk, ctrl_r, delete, down, escape, left, right, row }
-import ./fixtures {
-  at, canola, east, farm_with_amounts, mustard, north, small_farm, south, west, wheat,
-}
+import ./fixtures { at, canola, east, farm_with_amounts, north, small_farm, south, west, wheat }
 
 test "a crop's key plants it, and the totals and shading follow at once" {
   screen = Desk(small_farm()).press("C")

@@ -1,8 +1,7 @@
 import ./crops { Crop }
 import ./drawn { Wheatland }
 import ./fixtures {
-  at, barley, canola, creek, east, farm_with_amounts, limit, mustard, north, peas, small_farm,
-  small_farm_crops, south, west, wheat,
+  at, barley, east, farm_with_amounts, limit, peas, small_farm, small_farm_crops, west, wheat,
 }
 import ./margins
 import ./runs

@@ -3,8 +3,8 @@ import ./desk {
   Desk, ctrl_r, delete, down, end, escape, home, left, page_down, page_up, right, row, up,
 }
 import ./fixtures {
-  add_lots, at, barley, canola, creek, east, farm_with_amounts, mustard, north, peas, small_farm,
-  south, two_field_farm, west, wheat,
+  add_lots, at, barley, creek, east, farm_with_amounts, mustard, north, peas, small_farm, south,
+  two_field_farm, west, wheat,
 }
 import ./offers
 import ./sheets
