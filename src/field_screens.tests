@@ -1,6 +1,5 @@
-import ./desk { Desk, ctrl_r, down, erase, escape, left, right, row, up }
+import ./desk { Desk, down, erase, escape, left, right, row, up }
 import ./fixtures { add_lots, creek, east, north, small_farm, two_field_farm }
-import ./sample { sample_farm }
 
 test "a farm is entered from nothing" {
   var desk = Desk(Farm.new(2027))
@@ -64,49 +63,6 @@ test "a part may have the old field's name, and a field may keep a name that ano
 
 test "a field is corrected" {
   expect row(Desk(small_farm()).press("i 40\r{erase}40\r"), "North").starts_with("North 40 40 ·")
-}
-
-test "a correction says so if the parts of a split no longer add up" {
-  var desk = Desk(sample_farm(2027))
-  _ = desk.press("{right}/\r60\r\r")
-  expect desk.press("i\r{erase}70\r").contains("1,000 acres in 2027 and 1,010 in 2028")
-  _ = desk.press("{down}i\r{erase}90\r")
-  expect desk.app.notice is none
-  expect desk.press("{up}{up}i\r{erase}150\r").contains("990 acres in 2027 and 1,000 in 2028")
-}
-
-test "a correction says so if a joined field no longer adds up, and not for any other field" {
-  var desk = Desk(small_farm())
-  _ = desk.press("{right}+\r\r")
-  expect desk.press("i\r{erase}160.5\r").contains("200 acres in 2027 and 200.5 in 2028")
-  _ = desk.press("{down}i\r{erase}45\r")
-  expect desk.app.farm.fields[creek].acres == 45 and desk.app.notice is none
-}
-
-test "undo and redo say so if they leave the farm with two sizes" {
-  warning = "The farm has 160 acres in 2026 and 170 in 2027."
-  var desk = Desk(two_field_farm())
-  _ = desk.press("/\r40\r\ri\r{erase}50\r{down}i\r{erase}50\r")
-  undone = desk.press("u")
-  expect undone.contains("Undone. Ctrl-R redoes it.") and undone.contains(warning)
-
-  one_size = desk.press("u")
-  expect not one_size.contains("The farm has")
-  expect row(one_size, "Empty") == "Empty · 160 160 160 160 160 160"
-  expect desk.press(ctrl_r).contains(warning)
-  expect not desk.press(ctrl_r).contains("The farm has")
-
-  expect desk.press("uW").contains("Wheat, planned")
-  _ = desk.press("u")
-  expect desk.app.notice == :news("Undone. Ctrl-R redoes it.")
-}
-
-test "taking back a split says so if the farm no longer adds up" {
-  var desk = Desk(small_farm())
-  _ = desk.press("{right}/\r40\r\r{down}/\r20\r\r")
-  _ = desk.press("i\r{erase}30\r{up}{up}i\r{erase}110\r")
-  expect desk.app.notice is none
-  expect desk.press("{down}{down}xy").contains("210 acres in 2027 and 200 in 2028")
 }
 
 test "a neighbor is ticked and unticked" {

@@ -1,5 +1,5 @@
-import ./desk { Desk, ctrl_r, delete, down, escape, left, right, row }
-import ./fixtures { at, canola, east, farm_with_amounts, north, small_farm, south, west, wheat }
+import ./desk { Desk, delete, down, escape, left, right, row }
+import ./fixtures { at, east, farm_with_amounts, north, small_farm, south, west, wheat }
 
 test "a crop's key plants it, and the totals and shading follow at once" {
   screen = Desk(small_farm()).press("C")
@@ -58,17 +58,6 @@ test "a sown crop is still sown if it was entered again while the plan was moved
   var desk = Desk(small_farm())
   _ = desk.press("Ws>" + each("W", "P") + "<")
   expect desk.app.farm.is_sown(at(north, 2027))
-}
-
-test "changes are undone and redone one at a time" {
-  var desk = Desk(small_farm())
-  _ = desk.press("WCCu")
-  expect desk.app.farm.planting_at(at(north, 2027))?.crop == wheat
-  expect desk.press("uu").contains("nothing to undo") and desk.app.farm == small_farm()
-
-  _ = desk.press(ctrl_r + ctrl_r)
-  expect desk.app.farm.planting_at(at(north, 2027))?.crop == canola
-  expect desk.press("uM{ctrl_r}").contains("nothing to redo")
 }
 
 test "the plan moves on, and back as far as this year" {

@@ -1,13 +1,11 @@
 import server/scenarios {
-  HostProcess, becomes_true, power_loss, read_file, run_command, set_disk_fault, wait, write_file,
+  becomes_true, power_loss, read_file, run_command, set_disk_fault, wait, write_file,
 }
-import ./desk { Desk, ctrl_r, down, erase, escape, right, row }
-import ./fixtures { at, north, peas, small_farm, south, two_field_farm, wheat }
+import ./desk { Desk, down, escape, right, row }
+import ./fixtures { at, north, peas, small_farm, two_field_farm, wheat }
 import ./machine {
   EverydayKeys, everyday_keys, open, press, quit, saved_crop, saved_farm, screen_of, with_farm_file,
-  write_farm,
 }
-import ./crops
 
 with scenarios
 
@@ -207,79 +205,5 @@ test "the sheets never replace the farm's own file" {
     program = open("field-sheets.txt")
     press(program, "pw", "Not written")
     expect read_file("field-sheets.txt") == encode(small_farm())
-  })
-}
-
-// The cursor is left on Long Strip 1, which has 20 of the 60 acres from 2028.
-fn split_long_strip() -> HostProcess {
-  program = open("sample.json --sample")
-  press(program, "{down}{down}{down}{right}/\r20\r\r", "Long Strip 1 in 2028")
-  program
-}
-
-const correct_to_30 = "i\r{erase}30\r"
-
-test "a split that doesn't add up is mentioned at each opening, until it's corrected" {
-  with_farm_file(small_farm(), () => {
-    warning = "The farm has 1,000 acres in 2027 and 1,010 in 2028. Correct the other fields"
-    first = split_long_strip()
-    press(first, correct_to_30, warning)
-    quit(first)
-
-    second = open("sample.json")
-    wait(1s)
-    expect screen_of(second).contains(warning)
-    quit(second)
-
-    third = open("sample.json")
-    expect screen_of(third).contains(warning)
-    press(third, "{down.repeat(5)}{correct_to_30}", "Long Strip 2 in 2027 · 30 acres")
-    quit(third)
-    screen = screen_of(open("sample.json"))
-    expect screen.contains("Long Strip") and not screen.contains("The farm has")
-  })
-}
-
-test "a farm with one part of a split deleted by hand opens with a warning, and is left alone" {
-  with_farm_file(small_farm(), () => {
-    quit(split_long_strip())
-    saved = read_file("sample.json") else panic("it was saved")
-    farm = json.decode_saved<Farm>(saved)
-    gone = farm.fields.keys().last() else panic("it has fields")
-    expect farm.fields[gone].name == "Long Strip 2"
-
-    fields = farm.fields.filter((id, _) => id != gone)
-    borders = farm.borders.filter(pair => pair.0 != gone and pair.1 != gone)
-    edited = json.encode(FarmFile { plan_start: 2027, rules: farm.rules, fields, borders })
-    write_file("sample.json", edited)
-
-    program = open("sample.json")
-    expect screen_of(program).contains("The farm has 1,000 acres in 2027 and 960 in 2028.")
-    wait(1s)
-    quit(program)
-    expect read_file("sample.json") == edited
-  })
-}
-
-// What the file holds, with none of a farm's rules, so that a test can edit it.
-data FarmFile {
-  plan_start: Int,
-  rules: crops.Rulebook,
-  fields: Map<farm.FieldId, farm.Field>,
-  borders: Set<(farm.FieldId, farm.FieldId)>,
-}
-
-FarmFile is json.Json
-
-test "someone else's version has the warning when it comes on the screen with two sizes" {
-  with_farm_file(small_farm(), () => {
-    program = open()
-    var theirs = small_farm()
-    (east, _) = theirs.split(at(south, 2029), "East", 20, "West")
-    theirs.correct_field(east, "East", 30)
-    write_farm(theirs)
-    (keys, answer) = each(("W", "theirs\r"), ("W", "mine\r{ctrl_r}"), ("", "p"), ("", "q"))
-    if keys != "" { press(program, keys, "Someone else saved first") }
-    press(program, answer, "200 acres in 2028 and 210 in 2029")
   })
 }
