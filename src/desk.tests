@@ -25,6 +25,14 @@ pub fn Desk.new(farm: Farm, size: (Int, Int) = (80, 24)) -> Desk {
   Desk { app: App.new(farm, 2027), session: ui.Session.new(size) }
 }
 
+// For a farm of two fields whose whole plan is offered wheat. It has been saved.
+pub fn Desk.with_offers(farm: Farm) -> Desk {
+  var desk = Desk(farm)
+  desk.app.mark_saved()
+  expect desk.press("o").count("?Wheat") == 12
+  desk
+}
+
 pub fn Desk.frame(edit self) -> Frame {
   @session.render((edit provider) => with ui.View = edit provider {
     view.show(edit @app)

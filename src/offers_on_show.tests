@@ -1,30 +1,18 @@
 // What becomes of the offers on show when a cell is changed.
 import ./crops { Crop }
-import ./desk { Desk, backspace, ctrl_r, delete, down, erase, escape, left, right, row, up }
-import ./drawn { Changes, Pick, Season, farm_after }
-import ./farm { Farm }
+import ./desk { Desk, backspace, ctrl_r, delete, down, erase, escape, left, right, row }
 import ./fixtures { at, east, fallow, limit, peas, two_field_farm, west, wheat }
 import ./rotation
-import ./sample
-import ./totals
-import ./units { acres_text }
 
 const to_west_2029 = "{down}{right}{right}"
 
-fn desk_with_offers(farm: Farm = two_field_farm()) -> Desk {
-  var desk = Desk(farm)
-  desk.app.mark_saved()
-  expect desk.press("o").count("?Wheat") == 12
-  desk
-}
-
 test "every cell of the farm that these tests start from is offered wheat" {
-  expect row(desk_with_offers().press(""), "Margin")
+  expect row(Desk.with_offers(two_field_farm()).press(""), "Margin")
     == "Margin $24,000 $36,500 $32,000 $32,000 $32,000 $32,000 $32,000"
 }
 
 test "a crop takes the place of its cell's offer, and the rest are totaled and taken" {
-  var desk = desk_with_offers()
+  var desk = Desk.with_offers(two_field_farm())
   screen = desk.press("{to_west_2029}P")
   margins = "Margin $24,000 $36,500 $32,000 $27,200 $34,700 $32,000 $32,000"
   expect row(screen, "West") == "West 60 Wheat ?Wheat ?Wheat Peas ?Wheat ?Wheat ?Wheat"
@@ -43,7 +31,7 @@ test "a crop takes the place of its cell's offer, and the rest are totaled and t
 }
 
 test "choosing from the list, marking and emptying leave the other offers, and add none" {
-  var desk = desk_with_offers()
+  var desk = Desk.with_offers(two_field_farm())
   _ = desk.press("\r")
   expect row(desk.press("{down}{down}\r"), "Margin").starts_with("Margin $24,000 $8,000 ")
   sown = desk.press("s")
@@ -57,7 +45,7 @@ test "choosing from the list, marking and emptying leave the other offers, and a
 }
 
 test "turning an offer down leaves nothing to save, undo or take" {
-  var desk = desk_with_offers()
+  var desk = Desk.with_offers(two_field_farm())
   screen = desk.press(right.repeat(3) + each(delete, backspace))
   expect row(screen, "East") == "East 100 Peas ?Wheat ?Wheat ?Wheat WPF ?Wheat ?Wheat"
   expect row(screen, "Empty") == "Empty · · · · 100 · ·"
@@ -75,13 +63,13 @@ test "turning an offer down leaves a change to redo" {
 }
 
 test "a change to history leaves the offers, and counts in their margins" {
-  screen = desk_with_offers().press("{down}{left}P")
+  screen = Desk.with_offers(two_field_farm()).press("{down}{left}P")
   expect screen.count("?Wheat") == 12
   expect row(screen, "Margin").starts_with("Margin $19,200 $39,200 ")
 }
 
 test "the offers stay whether or not a rule is overruled" {
-  var desk = desk_with_offers()
+  var desk = Desk.with_offers(two_field_farm())
   expect desk.press("{right}P").contains("Peas is ruled out here")
   expect desk.press(escape).count("?Wheat") == 12
   _ = desk.press("P")
@@ -92,7 +80,7 @@ test "the offers stay whether or not a rule is overruled" {
 }
 
 test "a change that's refused leaves the offers" {
-  var desk = desk_with_offers()
+  var desk = Desk.with_offers(two_field_farm())
   unplanted = desk.press("s")
   expect unplanted.contains("no crop here to mark") and unplanted.count("?Wheat") == 12
   sown = desk.press("Fs" + each("W", delete))
@@ -100,7 +88,7 @@ test "a change that's refused leaves the offers" {
 }
 
 test "undo, a split, an amount and moving the plan on each withdraw every offer" {
-  var desk = desk_with_offers()
+  var desk = Desk.with_offers(two_field_farm())
   expect desk.press("{to_west_2029}Pu").count("?Wheat") == 0 and desk.app.farm == two_field_farm()
 
   desk.app.go_to(at(east, 2030))
@@ -110,7 +98,7 @@ test "undo, a split, an amount and moving the plan on each withdraw every offer"
 }
 
 test "once no offer is left, it's as if they were hidden" {
-  var desk = desk_with_offers()
+  var desk = Desk.with_offers(two_field_farm())
   but_the_last = "a{right}".repeat(6) + down + "a{left}".repeat(5)
   expect desk.press(but_the_last).contains("The totals count the offers.")
   screen = desk.press(each("F", delete))
@@ -128,7 +116,7 @@ test "an offer that may not be beside the new crop, or follow it, is withdrawn f
   farm.add_border(east, west)
   farm.set_may_be_neighbors(wheat, fallow, false)
   farm.set_may_follow(fallow, wheat, false)
-  var desk = desk_with_offers(farm)
+  var desk = Desk.with_offers(farm)
   screen = desk.press("{to_west_2029}F")
   expect screen.contains("Withdrew 2 offers that would now break a rule.")
   expect row(screen, "East") == "East 100 Peas ?Wheat ?Wheat ░░F ?Wheat ?Wheat ?Wheat"
@@ -169,79 +157,9 @@ test "offers that would make too long a run with the new crop lose their later y
 test "a change that rules out the last offer leaves them hidden" {
   var farm = two_field_farm()
   farm.set_may_follow(fallow, wheat, false)
-  var desk = desk_with_offers(farm)
+  var desk = Desk.with_offers(farm)
   _ = desk.press("{delete}{right}".repeat(6) + down + "{left}{delete}".repeat(5))
   desk.app.go_to(at(west, 2031))
   expect desk.press("F").contains("Withdrew 1 offer ")
   expect desk.press("e").contains("Press o for offers first.")
-}
-
-// The acres in the list of crops
-
-test "the list's acres count the offers on show, and its margins and rules don't" {
-  var farm = two_field_farm()
-  farm.replace_crop(wheat, Crop { ..farm.rules.crops[wheat], need: 160 })
-  var desk = desk_with_offers(farm)
-  list = desk.press("{right}{right}\r")
-  expect row(list, "│ W ") == "│ W Wheat $20,000 makes 160 acres of 160 needed │"
-  expect row(list, "│ F ") == "│ F Fallow -$4,000 makes 100 acres │"
-  expect row(list, "│ P ").contains("ruled out")
-
-  _ = desk.press(escape)
-  expect desk.press(each("{down}{delete}{up}", "o") + "\r")
-    .contains("makes 100 acres of 160 needed")
-}
-
-test "the list's acres leave out an offer that the choice would withdraw" {
-  var farm = two_field_farm()
-  farm.add_border(east, west)
-  farm.set_may_be_neighbors(wheat, wheat, false)
-  var desk = Desk(farm)
-  expect row(desk.press("o"), "East").starts_with("East 100 Peas ?Wheat ")
-  expect row(desk.press("{down}\r"), "│ W ") == "│ W Wheat $12,000 makes 60 acres │"
-  screen = desk.press("W")
-  expect screen.contains("Withdrew 1 offer")
-    and row(screen, "East").starts_with("East 100 Peas ░░F ")
-  expect row(screen, "Wheat  ").starts_with("Wheat 60 60 ")
-}
-
-test "on the sample, the list promises the total that the table then shows" {
-  var desk = Desk(sample.sample_farm(2027))
-  expect row(desk.press("o{down}{down}\r"), "│ W ").contains("makes 540 acres of 440 needed")
-  expect row(desk.press("W"), "Wheat  ").contains(" 540 ▲ ")
-}
-
-type Visits = List<(Pick, Season, Pick)> where 1 <= it.size <= 3
-
-// Each visit tries every crop in a cell, and then plants one, even against a rule.
-test "the acres that the list promises for a crop are the total that choosing it gives" (
-  changes: Changes,
-  is_kept_apart: [Bool; 5],
-  visits: Visits,
-) {
-  var farm = farm_after(changes)
-  ids = farm.rules.crops.keys()
-  for kind, id in ids {
-    if is_kept_apart[kind] { farm.set_may_be_neighbors(id, id, false) }
-  }
-
-  var desk = Desk(farm)
-  _ = desk.press("o")
-  for (pick, year, kind) in visits {
-    cell = at(drawn.field(farm, pick), year)
-    farm.check_changeable(cell) catch _ { continue }
-    desk.app.go_to(cell)
-    list = desk.press("\r")
-    for id, crop in farm.rules.crops {
-      var chosen = copy desk.app
-      chosen.choose(cell, id)
-      line = row(list, "│ {crop.key} {crop.name}")
-      if line.contains("ruled out") { continue }
-      total = totals.acreage(chosen.totaled_farm(), year).of_crop(id)
-      expect line.contains("makes {acres_text(total)} acres")
-    }
-
-    _ = desk.press(escape)
-    desk.app.plant(cell, ids[kind])
-  }
 }

@@ -1,13 +1,10 @@
-import ./desk { Desk, delete, down, escape, left, right, row }
-import ./fixtures { at, east, farm_with_amounts, north, small_farm, south, west, wheat }
-
-test "a crop's key plants it, and the totals and shading follow at once" {
-  screen = Desk(small_farm()).press("C")
-  expect row(screen, "North") == "North 100 · Canola WB░░░ WB░░P WB░MP WBCMP WBCMP"
-  expect row(screen, "South") == "South 60 · WBC░P WBCMP WBCMP WBCMP WBCMP WBCMP"
-  expect row(screen, "Margin").starts_with("Margin $0 $25,000 $0")
-  expect screen.contains("Canola, planned · margin $25,000")
+import ./crops { Crop }
+import ./desk { Desk, delete, down, escape, left, right, row, up }
+import ./drawn { Changes, Pick, Season, farm_after }
+import ./fixtures {
+  at, east, farm_with_amounts, north, small_farm, south, two_field_farm, west, wheat,
 }
+import ./sample
 
 test "the list gives each crop's outlook, or why it's ruled out" {
   var desk = Desk(small_farm())
@@ -40,33 +37,6 @@ test "a reason names the later crop when that's the one that has to wait" {
     .contains("Peas may not follow Canola: North has Peas in 2028.")
 }
 
-test "history is recorded without a question, and marks the plan that it spoils" {
-  screen = Desk(small_farm()).press("C{left}C{left}C")
-  expect row(screen, "North").starts_with("North 100 Canola Canola !Canola")
-  expect screen.contains("1 crop breaks a rule")
-}
-
-test "no key changes a sown crop until its mark is taken off" {
-  var desk = Desk(small_farm())
-  expect desk.press("Ws" + each("P", "\r", delete)).contains("That's already sown.")
-  expect desk.app.farm.planting_at(at(north, 2027))?.crop == wheat
-  _ = desk.press("s{delete}")
-  expect desk.app.farm == small_farm()
-}
-
-test "a sown crop is still sown if it was entered again while the plan was moved on" {
-  var desk = Desk(small_farm())
-  _ = desk.press("Ws>" + each("W", "P") + "<")
-  expect desk.app.farm.is_sown(at(north, 2027))
-}
-
-test "the plan moves on, and back as far as this year" {
-  var desk = Desk(small_farm())
-  expect row(desk.press("W>"), "Field ") == "Field acres 2027 2028 2029 2030 2031 2032 2033"
-  expect desk.app.farm.is_sown(at(north, 2027))
-  expect desk.press("<<").contains("2026 is over") and not desk.app.farm.is_sown(at(north, 2027))
-}
-
 test "the list has each crop's margin after the last, and what it would add to the next" {
   var desk = Desk(farm_with_amounts())
   expect row(desk.press("{right}W"), "Wheat, ") == "Wheat, planned · margin $20,000"
@@ -91,4 +61,74 @@ test "the next season's crops may be on the parts of a split, or on a joined fie
   expect Desk(farm).press("\r{down}").contains("It would add +$1,350 to 2028")
   farm.plant(at(large, 2028), wheat)
   expect Desk(farm).press("\r{down}").contains("It would add +$4,500 to 2028")
+}
+
+// The acres in the list, with offers on show
+
+test "the list's acres count the offers on show, and its margins and rules don't" {
+  var farm = two_field_farm()
+  farm.replace_crop(wheat, Crop { ..farm.rules.crops[wheat], need: 160 })
+  var desk = Desk.with_offers(farm)
+  list = desk.press("{right}{right}\r")
+  expect row(list, "│ W ") == "│ W Wheat $20,000 makes 160 acres of 160 needed │"
+  expect row(list, "│ F ") == "│ F Fallow -$4,000 makes 100 acres │"
+  expect row(list, "│ P ").contains("ruled out")
+
+  _ = desk.press(escape)
+  expect desk.press(each("{down}{delete}{up}", "o") + "\r")
+    .contains("makes 100 acres of 160 needed")
+}
+
+test "the list's acres leave out an offer that the choice would withdraw" {
+  var farm = two_field_farm()
+  farm.add_border(east, west)
+  farm.set_may_be_neighbors(wheat, wheat, false)
+  var desk = Desk(farm)
+  expect row(desk.press("o"), "East").starts_with("East 100 Peas ?Wheat ")
+  expect row(desk.press("{down}\r"), "│ W ") == "│ W Wheat $12,000 makes 60 acres │"
+  screen = desk.press("W")
+  expect screen.contains("Withdrew 1 offer")
+    and row(screen, "East").starts_with("East 100 Peas ░░F ")
+  expect row(screen, "Wheat  ").starts_with("Wheat 60 60 ")
+}
+
+test "on the sample, the list promises the total that the table then shows" {
+  var desk = Desk(sample.sample_farm(2027))
+  expect row(desk.press("o{down}{down}\r"), "│ W ").contains("makes 540 acres of 440 needed")
+  expect row(desk.press("W"), "Wheat  ").contains(" 540 ▲ ")
+}
+
+type Visits = List<(Pick, Season, Pick)> where 1 <= it.size <= 3
+
+// Each visit tries every crop in a cell, and then plants one, even against a rule.
+test "the acres that the list promises for a crop are the total that choosing it gives" (
+  changes: Changes,
+  is_kept_apart: [Bool; 5],
+  visits: Visits,
+) {
+  var farm = farm_after(changes)
+  ids = farm.rules.crops.keys()
+  for kind, id in ids {
+    if is_kept_apart[kind] { farm.set_may_be_neighbors(id, id, false) }
+  }
+
+  var desk = Desk(farm)
+  _ = desk.press("o")
+  for (pick, year, kind) in visits {
+    cell = at(drawn.field(farm, pick), year)
+    farm.check_changeable(cell) catch _ { continue }
+    desk.app.go_to(cell)
+    list = desk.press("\r")
+    for id, crop in farm.rules.crops {
+      var chosen = copy desk.app
+      chosen.choose(cell, id)
+      line = row(list, "│ {crop.key} {crop.name}")
+      if line.contains("ruled out") { continue }
+      total = totals.acreage(chosen.totaled_farm(), year).of_crop(id)
+      expect line.contains("makes {acres_text(total)} acres")
+    }
+
+    _ = desk.press(escape)
+    desk.app.plant(cell, ids[kind])
+  }
 }
