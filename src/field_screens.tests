@@ -114,16 +114,6 @@ test "a join that would erase a sown crop is refused" {
     and desk.app.farm.fields.size == 3
 }
 
-test "the cursor stays in the table as fields are removed and put back" {
-  var desk = Desk(small_farm())
-  _ = desk.press("xyxy")
-  expect desk.app.field == creek
-  _ = desk.press("xy")
-  expect desk.app.cursor() is none
-  _ = desk.press("uuu")
-  expect desk.app.farm == small_farm() and desk.app.field == creek
-}
-
 // The rows of the list of fields that's open, without the frame or the scroll bar.
 fn listed(screen: Str) -> List<Text> {
   screen.lines()

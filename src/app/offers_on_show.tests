@@ -1,12 +1,61 @@
-// What becomes of the offers on show when a cell is changed.
-import ./crops { Crop }
-import ./desk { Desk, backspace, ctrl_r, delete, down, erase, escape, left, right, row }
-import ./fixtures { at, east, fallow, limit, peas, two_field_farm, west, wheat }
-import ./rotation
+import ../crops { Crop }
+import ../desk { Desk, backspace, ctrl_r, delete, down, erase, escape, left, right, row }
+import ../fixtures {
+  at, barley, creek, east, fallow, farm_with_amounts, limit, mustard, north, peas, small_farm,
+  south, two_field_farm, west, wheat,
+}
 
 const to_west_2029 = "{down}{right}{right}"
 
-test "every cell of the farm that these tests start from is offered wheat" {
+// Showing offers, and taking them
+
+test "offers are shown and totaled, and change nothing until they're taken" {
+  var desk = Desk(small_farm())
+  screen = desk.press("o")
+  expect row(screen, "North").count("?") == 6 and row(screen, "Empty") == "Empty 200 · · · · · ·"
+  expect desk.app.farm == small_farm()
+  expect not row(desk.press("o"), "North").contains("?")
+}
+
+test "one offer is taken, and then the rest, around what's sown and chosen" {
+  var desk = Desk(small_farm())
+  _ = desk.press("Bs{down}Mo")
+  expect desk.press("a").contains("There's no offer for this cell.")
+
+  _ = desk.press(down)
+  offer = desk.app.offer_at(at(creek, 2027)) else panic("Creek is empty")
+  expect row(desk.press("a"), "Creek").count("?") == 5
+  expect desk.app.farm.planting_at(offer.cell)?.crop == offer.crop
+
+  expect desk.press("e").contains("Took 15 offers.")
+  farm = desk.app.farm
+  expect offers.open_cells(farm).is_empty() and rotation.clashing_cells(farm).is_empty()
+  expect farm.planting_at(at(north, 2027))?.crop == barley and farm.is_sown(at(north, 2027))
+  expect farm.planting_at(at(south, 2027))?.crop == mustard
+  expect desk.press("o").contains("The plan has no empty cells.")
+}
+
+test "the totals count what the offers on show do for a crop that's sown" {
+  var farm = farm_with_amounts()
+  farm.remove_field(east)
+  farm.plant(at(west, 2028), wheat)
+  farm.set_sown(at(west, 2028), true)
+  var desk = Desk(farm)
+  screen = desk.press("o")
+  expect row(screen, "West").starts_with("West 60 Wheat ?Peas •Wheat")
+  expect row(screen, "Margin").starts_with("Margin $12,000 $7,200 $14,700")
+  expect desk.press("{right}y").contains("+$2,700 of that margin")
+}
+
+test "it says how many cells it couldn't fill" {
+  var farm = small_farm()
+  for crop in [wheat, barley, mustard, peas] { farm.remove_crop(crop) }
+  expect Desk(farm).press("o").contains("Found no crop within your rules for 12 empty cells.")
+}
+
+// Changing the farm while they're on show
+
+test "every cell of the two-field farm is offered wheat" {
   expect row(Desk.with_offers(two_field_farm()).press(""), "Margin")
     == "Margin $24,000 $36,500 $32,000 $32,000 $32,000 $32,000 $32,000"
 }
@@ -95,6 +144,13 @@ test "undo, a split, an amount and moving the plan on each withdraw every offer"
   expect desk.press("o").count("?Wheat") == 12
   _ = desk.press(each("/\r40\r\r", "r\t\t{down}\r{erase}50\r", ">"))
   expect desk.app.farm != two_field_farm() and desk.app.proposal is none
+}
+
+test "any change that isn't to a cell withdraws the offers" {
+  var desk = Desk(small_farm())
+  keys = each("u", ctrl_r, ">", "fLease\r20\r", "i\r7\r", "xy", "{down}/\r15\r\r", "{down}+\r\r")
+  expect desk.press("WsuoW").contains("The totals count the offers.")
+  expect desk.press(keys + "e").contains("Press o for offers first.")
 }
 
 test "once no offer is left, it's as if they were hidden" {
