@@ -1,5 +1,8 @@
 import json
+import server/scenarios { run_command }
 import ./desk { Desk, row }
+import ./fixtures { small_farm }
+import ./machine { saved_farm, with_farm_file }
 
 test "the sample's margins count the crops before" {
   screen = Desk(sample_farm(2027)).press("")
@@ -44,4 +47,11 @@ test "a sample that was saved before has the shading and the margins that it had
   expect row(screen, "Margin").starts_with("Margin $153,200 $101,400 $0")
   expect row(screen, "Railroad")
     == "Railroad 160 Fallow •Wheat WBCMPLF WBCMPLF WBCMPLF WBCMPLF WBCMPLF"
+}
+
+test "the sample never replaces a real farm" with scenarios {
+  with_farm_file(small_farm(), () => {
+    expect run_command("farm.json --sample", has_terminal: true).exit_code == 1
+    expect saved_farm() == small_farm()
+  })
 }

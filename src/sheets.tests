@@ -1,4 +1,7 @@
+import server/scenarios { read_file, run_command, write_file }
 import ./fixtures { at, canola, creek, mustard, north, peas, small_farm, south, wheat }
+import ./machine { open, press, saved_farm, with_farm_file }
+import ./storage
 
 test "a joined field's sheet has the history of all its land, and its plan" {
   var farm = small_farm()
@@ -51,4 +54,27 @@ test "a name from an edited file can't send codes to the terminal" {
   var farm = small_farm()
   farm.correct_field(south, "\x1b[2J", 10)
   expect not all_sheets(farm).contains("\x1b")
+}
+
+test "the sheets are printed, or written from the table, and the farm is left alone"
+    with scenarios {
+  with_farm_file(small_farm(), () => {
+    printed = run_command("farm.json --print")
+    expect printed.exit_code == 0 and printed.stdout.count("\nPlan\n") == 3
+    expect run_command("missing.json --print").exit_code == 1
+
+    program = open()
+    press(program, "p", "North, 100 acres")
+    press(program, "w", "Wrote field-sheets.txt")
+    expect read_file("field-sheets.txt") == printed.stdout and saved_farm() == small_farm()
+  })
+}
+
+test "the sheets never replace the farm's own file" with scenarios {
+  with_farm_file(small_farm(), () => {
+    write_file("field-sheets.txt", storage.encode(small_farm()))
+    program = open("field-sheets.txt")
+    press(program, "pw", "Not written")
+    expect read_file("field-sheets.txt") == storage.encode(small_farm())
+  })
 }

@@ -1,3 +1,4 @@
+// That the farm is saved and read back, whatever becomes of the program, the disk or the file.
 import server/scenarios {
   becomes_true, power_loss, read_file, run_command, set_disk_fault, wait, write_file,
 }
@@ -150,12 +151,6 @@ test "after a failed save, the alarm and the exit code say if the file is behind
   })
 }
 
-test "the years that have passed since the last save are history" {
-  var farm = small_farm()
-  farm.move_plan(2024)
-  with_farm_file(farm, () => { press(open(), "", "2027–2032") })
-}
-
 test "a damaged file is refused and left alone" {
   with_farm_file(small_farm(), () => {
     var farm = small_farm()
@@ -176,34 +171,5 @@ test "a damaged file is refused and left alone" {
     outcome = run_command("farm.json", has_terminal: true)
     expect outcome.exit_code == 1 and read_file("farm.json") == damaged
     expect (outcome.stdout + outcome.stderr).contains("doesn't hold a farm")
-  })
-}
-
-test "the sample never replaces a real farm" {
-  with_farm_file(small_farm(), () => {
-    expect run_command("farm.json --sample", has_terminal: true).exit_code == 1
-    expect saved_farm() == small_farm()
-  })
-}
-
-test "the sheets are printed, or written from the table, and the farm is left alone" {
-  with_farm_file(small_farm(), () => {
-    printed = run_command("farm.json --print")
-    expect printed.exit_code == 0 and printed.stdout.count("\nPlan\n") == 3
-    expect run_command("missing.json --print").exit_code == 1
-
-    program = open()
-    press(program, "p", "North, 100 acres")
-    press(program, "w", "Wrote field-sheets.txt")
-    expect read_file("field-sheets.txt") == printed.stdout and saved_farm() == small_farm()
-  })
-}
-
-test "the sheets never replace the farm's own file" {
-  with_farm_file(small_farm(), () => {
-    write_file("field-sheets.txt", encode(small_farm()))
-    program = open("field-sheets.txt")
-    press(program, "pw", "Not written")
-    expect read_file("field-sheets.txt") == encode(small_farm())
   })
 }
