@@ -41,18 +41,19 @@ pub fn field(farm: Farm, pick: Pick) -> FieldId {
   ids[pick % ids.size]
 }
 
-// A change that's refused is skipped, and so is one that would leave no fields.
-pub fn apply(edit farm: Farm, change: Change) {
+// A change that's refused is skipped, and so is one that would leave no fields. `delay` moves
+// the change's season on by that many years.
+pub fn apply(edit farm: Farm, change: Change, delay: Int = 0) {
   {
     match change {
-      :plant(pick, year, kind) => farm.plant(at(field(farm, pick), year), crop(kind))
+      :plant(pick, year, kind) => farm.plant(at(field(farm, pick), year + delay), crop(kind))
       :plant_everywhere(year, kind) => for id in farm.fields.keys() {
-        farm.plant(at(id, year), crop(kind)) catch _ { continue }
+        farm.plant(at(id, year + delay), crop(kind)) catch _ { continue }
       }
-      :sow(pick, year) => farm.set_sown(at(field(farm, pick), year), true)
+      :sow(pick, year) => farm.set_sown(at(field(farm, pick), year + delay), true)
       :split(pick, year, amount) =>
-        _ = farm.split(at(field(farm, pick), year), "A", acres(amount), "B")
-      :join(a, b, year) => _ = farm.join(at(field(farm, a), year), field(farm, b), "C")
+        _ = farm.split(at(field(farm, pick), year + delay), "A", acres(amount), "B")
+      :join(a, b, year) => _ = farm.join(at(field(farm, a), year + delay), field(farm, b), "C")
       :remove(pick) => if farm.fields.size > 1 { farm.remove_field(field(farm, pick)) }
       :tick(a, b) => farm.add_border(field(farm, a), field(farm, b))
       :untick(a, b) => farm.remove_border(field(farm, a), field(farm, b))

@@ -1,8 +1,6 @@
 import ./crops { Crop }
-import ./drawn { Wheatland }
-import ./fixtures {
-  at, barley, east, farm_with_amounts, limit, peas, small_farm, small_farm_crops, west, wheat,
-}
+import ./drawn { Change, Pick, Wheatland }
+import ./fixtures { at, barley, east, farm_with_amounts, limit, peas, small_farm, west, wheat }
 import ./margins
 import ./runs
 import ./sample { sample_farm }
@@ -66,38 +64,18 @@ test "a farm with no crops or no fields gets no offers" {
   expect find_offers(no_crops).is_empty() and find_offers(no_fields).is_empty()
 }
 
-type Choice = Int where 0 <= it <= 4
-type Season = units.Year where 2024 <= it <= 2033
+// So a drawn change may be in any season from 2024 to 2033, which is beyond each end of the plan.
+type Delay = Int where -1 <= it <= 3
 
-type Step =
-  | plant(Choice, Season, Choice)
-  | ban_following(Choice, Choice)
-  | ban_neighbors(Choice, Choice)
-  | split(Choice, Season)
-  | join(Choice, Choice, Season)
-
-test "every offer can be taken, and a cell is left empty only if nothing fits" (steps: List<Step>) {
+test "every offer can be taken, and a cell is left empty only if nothing fits" (
+  changes: List<(Change, Delay)>,
+) {
   var farm = small_farm()
-  for step in steps {
-    ids = farm.fields.keys().last_items(5).map(id => id)
-    {
-      match step {
-        :plant(field, year, crop) =>
-          farm.plant(at(ids[field % ids.size], year), small_farm_crops[crop])
-        :ban_following(a, b) => farm.set_may_follow(small_farm_crops[a], small_farm_crops[b], false)
-        :ban_neighbors(a, b) =>
-          farm.set_may_be_neighbors(small_farm_crops[a], small_farm_crops[b], false)
-        :split(field, year) => _ = farm.split(at(ids[field % ids.size], year), "A", 15, "B")
-        :join(a, b, year) => _ = farm.join(at(ids[a % ids.size], year), ids[b % ids.size], "C")
-      }
-    } catch _ {
-      continue
-    }
-  }
+  for (change, delay) in changes { drawn.apply(edit farm, change, delay) }
 
   filled = with_offers_taken(farm, 20)
   for field, _ in filled.fields {
-    for year in 2027..=2032 {
+    for year in filled.plan_start..=filled.plan_end() {
       if offers.is_open(filled, at(field, year)) {
         expect rotation.ruled_out(filled, at(field, year)).size == 5
       }
@@ -213,9 +191,10 @@ test "two fields at the same point of a strict rotation are both filled" {
 }
 
 type WholeAcres = Int where 1 <= it <= 1280
+type Season = units.Year where 2024 <= it <= 2033
 
 // `start` is where the field is in the cycle, and `entered` is a season that the family has filled.
-data Lot { acres: WholeAcres, start: Choice, entered: Season, neighbor: Choice }
+data Lot { acres: WholeAcres, start: Pick, entered: Season, neighbor: Pick }
 
 type Lots = List<Lot> where it.size <= 5
 type Needs = List<WholeAcres> where 3 <= it.size <= 5
