@@ -468,22 +468,6 @@ fn Farm.common_seasons(self, from: Cell, other: FieldId) -> Map<Year, Planting> 
   common
 }
 
-// Returns these fields and all of their ancestors.
-fn Farm.land_of(self, sources: [FieldId]) -> Set<FieldId> {
-  claim every id: FieldId { result.has(id) == is_land_of(@fields, sources, id) }
-
-  var land = Set.of(sources)
-  for at, source in sources {
-    invariant every id: FieldId {
-      land.has(id) == (sources.has(id) or is_land_of(@fields, sources[..at], id))
-    }
-
-    land.add_all(@fields[source].ancestors)
-  }
-
-  land
-}
-
 fn Farm.new_heir(
   self,
   name: Str,
@@ -496,16 +480,6 @@ fn Farm.new_heir(
   claim result.name == name and result.acres == acres and identical(result.seasons, seasons)
 
   Field { name, acres, since, sources, ancestors: @land_of(sources), seasons }
-}
-
-// Returns the fields that border any of these, in any season.
-fn Farm.neighbors_of_any(self, sources: [FieldId]) -> List<FieldId> {
-  claim every id in result { @fields.has(id) }
-  claim every id: FieldId {
-    result.has(id) == any source in sources { @touches(source, id) }
-  }
-
-  @fields.keys().filter(other => sources.any(source => @are_neighbors(source, other)))
 }
 
 // The farm's claims don't hold partway through a change, so the steps below take only its parts.

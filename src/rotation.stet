@@ -58,7 +58,7 @@ pub spec fn fits(farm: Farm, cell: Cell, crop: CropId) -> Bool {
 pub fn relation(farm: Farm, a: Cell, b: Cell) -> Relation? {
   if a.year == b.year {
     if farm.are_neighbors(a.field, b.field) { :next_door } else { none }
-  } else if farm.holds_land_of(a.field, b.field) or farm.holds_land_of(b.field, a.field) {
+  } else if farm.is_same_land(a.field, b.field) {
     :same_land
   } else {
     none
@@ -90,11 +90,8 @@ pub fn broken_rule(rules: Rulebook, cell: Cell, crop: CropId, other: Influence) 
 
 // Returns the fields that share land with this one, or border it.
 pub fn related_fields(farm: Farm, field: FieldId) -> List<FieldId> {
-  farm.fields.keys().filter(other => {
-    farm.holds_land_of(field, other)
-      or farm.holds_land_of(other, field)
-      or farm.are_neighbors(field, other)
-  })
+  farm.fields.keys()
+    .filter(other => farm.is_same_land(field, other) or farm.are_neighbors(field, other))
 }
 
 spec fn has_only_influences(farm: Farm, cell: Cell, list: [Influence]) -> Bool {
