@@ -65,26 +65,6 @@ test "a field is corrected" {
   expect row(Desk(small_farm()).press("i 40\r{erase}40\r"), "North").starts_with("North 40 40 ·")
 }
 
-test "a neighbor is ticked and unticked" {
-  var desk = Desk(small_farm())
-  _ = desk.press("n {down} ")
-  expect desk.press(escape).contains("North in 2027 · 100 acres · next to Creek")
-}
-
-test "a neighbor that's ticked for a part counts in the years before the split" {
-  var desk = Desk(small_farm())
-  _ = desk.press("C{right}/\r25\r\r")
-  screen = desk.press("n{down}{down} {escape}")
-  expect screen.contains("next to South, Creek and North 2")
-  expect row(screen, "Creek").starts_with("Creek 40 · WBC░P")
-}
-
-test "a neighbor that's unticked for a field doesn't count for its parts" {
-  var desk = Desk(small_farm())
-  _ = desk.press("{right}/\r25\r\rC{up}{left}")
-  expect row(desk.press("n {escape}"), "South").starts_with("South 60 · WBCMP WBCMP")
-}
-
 test "both parts of a split are shaded by the old field's crop" {
   var desk = Desk(small_farm())
   expect desk.press("C{right}/\r100\r\r").contains("has to be smaller")

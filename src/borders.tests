@@ -1,10 +1,124 @@
-// How far a ticked neighbor reaches through splits and joins.
-import ./crops { Crop }
 import ./desk { Desk, down, escape, left, right, row, up }
-import ./drawn { Changes, Pick, Season, farm_after }
-import ./farm { Farm, FieldId }
-import ./fixtures { at }
+import ./drawn { Change, Changes, Pick, Season, apply, farm_after }
+import ./fixtures { at, creek, north, small_farm, south }
 
+test "a border is seen from both sides" {
+  var farm = small_farm()
+  expect farm.are_neighbors(south, north) and not farm.are_neighbors(north, creek)
+  farm.remove_border(south, north)
+  expect not farm.are_neighbors(north, south)
+}
+
+test "a new field doesn't inherit the borders of one that was removed" {
+  var farm = small_farm()
+  farm.remove_field(north)
+  added = farm.add_field("Lease", 10)
+  expect not farm.are_neighbors(added, south)
+}
+
+test "a neighbor is ticked and unticked" {
+  var desk = Desk(small_farm())
+  _ = desk.press("n {down} ")
+  expect desk.press(escape).contains("North in 2027 · 100 acres · next to Creek")
+}
+
+// Through a split
+
+test "a border that's added later reaches the parts too" {
+  var farm = small_farm()
+  (top, _) = farm.split(at(north, 2029), "Top", 30, "Bottom")
+  farm.add_border(creek, north)
+  expect farm.are_neighbors(top, creek)
+}
+
+test "a tick for one part doesn't reach the other, and an untick doesn't reach the whole" {
+  var farm = small_farm()
+  (top, bottom) = farm.split(at(north, 2028), "Top", 30, "Bottom")
+  farm.add_border(top, creek)
+  farm.remove_border(top, south)
+  expect farm.neighbors_of(at(top, 2028)) == [creek, bottom]
+  expect farm.neighbors_of(at(bottom, 2028)) == [south, top]
+  expect farm.neighbors_of(at(north, 2027)) == [south, creek]
+}
+
+test "taking back a split keeps a part's new neighbor, and drops its unticks and corrections" {
+  var farm = small_farm(), expected = small_farm()
+  (top, bottom) = farm.split(at(north, 2028), "Top", 30, "Bottom")
+  farm.add_border(top, creek)
+  for part in [top, bottom] { farm.remove_border(part, south) }
+  farm.correct_field(top, "Top", 35)
+  farm.remove_field(top)
+  expected.add_border(north, creek)
+  expect farm == expected
+}
+
+test "a neighbor that's ticked for a part counts in the years before the split" {
+  var desk = Desk(small_farm())
+  _ = desk.press("C{right}/\r25\r\r")
+  screen = desk.press("n{down}{down} {escape}")
+  expect screen.contains("next to South, Creek and North 2")
+  expect row(screen, "Creek").starts_with("Creek 40 · WBC░P")
+}
+
+test "a neighbor that's unticked for a field doesn't count for its parts" {
+  var desk = Desk(small_farm())
+  _ = desk.press("{right}/\r25\r\rC{up}{left}")
+  expect row(desk.press("n {escape}"), "South").starts_with("South 60 · WBCMP WBCMP")
+}
+
+// Makes the change, and if it's a tick, notes each pair that both of its fields were made from.
+fn apply_noting_shared(edit farm: Farm, change: Change, edit shared: Set<(FieldId, FieldId)>) {
+  if change is :tick(a, b) {
+    ticked = [drawn.field(farm, a), drawn.field(farm, b)]
+    land = farm.fields.keys().filter(id => ticked.all(each => farm.holds_land_of(each, id)))
+    for first in land { shared.extend(land.map(second => (first, second))) }
+  }
+
+  apply(edit farm, change)
+}
+
+// North is split first, so that there's always a part. At the end, each pair is ticked or unticked.
+// The one exception is that a tick adds no border between two fields that both were made from.
+test "whatever borders a part of a split borders the field that was split" (
+  changes: Changes,
+  pairs: List<(Pick, Pick)>,
+) {
+  var farm = farm_after([:split(2, 2028, 2500)]), shared = Set<(FieldId, FieldId)>()
+  for change in changes { apply_noting_shared(edit farm, change, edit shared) }
+  for (a, b) in pairs {
+    before = copy farm
+    apply_noting_shared(edit farm, :tick(a, b), edit shared)
+    if farm == before { apply(edit farm, :untick(a, b)) }
+  }
+
+  for part, field in farm.fields {
+    [whole] = field.sources else continue
+    for other, _ in farm.fields {
+      is_other_land = not farm.holds_land_of(other, whole) and not farm.holds_land_of(whole, other)
+      if is_other_land and farm.are_neighbors(part, other) {
+        expect farm.are_neighbors(whole, other)
+          or shared.any(pair => pair.0 == whole and farm.holds_land_of(other, pair.1))
+      }
+    }
+  }
+}
+
+// Through a join
+
+test "a joined field lies within another only if all of its land does" {
+  var farm = small_farm()
+  (top, bottom) = farm.split(at(north, 2028), "Top", 30, "Bottom")
+  rejoined = farm.join(at(top, 2029), bottom, "North")
+  joined = farm.join(at(rejoined, 2030), creek, "Big")
+  expect farm.fields.keys().filter(id => farm.lies_within(rejoined, id)) == [north, rejoined]
+  expect farm.fields.keys().filter(id => farm.lies_within(joined, id)) == [joined]
+
+  // The border with South may be along Creek's land.
+  farm.remove_border(north, south)
+  expect farm.are_neighbors(joined, south) and not farm.are_neighbors(rejoined, south)
+}
+
+// The fields of `joined_farm`.
 const east = FieldId(1)
 const west = FieldId(2)
 const road = FieldId(3)
@@ -115,9 +229,9 @@ test "a tick that reaches no field from before a join has no message" {
 test "the message names the old fields that have a row, however the joins were chained" {
   var farm = joined_farm()
   all = farm.join(at(big, 2028), road, "All")
-  creek = farm.add_field("Creek", 40)
+  lease = farm.add_field("Lease", 40)
   var desk = Desk(farm)
-  desk.app.toggle_border(all, creek)
+  desk.app.toggle_border(all, lease)
   expect desk.press("").contains("East, West and Road got it too.")
 }
 
@@ -127,7 +241,7 @@ test "an old field that was joined never gets a neighbor without being named" (
   picks: (Pick, Pick),
   year: Season,
 ) {
-  before = farm_after([drawn.Change.join(0, 2, 2026)] + changes)
+  before = farm_after([Change.join(0, 2, 2026)] + changes)
   farmed = before.fields.keys().filter(id => before.has_cell(at(id, year)))
   if farmed.is_empty() { return }
   (a, b) = (farmed[picks.0 % farmed.size], farmed[picks.1 % farmed.size])
