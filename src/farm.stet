@@ -3,7 +3,7 @@ import json { Json }
 import ./crops { Crop, CropId, Rulebook }
 import ./units { Acres, FieldAcres, Margin, Year }
 
-part lineage, land, borders, reshaping, proofs/lineage
+part lineage, land, borders, reshaping, shares, proofs/lineage
 
 pub const plan_years = 6
 
@@ -20,9 +20,6 @@ pub type Way = Int where it == -1 or it == 1
 
 pub data Planting { crop: CropId, is_sown: Bool = false }
 
-// How many more acres a joined field has than the old fields that it was made from.
-pub type Gap = Acres where it != 0
-
 // A split or a join ends the old fields and begins new ones. The old ones keep their seasons, which
 // the new ones reach through `ancestors`.
 pub data Field {
@@ -33,7 +30,9 @@ pub data Field {
   sources: List<FieldId> = [],  // The fields that this one was made from.
   ancestors: Set<FieldId> = Set(),  // Its sources, their sources, and so on.
   seasons: Map<Year, Planting> = Map(),
-  gap_when_joined: Gap? = none,  // For a field that didn't add up even as it was made.
+  // For a join that took in a field which didn't add up. It keeps that join from changing the
+  // year's margin, and stops counting when a correction changes the gap. See shares.stet.
+  gap_when_joined: Gap? = none,
 }
 
 pub type Farm {

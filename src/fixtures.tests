@@ -1,6 +1,8 @@
 // The farms that the tests start from. A crop has the same id on each farm that grows it.
 import ./crops { Crop, CropId, Harvest, RunYears, WaitYears }
 import ./farm { Cell, Farm, FieldId }
+import ./margins
+import ./totals
 import ./units { FieldAcres, Year }
 
 pub const wheat = CropId(1)
@@ -26,6 +28,15 @@ pub fn add_trials(edit farm: Farm, count: Size) {
   for key in "123456789".char_list()[..count] {
     _ = farm.add_crop(Crop { name: "Trial {key}", key, family: "trial" })
   }
+}
+
+// In the plan's first year.
+pub fn wheat_margin(farm: Farm, field: FieldId) -> totals.Dollars {
+  margins.earnings(farm, at(field, 2027), wheat).margin()
+}
+
+pub fn year_margin(farm: Farm, year: Year) -> totals.Dollars {
+  margins.year_earnings(farm, year).margin()
 }
 
 // The small farm

@@ -1,7 +1,7 @@
 // What a crop earns: its own margin, and the amount for whatever was on its land the season before.
 import big { Integer, Nat }
 import ./crops { CropId }
-import ./farm { Cell, Farm, Field, FieldId }
+import ./farm { Cell, Farm, FieldId }
 import ./totals { Dollars }
 import ./units { Year }
 
@@ -18,16 +18,6 @@ pub fn Earnings.margin(self) -> Dollars {
   @own + @added
 }
 
-// Returns the fields whose land a new field has, in proportion to their acres.
-fn shared_among(farm: Farm, field: Field) -> List<FieldId> {
-  if field.sources.size == 1 { return field.sources }
-
-  // A join mustn't change the year's margin. So if it takes in a field that doesn't add up, that
-  // keeps its share until a correction changes the gap.
-  if field.gap_when_joined is some(gap) and farm.gap(field) == gap { return field.sources }
-  farm.old_fields(field)
-}
-
 // Returns how the cell's land was divided in the season before. The fields that it's shared among
 // may be new in that season too.
 fn land_before(farm: Farm, cell: Cell) -> Shares {
@@ -36,7 +26,7 @@ fn land_before(farm: Farm, cell: Cell) -> Shares {
   var parts = Map.of_pairs([(cell.field, whole)])
   for id in new_shapes(farm, cell) {
     part = parts.swap_remove(id) else continue  // It's between two joins.
-    sources = shared_among(farm, farm.fields[id])
+    sources = farm.shared_among(farm.fields[id])
     total = area_of(farm, sources)
 
     // The whole is cut finer, until this part can be dealt out by the hundredth of an acre.

@@ -283,7 +283,7 @@ pub fn Farm.join(edit self, cell: Cell, other: FieldId, name: Str) -> FieldId {
 
   acres = @check_joinable(cell, other)
   var joined = @new_heir(name, acres, [cell.field, other], cell.year, @common_seasons(cell, other))
-  joined.gap_when_joined = @gap(joined)
+  joined.gap_when_joined = @gap_now(joined)
   neighbors = @neighbors_of_any([cell.field, other])
 
   end_field(edit @fields, cell)
@@ -293,30 +293,6 @@ pub fn Farm.join(edit self, cell: Cell, other: FieldId, name: Str) -> FieldId {
   proof reshaping_keeps_seasons(old self, @fields, [cell.field, other], [id], cell.year)
   proof heirs_get_borders(old self, @borders, neighbors, [cell.field, other], [id])
   id
-}
-
-// Returns all the fields that were joined into this one in its first season. It looks through those
-// between one join and the next, which have no row, so that their acres can't be corrected.
-pub fn Farm.old_fields(self, joined: Field) -> List<FieldId> {
-  var reached = Set.of(joined.sources), found = List<FieldId>(), at = 0
-  while at < reached.size {
-    id = reached.key_at(at)
-    field = @fields[id]
-    if field.since == joined.since and field.sources.size > 1 {
-      reached.extend(field.sources)
-    } else {
-      found.push(id)
-    }
-
-    at += 1
-  }
-
-  found
-}
-
-// Returns none if the joined field adds up.
-pub fn Farm.gap(self, joined: Field) -> Gap? {
-  Gap.of(Acres.units(joined.acres.units - @old_fields(joined).sum(id => @fields[id].acres.units)))
 }
 
 // Returns the acres that the two would have together.

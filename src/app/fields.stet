@@ -24,9 +24,9 @@ pub fn App.toggle_border(edit self, a: FieldId, b: FieldId) {
   }
 
   _ = @change((edit farm) => farm.add_border(a, b))
-  old_fields = @farm.reached_through_join(a, b)
-  if not old_fields.is_empty() {
-    names = wording.field_names(@farm, old_fields)
+  also_ticked = @farm.reached_through_join(a, b)
+  if not also_ticked.is_empty() {
+    names = wording.field_names(@farm, also_ticked)
     @tell("{names} got it too. You can untick any old field that doesn't touch.")
   }
 }
