@@ -42,37 +42,35 @@ fn run_limit(crop: Crop) -> Text {
 pub fn crop_list(edit app: App, start: CropId?) {
   rules = app.farm.rules
   ids = rules.crops.keys()
-  ui.dialog("crops", "Crops", width: parts.dialog_width, gap: 1, () => {
-    parts.with_position(ids.find_where(id => start == id) else 0, (edit selected) => {
-      height = ui.Length.fixed(min(ids.size, 12) + 1)
-      selected = ui.table_list(
-        "list",
-        crop_columns,
-        ids.size,
-        selected,
-        height: height,
-        (row, column) => {
-          ui.label(cell_text(rules.crops[ids[row]], column), style: styles.of_crop(rules, ids[row]))
-        },
-      )
+  parts.list_dialog("crops", "Crops", ids.find_where(id => start == id) else 0, (edit selected) => {
+    height = ui.Length.fixed(parts.visible_rows(ids.size) + 1)
+    selected = ui.table_list(
+      "list",
+      crop_columns,
+      ids.size,
+      selected,
+      height: height,
+      (row, column) => {
+        ui.label(cell_text(rules.crops[ids[row]], column), style: styles.of_crop(rules, ids[row]))
+      },
+    )
 
-      // The columns have no room for the limit's whole title, or for a long name.
-      if ids.get(selected) is some(id) {
-        ui.label("{rules.crops[id].name} · Most years in a row: {run_limit(rules.crops[id])}")
-      }
+    // The columns have no room for the limit's whole title, or for a long name.
+    if ids.get(selected) is some(id) {
+      ui.label("{rules.crops[id].name} · Most years in a row: {run_limit(rules.crops[id])}")
+    }
 
-      parts.hint("a add  Enter edit  Delete remove  Esc close")
-      if ui.is_pressed(:char('a')) { app.dialog = :edit_crop(none) }
-      if ui.is_pressed(:escape) { app.dialog = none }
-      if ids.get(selected) is some(id) {
-        if ui.is_pressed(:enter) { app.dialog = :edit_crop(id) }
-        if ui.is_pressed(:delete) or ui.is_pressed(:backspace) {
-          if app.change((edit farm) => farm.remove_crop(id)) {
-            app.tell("Removed {rules.crops[id].name}. u in the table undoes that.")
-          }
+    parts.hint("a add  Enter edit  Delete remove  Esc close")
+    if ui.is_pressed(:char('a')) { app.dialog = :edit_crop(none) }
+    if ui.is_pressed(:escape) { app.dialog = none }
+    if ids.get(selected) is some(id) {
+      if ui.is_pressed(:enter) { app.dialog = :edit_crop(id) }
+      if ui.is_pressed(:delete) or ui.is_pressed(:backspace) {
+        if app.change((edit farm) => farm.remove_crop(id)) {
+          app.tell("Removed {rules.crops[id].name}. u in the table undoes that.")
         }
       }
-    })
+    }
   })
 }
 

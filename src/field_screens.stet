@@ -9,7 +9,6 @@ import ./parts
 import ./units { Acres, FieldAcres, acres_text }
 import ./wording
 
-const max_rows = 12
 const name_width = 30
 
 // The names of the fields, apart from those that `changing` were made from or into, which are never
@@ -60,9 +59,23 @@ pub fn edit_field(edit app: App, id: FieldId) {
   if is_finished { app.dialog = none }
 }
 
-fn field_label(farm: Farm, names: FieldNames, id: FieldId) -> Text {
-  name = unicode.pad_end(names.fit(id, name_width), name_width)
-  "{name} {acres_text(farm.fields[id].acres).pad_start(9)} acres"
+// Lists those fields, and returns the one that's selected. `word` makes a row from a field's name
+// and acres.
+fn field_list(
+  farm: Farm,
+  names: FieldNames,
+  ids: [FieldId],
+  edit selected: Size,
+  word: fn(FieldId, Str) -> Text,
+) -> FieldId? {
+  height = ui.Length.fixed(parts.visible_rows(ids.size))
+  selected = ui.list("fields", ids.size, selected, height: height, row => {
+    id = ids[row]
+    name = unicode.pad_end(names.fit(id, name_width), name_width)
+    ui.label(word(id, "{name} {acres_text(farm.fields[id].acres).pad_start(9)} acres"))
+  })
+
+  ids.get(selected)
 }
 
 pub fn neighbors(edit app: App, cell: Cell) {
@@ -70,31 +83,15 @@ pub fn neighbors(edit app: App, cell: Cell) {
   names = FieldNames(app.farm, listed)
   others = listed.filter(id => id != cell.field and app.farm.fields[id].exists_in(cell.year))
   title = "Next to {app.farm.fields[cell.field].name} in {cell.year}"
-  ui.dialog(
-    "neighbors",
-    title,
-    width: parts.dialog_width,
-    gap: 1,
-    () => parts.with_position(0, (edit selected) => {
-      selected = ui.list(
-        "fields",
-        others.size,
-        selected,
-        height: :fixed(min(others.size, max_rows)),
-        row => {
-          mark = if app.farm.are_neighbors(cell.field, others[row]) { "[x]" } else { "[ ]" }
-          ui.label("{mark} {field_label(app.farm, names, others[row])}")
-        },
-      )
+  parts.list_dialog("neighbors", title, 0, (edit selected) => {
+    chosen = field_list(app.farm, names, others, edit selected, (id, label) => {
+      "{if app.farm.are_neighbors(cell.field, id) { "[x]" } else { "[ ]" }} {label}"
+    })
 
-      parts.hint("Space tick or untick  Esc close")
-      if others.get(selected) is some(other) and ui.is_pressed(:char(' ')) {
-        app.toggle_border(cell.field, other)
-      }
-
-      if ui.is_pressed(:escape) or ui.is_pressed(:enter) { app.dialog = none }
-    }),
-  )
+    parts.hint("Space tick or untick  Esc close")
+    if chosen is some(other) and ui.is_pressed(:char(' ')) { app.toggle_border(cell.field, other) }
+    if ui.is_pressed(:escape) or ui.is_pressed(:enter) { app.dialog = none }
+  })
 }
 
 pub fn split(edit app: App, cell: Cell) {
@@ -128,37 +125,21 @@ pub fn pick_partner(edit app: App, cell: Cell) {
     .sorted_by(id => not app.farm.are_neighbors(cell.field, id))
 
   title = "Join {app.farm.fields[cell.field].name} from {cell.year} on, to"
-  ui.dialog(
-    "partner",
-    title,
-    width: parts.dialog_width,
-    gap: 1,
-    () => parts.with_position(0, (edit selected) => {
-      selected = ui.list(
-        "fields",
-        others.size,
-        selected,
-        height: :fixed(min(others.size, max_rows)),
-        row => {
-          beside = if app.farm.are_neighbors(cell.field, others[row]) { ", next door" } else { "" }
-          ui.label("{field_label(app.farm, names, others[row])}{beside}")
-        },
-      )
+  parts.list_dialog("partner", title, 0, (edit selected) => {
+    chosen = field_list(app.farm, names, others, edit selected, (id, label) => {
+      "{label}{if app.farm.are_neighbors(cell.field, id) { ", next door" } else { "" }}"
+    })
 
-      parts.hint(
-        if others.is_empty() {
-          "There's no other field to join.  Esc close"
-        } else {
-          "Enter choose  Esc cancel"
-        }
-      )
-      if others.get(selected) is some(other) and ui.is_pressed(:enter) {
-        app.dialog = :join(cell, other)
+    parts.hint(
+      if others.is_empty() {
+        "There's no other field to join.  Esc close"
+      } else {
+        "Enter choose  Esc cancel"
       }
-
-      if ui.is_pressed(:escape) { app.dialog = none }
-    }),
-  )
+    )
+    if chosen is some(other) and ui.is_pressed(:enter) { app.dialog = :join(cell, other) }
+    if ui.is_pressed(:escape) { app.dialog = none }
+  })
 }
 
 pub fn join(edit app: App, cell: Cell, other: FieldId) {

@@ -51,27 +51,21 @@ pub fn pick_crop(edit app: App, cell: Cell) {
     else 0
 
   title = "{app.farm.fields[cell.field].name} in {cell.year}"
-  ui.dialog(
-    "pick",
-    title,
-    width: parts.dialog_width,
-    gap: 1,
-    () => parts.with_position(current, (edit selected) => {
-      selected = ui.list("crops", ids.size, selected, height: :fixed(min(ids.size, 12)), row => {
-        crop_row(app, cell, ids[row])
-      })
+  parts.list_dialog("pick", title, current, (edit selected) => {
+    height = ui.Length.fixed(parts.visible_rows(ids.size))
+    selected =
+      ui.list("crops", ids.size, selected, height: height, row => { crop_row(app, cell, ids[row]) })
 
-      ui.column(height: :fixed(4), () => {
-        if next_season(app.farm, cell, ids[selected]) is some(effect) { ui.label(effect) }
-        ui.text(reasons(app.farm, cell, ids[selected]).join("\n"), style: styles.caution)
-      })
+    ui.column(height: :fixed(4), () => {
+      if next_season(app.farm, cell, ids[selected]) is some(effect) { ui.label(effect) }
+      ui.text(reasons(app.farm, cell, ids[selected]).join("\n"), style: styles.caution)
+    })
 
-      parts.hint("Enter or a crop's key chooses  Esc cancel")
-      crop_shortcuts(edit app, cell)
-      if ui.is_pressed(:enter) { app.choose(cell, ids[selected]) }
-      if ui.is_pressed(:escape) { app.dialog = none }
-    }),
-  )
+    parts.hint("Enter or a crop's key chooses  Esc cancel")
+    crop_shortcuts(edit app, cell)
+    if ui.is_pressed(:enter) { app.choose(cell, ids[selected]) }
+    if ui.is_pressed(:escape) { app.dialog = none }
+  })
 }
 
 fn crop_row(app: App, cell: Cell, id: CropId) {

@@ -10,7 +10,6 @@ import ./parts
 import ./styles
 
 const label_width = 18
-const max_rows = 12
 
 // An amount's cell has room for -100000, and a space.
 table Topic | title: Str                     | corner: Str                                 | cell_width: Int {
@@ -64,7 +63,7 @@ pub fn show(edit app: App, start: (CropId, CropId)?) {
     ui.with_state("grid", "", initial, try_decode<Position>, encode_to<Position>, (edit at) => {
       (row, column) = (ids[at.row], ids[at.column])
       ui.label(at.topic.title, style: styles.heading)
-      ui.canvas(height: :fixed(min(ids.size, max_rows) + 1), (edit frame) => {
+      ui.canvas(height: :fixed(parts.visible_rows(ids.size) + 1), (edit frame) => {
         draw(edit frame, app.farm.rules, at)
       })
 
