@@ -4,98 +4,110 @@ import ./crops { Crop, CropId, CropKey, Family, Harvest, Rulebook, RunYears, Wai
 import ./form { Mistake, Question }
 import ./units { Acres, NeededAcres, Week }
 
+// The form has a line for each of these, in this order.
+table Line  | label: Str            | example: Str {
+  crop_name | "Name"                | ""
+  key       | "Key"                 | "a capital or a digit, or blank for its initial"
+  family    | "Family"              | "such as cereal"
+  wait      | "Years to stay away"  | "after any of its family, or blank for 0"
+  need      | "Acres needed a year" | "blank if any amount will do"
+  margin    | "Margin, $ an acre"   | "blank for 0"
+  harvest   | "Harvest weeks"       | "such as 30-32, or blank for no harvest"
+  max_run   | "Most years in a row" | "of this crop alone, or blank for no limit"
+}
+
+fn Line.position(self) -> Size { Int(self) }
+
+fn Line.mistake(self, message: Str) -> Mistake { Mistake { question: @position(), message } }
+
+fn Line.answer_for(self, crop: Crop) -> Text {
+  match self {
+    :crop_name => crop.name
+    :key => "{crop.key}"
+    :family => crop.family
+    :wait => "{crop.wait}"
+    :need => if crop.need is some(acres) { acres.text().without_trailing_zeros() } else { "" }
+    :margin => "{crop.margin}"
+    :harvest => if crop.harvest is some(weeks) { "{weeks.first}-{weeks.last}" } else { "" }
+    :max_run => if crop.max_run is some(years) { "{years}" } else { "" }
+  }
+}
+
 // With no `id`, they're for a new crop.
 pub fn questions(rules: Rulebook, id: CropId?) -> List<Question> {
   families = Set.of(rules.crops.map((_, crop) => crop.family)).keys()
-  var all: List<Question> = [
-    Question { label: "Name" },
-    Question { label: "Key", example: "a capital or a digit, or blank for its initial" },
-    Question {
-      label: "Family",
-      example: if families.is_empty() {
-        "such as cereal"
-      } else {
-        "blank for its own, or type: {families.join(", ")}"
-      },
+  Line.all.map(line => Question {
+    label: line.label,
+    answer: if id is some(existing) { line.answer_for(rules.crops[existing]) } else { "" },
+    example: if line is :family and not families.is_empty() {
+      "blank for its own, or type: {families.join(", ")}"
+    } else {
+      line.example
     },
-    Question { label: "Years to stay away", example: "after any of its family, or blank for 0" },
-    Question { label: "Acres needed a year", example: "blank if any amount will do" },
-    Question { label: "Margin, $ an acre", example: "blank for 0" },
-    Question { label: "Harvest weeks", example: "such as 30-32, or blank for no harvest" },
-    Question { label: "Most years in a row", example: "of this crop alone, or blank for no limit" },
-  ]
-
-  if id is some(existing) {
-    for position, answer in answers_for(rules.crops[existing]) { all[position].answer = answer }
-  }
-
-  all
+  })
 }
 
-fn answers_for(crop: Crop) -> List<Text> {
-  need = if crop.need is some(acres) { acres.text().without_trailing_zeros() } else { "" }
-  weeks = if crop.harvest is some(harvest) { "{harvest.first}-{harvest.last}" } else { "" }
-  run = if crop.max_run is some(years) { "{years}" } else { "" }
-  [crop.name, "{crop.key}", crop.family, "{crop.wait}", need, "{crop.margin}", weeks, run]
+// Returns none if the line was left blank.
+fn typed(answers: [Text], line: Line) -> Str? {
+  answer = answers[line.position()][..]
+  if answer.is_empty() { none } else { answer }
 }
+
+pub fn leaves_family_blank(answers: [Text]) -> Bool { typed(answers, :family) is none }
 
 pub fn crop_from(answers: [Text], rules: Rulebook, id: CropId?) -> Crop {
-  [_, key, family, wait, need, _, weeks, run] = answers else panic("there are eight questions")
   others = rules.crops.filter_map((other, crop) => if id == other { none } else { some(crop) })
-  name = form.name_from(answers, 0, others.map(crop => crop.name))
+  name = form.name_from(answers, Line.crop_name.position(), others.map(crop => crop.name))
 
-  chosen_key = key_from(if key.is_empty() { unicode.first_graphemes(name, 1) } else { key })
-    else fail Mistake { question: 1, message: "A key is one capital letter or digit." }
-  if others.first_where(crop => crop.key == chosen_key) is some(holder) {
-    fail Mistake { question: 1, message: "{holder.name} has the key {chosen_key}. Choose another." }
+  key = key_from(typed(answers, :key) else unicode.first_graphemes(name, 1))
+    else fail Line.key.mistake("A key is one capital letter or digit.")
+  if others.first_where(crop => crop.key == key) is some(holder) {
+    fail Line.key.mistake("{holder.name} has the key {key}. Choose another.")
   }
 
-  Crop {
-    key: chosen_key,
-    // A crop with no family is in one of its own.
-    family: Family.of(unicode.name_key(if family.is_empty() { name } else { family }))
-      else fail Mistake { question: 2, message: "Use plain letters for the family." },
-    wait: wait_from(wait)
-      else fail Mistake { question: 3, message: "Give a whole number of years, from 0 to 99." },
-    need: if need.is_empty() {
-      none
-    } else {
-      some(need_from(need) else fail Mistake {
-        question: 4,
-        message: "Give the acres as a number such as 1200 or 80.5, up to a million.",
-      })
-    },
-    margin: form.dollars_from(answers, 5),
-    harvest: if weeks.is_empty() {
-      none
-    } else {
-      some(harvest_from(weeks) else fail Mistake {
-        question: 6,
-        message: "Give a week from 1 to 52, or two such as 30-32.",
-      })
-    },
-    max_run: if run.is_empty() {
-      none
-    } else {
-      some(run_from(run) else fail Mistake {
-        question: 7,
-        message: "Give a whole number of years, from 1 to 99, or leave it blank.",
-      })
-    },
-    name,
+  // A crop with no family is in one of its own.
+  family = Family.of(unicode.name_key(typed(answers, :family) else name))
+    else fail Line.family.mistake("Use plain letters for the family.")
+
+  var crop = Crop { name, key, family }
+  if typed(answers, :wait) is some(text) {
+    crop.wait =
+      wait_from(text) else fail Line.wait.mistake("Give a whole number of years, from 0 to 99.")
   }
+
+  if typed(answers, :need) is some(text) {
+    crop.need = some(
+      need_from(text) else fail Line.need.mistake(
+        "Give the acres as a number such as 1200 or 80.5, up to a million."
+      )
+    )
+  }
+
+  crop.margin = form.dollars_from(answers, Line.margin.position())
+  if typed(answers, :harvest) is some(text) {
+    crop.harvest = some(
+      harvest_from(text)
+        else fail Line.harvest.mistake("Give a week from 1 to 52, or two such as 30-32.")
+    )
+  }
+
+  if typed(answers, :max_run) is some(text) {
+    crop.max_run = some(
+      run_from(text) else fail Line.max_run.mistake(
+        "Give a whole number of years, from 1 to 99, or leave it blank."
+      )
+    )
+  }
+
+  crop
 }
-
-pub fn leaves_family_blank(answers: [Text]) -> Bool { answers[2].is_empty() }
 
 fn key_from(text: Str) -> CropKey? {
   [char] = text.char_list() else return none
   CropKey.of(unicode.upper_char(char))
 }
 
-fn wait_from(text: Str) -> WaitYears? {
-  if text.is_empty() { 0 } else { WaitYears.of(try text.to_int()) }
-}
+fn wait_from(text: Str) -> WaitYears? { WaitYears.of(try text.to_int()) }
 
 fn run_from(text: Str) -> RunYears? { RunYears.of(try text.to_int()) }
 
