@@ -15,8 +15,15 @@ pub type FieldId = distinct Int
 // One field in one season.
 pub data Cell { field: FieldId, year: Year }
 
-// Back a season, or on by one.
-pub type Way = Int where it == -1 or it == 1
+// The season before a cell's, or the one after. `step` is what that adds to the year.
+pub table Side | step: Int {
+  before       | -1
+  after        | 1
+}
+
+pub fn Side.opposite(self) -> Side {
+  if self is :before { :after } else { :before }
+}
 
 pub data Planting { crop: CropId, is_sown: Bool = false }
 

@@ -58,10 +58,10 @@ fn Farm.shared_land(self, a: FieldId, b: FieldId) -> Set<FieldId> {
 }
 
 // Returns the cells that have any of this one's land in the season before, or the one after.
-pub fn Farm.adjoining(self, cell: Cell, way: Way) -> List<Cell> {
-  claim every next: Cell { result.has(next) == @adjoins(cell, next, way) }
+pub fn Farm.adjoining(self, cell: Cell, side: Side) -> List<Cell> {
+  claim every next: Cell { result.has(next) == @adjoins(cell, next, side.step) }
 
-  year = Year.of(cell.year + way) else return []
+  year = Year.of(cell.year + side.step) else return []
   proof ancestors_end_first(@fields)
   if not @has_cell(cell) { return [] }
   if @has_cell(Cell { ..cell, year }) { return [Cell { ..cell, year }] }

@@ -1,7 +1,7 @@
 // Taking the crops that the program offers. Every offer goes through `take_offer`, so the search
 // that finds them doesn't have to be trusted.
 import ./crops { CropId }
-import ./farm { Cell, Farm, Planting, Way }
+import ./farm { Cell, Farm, Planting, Side }
 import ./rotation { clashes, fits }
 import ./runs { goes_on, is_too_long }
 
@@ -165,14 +165,14 @@ proof fn planting_lets_no_offer_in(before: Farm, after: Farm) {
   claim every offer: Offer {
     if can_take(after, offer) { can_take(before, offer) }
   } by {
-    prove every way: Way {
+    prove every side: Side {
       every years: Int {
-        if goes_on(before, offer.cell, offer.crop, way, years) {
-          goes_on(after, offer.cell, offer.crop, way, years)
+        if goes_on(before, offer.cell, offer.crop, side, years) {
+          goes_on(after, offer.cell, offer.crop, side, years)
         }
       }
     } by {
-      planting_shortens_no_run(before, after, offer.cell, offer.crop, way, years)
+      planting_shortens_no_run(before, after, offer.cell, offer.crop, side, years)
     }
   }
 }
@@ -182,19 +182,21 @@ proof fn planting_shortens_no_run(
   after: Farm,
   cell: Cell,
   crop: CropId,
-  way: Way,
+  side: Side,
   years: Int,
 ) {
   require after.differs_only_in_seasons(before), keeps_choices(before, after)
   decreases years
 
-  claim if goes_on(before, cell, crop, way, years) { goes_on(after, cell, crop, way, years) }
+  claim if goes_on(before, cell, crop, side, years) { goes_on(after, cell, crop, side, years) }
 
   if years > 0 {
     prove every next: Cell {
-      if goes_on(before, next, crop, way, years - 1) { goes_on(after, next, crop, way, years - 1) }
+      if goes_on(before, next, crop, side, years - 1) {
+        goes_on(after, next, crop, side, years - 1)
+      }
     } by {
-      planting_shortens_no_run(before, after, next, crop, way, years - 1)
+      planting_shortens_no_run(before, after, next, crop, side, years - 1)
     }
   }
 }

@@ -1,6 +1,6 @@
 // The search's picture of what comes before and after each cell on its land, for runs and amounts.
-// It keeps each run's length up to date, so that trying a crop looks only at the seasons beside it.
-import ./farm { Cell, Farm }
+// It keeps each run's length up to date, so that trying a crop looks only at the adjoining plots.
+import ./farm { Cell, Farm, Side }
 import ./margins
 import ./runs
 import ./units { Margin }
@@ -8,11 +8,10 @@ import ./units { Margin }
 // Another plot, and the hundredths of an acre that it shares with this one.
 type Link { plot: Size, area: Int }
 
-// Crops are numbered by their position in the rulebook. The season before is side 0, and the one
-// after is side 1.
+// Crops are numbered by their position in the rulebook. Both arrays are indexed by Side.
 type Plot {
   crop: Size? = none,
-  sides: [List<Link>; 2] = [[], []],
+  links: [List<Link>; 2] = [[], []],
   // On each side, the seasons in a row that have its crop. It's kept only for a crop with a limit.
   runs: [Int; 2] = [0, 0],
 }
@@ -38,15 +37,18 @@ pub fn Plots.new(farm: Farm, open: [Cell]) -> Plots {
     crop = farm.planting_at(cell)?.crop else return Plot {}
     Plot {
       crop: crops.position(crop),
-      runs: [runs.years_beside(farm, cell, crop, -1), runs.years_beside(farm, cell, crop, 1)],
+      runs: [
+        runs.years_in_a_row(farm, cell, crop, :before),
+        runs.years_in_a_row(farm, cell, crop, :after),
+      ],
     }
   })
 
   for later, cell in cells.keys() {
     for (before, area) in margins.areas_before(farm, cell) {
       earlier = cells.position(before) else continue
-      plots[later].sides[0].push(Link { plot: earlier, area })
-      plots[earlier].sides[1].push(Link { plot: later, area })
+      plots[later].links[Int(Side.before)].push(Link { plot: earlier, area })
+      plots[earlier].links[Int(Side.after)].push(Link { plot: later, area })
     }
   }
 
@@ -60,22 +62,22 @@ pub fn Plots.new(farm: Farm, open: [Cell]) -> Plots {
 // Returns the cents that the crop gains in this plot from the season before, and adds to the next.
 pub fn Plots.added(self, at: Size, crop: Size) -> Int {
   var cents = 0
-  for link in @plots[at].sides[0] {
+  for link in @plots[at].links[Int(Side.before)] {
     if @plots[link.plot].crop is some(earlier) { cents += link.area * @amounts[earlier][crop] }
   }
 
-  for link in @plots[at].sides[1] {
+  for link in @plots[at].links[Int(Side.after)] {
     if @plots[link.plot].crop is some(later) { cents += link.area * @amounts[crop][later] }
   }
 
   cents
 }
 
-fn Plots.years_beside(self, at: Size, crop: Size, side: Size) -> Int {
+fn Plots.years_in_a_row(self, at: Size, crop: Size, side: Side) -> Int {
   var years = 0
-  for link in @plots[at].sides[side] {
+  for link in @plots[at].links[Int(side)] {
     next = @plots[link.plot]
-    if next.crop == crop { years = max(years, 1 + next.runs[side]) }
+    if next.crop == crop { years = max(years, 1 + next.runs[Int(side)]) }
   }
 
   years
@@ -84,27 +86,28 @@ fn Plots.years_beside(self, at: Size, crop: Size, side: Size) -> Int {
 // Returns how many stretches of one year more than its limit the crop would complete in this plot.
 pub fn Plots.overruns(self, at: Size, crop: Size) -> Int {
   limit = @limits[crop] else return 0
-  (before, after) = (@years_beside(at, crop, 0), @years_beside(at, crop, 1))
+  (before, after) = (@years_in_a_row(at, crop, :before), @years_in_a_row(at, crop, :after))
   max(min(before, limit) + 1 + min(after, limit) - limit, 0)
 }
 
 pub fn Plots.set(edit self, at: Size, crop: Size?) {
   had = replace(edit @plots[at].crop, crop)
-  for side in 0..2 {
+  for side in Side.all {
     if had is some(was) and @limits[was] is not none { @pass_on(at, was, side) }
     if crop is some(now) and @limits[now] is not none {
-      @plots[at].runs[side] = @years_beside(at, now, side)
+      @plots[at].runs[Int(side)] = @years_in_a_row(at, now, side)
       @pass_on(at, now, side)
     }
   }
 }
 
 // Counts again for the plots with that crop that have this one on that side, and so on.
-fn Plots.pass_on(edit self, at: Size, crop: Size, side: Size) {
-  for index in 0..@plots[at].sides[1 - side].size {
-    next = @plots[at].sides[1 - side][index].plot
+fn Plots.pass_on(edit self, at: Size, crop: Size, side: Side) {
+  onward = Int(side.opposite())
+  for index in 0..@plots[at].links[onward].size {
+    next = @plots[at].links[onward][index].plot
     if @plots[next].crop != crop { continue }
-    years = @years_beside(next, crop, side)
-    if replace(edit @plots[next].runs[side], years) != years { @pass_on(next, crop, side) }
+    years = @years_in_a_row(next, crop, side)
+    if replace(edit @plots[next].runs[Int(side)], years) != years { @pass_on(next, crop, side) }
   }
 }

@@ -6,9 +6,10 @@
 // good plan to another. Whatever still clashes at the end is taken out, and other offers are then
 // changed to make room in the gaps that this leaves. A plan replaces the best so far only if it's
 // better by those aims, in that order, so margin is never bought with a need or an empty cell.
+import arrays
 import random { Rng }
 import ./crops { CropId, Rulebook }
-import ./farm { Cell, Farm, plan_years }
+import ./farm { Cell, Farm, Side, plan_years }
 import ./offers { Offer }
 import ./plots { Plots }
 import ./rotation { Influence }
@@ -80,7 +81,7 @@ type Slot {
   candidates: List<Size>,   // The crops that nothing already planted rules out.
   linked: List<Size> = [],  // The other slots whose crops can clash with this one's.
   crop: Size? = none,
-  beside: [Size?; 2] = [none, none],  // The same field's slots in the year before and after.
+  adjoining: [Size?; 2] = [none, none],  // The same field's slot on each Side.
 }
 
 // How a plan does by each aim, where lower is better. They're whole numbers, so ties are exact.
@@ -162,10 +163,9 @@ fn open_slots(farm: Farm) -> List<Slot> {
       cell = slots[at].cell
       slots[at].linked =
         near.filter(other => rotation.relation(farm, cell, slots[other].cell) is not none)
-      slots[at].beside = [
-        ours.first_where(other => slots[other].cell.year == cell.year - 1),
-        ours.first_where(other => slots[other].cell.year == cell.year + 1),
-      ]
+      slots[at].adjoining = arrays.map(Side.all, side => {
+        ours.first_where(other => slots[other].cell.year == cell.year + side.step)
+      })
     }
   }
 
@@ -327,8 +327,8 @@ fn Search.step(edit self, edit rng: Rng, temperature: F64, prices: Prices) {
     // slow, so it's tried only half the time.
     if @slots[at].year == @slots[partner].year and rng.below(2) == 0 {
       var pair: (Size, Size) = (at, partner)
-      side = rng.below(2)
-      while @exchange_beside(pair, side) is some(next) {
+      side = Side.all[rng.below(2)]
+      while @exchange_adjoining(pair, side) is some(next) {
         if prices.of_change(before, @cost) <= allowance { return }
         pair = next
       }
@@ -345,8 +345,8 @@ fn Search.try_crop(edit self, at: Size, crop: Size) {
 }
 
 // Exchanges the crops of the slots on that side of these two, if they can be, and returns them.
-fn Search.exchange_beside(edit self, pair: (Size, Size), side: Size) -> (Size, Size)? {
-  (a, b) = (try @slots[pair.0].beside[side], try @slots[pair.1].beside[side])
+fn Search.exchange_adjoining(edit self, pair: (Size, Size), side: Side) -> (Size, Size)? {
+  (a, b) = (try @slots[pair.0].adjoining[Int(side)], try @slots[pair.1].adjoining[Int(side)])
   (ours, theirs) = (try @slots[a].crop, try @slots[b].crop)
   if not @slots[a].candidates.has(theirs) or not @slots[b].candidates.has(ours) { return none }
   @try_crop(a, theirs)

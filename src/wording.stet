@@ -31,8 +31,8 @@ pub fn short_name(rules: Rulebook, id: CropId, width: Int) -> Text {
 pub fn place(farm: Farm, cell: Cell) -> Text {
   field = farm.fields[cell.field]
   neighbors = farm.neighbors_of(cell)
-  beside = if neighbors.is_empty() { "" } else { " · next to {field_names(farm, neighbors)}" }
-  "{field.name} in {cell.year} · {acres_text(field.acres)} acres{beside}"
+  next_to = if neighbors.is_empty() { "" } else { " · next to {field_names(farm, neighbors)}" }
+  "{field.name} in {cell.year} · {acres_text(field.acres)} acres{next_to}"
 }
 
 // Says where a field came from and what became of it, with a sentence for each.

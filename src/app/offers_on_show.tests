@@ -167,7 +167,7 @@ test "once no offer is left, it's as if they were hidden" {
 
 // An offer that a change rules out
 
-test "an offer that may not be beside the new crop, or follow it, is withdrawn for good" {
+test "an offer that may not be next to the new crop, or follow it, is withdrawn for good" {
   var farm = two_field_farm()
   farm.add_border(east, west)
   farm.set_may_be_neighbors(wheat, fallow, false)
