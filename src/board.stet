@@ -112,7 +112,7 @@ fn cell_runs(app: App, cell: Cell, width: Int) -> List<Run> {
     (mark, style) = if cell.year < farm.plan_start {
       (" ", Style { ..usual, dim: true })
     } else if not rotation.objections(farm, cell, planting.crop).is_empty() {
-      (styles.clash_mark, styles.alarm)
+      (styles.broken_rule_mark, styles.alarm)
     } else {
       (if planting.is_sown { styles.sown_mark } else { " " }, Style { ..usual, bold: true })
     }

@@ -192,7 +192,7 @@ pub spec fn breaks_a_rule(farm: Farm, cell: Cell) -> Bool {
 }
 
 // Returns the plan's cells whose crops break a rule, in the table's order. The title counts them.
-pub fn clashing_cells(farm: Farm) -> List<Cell> {
+pub fn rule_breaking_cells(farm: Farm) -> List<Cell> {
   claim every cell: Cell { result.has(cell) == breaks_a_rule(farm, cell) }
   claim result.all_distinct(cell => cell)
 
@@ -203,13 +203,13 @@ pub fn clashing_cells(farm: Farm) -> List<Cell> {
       cells.has(cell) == (fields[..at].has(cell.field) and breaks_a_rule(farm, cell))
     }
 
-    cells += clashing_cells_of(farm, field)
+    cells += rule_breaking_cells_of(farm, field)
   }
 
   cells
 }
 
-fn clashing_cells_of(farm: Farm, field: FieldId) -> List<Cell> {
+fn rule_breaking_cells_of(farm: Farm, field: FieldId) -> List<Cell> {
   require farm.fields.has(field)
 
   claim every cell: Cell {
@@ -237,14 +237,14 @@ fn clashing_cells_of(farm: Farm, field: FieldId) -> List<Cell> {
   cells.sorted_by(cell => cell.year)
 }
 
-// Returns the clashing cell after `from`, or else the first. So asking again reaches each in turn.
-pub fn next_clash(farm: Farm, from: Cell) -> Cell? {
+// Returns the one after `from`, or else the first. So asking again reaches each in turn.
+pub fn next_rule_breaking_cell(farm: Farm, from: Cell) -> Cell? {
   claim if result is some(next) { breaks_a_rule(farm, next) }
   claim every cell: Cell {
     if breaks_a_rule(farm, cell) { result is some(next) and (cell == from or next != from) }
   }
 
-  cells = clashing_cells(farm)
+  cells = rule_breaking_cells(farm)
   position = cells.find(from) else return cells.first()
   cells.get(position + 1) else cells.first()
 }

@@ -3,9 +3,9 @@
 // best margin.
 //
 // Rules may be broken along the way, at a rising price, since that lets the search get from one
-// good plan to another. Whatever still clashes at the end is taken out, and other offers are then
-// changed to make room in the gaps that this leaves. A plan replaces the best so far only if it's
-// better by those aims, in that order, so margin is never bought with a need or an empty cell.
+// good plan to another. Whatever still breaks one at the end is taken out, and other offers are
+// then changed to make room in the gaps that this leaves. A plan replaces the best so far only if
+// it's better by those aims, in that order, so margin is never bought with a need or an empty cell.
 import arrays
 import random { Rng }
 import ./crops { CropId, Rulebook }
@@ -25,7 +25,7 @@ const far_miss_cost = 0.2
 type Phase {
   temperatures: (F64, F64),
   miss_prices: (F64, F64),
-  clash_prices: (F64, F64),
+  objection_prices: (F64, F64),
   // How many of the best and of the worst earnings the unit leaves out, so that one very large
   // margin or amount doesn't hide the differences between the rest.
   outlier_percent: Int = 0,
@@ -41,7 +41,7 @@ const steps_for_each_cell = 5000
 const first_phase = Phase {
   temperatures: (10.0, 0.4),
   miss_prices: (25.0, 25.0),
-  clash_prices: (10.0, 400.0),
+  objection_prices: (10.0, 400.0),
   max_attempts: 8,
   max_steps: 1_600_000,
 }
@@ -53,7 +53,7 @@ const margin_phases = [
   Phase {
     temperatures: (3.0, 0.25),
     miss_prices: (25.0, 60.0),
-    clash_prices: (7.5, 250.0),
+    objection_prices: (7.5, 250.0),
     outlier_percent: 20,
     max_attempts: 16,
     max_steps: 1_200_000,
@@ -61,7 +61,7 @@ const margin_phases = [
   Phase {
     temperatures: (0.5, 0.01),
     miss_prices: (1e12, 1e12),
-    clash_prices: (1e24, 1e24),
+    objection_prices: (1e24, 1e24),
     outlier_percent: 20,
     max_attempts: 1,
     max_steps: 200_000,
@@ -86,9 +86,9 @@ type Slot {
 
 // How a plan does by each aim, where lower is better. They're whole numbers, so ties are exact.
 type Cost {
-  clashes: Int = 0,
-  misses: Int = 0,  // How far the acreage is beyond the needs' tolerance.
-  loss: Int = 0,    // The cents of margin that are given up.
+  objections: Int = 0,  // The clashes, and the stretches of a run that are too long.
+  misses: Int = 0,      // How far the acreage is beyond the needs' tolerance.
+  loss: Int = 0,        // The cents of margin that are given up.
 }
 
 type Search {
@@ -108,7 +108,7 @@ type Search {
 }
 
 // What the annealing charges for each unit of a cost, at one stage.
-type Prices { clash: F64, miss: F64, loss: F64 }
+type Prices { objection: F64, miss: F64, loss: F64 }
 
 // The slots that a repair has given a crop, how many it may, and how many more crops it may try.
 type Repair { placed: List<Size> = [], max_size: Size = 0, tries_left: Size }
@@ -229,7 +229,7 @@ fn Search.clashes_with(self, slot: Slot, crop: Size, link: Size) -> Bool {
   other.crop is some(theirs) and @clashes[slot.year - other.year + plan_years - 1][crop][theirs]
 }
 
-fn Search.clash_count(self, at: Size, crop: Size) -> Int {
+fn Search.objection_count(self, at: Size, crop: Size) -> Int {
   slot = @slots[at]
   slot.linked.count(link => @clashes_with(slot, crop, link)) + @plots.overruns(at, crop)
 }
@@ -245,7 +245,7 @@ fn Search.set(edit self, at: Size, crop: Size?) {
 fn Search.charge(edit self, at: Size, sign: Int) {
   crop = @slots[at].crop else return
   (acres, grown) = (@slots[at].acres, @acres[@slots[at].year][crop])
-  @cost.clashes += sign * @clash_count(at, crop)
+  @cost.objections += sign * @objection_count(at, crop)
   @cost.misses += sign * (@miss(crop, grown) - @miss(crop, grown - acres))
   @cost.loss -= sign * (acres * @margins[crop] + @plots.added(at, crop))
 }
@@ -262,7 +262,7 @@ fn Search.put(edit self, at: Size, crop: Size?) {
 fn Search.attempt(take self, phase: Phase, seed: Size, steps: Size) -> Search {
   @settle()
   @anneal(phase, seed, steps)
-  @remove_clashes()
+  @remove_rule_breakers()
   @settle()
   @fill_gaps()
   @settle()
@@ -283,7 +283,7 @@ fn Search.anneal(edit self, phase: Phase, seed: Size, steps: Size) {
     progress = F64(stage) / F64(stages - 1)
     temperature = hot * (cold / hot).pow(progress)
     prices = Prices {
-      clash: price_at(phase.clash_prices, progress),
+      objection: price_at(phase.objection_prices, progress),
       miss: price_at(phase.miss_prices, progress) / @field_acres,
       loss: 1.0 / (F64(spread) * @field_acres),
     }
@@ -298,7 +298,7 @@ fn price_at(range: (F64, F64), progress: F64) -> F64 {
 }
 
 fn Prices.of_change(self, before: Cost, after: Cost) -> F64 {
-  @clash * F64(after.clashes - before.clashes)
+  @objection * F64(after.objections - before.objections)
     + @miss * F64(after.misses - before.misses)
     + @loss * F64(after.loss - before.loss)
 }
@@ -371,9 +371,9 @@ fn Search.partner(self, edit rng: Rng, at: Size, has: Size, takes: Size) -> Size
 }
 
 // Later years give way to earlier ones, since the slots are in order of year.
-fn Search.remove_clashes(edit self) {
+fn Search.remove_rule_breakers(edit self) {
   for at in reverse 0..@slots.size {
-    if @slots[at].crop is some(crop) and @clash_count(at, crop) > 0 { @set(at, none) }
+    if @slots[at].crop is some(crop) and @objection_count(at, crop) > 0 { @set(at, none) }
   }
 }
 
@@ -440,10 +440,10 @@ fn Search.settle(edit self) {
   }
 }
 
-// Gives the slot the cheapest crop that clashes with nothing, and returns whether that's a change.
+// Gives the slot the cheapest crop that breaks no rule, and returns whether that's a change.
 fn Search.improve(edit self, at: Size) -> Bool {
   had = @slots[at].crop
-  for crop in @slots[at].candidates.filter(each => @clash_count(at, each) == 0) {
+  for crop in @slots[at].candidates.filter(each => @objection_count(at, each) == 0) {
     (before, cost) = (@slots[at].crop, @cost)
     @set(at, crop)
     if before is not none and (@cost.misses, @cost.loss) >= (cost.misses, cost.loss) {

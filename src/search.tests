@@ -31,7 +31,7 @@ fn misses(farm: Farm) -> List<(Text, Int, Acres)> {
 test "the sample farm gets a full plan that's close to its needs, with a good margin" {
   farm = with_offers_taken(sample_farm(2027), steps_for_each_cell)
   for year in 2027..=2032 { expect totals.acreage(farm, year).empty == 0 }
-  expect misses(farm) == [] and rotation.clashing_cells(farm).is_empty()
+  expect misses(farm) == [] and rotation.rule_breaking_cells(farm).is_empty()
 
   // The best that's known is $1,139,300.
   expect plan_margin(farm) >= 1_125_000

@@ -13,7 +13,7 @@ pub const alarm = Style { color: :red, bold: true }
 pub const shade_mark = "░"
 pub const sown_mark = "•"
 pub const offer_mark = "?"
-pub const clash_mark = "!"
+pub const broken_rule_mark = "!"
 
 const family_colors: List<Color> = [:yellow, :cyan, :green, :magenta, :blue]
 

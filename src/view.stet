@@ -83,7 +83,7 @@ fn title(farm: Farm) {
       style: styles.heading,
     )
     ui.spacer()
-    count = rotation.clashing_cells(farm).size
+    count = rotation.rule_breaking_cells(farm).size
     if count > 0 {
       ui.label(
         "{count.with_noun("crop breaks", "crops break")} a rule (press !)",
@@ -154,7 +154,7 @@ fn cell_keys(edit app: App, cell: Cell) {
   if ui.is_pressed(:delete) or ui.is_pressed(:backspace) { app.plant(cell, none) }
   if ui.is_pressed(:char('s')) { app.toggle_sown(cell) }
   if ui.is_pressed(:char('a')) { app.take_offer(cell) }
-  if ui.is_pressed(:char('!')) { app.go_to_next_clash(cell) }
+  if ui.is_pressed(:char('!')) { app.go_to_next_rule_breaking_cell(cell) }
   picker.crop_shortcuts(edit app, cell)
 
   if ui.is_pressed(:char('i')) { app.dialog = :edit_field(cell.field) }

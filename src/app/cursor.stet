@@ -13,7 +13,8 @@ pub fn App.move_cursor(edit self, rows: Int, years: Int) {
 
 pub fn App.go_to(edit self, cell: Cell) { (@field, @year) = (cell.field, cell.year) }
 
-pub fn App.go_to_next_clash(edit self, from: Cell) {
-  next = rotation.next_clash(@farm, from) else return @tell("The plan breaks none of your rules.")
+pub fn App.go_to_next_rule_breaking_cell(edit self, from: Cell) {
+  next = rotation.next_rule_breaking_cell(@farm, from)
+    else return @tell("The plan breaks none of your rules.")
   @go_to(next)
 }

@@ -29,7 +29,7 @@ test "one offer is taken, and then the rest, around what's sown and chosen" {
 
   expect desk.press("e").contains("Took 15 offers.")
   farm = desk.app.farm
-  expect offers.open_cells(farm).is_empty() and rotation.clashing_cells(farm).is_empty()
+  expect offers.open_cells(farm).is_empty() and rotation.rule_breaking_cells(farm).is_empty()
   expect farm.planting_at(at(north, 2027))?.crop == barley and farm.is_sown(at(north, 2027))
   expect farm.planting_at(at(south, 2027))?.crop == mustard
   expect desk.press("o").contains("The plan has no empty cells.")
@@ -207,7 +207,7 @@ test "offers that would make too long a run with the new crop lose their later y
   screen = desk.press("{right}{right}W")
   expect row(screen, "West") == "West 60 · ?Wheat ?Wheat Wheat WPF ?Wheat ?Wheat"
   expect desk.press("e").contains("Took 4 offers.")
-  expect rotation.clashing_cells(desk.app.farm).is_empty()
+  expect rotation.rule_breaking_cells(desk.app.farm).is_empty()
 }
 
 test "a change that rules out the last offer leaves them hidden" {
