@@ -9,8 +9,8 @@ import ./margins
 import ./rotation { Influence }
 import ./runs
 import ./styles
-import ./totals { Acreage, Dollars }
-import ./units { Acres, Year, acres_text }
+import ./totals { Acreage }
+import ./units { Acres, Dollars, Year, acres_text, dollars_text }
 import ./wording
 
 // The years' heading, the rule above the totals, and the three totals that are always shown.
@@ -236,7 +236,7 @@ fn margin_run(farm: Farm, year: Year, width: Int) -> Run {
   margin = margins.year_earnings(farm, year).margin()
   Run {
     text: round_to_fit(margin.units, width, (figure, letter) => {
-      "{totals.dollars_text(Dollars(figure))}{letter}"
+      "{dollars_text(Dollars(figure))}{letter}"
     }),
   }
 }

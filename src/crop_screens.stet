@@ -6,8 +6,7 @@ import ./crops { Crop, CropId }
 import ./form
 import ./parts
 import ./styles
-import ./totals { Dollars }
-import ./units { acres_text }
+import ./units { Dollars, acres_text, dollars_text }
 import ./wording
 
 const crop_columns = [
@@ -29,7 +28,7 @@ fn cell_text(crop: Crop, column: Size) -> Text {
     3 => crop.wait.with_noun("year", "years")
     4 => run_limit(crop)
     5 => if crop.need is some(acres) { acres_text(acres) } else { "any" }
-    6 => totals.dollars_text(Dollars(crop.margin))
+    6 => dollars_text(Dollars(crop.margin))
     else => if crop.harvest is some(weeks) { wording.harvest(weeks) } else { "none" }
   }
 }

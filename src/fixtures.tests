@@ -2,8 +2,7 @@
 import ./crops { Crop, CropId, Harvest, RunYears, WaitYears }
 import ./farm { Cell, Farm, FieldId }
 import ./margins
-import ./totals
-import ./units { FieldAcres, Year }
+import ./units { Dollars, FieldAcres, Year }
 
 pub const wheat = CropId(1)
 pub const peas = CropId(2)
@@ -31,13 +30,11 @@ pub fn add_trials(edit farm: Farm, count: Size) {
 }
 
 // In the plan's first year.
-pub fn wheat_margin(farm: Farm, field: FieldId) -> totals.Dollars {
+pub fn wheat_margin(farm: Farm, field: FieldId) -> Dollars {
   margins.earnings(farm, at(field, 2027), wheat).margin()
 }
 
-pub fn year_margin(farm: Farm, year: Year) -> totals.Dollars {
-  margins.year_earnings(farm, year).margin()
-}
+pub fn year_margin(farm: Farm, year: Year) -> Dollars { margins.year_earnings(farm, year).margin() }
 
 // The small farm
 

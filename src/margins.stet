@@ -2,8 +2,7 @@
 import big { Integer, Nat }
 import ./crops { CropId }
 import ./farm { Cell, Farm, FieldId }
-import ./totals { Dollars }
-import ./units { Year }
+import ./units { Dollars, Year }
 
 // `added` is the part that comes from the crops before.
 pub data Earnings { own: Dollars = 0, added: Dollars = 0 }

@@ -5,6 +5,7 @@ import ./fixtures {
   at, east, fallow, farm_with_amounts, peas, west, wheat, wheat_margin, year_margin,
 }
 import ./sheets
+import ./totals
 import ./units { Acres, FieldAcres }
 import ./wording
 

@@ -8,8 +8,7 @@ import ./margins
 import ./parts
 import ./rotation
 import ./styles
-import ./totals
-import ./units { acres_text }
+import ./units { acres_text, gain_text }
 import ./wording
 
 // A crop's own key chooses it.
@@ -41,7 +40,7 @@ fn outlook(app: App, cell: Cell, crop: CropId) -> Text {
 fn next_season(farm: Farm, cell: Cell, crop: CropId) -> Text? {
   added = margins.added_to_next_season(farm, cell, crop)
   if added == 0 { return none }
-  "It would add {totals.gain_text(added)} to {cell.year + 1}, compared with an empty cell."
+  "It would add {gain_text(added)} to {cell.year + 1}, compared with an empty cell."
 }
 
 pub fn pick_crop(edit app: App, cell: Cell) {

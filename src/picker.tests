@@ -5,6 +5,7 @@ import ./fixtures {
   at, east, farm_with_amounts, north, small_farm, south, two_field_farm, west, wheat,
 }
 import ./sample
+import ./totals
 
 test "the list gives each crop's outlook, or why it's ruled out" {
   var desk = Desk(small_farm())

@@ -4,7 +4,7 @@ import ./fixtures { at, barley, east, farm_with_amounts, limit, peas, small_farm
 import ./margins
 import ./runs
 import ./sample { sample_farm }
-import ./units { Acres, FieldAcres, NeededAcres }
+import ./units { Acres, Dollars, FieldAcres, NeededAcres }
 
 fn with_offers_taken(take farm: Farm, effort: Size) -> Farm {
   offers.take_offers(edit farm, find_offers(farm, effort))
@@ -84,7 +84,7 @@ test "every offer can be taken, and a cell is left empty only if nothing fits" (
 }
 
 // Through the season after the plan, which the last offers can add to.
-fn plan_margin(farm: Farm) -> totals.Dollars {
+fn plan_margin(farm: Farm) -> Dollars {
   List.filled_by(7, year => margins.year_earnings(farm, farm.plan_start + year).margin()).sum()
 }
 
@@ -132,7 +132,7 @@ test "within a tenth of a need margin decides, and beyond it no margin is enough
 }
 
 // Returns the best margin of any full plan that keeps the rules and meets the needs.
-fn best_margin(farm: Farm, open: [Cell]) -> totals.Dollars? {
+fn best_margin(farm: Farm, open: [Cell]) -> Dollars? {
   cell = open.first() else return if misses(farm).is_empty() { plan_margin(farm) } else { none }
   ruled_out = rotation.ruled_out(farm, cell)
   farm.rules.crops.keys()

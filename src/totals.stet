@@ -3,8 +3,6 @@ import ./crops { CropId, Harvest }
 import ./farm { Farm, Field }
 import ./units { Acres, Week, Year, weeks_in_year }
 
-pub type Dollars = Decimal(2)
-
 // A crop that isn't grown has no entry in `by_crop`.
 pub data Acreage { by_crop: Map<CropId, Acres> = Map(), empty: Acres = 0 }
 
@@ -224,21 +222,4 @@ pub fn Acreage.busiest_weeks(self, farm: Farm) -> List<HarvestWeek> {
   claim every each in result { each.acres <= result[0].acres }
 
   @harvest_weeks(farm).sorted_by(each => -each.acres.units)
-}
-
-// Rounds to whole dollars.
-pub fn dollars_text(amount: Dollars) -> Text {
-  whole = amount.to_int(:half_even)
-  "{if whole < 0 { "-" } else { "" }}${whole.abs().with_commas()}"
-}
-
-// A gain or a loss, with its sign. It's in whole dollars, or in cents if that would read as none.
-pub fn gain_text(amount: Dollars) -> Text {
-  size: Text = if amount.to_int(:half_even) == 0 {
-    "${amount.abs()}"
-  } else {
-    dollars_text(amount.abs())
-  }
-
-  "{if amount < 0 { "-" } else { "+" }}{size}"
 }

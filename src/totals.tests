@@ -38,12 +38,6 @@ test "spreading a harvest over its weeks loses nothing" {
 expect standing(90, 100) == :close and standing(110, 100) == :close and standing(0, 0) == :close
 expect standing(89.99, 100) == :short and standing(110.01, 100) == :over
 
-expect dollars_text(26_000.49) == "$26,000" and dollars_text(-400) == "-$400"
-
-expect gain_text(4500.50) == "+$4,500"
-  and gain_text(-0.51) == "-$1"
-  and gain_text(-0.50) == "-$0.50"
-
 // A correction may change the size in only some years, as NOTES.md says.
 test "the farm is one size in every year, however it's reshaped and taken back" (changes: Changes) {
   farm = farm_after(changes.filter(change => change is not :correct(_, _)))

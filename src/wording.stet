@@ -5,8 +5,8 @@ import ./farm { Cell, Farm, FieldId }
 import ./margins
 import ./rotation { Clash, Objection }
 import ./runs { Span }
-import ./totals { Dollars, dollars_text }
-import ./units { Year, acres_text }
+import ./totals
+import ./units { Year, acres_text, dollars_text, gain_text }
 
 pub fn field_names(farm: Farm, ids: [FieldId]) -> Text {
   listed(ids.map(id => farm.fields[id].name[..]))
@@ -87,7 +87,7 @@ fn from_crops_before(farm: Farm, cell: Cell, crop: CropId) -> Text {
   added = margins.earnings(farm, cell, crop).added
   if added == 0 { return "" }
   names = margins.crops_that_add(farm, cell, crop).map(id => farm.rules.crops[id].name[..])
-  " ({totals.gain_text(added)} after {listed(names)})"
+  " ({gain_text(added)} after {listed(names)})"
 }
 
 // Gives the rule that the crop breaks in this cell, and the other crop or the run that breaks it.

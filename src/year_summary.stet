@@ -4,8 +4,8 @@ import unicode
 import zone
 import ./farm { Farm }
 import ./margins
-import ./totals { Acreage, dollars_text }
-import ./units { Acres, Week, Year, acres_text }
+import ./totals { Acreage }
+import ./units { Acres, Week, Year, acres_text, dollars_text, gain_text }
 import ./wording
 
 const name_width = 16
@@ -36,7 +36,7 @@ fn acreage_lines(farm: Farm, total: Acreage, year: Year) -> List<Text> {
   earned = margins.year_earnings(farm, year)
   rows.push(row("Whole farm", acres_text(total.whole()), dollars_text(earned.margin()), ""))
   if earned.added != 0 {
-    rows.push("{totals.gain_text(earned.added)} of that margin comes from the crops before.")
+    rows.push("{gain_text(earned.added)} of that margin comes from the crops before.")
   }
 
   rows
