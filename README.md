@@ -1,53 +1,90 @@
 # Fields Through the Years
 
-A six-year crop rotation table for the terminal. You enter your crops, fields and rules. It shades what each choice rules out, totals each year's acreage, margin and harvest weeks, offers crops for the empty cells, and prints a history and plan for each field.
+This program helps a farming family plan six years of crops, on a table of fields and seasons in the terminal. You enter your crops, your fields and your own rotation rules. It shades what each choice rules out, totals each year's acreage, margin and harvest weeks, offers crops for the empty cells, and prints a history and plan for each field.
+
+## Try it on the sample
+Build the program, and start it on a made-up farm. Use a terminal of 80 by 24 or larger. The plan begins in the current year, which is 2027 here.
+
+    stet build
+    tmp/main trial.json --sample
+
+The table has a row for each field, and each year's totals are below those. It begins like this:
 
     Field      acres  2026     2027     2028     2029     2030     2031     2032
     Home         160  Wheat   •Canola   WB░░░░F  WB░░PLF  WB░░PLF  WBCMPLF  WBCMPLF
     Windmill     140  Peas    •Wheat    WBCM░░F  WBCM░░F  WBCMPLF  WBCMPLF  WBCMPLF
 
-An empty cell has a letter for each crop, or `░` where that crop is ruled out. `•` is sown, `?` is an offer and `!` breaks a rule.
+An empty cell has a letter for each crop, or `░` where that crop is ruled out. A crop that's sown is marked `•`, and one that breaks a rule is marked `!`. In the totals, `▼` and `▲` mark a crop that's more than a tenth below or above what the farm needs.
 
-A field's name that doesn't fit is cut, with `…` for what's left out. If its start could be another field's, the part that tells them apart is kept, as in `Section…NE` or `And…north…`. Where there's no room for that, it ends in `#` and its row's number, as in `Anderso…#3`, or a higher number if another field's name ends that way. The line below the table names the cursor's field.
+Press `o`, and the program offers a crop for each empty cell. An offer is marked `?`.
 
-A total that doesn't fit is rounded to whole thousands (`k`), or if need be to millions (`M`), billions (`B`), trillions (`T`) or quadrillions (`Q`), with ties to even. `y` shows the full figures.
+    Home         160  Wheat   •Canola  ?Wheat   ?Peas    ?Wheat   ?Canola  ?Wheat
+    Windmill     140  Peas    •Wheat   ?Canola  ?Wheat   ?Wheat   ?Peas    ?Wheat
 
-## What one crop does to the next
-The third grid of the rules (`r`, then Tab twice) has the dollars an acre that a crop gains or loses after another, or after itself. Every margin counts the amount for the crop on that land in the season just before, as in `margin $24,500 (+$4,500 after Peas)`. The list for choosing a crop says what the selected one would add to the next season.
+Press `e` to take every offer, and it says "Took 45 offers." Press `p` to see Home's sheet, `w` to write every field's sheet to field-sheets.txt, and `q` to quit. That file is ready to print, and it begins like this:
 
-In its first season, a part counts the old field's last crop, and a joined field counts each old field's on the acres that its row shows now, however many were joined in that season. **The program has no map, so it can't always trace the acres,** as while a correction leaves them not adding up, or after a join and a split in one season. It then shares them in proportion to the old fields' acres, which may not be how they lie. If you join a field again in the season that it was joined, while its acres don't add up, the margin stays as it was until your next correction to those fields. Each field's margin is rounded to the cent, with ties to even, so a split or a join can change that year's margin by a cent.
+    Home, 160 acres
+    ===============
+    Next to Windmill and Creek.
 
-A crop's form (`c`) has "Most years in a row". A crop that would make a longer run on any of a field's land is ruled out, like one that breaks any other rule.
+    History
+      2024  Wheat
+      2025  Peas
+      2026  Wheat
 
-## Going through the offers
-`o` offers a crop for the plan's empty cells. The other offers stay on show while you plant a crop, empty a cell or mark a crop as sown or not, in the plan or in history. What you plant takes the place of that cell's offer. **An offer that would now break a rule is withdrawn,** and a message says how many were. There's no new search, so a cell that you empty gets no offer. To get fresh ones, press `o` twice.
+    Plan
+      2027  Canola, sown · margin $38,400 · harvest in weeks 32–34
+      2028  Wheat, planned · margin $37,600 (+$4,000 after Canola) · harvest in weeks 29–32
+      2029  Peas, planned · margin $19,200 · harvest in weeks 30–31
 
-Delete or Backspace on a cell that has only an offer turns it down. That changes nothing in the farm, so there's nothing to save or undo.
+The plan is now saved in trial.json, so leave out `--sample` next time. This prints the same sheets without opening the table:
 
-The totals and the year's page count what you've entered and the offers that are still on show, and `a` and `e` take those. In the list for choosing a crop, each crop's acres are what its total for that year will be once you've chosen it, with the offers that would stay. The list's margins, and what it rules out, go by what you've entered. Undo, redo and every other change to the farm withdraw all the offers. Offers aren't saved.
+    tmp/main trial.json --print
 
-## Running it
-Build it with `stet build`, which writes tmp/main. It's laid out for a terminal of 80 by 24 or larger.
-
-    tmp/main trial.json --sample    # try it on a made-up farm
-    tmp/main trial.json --print     # print every field's history and plan
-    tmp/main farm.json              # start your own farm, or carry on with it
-
-Each change is saved as you make it. `?` lists all the keys, and these are the main ones:
+## Plan your own farm
+Run `tmp/main farm.json` to start your own farm, or to carry on with it. Enter your crops first, then the rules, and then each field with its neighbors and its history. Each change is saved as you make it. These are the main keys, and `?` lists more.
 
 | Key | What it does |
 |-|-|
-| `c`, `r`, `f`, `n` | Enter the crops, the rules, a field and its neighbors |
-| Arrows | Move. Go left of the plan to enter history |
-| Enter, or a crop's letter | Choose a crop. The list says why one is ruled out |
-| `s`, Delete, `u` | Mark a crop as sown, empty a cell or turn its offer down, undo |
-| `o`, `a`, `e` | Show offers, take this one, take every one |
-| `/`, `+` | Split or join the field from this year on |
-| `y` | The year's totals, with a chart of its harvest weeks |
-| `p` | The field's history and plan. `w` there writes every field's to field-sheets.txt |
-| `q` | Quit |
+| `c`, `r`, `f`, `n` | These enter the crops, the rules, a field and its neighbors. |
+| Arrows | They move the cursor. Go left of the plan to enter history. |
+| Page Up, Page Down | They move the cursor ten rows. |
+| Home, End | They move the cursor to the plan's first year and its last. |
+| Enter, or a crop's letter | This chooses a crop. Enter opens a list, which says why a crop is ruled out. |
+| `s`, Delete, `u` | These mark a crop as sown, empty a cell or turn its offer down, and undo. |
+| `o`, `a`, `e` | These show the offers, take this one and take every one. |
+| `/`, `+` | These split or join the field from this year on. |
+| `y` | This shows the year's page, with its totals and a chart of its harvest weeks. |
+| `p` | This shows the field's sheet. `w` there writes every field's to field-sheets.txt. |
+| `q` | This quits. |
 
-The program has no map. So a neighbor that you tick for a joined field goes to all the old fields that it was made from, and **that can rule out too much** in the years before the join. A message names them. Go to one of those years, and untick it for any old field that doesn't touch it.
+**`w` replaces any field-sheets.txt in the working folder without asking,** unless that's the farm's own file.
+
+## Crops and their rules
+A crop's form (`c`) has its family, its waiting period, the acres that the farm needs, its margin and its harvest weeks. Harvest weeks such as 32-30 run over the new year, so check their order. The form also has "Most years in a row". A crop that would make a longer run on any of a field's land is ruled out, like one that breaks any other rule.
+
+The rules (`r`) are three grids, and Tab goes to the next. The first says what may follow what, and the second says which crops may be neighbors. The third has the dollars an acre that a crop gains or loses after another, or after itself. Every margin counts that amount for the crop on that land in the season just before, as in `margin $24,500 (+$4,500 after Peas)`. The list for choosing a crop says what the selected one would add to the next season.
+
+## Going through the offers
+The offers fill as many of the plan's empty cells as they can, then come as close as they can to your needs, and only then look for margin. So **they give up any margin to come closer to a need that's missed.**
+
+The other offers stay on show while you plant a crop, empty a cell or mark a crop as sown or not, in the plan or in history. What you plant takes the place of that cell's offer. **An offer that would now break a rule is withdrawn,** and a message says how many were. There's no new search, so a cell that you empty gets no offer. To get fresh ones, press `o` twice. Undo, redo and every other change to the farm withdraw all the offers. Offers aren't saved.
+
+Delete or Backspace on a cell that has only an offer turns it down. That changes nothing in the farm, so there's nothing to save, and undo and redo are as they were.
+
+The totals and the year's page count what you've entered and the offers that are still on show, and `a` and `e` take those. In the list for choosing a crop, each crop's acres are what its total for that year will be once you've chosen it, with the offers that would stay. Everything else goes by what you've entered, including the list's margins and what it rules out.
+
+## Splitting and joining fields
+A field that's split or joined keeps the restrictions of all the land in it. The program has no map, so a neighbor that you tick for a joined field goes to all the old fields that it was made from, and **that can rule out too much** in the years before the join. A message names them. Go to one of those years, and untick it for any old field that doesn't touch it.
+
+In its first season, a part's margin counts the old field's last crop. A joined field's counts each old field's last crop, on the acres that its row shows now, however many were joined in that season. **The program can't always trace the acres,** as while a correction leaves them not adding up, or after a join and a split in one season. It then shares them in proportion to the old fields' acres, which may not be how they lie. If you join a field again in the season that it was joined, while its acres don't add up, the margin stays as it was until your next correction to those fields. Each field's margin is rounded to the cent, with ties to even, so a split or a join can change that year's margin by a cent.
+
+## What the table leaves out
+- With nine crops or more at 80 columns, an empty cell only counts its choices. So `8 ok ░░` means that eight crops are allowed and some are ruled out. Press Enter to see which.
+- If there isn't a row for every crop's total, the rest share the row "Other crops". That never has `▼` or `▲`, so look at the year's page.
+- The table rounds acreage to whole acres, but `▼` and `▲` go by the exact figure. So 89.6 acres against a need of 100 reads `90 ▼`.
+- A total that doesn't fit is rounded to whole thousands (`k`), or if need be to millions (`M`), billions (`B`), trillions (`T`) or quadrillions (`Q`), with ties to even. The year's page has the full figures.
+- A field's name that doesn't fit is cut, with `…` for what's left out. If its start could be another field's, the part that tells them apart is kept, as in `Section…NE` or `And…north…`. Where there's no room for that, it ends in `#` and its row's number, as in `Anderso…#3`, or a higher number if another field's name ends that way. The line below the table names the cursor's field.
 
 ## When two people have the farm open
 If someone else has saved a different farm since your copy last read or saved it, `p`, `w` and `q` don't show, write or quit. They return to the table, bring in that version and say so, and `u` can put yours back, after a question. Pressed again, they work as usual (`w` is on the sheet, so press `p` first). If you have a change that isn't saved yet, you're asked to type `theirs` or `mine` instead. The two are never merged.
@@ -55,6 +92,8 @@ If someone else has saved a different farm since your copy last read or saved it
 **Only those three keys and a save look at the file,** so the table, the year's page and a sheet that's already open can be out of date. Ctrl-C and a closed terminal end the program without telling you of someone else's save. If the saved farm is missing or can't be read, `p`, `w` and `q` go ahead with the farm on your screen. However the program ends, it tries to save a change that isn't saved yet. If it can't, or someone else has saved first, it prints your farm instead, and exits with 1.
 
 ## What's proved
+Stet's prover has checked these for every farm, except where a sentence says that something is only tested. Run `stet prove` to check them again, and `stet test --scripts` to run the tests.
+
 **The rules**
 - A crop is ruled out of a cell exactly when it would break a waiting period, a rule about following, a rule about neighbors or its limit on years in a row. What it would earn plays no part.
 - That counts the crops that you've entered, in every year, and the fields that this one was split or joined from or into. A waiting period counts the crop's whole family. A year that you left empty counts as clear.
@@ -97,14 +136,15 @@ The proofs stop at the farm and its numbers. They don't cover which cell or fiel
 - A file is checked as it's read, against the rules that the proofs rely on. NOTES.md says what's refused.
 
 ## What's only tested
-- That the search for offers fills the plan and comes close to your needs, and then earns a good margin. It finds a good plan, which may not be the best one, so it can earn less, miss a need, or rarely leave a cell empty, where another plan wouldn't. On 300 fields it takes a second or two.
-- That a field's first season counts each acre once, with the crop that was before it, and that a split, or a join of two fields with one plan, changes no year's margin by more than a cent. NOTES.md has the one exception, for two corrections that cancel out. Also only tested is what the list says that a crop would add to the next season.
-- That once every row's acres are right, fields that were only joined earn what they would have if they'd been entered right at first.
-- That the acres that the list gives for a crop are the total that choosing it makes.
-- That the table shows what was proved. Its shading, marks, totals and count of broken rules, and the order in which `!` visits them, are compared with a slow model on generated farms.
-- That turning an offer down leaves nothing to save or undo, and that undo, redo and other changes withdraw every offer. The offers that stay after a change to a cell, and their totals, are compared with the slow model too.
-- That no two fields with different names read the same in the table, and that no total is cut off, on generated farms at 80 to 160 columns.
-- That the farm is one size in every year after any run of splits, joins and take-backs, and the warning when a correction, or a take-back after one, changes that. So is the warning for someone else's version, and for an undo or a redo that changes a year's size and leaves two.
-- Which old fields are named when a tick reaches back through a join.
-- The dialogs, the keys, undo and the printed sheets.
-- That a saved farm reads back the same, also after a crash, a power cut or a full disk, or with two people at once.
+Tests check each of these, but nothing proves them.
+- The search for offers fills the plan and comes close to your needs, and then earns a good margin. It finds a good plan, which may not be the best one, so it can earn less, miss a need, or rarely leave a cell empty, where another plan wouldn't. On 300 fields it takes a second or two.
+- A field's first season counts each acre once, with the crop that was before it. A split, or a join of two fields with one plan, changes no year's margin by more than a cent. NOTES.md has the one exception, for two errors that cancel out.
+- Once every row's acres are right, fields that were only joined earn what they would have if they'd been entered right at first.
+- The acres that the list gives for a crop are the total that choosing it makes, and the list is right about what the crop would add to the next season.
+- The table shows what was proved. Its shading, marks, totals and count of broken rules, and the order in which `!` visits them, are compared with a slow model on generated farms.
+- Turning an offer down leaves nothing to save or undo. Undo, redo and other changes withdraw every offer. The offers that stay after a change to a cell, and their totals, are compared with the slow model too.
+- No two fields with different names read the same in the table, and no total is cut off, on generated farms at 80 to 160 columns.
+- The farm is one size in every year after any run of splits, joins and take-backs. There's a warning when a correction, or a take-back after one, changes that. There's also one for someone else's version with two sizes, and for an undo or a redo that changes a year's size and leaves two.
+- The right old fields are named when a tick reaches back through a join.
+- The dialogs, the keys, undo and the printed sheets work as this page says, and so does the example on the sample.
+- A saved farm reads back the same, also after a crash, a power cut or a full disk, or with two people at once.

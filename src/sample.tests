@@ -1,8 +1,8 @@
 import json
-import server/scenarios { run_command }
+import server/scenarios { read_file, run_command }
 import ./desk { Desk, row }
 import ./fixtures { small_farm }
-import ./machine { saved_farm, with_farm_file }
+import ./machine { open, press, quit, saved_farm, with_farm_file }
 
 test "the sample's margins count the crops before" {
   screen = Desk(sample_farm(2027)).press("")
@@ -53,5 +53,45 @@ test "the sample never replaces a real farm" with scenarios {
   with_farm_file(small_farm(), () => {
     expect run_command("farm.json --sample", has_terminal: true).exit_code == 1
     expect saved_farm() == small_farm()
+  })
+}
+
+test "the example in README.md runs as shown" with scenarios {
+  with_farm_file(small_farm(), () => {
+    table = """
+      Field      acres  2026     2027     2028     2029     2030     2031     2032
+      Home         160  Wheat   •Canola   WB░░░░F  WB░░PLF  WB░░PLF  WBCMPLF  WBCMPLF
+      Windmill     140  Peas    •Wheat    WBCM░░F  WBCM░░F  WBCMPLF  WBCMPLF  WBCMPLF
+      """
+    offered = """
+      Home         160  Wheat   •Canola  ?Wheat   ?Peas    ?Wheat   ?Canola  ?Wheat
+      Windmill     140  Peas    •Wheat   ?Canola  ?Wheat   ?Wheat   ?Peas    ?Wheat
+      """
+    sheet = """
+      Home, 160 acres
+      ===============
+      Next to Windmill and Creek.
+
+      History
+        2024  Wheat
+        2025  Peas
+        2026  Wheat
+
+      Plan
+        2027  Canola, sown · margin $38,400 · harvest in weeks 32–34
+        2028  Wheat, planned · margin $37,600 (+$4,000 after Canola) · harvest in weeks 29–32
+        2029  Peas, planned · margin $19,200 · harvest in weeks 30–31
+      """
+
+    program = open("trial.json --sample")
+    press(program, "", table)
+    press(program, "o", offered)
+    press(program, "e", "Took 45 offers.")
+    press(program, "p", "Home, 160 acres")
+    press(program, "w", "Wrote field-sheets.txt")
+    quit(program)
+
+    printed = run_command("trial.json --print").stdout
+    expect printed.starts_with(sheet) and read_file("field-sheets.txt") == printed
   })
 }
