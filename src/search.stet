@@ -6,7 +6,6 @@
 // good plan to another. Whatever still breaks one at the end is taken out, and other offers are
 // then changed to make room in the gaps that this leaves. A plan replaces the best so far only if
 // it's better by those aims, in that order, so margin is never bought with a need or an empty cell.
-import arrays
 import random { Rng }
 import ./crops { CropId, Rulebook }
 import ./farm { Cell, Farm, Side, plan_years }
@@ -163,9 +162,10 @@ fn open_slots(farm: Farm) -> List<Slot> {
       cell = slots[at].cell
       slots[at].linked =
         near.filter(other => rotation.relation(farm, cell, slots[other].cell) is not none)
-      slots[at].adjoining = arrays.map(Side.all, side => {
-        ours.first_where(other => slots[other].cell.year == cell.year + side.step)
-      })
+      for side in Side.all {
+        slots[at].adjoining[Int(side)] =
+          ours.first_where(other => slots[other].cell.year == cell.year + side.step)
+      }
     }
   }
 
